@@ -1,0 +1,61 @@
+// When something is due from a referee or the authors, and the reminders that they've been sent.
+import time { Date, days_between }
+import ./rules { Rules }
+
+pub type Deadline {
+  pub readonly due: Date,                    // The last day that's on time.
+  pub readonly unanswered: List<Date> = [],  // Reminders since they last answered, oldest first.
+  answered_on: Date? = none,
+}
+
+pub type Urgency =
+  | on_time
+  | late  // They were reminded or heard from recently, so there's nothing to do yet.
+  | needs_reminder
+  | escalated
+
+pub fn Deadline.new(due: Date) -> Deadline { Deadline { due } }
+
+// A reminder that's sent before they're late is a courtesy, and isn't held against them.
+pub fn Deadline.remind(edit self, date: Date) {
+  claim @due == old @due
+  claim @unanswered == if date > @due { old @unanswered + [date] } else { old @unanswered }
+
+  if date > @due { @unanswered.push(date) }
+}
+
+// An answer clears the reminders, but doesn't move the deadline.
+pub fn Deadline.answer(edit self, date: Date) {
+  claim @due == old @due and @unanswered.is_empty()
+
+  @unanswered.clear()
+  @answered_on = date
+}
+
+pub fn Deadline.urgency(self, rules: Rules, today: Date) -> Urgency {
+  claim (result is :on_time) == (today <= @due)
+  claim (result is :escalated)
+    == (today > @due
+      and @unanswered.size >= rules.reminders_to_escalate
+      and days_between(@unanswered[rules.reminders_to_escalate - 1], today) > rules.reminder_days)
+
+  if today <= @due { return :on_time }
+
+  // This counts from the last reminder that the rules ask for, so more of them can't put it off.
+  if @unanswered.get(rules.reminders_to_escalate - 1) is some(final) {
+    return if days_between(final, today) > rules.reminder_days { :escalated } else { :late }
+  }
+
+  last_contact = (@unanswered.last() else @answered_on) else return :needs_reminder
+  if days_between(last_contact, today) > rules.reminder_days { :needs_reminder } else { :late }
+}
+
+// Neither waiting nor sending another reminder ends an escalation.
+pub fn stays_escalated(deadline: Deadline, rules: Rules, today: Date, later: Date) -> Bool {
+  claim result
+
+  if later < today or deadline.urgency(rules, today) is not :escalated { return true }
+  var reminded = copy deadline
+  reminded.remind(later)
+  deadline.urgency(rules, later) is :escalated and reminded.urgency(rules, later) is :escalated
+}
