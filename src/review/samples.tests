@@ -1,5 +1,7 @@
 // Values that the library's tests share.
 import time { Date }
+import ./events { Event, Name, Referee, Revision, Section, Submission }
+import ./paper { Paper }
 import ./rules { Rules }
 
 pub fn rules() -> Rules {
@@ -18,3 +20,27 @@ pub fn rules() -> Rules {
 pub fn day(number: Int) -> Date {
   Date { year: 2020, month: 1, day: 1 }.plus_days(number) else panic("it's in the calendar")
 }
+
+// An introduction, which needs no check, and these proofs.
+fn sections(proofs: [Name]) -> List<Section> {
+  var all: List<Section> = [Section { name: "intro", kind: :exposition }]
+  for name in proofs { all.push(Section { name, kind: :proof }) }
+  all
+}
+
+pub fn submission() -> Submission {
+  Submission { title: "On gaps", authors: ["Zoë Park"], sections: sections(["lemma", "theorem"]) }
+}
+
+// A paper that was submitted on day 0, and then had these events on day 1.
+pub fn paper_after(history: [Event]) -> Paper {
+  var sample = Paper(rules(), day(0), submission())
+  for event in history { sample.record(day(1), event) }
+  sample
+}
+
+pub fn revise(proofs: [Name]) -> Event { :revise(Revision { sections: sections(proofs) }) }
+pub fn invite(referee: Name) -> Event { :invite(Referee { referee }) }
+pub fn agree(referee: Name) -> Event { :agree(Referee { referee }) }
+pub fn decline(referee: Name) -> Event { :decline(Referee { referee }) }
+pub fn release(referee: Name) -> Event { :release(Referee { referee }) }

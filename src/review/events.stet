@@ -1,0 +1,58 @@
+// What can happen to a paper, and why a paper may refuse it.
+import unicode
+import ./rules { SectionKind }
+
+// The name of a person, a paper, a section or an objection.
+pub type Name = Text where is_name(it), "must be one line, not blank, with no space at either end"
+
+fn is_name(text: Str) -> Bool {
+  not text.is_empty()
+    and unicode.trim(text) == text
+    and not text.chars.any(c => c.is_unsafe_to_print())
+}
+
+pub type Event =
+  | submit(Submission)
+  | revise(Revision)
+  | invite(Referee)
+  | agree(Referee)
+  | decline(Referee)
+  | release(Referee)
+  | withdraw
+
+pub type Authors = List<Name> where it.size > 0, "must have at least one name"
+pub type Sections = List<Section> where it.size > 0, "must have at least one section"
+
+pub data Section { name: Name, kind: SectionKind }
+pub data Submission { title: Name, authors: Authors, sections: Sections }
+pub data Revision { sections: Sections }
+pub data Referee { referee: Name }
+
+pub type Refusal =
+  | already_submitted
+  | out_of_order
+  | closed
+  | past_calendar
+  | repeated_section(Name)
+  | is_author(Name)
+  | respelled(Name)
+  | already_asked(Name)
+  | no_invitation(Name)
+  | not_referee(Name)
+
+pub Refusal is Shown {
+  fn text(self) -> Text {
+    match self {
+      :already_submitted => "the paper was already submitted"
+      :out_of_order => "the date is before the paper's latest event"
+      :closed => "the paper's review has ended"
+      :past_calendar => "the deadline would be after the year 9999"
+      :repeated_section(name) => "two sections are named {name}"
+      :is_author(name) => "{name} is an author of the paper"
+      :respelled(name) => "this referee's name was first spelled {name}"
+      :already_asked(name) => "{name} already owes an answer or a report"
+      :no_invitation(name) => "{name} has no invitation to answer"
+      :not_referee(name) => "{name} isn't refereeing the paper"
+    }
+  }
+}
