@@ -18,6 +18,8 @@ pub type Event =
   | agree(Referee)
   | decline(Referee)
   | release(Referee)
+  | report(Report)
+  | renew(Renewal)
   | withdraw
 
 pub type Authors = List<Name> where it.size > 0, "must have at least one name"
@@ -27,6 +29,15 @@ pub data Section { name: Name, kind: SectionKind }
 pub data Submission { title: Name, authors: Authors, sections: Sections }
 pub data Revision { sections: Sections }
 pub data Referee { referee: Name }
+
+pub data Report {
+  referee: Name,
+  version: Int,  // The one that the referee saw, which may no longer be the current one.
+  checked: List<Name> = [],  // The sections that they verified.
+}
+
+// A referee says that what they reported of one version also holds for a later one.
+pub data Renewal { referee: Name, from_version: Int, to_version: Int }
 
 pub type Refusal =
   | already_submitted
@@ -39,6 +50,10 @@ pub type Refusal =
   | already_asked(Name)
   | no_invitation(Name)
   | not_referee(Name)
+  | no_version(Int)
+  | no_section(Name, Int)
+  | no_report(Name, Int)
+  | not_later
 
 pub Refusal is Shown {
   fn text(self) -> Text {
@@ -53,6 +68,10 @@ pub Refusal is Shown {
       :already_asked(name) => "{name} already owes an answer or a report"
       :no_invitation(name) => "{name} has no invitation to answer"
       :not_referee(name) => "{name} isn't refereeing the paper"
+      :no_version(number) => "the paper has no version {number}"
+      :no_section(name, number) => "version {number} has no section named {name}"
+      :no_report(name, number) => "{name} has no report on version {number}"
+      :not_later => "a report can only be renewed for a later version"
     }
   }
 }

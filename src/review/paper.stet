@@ -2,7 +2,7 @@
 import time { Date }
 import unicode { name_key }
 import ./deadline { Deadline }
-import ./events { Event, Name, Refusal, Section, Submission }
+import ./events { Event, Name, Refusal, Renewal, Report, Section, Submission }
 import ./rules { Days, Rules }
 
 pub type Paper {
@@ -16,14 +16,20 @@ pub type Paper {
 }
   claim @versions.size > 0
 
-pub data Version { received: Date, sections: List<Section> }
+pub data Version {
+  received: Date,
+  sections: List<Section>,
+  // The referees whose reports count toward this version, and the sections that each has checked.
+  reports: Map<Name, Set<Name>> = Map(),
+}
 
 pub type Stage = under_review | withdrawn
 
 pub type Role =
   | invited(Deadline)
   | reviewing(Deadline)
-  | left  // They declined, or were released.
+  | reported  // They have a report on the current version, and owe nothing.
+  | left      // They declined, or were released.
 
 pub fn Paper.new(take rules: Rules, date: Date, submission: Submission) -> Paper {
   Paper {
@@ -44,11 +50,45 @@ fn Version.new(received: Date, sections: [Section]) -> Version {
   Version { received, sections: copy sections }
 }
 
+fn Version.has_section(self, name: Name) -> Bool { @sections.any(section => section.name == name) }
+
+// Versions are numbered from 1, so this is also the number of the current one.
+pub fn Paper.version_count(self) -> Int { @versions.size }
+
+pub fn Paper.has_report(self, referee: Name, version: Int) -> Bool {
+  1 <= version <= @versions.size and @versions[version - 1].reports.has(referee)
+}
+
+pub fn Paper.has_checked(self, referee: Name, version: Int, section: Name) -> Bool {
+  1 <= version <= @versions.size
+    and @versions[version - 1].reports.get(referee) is some(checked)
+    and checked.has(section)
+}
+
 pub fn Paper.is_closed(self) -> Bool { @stage is :withdrawn }
 
 pub fn Paper.record(edit self, date: Date, event: Event) {
   claim if fails { identical(self, old self) }
   claim if (old self).is_closed() { fails }
+
+  // A report counts toward the version that its referee saw or renewed it for, and no other.
+  claim every referee: Name, version: Int {
+    @has_report(referee, version)
+      == ((old self).has_report(referee, version)
+        or (succeeds and is_report_on(event, referee, version)))
+  }
+
+  // The same goes for each section that it checks.
+  claim every referee: Name, version: Int, section: Name {
+    @has_checked(referee, version, section)
+      == ((old self).has_checked(referee, version, section)
+        or (succeeds and is_check_of(event, old self, referee, version, section)))
+  }
+
+  // Only a report that exists can be renewed.
+  claim if succeeds and event is :renew(renewal) {
+    (old self).has_report(renewal.referee, renewal.from_version)
+  }
 
   if date < @latest_date { fail Refusal.out_of_order }
   if @is_closed() { fail Refusal.closed }
@@ -58,21 +98,47 @@ pub fn Paper.record(edit self, date: Date, event: Event) {
     :invite(who) => @invite(date, who.referee)
     :agree(who) => @agree(date, who.referee)
     :decline(who) | :release(who) => @release(who.referee)
+    :report(report) => @add_report(date, report)
+    :renew(renewal) => @renew(date, renewal)
     :withdraw => @stage = :withdrawn
   }
 
   @latest_date = date
 }
 
+spec fn is_report_on(event: Event, referee: Name, version: Int) -> Bool {
+  match event {
+    :report(report) => report.referee == referee and report.version == version
+    :renew(renewal) => renewal.referee == referee and renewal.to_version == version
+    else => false
+  }
+}
+
+spec fn is_check_of(event: Event, before: Paper, referee: Name, version: Int, name: Name) -> Bool {
+  is_report_on(event, referee, version) and match event {
+    :report(report) => report.checked.has(name)
+    :renew(renewal) => before.has_checked(referee, renewal.from_version, name)
+      and 1 <= version <= before.versions.size
+      and any section in before.versions[version - 1].sections { section.name == name }
+    else => false
+  }
+}
+
 fn deadline_after(date: Date, days: Days) -> Deadline {
   Deadline(date.plus_days(days) else fail Refusal.past_calendar)
 }
 
+// Referees who still owe something keep their deadlines, so a revision can't hide a silent one.
 fn Paper.revise(edit self, date: Date, sections: [Section]) {
-  @versions.push(Version.new(date, sections))
+  version = Version.new(date, sections)
+  deadline = deadline_after(date, @rules.report_days)
+  @versions.push(version)
+  for _, edit role in @referees {
+    if role is :reported { role = :reviewing(deadline) }
+  }
 }
 
-// A referee who has left can be invited again.
+// A referee who has reported or left can be invited again.
 fn Paper.invite(edit self, date: Date, referee: Name) {
   key = name_key(referee)
   if @authors.any(author => name_key(author) == key) { fail Refusal.is_author(referee) }
@@ -101,4 +167,50 @@ fn Paper.release(edit self, referee: Name) {
 
 fn Paper.is_serving(self, referee: Name) -> Bool {
   @referees.get(referee) is some(role) and role is not :left
+}
+
+fn Paper.check_version(self, version: Int) {
+  if not 1 <= version <= @versions.size { fail Refusal.no_version(version) }
+}
+
+fn Paper.add_report(edit self, date: Date, report: Report) {
+  @check_version(report.version)
+  seen = @versions[report.version - 1]
+  if report.checked.first_where(name => not seen.has_section(name)) is some(name) {
+    fail Refusal.no_section(name, report.version)
+  }
+
+  @credit(date, report.referee, report.version, report.checked)
+}
+
+fn Paper.renew(edit self, date: Date, renewal: Renewal) {
+  @check_version(renewal.from_version)
+  @check_version(renewal.to_version)
+  if renewal.to_version <= renewal.from_version { fail Refusal.not_later }
+  checked = @versions[renewal.from_version - 1].reports.get(renewal.referee)
+    else fail Refusal.no_report(renewal.referee, renewal.from_version)
+  target = @versions[renewal.to_version - 1]
+  kept = checked.keys().filter(name => target.has_section(name))
+  @credit(date, renewal.referee, renewal.to_version, kept)
+}
+
+// A long report may come in parts, so this adds to what the referee has already checked.
+fn Paper.credit(edit self, date: Date, referee: Name, version: Int, checked: [Name]) {
+  @referees[referee] = @role_after_report(date, referee, version)
+  @versions[version - 1].reports.get_or_insert(referee, Set()).extend(checked)
+}
+
+// A report on an earlier version answers an invitation or a reminder, but leaves a report owed.
+fn Paper.role_after_report(self, date: Date, referee: Name, version: Int) -> Role {
+  match @referees.get(referee) else :left {
+    :left => fail Refusal.not_referee(referee)
+    :reported => :reported
+    _ if version == @versions.size => :reported
+    :invited(_) => :reviewing(deadline_after(date, @rules.report_days))
+    :reviewing(deadline) => {
+      var answered = copy deadline
+      answered.answer(date)
+      :reviewing(answered)
+    }
+  }
 }

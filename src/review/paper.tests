@@ -1,4 +1,4 @@
-import ./samples { agree, day, decline, invite, paper_after, release, revise }
+import ./samples { agree, day, decline, invite, paper_after, release, renew, report, revise }
 
 test "a referee has 14 days to answer, and then 90 to report" {
   var paper = paper_after([invite("Ann")])
@@ -37,4 +37,47 @@ test "events come in order, between the submission and the end of the review" {
 test "a deadline beyond the calendar is refused" {
   var paper = paper_after([])
   expect paper.record(Date { year: 9999, month: 12, day: 30 }, invite("Ann")) fails :past_calendar
+}
+
+test "a report counts toward a revision only once it's renewed" {
+  var paper = paper_after([invite("Ann"), report("Ann", 1, ["lemma"]), revise(["lemma"])])
+  expect paper.has_checked("Ann", 1, "lemma") and not paper.has_report("Ann", 2)
+  expect paper.referees["Ann"] == :reviewing(Deadline(day(91)))
+  paper.record(day(2), renew("Ann", 1, 2))
+  expect paper.has_checked("Ann", 2, "lemma") and paper.referees["Ann"] == :reported
+}
+
+test "a report that crosses a revision counts toward the version that was seen" {
+  paper = paper_after([invite("Ann"), revise(["lemma"]), report("Ann", 1, ["lemma"])])
+  expect paper.has_checked("Ann", 1, "lemma") and not paper.has_report("Ann", 2)
+  expect paper.referees["Ann"] is :reviewing(_)
+}
+
+test "a renewal doesn't cover a section that's new, even if an older version had it" {
+  paper = paper_after([
+    invite("Ann"),
+    report("Ann", 1, ["lemma", "theorem"]),
+    revise(["theorem"]),
+    renew("Ann", 1, 2),
+    revise(["lemma", "theorem"]),
+    renew("Ann", 2, 3),
+  ])
+  expect paper.has_checked("Ann", 3, "theorem") and not paper.has_checked("Ann", 3, "lemma")
+}
+
+test "the parts of a report add up" {
+  paper = paper_after([invite("Ann"), report("Ann", 1, ["lemma"]), report("Ann", 1, ["theorem"])])
+  expect paper.versions[0].reports == Map.of_pairs([("Ann", Set.of(["lemma", "theorem"]))])
+}
+
+test "a report or a renewal has to name what exists" {
+  var paper = paper_after([invite("Ann"), revise(["lemma"])])
+  expect paper.record(day(2), report("Bo", 1, [])) fails :not_referee("Bo")
+  version = each(Int.min_value(), 0, 3)
+  expect paper.record(day(2), report("Ann", version, [])) fails :no_version(_)
+  expect paper.record(day(2), report("Ann", 2, ["theorem"])) fails :no_section("theorem", 2)
+  expect paper.record(day(2), renew("Ann", 1, 2)) fails :no_report("Ann", 1)
+  paper.record(day(2), report("Ann", 2, []))
+  expect paper.record(day(2), renew("Ann", 2, each(1, 2))) fails :not_later
+  expect paper.record(day(2), renew("Ann", 2, 3)) fails :no_version(3)
 }

@@ -1,6 +1,6 @@
 // Values that the library's tests share.
 import time { Date }
-import ./events { Event, Name, Referee, Revision, Section, Submission }
+import ./events { Event, Name, Referee, Renewal, Report, Revision, Section, Submission }
 import ./paper { Paper }
 import ./rules { Rules }
 
@@ -44,3 +44,11 @@ pub fn invite(referee: Name) -> Event { :invite(Referee { referee }) }
 pub fn agree(referee: Name) -> Event { :agree(Referee { referee }) }
 pub fn decline(referee: Name) -> Event { :decline(Referee { referee }) }
 pub fn release(referee: Name) -> Event { :release(Referee { referee }) }
+
+pub fn report(referee: Name, version: Int, checked: [Name]) -> Event {
+  :report(Report { referee, version, checked: copy checked })
+}
+
+pub fn renew(referee: Name, from_version: Int, to_version: Int) -> Event {
+  :renew(Renewal { referee, from_version, to_version })
+}
