@@ -20,6 +20,7 @@ pub type Event =
   | release(Referee)
   | report(Report)
   | renew(Renewal)
+  | resolve(Resolution)
   | withdraw
 
 pub type Authors = List<Name> where it.size > 0, "must have at least one name"
@@ -34,7 +35,20 @@ pub data Report {
   referee: Name,
   version: Int,  // The one that the referee saw, which may no longer be the current one.
   checked: List<Name> = [],  // The sections that they verified.
+  objections: List<Objection> = [],
 }
+
+pub type Severity = major | minor
+
+pub data Objection {
+  id: Name,  // No two of a paper's objections have the same one.
+  severity: Severity,
+  section: Name? = none,  // Without one, it's about the whole paper.
+  text: Text,
+}
+
+// A referee says that an objection is met, having seen this version.
+pub data Resolution { referee: Name, objection: Name, version: Int }
 
 // A referee says that what they reported of one version also holds for a later one.
 pub data Renewal { referee: Name, from_version: Int, to_version: Int }
@@ -54,6 +68,11 @@ pub type Refusal =
   | no_section(Name, Int)
   | no_report(Name, Int)
   | not_later
+  | repeated_objection(Name)
+  | no_objection(Name)
+  | already_resolved(Name)
+  | before_objection(Name)
+  | not_objector(Name)
 
 pub Refusal is Shown {
   fn text(self) -> Text {
@@ -72,6 +91,12 @@ pub Refusal is Shown {
       :no_section(name, number) => "version {number} has no section named {name}"
       :no_report(name, number) => "{name} has no report on version {number}"
       :not_later => "a report can only be renewed for a later version"
+      :repeated_objection(id) => "there's already an objection {id}"
+      :no_objection(id) => "the paper has no objection {id}"
+      :already_resolved(id) => "objection {id} is already resolved"
+      :before_objection(id) => "objection {id} is about a later version"
+      :not_objector(name) =>
+        "{name} raised this objection and is still a referee, so it's theirs to resolve"
     }
   }
 }

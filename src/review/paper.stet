@@ -2,7 +2,9 @@
 import time { Date }
 import unicode { name_key }
 import ./deadline { Deadline }
-import ./events { Event, Name, Refusal, Renewal, Report, Section, Submission }
+import ./events {
+  Event, Name, Objection, Refusal, Renewal, Report, Resolution, Section, Submission,
+}
 import ./rules { Days, Rules }
 
 pub type Paper {
@@ -13,6 +15,7 @@ pub type Paper {
   pub readonly latest_date: Date,
   pub readonly stage: Stage = :under_review,
   pub readonly referees: Map<Name, Role> = Map(),
+  pub readonly objections: Map<Name, Raised> = Map(),  // By id, for all versions.
 }
   claim @versions.size > 0
 
@@ -22,6 +25,8 @@ pub data Version {
   // The referees whose reports count toward this version, and the sections that each has checked.
   reports: Map<Name, Set<Name>> = Map(),
 }
+
+pub data Raised { objection: Objection, referee: Name, version: Int, is_resolved: Bool = false }
 
 pub type Stage = under_review | withdrawn
 
@@ -90,6 +95,29 @@ pub fn Paper.record(edit self, date: Date, event: Event) {
     (old self).has_report(renewal.referee, renewal.from_version)
   }
 
+  // An objection stays as it is until it's resolved.
+  claim every id, was in old @objections {
+    is_named = succeeds and event is :resolve(resolution) and resolution.objection == id
+    @objections.get(id) == Raised { ..was, is_resolved: was.is_resolved or is_named }
+  }
+
+  // Each objection in a report is kept, whichever version it's about.
+  claim if succeeds and event is :report(report) {
+    every objection in report.objections {
+      @objections.get(objection.id)
+        == Raised { objection, referee: report.referee, version: report.version }
+    }
+  }
+
+  // Nobody resolves the objection of another referee who's still serving.
+  claim if succeeds and event is :resolve(resolution) {
+    (old @objections).get(resolution.objection) is some(raised)
+      and raised.version <= resolution.version
+      and (raised.referee == resolution.referee
+        or (not (old self).is_serving(raised.referee)
+          and (old self).has_report(resolution.referee, resolution.version)))
+  }
+
   if date < @latest_date { fail Refusal.out_of_order }
   if @is_closed() { fail Refusal.closed }
   match event {
@@ -100,6 +128,7 @@ pub fn Paper.record(edit self, date: Date, event: Event) {
     :decline(who) | :release(who) => @release(who.referee)
     :report(report) => @add_report(date, report)
     :renew(renewal) => @renew(date, renewal)
+    :resolve(resolution) => @resolve(date, resolution)
     :withdraw => @stage = :withdrawn
   }
 
@@ -176,11 +205,48 @@ fn Paper.check_version(self, version: Int) {
 fn Paper.add_report(edit self, date: Date, report: Report) {
   @check_version(report.version)
   seen = @versions[report.version - 1]
-  if report.checked.first_where(name => not seen.has_section(name)) is some(name) {
+  named = report.checked + report.objections.filter_map(objection => objection.section)
+  if named.first_where(name => not seen.has_section(name)) is some(name) {
     fail Refusal.no_section(name, report.version)
   }
 
+  if first_taken_id(@objections, report.objections) is some(id) {
+    fail Refusal.repeated_objection(id)
+  }
+
   @credit(date, report.referee, report.version, report.checked)
+  add_objections(edit @objections, report)
+}
+
+spec fn have_free_ids(raised: Map<Name, Raised>, objections: [Objection]) -> Bool {
+  every i in 0..objections.size {
+    not raised.has(objections[i].id) and every j in 0..i { objections[j].id != objections[i].id }
+  }
+}
+
+fn first_taken_id(raised: Map<Name, Raised>, objections: [Objection]) -> Name? {
+  claim if result is none { have_free_ids(raised, objections) }
+
+  var ids = Set<Name>()
+  for objection in objections {
+    if raised.has(objection.id) or not ids.add(objection.id) { return objection.id }
+  }
+
+  none
+}
+
+fn add_objections(edit raised: Map<Name, Raised>, report: Report) {
+  proved require have_free_ids(raised, report.objections)
+
+  claim every id, was in old raised { raised.get(id) == was }
+  claim every objection in report.objections {
+    raised.get(objection.id)
+      == Raised { objection, referee: report.referee, version: report.version }
+  }
+
+  for objection in report.objections {
+    raised[objection.id] = Raised { objection, referee: report.referee, version: report.version }
+  }
 }
 
 fn Paper.renew(edit self, date: Date, renewal: Renewal) {
@@ -212,5 +278,26 @@ fn Paper.role_after_report(self, date: Date, referee: Name, version: Int) -> Rol
       answered.answer(date)
       :reviewing(answered)
     }
+  }
+}
+
+fn Paper.resolve(edit self, date: Date, resolution: Resolution) {
+  Resolution { referee, objection: id, version } = resolution
+  @check_version(version)
+  raised = @objections.get(id) else fail Refusal.no_objection(id)
+  if raised.is_resolved { fail Refusal.already_resolved(id) }
+  if version < raised.version { fail Refusal.before_objection(id) }
+
+  // Another referee may stand in for one who has left, or a silent one could block a paper for
+  // good.
+  if referee != raised.referee {
+    if @is_serving(raised.referee) { fail Refusal.not_objector(raised.referee) }
+    if not @is_serving(referee) { fail Refusal.not_referee(referee) }
+    if not @has_report(referee, version) { fail Refusal.no_report(referee, version) }
+  }
+
+  @objections[id].is_resolved = true
+  if edit @referees.get(referee) is some(:invited(deadline) | :reviewing(deadline)) {
+    deadline.answer(date)
   }
 }

@@ -1,4 +1,6 @@
-import ./samples { agree, day, decline, invite, paper_after, release, renew, report, revise }
+import ./samples {
+  agree, day, decline, invite, object, paper_after, release, renew, report, resolve, revise,
+}
 
 test "a referee has 14 days to answer, and then 90 to report" {
   var paper = paper_after([invite("Ann")])
@@ -80,4 +82,46 @@ test "a report or a renewal has to name what exists" {
   paper.record(day(2), report("Ann", 2, []))
   expect paper.record(day(2), renew("Ann", 2, each(1, 2))) fails :not_later
   expect paper.record(day(2), renew("Ann", 2, 3)) fails :no_version(3)
+}
+
+test "an objection outlives its version, its section and its referee" {
+  paper = paper_after([
+    invite("Ann"),
+    object("Ann", 1, "gap", :major),
+    revise(["theorem"]),
+    report("Ann", 2, ["theorem"]),
+    release("Ann"),
+  ])
+  expect not paper.objections["gap"].is_resolved
+}
+
+test "an objection is resolved once, by its referee, on that version or a later one" {
+  var paper = paper_after([invite("Ann"), revise(["lemma"]), object("Ann", 2, "gap", :major)])
+  expect paper.record(day(2), resolve("Ann", "typo", 2)) fails :no_objection("typo")
+  expect paper.record(day(2), resolve("Ann", "gap", 1)) fails :before_objection("gap")
+  expect paper.record(day(2), resolve("Ann", "gap", 3)) fails :no_version(3)
+  paper.record(day(2), resolve("Ann", "gap", 2))
+  paper.record(day(2), revise(["lemma"]))
+  expect paper.objections["gap"].is_resolved
+  expect paper.record(day(2), resolve("Ann", "gap", 3)) fails :already_resolved("gap")
+}
+
+test "a referee who has reported can stand in for one who has left" {
+  var paper = paper_after([invite("Ann"), invite("Bo"), object("Ann", 1, "gap", :major)])
+  expect paper.record(day(2), resolve("Bo", "gap", 1)) fails :not_objector("Ann")
+  paper.record(day(2), release("Ann"))
+  expect paper.record(day(2), resolve("Cy", "gap", 1)) fails :not_referee("Cy")
+  expect paper.record(day(2), resolve("Bo", "gap", 1)) fails :no_report("Bo", 1)
+  paper.record(day(2), report("Bo", 1, []))
+  paper.record(day(2), resolve("Bo", "gap", 1))
+  expect paper.objections["gap"].is_resolved
+}
+
+test "an objection needs an id of its own, and a section that the referee saw" {
+  var paper = paper_after([invite("Ann"), object("Ann", 1, "gap", :major), revise(["theorem"])])
+  expect paper.record(day(2), object("Ann", 1, "gap", :minor)) fails :repeated_objection("gap")
+  expect paper.record(day(2), object("Ann", 2, "typo", :minor)) fails :no_section("lemma", 2)
+  typo = Objection { id: "typo", severity: :minor, text: "" }
+  twice = Report { referee: "Ann", version: 2, objections: [typo, typo] }
+  expect paper.record(day(2), :report(twice)) fails :repeated_objection("typo")
 }

@@ -1,6 +1,9 @@
 // Values that the library's tests share.
 import time { Date }
-import ./events { Event, Name, Referee, Renewal, Report, Revision, Section, Submission }
+import ./events {
+  Event, Name, Objection, Referee, Renewal, Report, Resolution, Revision, Section, Severity,
+  Submission,
+}
 import ./paper { Paper }
 import ./rules { Rules }
 
@@ -51,4 +54,14 @@ pub fn report(referee: Name, version: Int, checked: [Name]) -> Event {
 
 pub fn renew(referee: Name, from_version: Int, to_version: Int) -> Event {
   :renew(Renewal { referee, from_version, to_version })
+}
+
+// A report that checks nothing, and has one objection to the lemma.
+pub fn object(referee: Name, version: Int, id: Name, severity: Severity) -> Event {
+  objection = Objection { id, severity, section: "lemma", text: "A gap. Yours, {referee}" }
+  :report(Report { referee, version, objections: [objection] })
+}
+
+pub fn resolve(referee: Name, objection: Name, version: Int) -> Event {
+  :resolve(Resolution { referee, objection, version })
 }
