@@ -21,6 +21,7 @@ pub type Event =
   | report(Report)
   | renew(Renewal)
   | resolve(Resolution)
+  | decide(Ruling)
   | withdraw
 
 pub type Authors = List<Name> where it.size > 0, "must have at least one name"
@@ -53,6 +54,31 @@ pub data Resolution { referee: Name, objection: Name, version: Int }
 // A referee says that what they reported of one version also holds for a later one.
 pub data Renewal { referee: Name, from_version: Int, to_version: Int }
 
+pub type Decision = accept | revise | reject
+pub data Ruling { decision: Decision }
+
+// A reason why a decision isn't open.
+pub type Blocker =
+  | closed
+  | awaiting_revision
+  | too_few_reports(ReportCount)
+  | unchecked_section(Name)
+  | major_objection(Name)
+
+pub data ReportCount { received: Int, needed: Int }
+
+pub Blocker is Shown {
+  fn text(self) -> Text {
+    match self {
+      :closed => "the review has ended"
+      :awaiting_revision => "a revision has been requested"
+      :too_few_reports(count) => "this version has {count.received} of {count.needed} reports"
+      :unchecked_section(name) => "section {name} is unchecked"
+      :major_objection(id) => "major objection {id} is unresolved"
+    }
+  }
+}
+
 pub type Refusal =
   | already_submitted
   | out_of_order
@@ -73,6 +99,7 @@ pub type Refusal =
   | already_resolved(Name)
   | before_objection(Name)
   | not_objector(Name)
+  | blocked(List<Blocker>)
 
 pub Refusal is Shown {
   fn text(self) -> Text {
@@ -97,6 +124,7 @@ pub Refusal is Shown {
       :before_objection(id) => "objection {id} is about a later version"
       :not_objector(name) =>
         "{name} raised this objection and is still a referee, so it's theirs to resolve"
+      :blocked(blockers) => "that decision isn't open: {blockers.map(each => "{each}").join("; ")}"
     }
   }
 }

@@ -3,7 +3,8 @@ import time { Date }
 import unicode { name_key }
 import ./deadline { Deadline }
 import ./events {
-  Event, Name, Objection, Refusal, Renewal, Report, Resolution, Section, Submission,
+  Blocker, Decision, Event, Name, Objection, Refusal, Renewal, Report, ReportCount, Resolution,
+  Section, Submission,
 }
 import ./rules { Days, Rules }
 
@@ -19,6 +20,22 @@ pub type Paper {
 }
   claim @versions.size > 0
 
+  // An accepted paper has no unresolved major objection, and its last version has enough reports
+  // and a check of every required section.
+  claim if @stage is :accepted { is_sound(@rules, @versions[@versions.size - 1], @objections) }
+
+spec fn is_sound(rules: Rules, version: Version, objections: Map<Name, Raised>) -> Bool {
+  version.reports.size >= rules.reports_to_accept
+    and (every _, raised in objections {
+      raised.is_resolved or raised.objection.severity is :minor
+    })
+    and every section in version.sections {
+      if rules.required_kinds.has(section.kind) {
+        any _, checked in version.reports { checked.has(section.name) }
+      }
+    }
+}
+
 pub data Version {
   received: Date,
   sections: List<Section>,
@@ -28,7 +45,7 @@ pub data Version {
 
 pub data Raised { objection: Objection, referee: Name, version: Int, is_resolved: Bool = false }
 
-pub type Stage = under_review | withdrawn
+pub type Stage = under_review | revising(Deadline) | accepted | rejected | withdrawn
 
 pub type Role =
   | invited(Deadline)
@@ -70,7 +87,56 @@ pub fn Paper.has_checked(self, referee: Name, version: Int, section: Name) -> Bo
     and checked.has(section)
 }
 
-pub fn Paper.is_closed(self) -> Bool { @stage is :withdrawn }
+pub fn Paper.is_closed(self) -> Bool { @stage is :accepted | :rejected | :withdrawn }
+
+pub fn Paper.current(self) -> read Version { @versions[@versions.size - 1] }
+
+// The required sections of the current version that nobody has checked.
+pub fn Paper.unchecked_sections(self) -> List<Section> {
+  @current().sections.filter(
+    section => @rules.required_kinds.has(section.kind)
+      and not @current().reports.any((_, checked) => checked.has(section.name))
+  )
+}
+
+// Everything that stands in the way of a decision. If there's nothing, the decision is open.
+pub fn Paper.blockers(self, decision: Decision) -> List<Blocker> {
+  claim result.is_empty() == @is_open(decision)
+
+  if @is_closed() { return [:closed] }
+  var blockers = List<Blocker>()
+  if @stage is :revising(_) and decision is not :reject { blockers.push(:awaiting_revision) }
+  count = ReportCount { received: @current().reports.size, needed: reports_for(@rules, decision) }
+  if count.received < count.needed { blockers.push(:too_few_reports(count)) }
+  if decision is :accept {
+    blockers += @unchecked_sections().map(section => Blocker.unchecked_section(section.name))
+    for id, raised in @objections {
+      if raised.objection.severity is :major and not raised.is_resolved {
+        blockers.push(:major_objection(id))
+      }
+    }
+  }
+
+  blockers
+}
+
+fn reports_for(rules: Rules, decision: Decision) -> Int {
+  match decision {
+    :accept => rules.reports_to_accept
+    :revise => rules.reports_to_revise
+    :reject => rules.reports_to_reject
+  }
+}
+
+pub spec fn Paper.is_open(self, decision: Decision) -> Bool {
+  version = @versions[@versions.size - 1]
+  match decision {
+    :accept => @stage is :under_review and is_sound(@rules, version, @objections)
+    :revise => @stage is :under_review and version.reports.size >= @rules.reports_to_revise
+    :reject =>
+      @stage is :under_review | :revising(_) and version.reports.size >= @rules.reports_to_reject
+  }
+}
 
 pub fn Paper.record(edit self, date: Date, event: Event) {
   claim if fails { identical(self, old self) }
@@ -118,6 +184,17 @@ pub fn Paper.record(edit self, date: Date, event: Event) {
           and (old self).has_report(resolution.referee, resolution.version)))
   }
 
+  // A decision is taken only if it's open, and a paper that meets the rules can be accepted.
+  claim if event is :decide(ruling) {
+    if succeeds {
+      (old self).is_open(ruling.decision)
+    } else {
+      not (old self).is_open(ruling.decision)
+        or date < old @latest_date
+        or (ruling.decision is :revise and date.plus_days(@rules.revision_days) is none)
+    }
+  }
+
   if date < @latest_date { fail Refusal.out_of_order }
   if @is_closed() { fail Refusal.closed }
   match event {
@@ -129,6 +206,7 @@ pub fn Paper.record(edit self, date: Date, event: Event) {
     :report(report) => @add_report(date, report)
     :renew(renewal) => @renew(date, renewal)
     :resolve(resolution) => @resolve(date, resolution)
+    :decide(ruling) => @decide(date, ruling.decision)
     :withdraw => @stage = :withdrawn
   }
 
@@ -162,6 +240,7 @@ fn Paper.revise(edit self, date: Date, sections: [Section]) {
   version = Version.new(date, sections)
   deadline = deadline_after(date, @rules.report_days)
   @versions.push(version)
+  @stage = :under_review
   for _, edit role in @referees {
     if role is :reported { role = :reviewing(deadline) }
   }
@@ -203,6 +282,8 @@ fn Paper.check_version(self, version: Int) {
 }
 
 fn Paper.add_report(edit self, date: Date, report: Report) {
+  proved require not @is_closed()
+
   @check_version(report.version)
   seen = @versions[report.version - 1]
   named = report.checked + report.objections.filter_map(objection => objection.section)
@@ -250,6 +331,8 @@ fn add_objections(edit raised: Map<Name, Raised>, report: Report) {
 }
 
 fn Paper.renew(edit self, date: Date, renewal: Renewal) {
+  proved require not @is_closed()
+
   @check_version(renewal.from_version)
   @check_version(renewal.to_version)
   if renewal.to_version <= renewal.from_version { fail Refusal.not_later }
@@ -262,6 +345,8 @@ fn Paper.renew(edit self, date: Date, renewal: Renewal) {
 
 // A long report may come in parts, so this adds to what the referee has already checked.
 fn Paper.credit(edit self, date: Date, referee: Name, version: Int, checked: [Name]) {
+  proved require not @is_closed()
+
   @referees[referee] = @role_after_report(date, referee, version)
   @versions[version - 1].reports.get_or_insert(referee, Set()).extend(checked)
 }
@@ -299,5 +384,15 @@ fn Paper.resolve(edit self, date: Date, resolution: Resolution) {
   @objections[id].is_resolved = true
   if edit @referees.get(referee) is some(:invited(deadline) | :reviewing(deadline)) {
     deadline.answer(date)
+  }
+}
+
+fn Paper.decide(edit self, date: Date, decision: Decision) {
+  blockers = @blockers(decision)
+  if not blockers.is_empty() { fail Refusal.blocked(blockers) }
+  @stage = match decision {
+    :accept => :accepted
+    :revise => :revising(deadline_after(date, @rules.revision_days))
+    :reject => :rejected
   }
 }

@@ -1,5 +1,6 @@
 import ./samples {
-  agree, day, decline, invite, object, paper_after, release, renew, report, resolve, revise,
+  agree, clean_review, day, decide, decline, invite, object, paper_after, release, renew, report,
+  resolve, revise,
 }
 
 test "a referee has 14 days to answer, and then 90 to report" {
@@ -124,4 +125,48 @@ test "an objection needs an id of its own, and a section that the referee saw" {
   typo = Objection { id: "typo", severity: :minor, text: "" }
   twice = Report { referee: "Ann", version: 2, objections: [typo, typo] }
   expect paper.record(day(2), :report(twice)) fails :repeated_objection("typo")
+}
+
+test "a paper with its proofs checked can be accepted, despite a minor objection" {
+  paper = paper_after(clean_review() + [object("Ann", 1, "typo", :minor), decide(:accept)])
+  expect paper.stage == :accepted and paper.blockers(each(Decision.all)) == [:closed]
+}
+
+test "acceptance is refused with every reason" {
+  var paper = paper_after([
+    invite("Ann"),
+    report("Ann", 1, ["intro", "theorem"]),
+    object("Ann", 1, "gap", :major),
+  ])
+  reasons: List<Blocker> = [
+    :too_few_reports(ReportCount { received: 1, needed: 2 }),
+    :unchecked_section("lemma"),
+    :major_objection("gap"),
+  ]
+  expect paper.record(day(2), decide(:accept)) fails :blocked(given) and given == reasons
+}
+
+test "a late objection to an old version blocks acceptance of the new one" {
+  var paper = paper_after(clean_review() + [invite("Cy"), revise(["lemma", "theorem"])])
+  for referee in ["Ann", "Bo"] { paper.record(day(2), renew(referee, 1, 2)) }
+  expect paper.blockers(:accept) == []
+  paper.record(day(3), object("Cy", 1, "gap", :major))
+  expect paper.blockers(:accept) == [:major_objection("gap")]
+}
+
+test "while the authors revise, only rejection is open" {
+  var paper = paper_after(clean_review() + [decide(:revise)])
+  expect paper.stage == :revising(Deadline(day(61)))
+  expect paper.blockers(each(:accept, :revise)) == [:awaiting_revision]
+  expect paper.blockers(:reject) == []
+  paper.record(day(2), revise(["lemma"]))
+  expect paper.stage == :under_review
+}
+
+test "a journal can ask for reports before any decision" {
+  rules = Rules { ..samples.rules(), reports_to_revise: 2, reports_to_reject: 1 }
+  var paper = Paper(rules, day(0), samples.submission())
+  expect paper.blockers(:reject) == [:too_few_reports(ReportCount { received: 0, needed: 1 })]
+  for event in [invite("Ann"), report("Ann", 1, [])] { paper.record(day(1), event) }
+  expect paper.blockers(:reject) == [] and paper.blockers(:revise).size == 1
 }

@@ -1,8 +1,8 @@
 // Values that the library's tests share.
 import time { Date }
 import ./events {
-  Event, Name, Objection, Referee, Renewal, Report, Resolution, Revision, Section, Severity,
-  Submission,
+  Decision, Event, Name, Objection, Referee, Renewal, Report, Resolution, Revision, Ruling, Section,
+  Severity, Submission,
 }
 import ./paper { Paper }
 import ./rules { Rules }
@@ -64,4 +64,11 @@ pub fn object(referee: Name, version: Int, id: Name, severity: Severity) -> Even
 
 pub fn resolve(referee: Name, objection: Name, version: Int) -> Event {
   :resolve(Resolution { referee, objection, version })
+}
+
+pub fn decide(decision: Decision) -> Event { :decide(Ruling { decision }) }
+
+// Two reports that between them check both proofs of version 1.
+pub fn clean_review() -> List<Event> {
+  [invite("Ann"), invite("Bo"), report("Ann", 1, ["lemma"]), report("Bo", 1, ["theorem"])]
 }
