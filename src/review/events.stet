@@ -1,4 +1,5 @@
 // What can happen to a paper, and why a paper may refuse it.
+import time { Date }
 import unicode
 import ./rules { SectionKind }
 
@@ -21,6 +22,9 @@ pub type Event =
   | report(Report)
   | renew(Renewal)
   | resolve(Resolution)
+  | remind(Contact)
+  | reply(Contact)
+  | extend(Extension)
   | decide(Ruling)
   | withdraw
 
@@ -53,6 +57,21 @@ pub data Resolution { referee: Name, objection: Name, version: Int }
 
 // A referee says that what they reported of one version also holds for a later one.
 pub data Renewal { referee: Name, from_version: Int, to_version: Int }
+
+// Someone who can owe the editor something.
+pub type Party = authors | referee(Name)
+
+pub Party is Shown {
+  fn text(self) -> Text {
+    match self {
+      :authors => "the authors"
+      :referee(name) => name
+    }
+  }
+}
+
+pub data Contact { party: Party }
+pub data Extension { party: Party, until: Date }
 
 pub type Decision = accept | revise | reject
 pub data Ruling { decision: Decision }
@@ -99,6 +118,8 @@ pub type Refusal =
   | already_resolved(Name)
   | before_objection(Name)
   | not_objector(Name)
+  | nothing_owed(Party)
+  | not_extension
   | blocked(List<Blocker>)
 
 pub Refusal is Shown {
@@ -124,6 +145,8 @@ pub Refusal is Shown {
       :before_objection(id) => "objection {id} is about a later version"
       :not_objector(name) =>
         "{name} raised this objection and is still a referee, so it's theirs to resolve"
+      :nothing_owed(party) => "nothing is due from {party}"
+      :not_extension => "an extension has to end after the deadline, and not in the past"
       :blocked(blockers) => "that decision isn't open: {blockers.map(each => "{each}").join("; ")}"
     }
   }

@@ -3,8 +3,8 @@ import time { Date }
 import unicode { name_key }
 import ./deadline { Deadline }
 import ./events {
-  Blocker, Decision, Event, Name, Objection, Refusal, Renewal, Report, ReportCount, Resolution,
-  Section, Submission,
+  Blocker, Decision, Event, Extension, Name, Objection, Party, Refusal, Renewal, Report,
+  ReportCount, Resolution, Section, Submission,
 }
 import ./rules { Days, Rules }
 
@@ -90,6 +90,18 @@ pub fn Paper.has_checked(self, referee: Name, version: Int, section: Name) -> Bo
 pub fn Paper.is_closed(self) -> Bool { @stage is :accepted | :rejected | :withdrawn }
 
 pub fn Paper.current(self) -> read Version { @versions[@versions.size - 1] }
+
+// None if they owe nothing.
+pub fn Paper.deadline_of(self, party: Party) -> Deadline? {
+  if @is_closed() { return none }
+  match party {
+    :authors => if @stage is :revising(deadline) { deadline } else { none }
+    :referee(name) => match try @referees.get(name) {
+      :invited(deadline) | :reviewing(deadline) => deadline
+      :reported | :left => none
+    }
+  }
+}
 
 // The required sections of the current version that nobody has checked.
 pub fn Paper.unchecked_sections(self) -> List<Section> {
@@ -184,6 +196,19 @@ pub fn Paper.record(edit self, date: Date, event: Event) {
           and (old self).has_report(resolution.referee, resolution.version)))
   }
 
+  // A deadline and its unanswered reminders stand until its party answers or is let off.
+  claim every party: Party {
+    if (old self).deadline_of(party) is some(was)
+        and not @is_closed()
+        and not lets_off(event, party) {
+      is_reminded = succeeds and event is :remind(contact) and contact.party == party
+      @deadline_of(party) is some(now)
+        and now.due == was.due
+        and now.unanswered
+          == was.unanswered + if is_reminded and date > was.due { [date] } else { [] }
+    }
+  }
+
   // A decision is taken only if it's open, and a paper that meets the rules can be accepted.
   claim if event is :decide(ruling) {
     if succeeds {
@@ -206,11 +231,27 @@ pub fn Paper.record(edit self, date: Date, event: Event) {
     :report(report) => @add_report(date, report)
     :renew(renewal) => @renew(date, renewal)
     :resolve(resolution) => @resolve(date, resolution)
+    :remind(contact) => @change_deadline(contact.party, deadline => deadline.remind(date))
+    :reply(contact) => @change_deadline(contact.party, deadline => deadline.answer(date))
+    :extend(extension) => @extend(date, extension)
     :decide(ruling) => @decide(date, ruling.decision)
     :withdraw => @stage = :withdrawn
   }
 
   @latest_date = date
+}
+
+spec fn lets_off(event: Event, party: Party) -> Bool {
+  match event {
+    :revise(_) => party is :authors
+    :agree(who) | :decline(who) | :release(who) => party == :referee(who.referee)
+    :report(report) => party == :referee(report.referee)
+    :renew(renewal) => party == :referee(renewal.referee)
+    :resolve(resolution) => party == :referee(resolution.referee)
+    :reply(contact) => party == contact.party
+    :extend(extension) => party == extension.party
+    :submit(_) | :invite(_) | :remind(_) | :decide(_) | :withdraw => false
+  }
 }
 
 spec fn is_report_on(event: Event, referee: Name, version: Int) -> Bool {
@@ -385,6 +426,24 @@ fn Paper.resolve(edit self, date: Date, resolution: Resolution) {
   if edit @referees.get(referee) is some(:invited(deadline) | :reviewing(deadline)) {
     deadline.answer(date)
   }
+}
+
+fn Paper.change_deadline(edit self, party: Party, change: fn(edit Deadline)) {
+  match party {
+    :authors => if edit @stage is :revising(deadline) { return change(edit deadline) }
+    :referee(name) => if edit @referees.get(name)
+        is some(:invited(deadline) | :reviewing(deadline)) {
+      return change(edit deadline)
+    }
+  }
+
+  fail Refusal.nothing_owed(party)
+}
+
+fn Paper.extend(edit self, date: Date, extension: Extension) {
+  current = @deadline_of(extension.party) else fail Refusal.nothing_owed(extension.party)
+  if extension.until <= current.due or extension.until < date { fail Refusal.not_extension }
+  @change_deadline(extension.party, deadline => deadline = Deadline(extension.until))
 }
 
 fn Paper.decide(edit self, date: Date, decision: Decision) {

@@ -1,6 +1,6 @@
 import ./samples {
-  agree, clean_review, day, decide, decline, invite, object, paper_after, release, renew, report,
-  resolve, revise,
+  agree, clean_review, day, decide, decline, extend, invite, object, paper_after, release, remind,
+  renew, reply, report, resolve, revise,
 }
 
 test "a referee has 14 days to answer, and then 90 to report" {
@@ -169,4 +169,48 @@ test "a journal can ask for reports before any decision" {
   expect paper.blockers(:reject) == [:too_few_reports(ReportCount { received: 0, needed: 1 })]
   for event in [invite("Ann"), report("Ann", 1, [])] { paper.record(day(1), event) }
   expect paper.blockers(:reject) == [] and paper.blockers(:revise).size == 1
+}
+
+fn Paper.is_escalated(self, party: Party, today: Int) -> Bool {
+  @deadline_of(party) is some(deadline) and deadline.urgency(@rules, day(today)) is :escalated
+}
+
+// Ann and the authors have each ignored two reminders.
+fn neglected_paper() -> Paper {
+  var paper = paper_after([invite("Ann"), agree("Ann"), decide(:revise)])
+  for number in [100, 120] {
+    paper.record(day(number), remind(:referee("Ann")))
+    paper.record(day(number), remind(:authors))
+  }
+
+  paper
+}
+
+test "a reply or an extension ends only its own party's escalation" {
+  var paper = neglected_paper()
+  expect paper.is_escalated(:authors, 200) and paper.is_escalated(:referee("Ann"), 200)
+  paper.record(day(200), each(reply(:authors), extend(:authors, 200)))
+  expect not paper.is_escalated(:authors, 900) and paper.is_escalated(:referee("Ann"), 200)
+}
+
+test "a revision doesn't hide a silent referee" {
+  var paper = neglected_paper()
+  paper.record(day(200), revise(["lemma"]))
+  expect paper.is_escalated(:referee("Ann"), 200)
+  paper.record(day(201), report("Ann", 1, []))
+  expect paper.deadline_of(:referee("Ann")) is some(deadline) and deadline.due == day(91)
+  expect not paper.is_escalated(:referee("Ann"), 900)
+}
+
+test "a reminder or an extension needs something to be owed" {
+  var paper = paper_after([invite("Ann"), report("Ann", 1, [])])
+  party = each(Party.authors, :referee("Ann"), :referee("Bo"))
+  event = each(remind(party), reply(party), extend(party, 50))
+  expect paper.record(day(2), event) fails :nothing_owed(_)
+}
+
+test "an extension can't shorten a deadline, or end in the past" {
+  var paper = paper_after([invite("Ann")])
+  expect paper.record(day(2), extend(:referee("Ann"), 15)) fails :not_extension
+  expect paper.record(day(30), extend(:referee("Ann"), 29)) fails :not_extension
 }
