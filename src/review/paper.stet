@@ -17,12 +17,24 @@ pub type Paper {
   pub readonly stage: Stage = :under_review,
   pub readonly referees: Map<Name, Role> = Map(),
   pub readonly objections: Map<Name, Raised> = Map(),  // By id, for all versions.
+  pub readonly sent_to_authors: List<Raised> = [],  // What was unresolved at the latest decision.
 }
   claim @versions.size > 0
 
   // An accepted paper has no unresolved major objection, and its last version has enough reports
   // and a check of every required section.
   claim if @stage is :accepted { is_sound(@rules, @versions[@versions.size - 1], @objections) }
+
+  // Each objection is about a version and a section that exist.
+  claim every _, raised in @objections { is_located(@versions, raised) }
+  claim every raised in @sent_to_authors { is_located(@versions, raised) }
+
+spec fn is_located(versions: [Version], raised: Raised) -> Bool {
+  1 <= raised.version <= versions.size
+    and if raised.objection.section is some(name) {
+      any section in versions[raised.version - 1].sections { section.name == name }
+    }
+}
 
 spec fn is_sound(rules: Rules, version: Version, objections: Map<Name, Raised>) -> Bool {
   version.reports.size >= rules.reports_to_accept
@@ -109,6 +121,11 @@ pub fn Paper.unchecked_sections(self) -> List<Section> {
     section => @rules.required_kinds.has(section.kind)
       and not @current().reports.any((_, checked) => checked.has(section.name))
   )
+}
+
+// Oldest first.
+pub fn Paper.unresolved_objections(self) -> List<Raised> {
+  @objections.values().filter(raised => not raised.is_resolved)
 }
 
 // Everything that stands in the way of a decision. If there's nothing, the decision is open.
@@ -208,6 +225,9 @@ pub fn Paper.record(edit self, date: Date, event: Event) {
           == was.unanswered + if is_reminded and date > was.due { [date] } else { [] }
     }
   }
+
+  // The authors learn of objections only by a decision.
+  claim event is :decide(_) or @sent_to_authors == old @sent_to_authors
 
   // A decision is taken only if it's open, and a paper that meets the rules can be accepted.
   claim if event is :decide(ruling) {
@@ -361,6 +381,11 @@ fn add_objections(edit raised: Map<Name, Raised>, report: Report) {
   proved require have_free_ids(raised, report.objections)
 
   claim every id, was in old raised { raised.get(id) == was }
+  claim every id, now in raised {
+    (old raised).get(id) == now
+      or (now.version == report.version and report.objections.has(now.objection))
+  }
+
   claim every objection in report.objections {
     raised.get(objection.id)
       == Raised { objection, referee: report.referee, version: report.version }
@@ -454,4 +479,6 @@ fn Paper.decide(edit self, date: Date, decision: Decision) {
     :revise => :revising(deadline_after(date, @rules.revision_days))
     :reject => :rejected
   }
+
+  @sent_to_authors = @unresolved_objections()
 }

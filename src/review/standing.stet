@@ -68,7 +68,7 @@ pub fn Standing.of(paper: Paper, today: Date) -> Standing {
     editor_tasks: waiting_on.filter_map(chasing_task) + review_tasks(paper, waiting_on),
     reports_from: paper.current().reports.keys(),
     sections: sections(paper),
-    objections: paper.objections.values().filter(raised => not raised.is_resolved),
+    objections: paper.unresolved_objections(),
     decisions: Decision.all.map(decision => decision_standing(paper, decision)),
   }
 }

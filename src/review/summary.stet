@@ -1,0 +1,96 @@
+// What the authors see of a paper. Keep text out of these types: a referee can put their name in an
+// objection or its id, and a title or a section's name can have it by chance.
+import time { Date }
+import ./events { Name, Section, Severity }
+import ./paper { Paper, Raised }
+
+pub data Summary {
+  version: Int,
+  received: Date,
+  status: Status,
+  objections: List<Point>,  // Those that were unresolved at the editor's latest decision.
+}
+
+pub type Status = with_editor | with_referees | revision_due(Date) | accepted | rejected | withdrawn
+
+pub data Point {
+  version: Int,
+  section: Int?,  // Its place among that version's sections, from 1. None means the whole paper.
+  severity: Severity,
+}
+
+pub fn Summary.of(paper: Paper) -> Summary {
+  Summary {
+    version: paper.version_count(),
+    received: paper.current().received,
+    status: status(paper),
+    objections: in_paper_order(points(paper)),
+  }
+}
+
+fn status(paper: Paper) -> Status {
+  match paper.stage {
+    :under_review => if is_with_referees(paper) { :with_referees } else { :with_editor }
+    :revising(deadline) => :revision_due(deadline.due)
+    :accepted => :accepted
+    :rejected => :rejected
+    :withdrawn => :withdrawn
+  }
+}
+
+fn is_with_referees(paper: Paper) -> Bool {
+  paper.referees.any((_, role) => role is :invited(_) | :reviewing(_))
+}
+
+// The order in which they were raised would show which objections came from one referee.
+fn in_paper_order(unsorted: [Point]) -> List<Point> {
+  unsorted.sorted_by(each => (each.version, each.section else 0, each.severity is :minor))
+}
+
+fn points(paper: Paper) -> List<Point> {
+  claim result.size == paper.sent_to_authors.size
+  claim every i in 0..result.size { result[i] == point(paper, paper.sent_to_authors[i]) }
+
+  paper.sent_to_authors.map(raised => point(paper, raised))
+}
+
+fn point(paper: Paper, raised: Raised) -> Point {
+  proved require paper.sent_to_authors.has(raised)
+
+  sections = paper.versions[raised.version - 1].sections
+  section = raised.objection.section.map(name => place_of(sections, name))
+  Point { version: raised.version, section, severity: raised.objection.severity }
+}
+
+fn place_of(sections: [Section], name: Name) -> Int {
+  at = sections.find_where(section => section.name == name) else panic("its report was checked")
+  at + 1
+}
+
+// Two papers have the same summary whoever their referees are, however many they have, and whatever
+// words and ids they gave their objections.
+pub proof fn reveals_no_referee(a: Paper, b: Paper) {
+  require a.stage == b.stage
+  require is_with_referees(a) == is_with_referees(b)
+  require a.versions.size == b.versions.size,
+    every i in 0..a.versions.size {
+      a.versions[i].received == b.versions[i].received
+        and a.versions[i].sections == b.versions[i].sections
+    }
+
+  require a.sent_to_authors.size == b.sent_to_authors.size,
+    every i in 0..a.sent_to_authors.size {
+      a.sent_to_authors[i].version == b.sent_to_authors[i].version
+        and a.sent_to_authors[i].objection.section == b.sent_to_authors[i].objection.section
+        and a.sent_to_authors[i].objection.severity == b.sent_to_authors[i].objection.severity
+    }
+
+  claim Summary.of(a) == Summary.of(b)
+
+  prove every i in 0..a.sent_to_authors.size {
+    point(a, a.sent_to_authors[i]) == point(b, b.sent_to_authors[i])
+  }
+
+  prove every i in 0..a.sent_to_authors.size { points(a)[i] == points(b)[i] }
+  prove points(a) == points(b)
+}
