@@ -1,4 +1,5 @@
 // What can happen to a paper, and why a paper may refuse it.
+import json { Json }
 import time { Date }
 import unicode
 import ./rules { SectionKind }
@@ -27,6 +28,8 @@ pub type Event =
   | extend(Extension)
   | decide(Ruling)
   | withdraw
+
+pub Event is Json { tag = :member("event") }
 
 pub type Authors = List<Name> where it.size > 0, "must have at least one name"
 pub type Sections = List<Section> where it.size > 0, "must have at least one section"
@@ -60,6 +63,8 @@ pub data Renewal { referee: Name, from_version: Int, to_version: Int }
 
 // Someone who can owe the editor something.
 pub type Party = authors | referee(Name)
+
+pub Party is Json
 
 pub Party is Shown {
   fn text(self) -> Text {
@@ -99,6 +104,7 @@ pub Blocker is Shown {
 }
 
 pub type Refusal =
+  | not_submitted
   | already_submitted
   | out_of_order
   | closed
@@ -125,6 +131,7 @@ pub type Refusal =
 pub Refusal is Shown {
   fn text(self) -> Text {
     match self {
+      :not_submitted => "the paper hasn't been submitted"
       :already_submitted => "the paper was already submitted"
       :out_of_order => "the date is before the paper's latest event"
       :closed => "the paper's review has ended"

@@ -1,0 +1,76 @@
+// All of a journal's papers, by id. Use `record` for each event as it happens, or `replay` for a
+// saved history.
+import format
+import json { Json }
+import time { Date }
+import ./events { Event, Name, Refusal }
+import ./paper { Paper }
+import ./rules { Rules }
+
+pub type Journal { rules: Rules, pub readonly papers: Map<Name, Paper> = Map() }
+
+pub fn Journal.new(take rules: Rules) -> Journal { Journal { rules } }
+
+// Each paper's events have to come in order of date, but different papers' needn't.
+pub fn Journal.record(edit self, id: Name, date: Date, event: Event) {
+  claim if fails { identical(self, old self) }
+  claim every other: Name {
+    other == id or identical(@papers.get(other), (old @papers).get(other))
+  }
+
+  if edit @papers.get(id) is some(paper) { return paper.record(date, event) }
+  :submit(submission) = event else fail Refusal.not_submitted
+  @papers[id] = Paper(@rules, date, submission)
+}
+
+// One line of a history.
+pub data Entry { date: Date, paper: Name, event: format.Flat<Event> }
+pub Entry is Json
+
+pub data Replay {
+  journal: Journal,
+  later_events: Int,  // How many were left out, because they're dated after the day asked for.
+}
+
+// The reason may name a referee, so it isn't for the authors.
+pub data BadLine { line_number: Int, reason: Reason }
+pub type Reason = malformed(json.Error) | refused(Refusal)
+
+pub BadLine is Shown {
+  fn text(self) -> Text {
+    match @reason {
+      :malformed(error) => "line {@line_number}: {error}"
+      :refused(refusal) => "line {@line_number}: {refusal}"
+    }
+  }
+}
+
+// Returns the journal as it stood at the end of `day`, from a history with an Entry on each line.
+// Later events are checked too, or one with a mistyped year would just drop out.
+pub fn replay(rules: Rules, history: [u8], day: Date) -> Replay {
+  whole = replay_until(rules, history, Date { year: 9999, month: 12, day: 31 })
+  if whole.journal.papers.all((_, paper) => paper.latest_date <= day) { return whole }
+  replay_until(rules, history, day)
+}
+
+fn replay_until(rules: Rules, history: [u8], day: Date) -> Replay {
+  var journal = Journal(rules), later_events = 0, line_number = 0
+  for line in history.split('\n') {
+    line_number += 1
+    if line.trim().is_empty() { continue }
+    entry = json.decode_strict<Entry>(line) catch error {
+      fail BadLine { line_number, reason: :malformed(error) }
+    }
+
+    if entry.date > day {
+      later_events += 1
+      continue
+    }
+
+    journal.record(entry.paper, entry.date, entry.event.value) catch refusal {
+      fail BadLine { line_number, reason: :refused(refusal) }
+    }
+  }
+
+  Replay { journal, later_events }
+}

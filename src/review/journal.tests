@@ -1,0 +1,69 @@
+import ./samples { day }
+
+const history = [
+  `{"date":"2020-01-05","paper":"A","event":"submit","title":"On gaps","authors":["Zoë"],"sections":[{"name":"lemma","kind":"proof"}]}`,
+  `{"date":"2020-01-09","paper":"A","event":"invite","referee":"Ann"}`,
+  "",
+  `{"date":"2020-01-01","paper":"B","event":"submit","title":"On sums","authors":["Ann"],"sections":[{"name":"all","kind":"proof"}]}`,
+  `{"date":"2020-01-30","paper":"A","event":"remind","party":{"referee":"Ann"}}`,
+  `{"date":"2020-02-01","paper":"A","event":"report","referee":"Ann","version":1,"objections":[{"id":"gap","severity":"major","text":"Why?"}]}`,
+  `{"date":"2020-02-01","paper":"B","event":"withdraw"}`,
+].join("\n")
+
+fn replay_text(text: Str, number: Int) -> Replay { replay(samples.rules(), text, day(number)) }
+
+test "a history is replayed for each of its papers" {
+  replayed = replay_text(each(history, history.replace("\n", "\r\n") + "\r\n"), 31)
+  papers = replayed.journal.papers
+  expect replayed.later_events == 0 and papers.keys() == ["A", "B"]
+  expect papers["A"].objections.keys() == ["gap"] and papers["B"].is_closed()
+}
+
+test "an earlier day leaves out what came later, and says how much" {
+  replayed = replay_text(history, 3)
+  expect replayed.later_events == 5 and replayed.journal.papers.keys() == ["B"]
+  expect not replayed.journal.papers["B"].is_closed()
+}
+
+test "an empty history has no papers" { expect replay_text("", 0).journal.papers.is_empty() }
+
+test "a mistyped year is found, though it's after the day asked for" {
+  expect replay_text(history.replace("2020-01-30", "2200-01-30"), 31) fails BadLine {
+    line_number: 6,
+    reason: :refused(:out_of_order),
+  }
+}
+
+test "a paper has to be submitted first" {
+  expect replay_text(
+    history.replace(`"B","event":"withdraw"`, `"C","event":"withdraw"`),
+    31,
+  ) fails BadLine { line_number: 7, reason: :refused(:not_submitted) }
+}
+
+test "a malformed line is refused, so that no objection is lost" {
+  (good, bad) = each(
+    (`"objections"`, `"objection"`),
+    (`"major"`, `"Major"`),
+    (`"severity":"major",`, ""),
+    (`"id":"gap"`, `"id":""`),
+    (`"id":"gap"`, `"id":"gap "`),
+    (`"id":"gap"`, `"id":"g\nap"`),
+    (`"Why?"}]}`, `"Why?"}],"objections":[]}`),
+    (`"Why?"}]}`, `"Why`),
+    (`"2020-02-01","paper":"A"`, `"2020-02-30","paper":"A"`),
+  )
+  expect replay_text(history.replace(good, bad), 31) fails BadLine {
+    line_number: 6,
+    reason: :malformed(_),
+  }
+}
+
+test "a damaged history is replayed or refused, without a panic" (position: u16, new_byte: u8?) {
+  var damaged = copy history.bytes
+  at = Int(position) % damaged.size
+  if new_byte is some(byte) { damaged[at] = byte } else { damaged.truncate(at) }
+  _ = replay(samples.rules(), damaged, day(31)) catch bad {
+    expect bad.line_number > damaged[..at].count(byte => byte == '\n')
+  }
+}
