@@ -1,0 +1,82 @@
+// Words a paper's standing for the editor to read.
+import printf
+import ./review/events { Name }
+import ./review/paper { Raised }
+import ./review/standing { Debt, DecisionStanding, Phase, SectionStanding, Standing, Task, Wait }
+
+pub fn render(id: Name, standing: Standing) -> Text {
+  heading = "{id}: {standing.title}\nVersion {standing.version}, {phase_text(standing.phase)}\n"
+  if standing.phase is :accepted | :rejected | :withdrawn { return heading }
+  heading
+    + block("Waiting on", standing.waiting_on.map(wait_line) + standing.editor_tasks.map(task_line))
+    + block("Reports on this version", standing.reports_from.map(name => "{name}"))
+    + block("Sections", standing.sections.map(section_line))
+    + block("Unresolved objections", standing.objections.map(objection_line))
+    + block("Decisions", standing.decisions.flat_map(decision_lines))
+}
+
+fn block(title: Str, lines: [Text]) -> Text {
+  if lines.is_empty() { return "{title}: none\n" }
+  "{title}:\n" + lines.map(line => "  {line}\n").join("")
+}
+
+table phase_text(phase: Phase) -> Str {
+  :under_review => "under review"
+  :revising     => "being revised"
+  :accepted     => "accepted"
+  :rejected     => "rejected"
+  :withdrawn    => "withdrawn"
+}
+
+table debt_text(debt: Debt) -> Str {
+  :answer            => "an answer to the invitation"
+  :report            => "a report"
+  :report_or_renewal => "a new report or a renewal"
+  :revision          => "a revision"
+}
+
+fn wait_line(wait: Wait) -> Text {
+  var line = "{wait.party}, for {debt_text(wait.owes)}, due {wait.due}"
+  if wait.urgency is not :on_time { line += ", late" }
+  if wait.unanswered_reminders > 0 {
+    line += ", {wait.unanswered_reminders.with_noun("reminder", "reminders")} unanswered"
+  }
+
+  line
+}
+
+fn task_line(task: Task) -> Text {
+  "the editor, to " + match task {
+    :remind(party) => "remind {party}"
+    :escalate(party) => "act on the silence of {party} (ESCALATED)"
+    :invite_referees(count) => "invite {count.with_noun("more referee", "more referees")}"
+    :find_checker => "find someone for the unchecked sections"
+    :decide => "decide"
+  }
+}
+
+fn section_line(section: SectionStanding) -> Text {
+  state = if not section.checked_by.is_empty() {
+    "checked by {section.checked_by.join("; ")}"
+  } else if section.is_required {
+    "UNCHECKED"
+  } else {
+    "no check needed"
+  }
+
+  "{section.name} ({section.kind.name}): {state}"
+}
+
+fn objection_line(raised: Raised) -> Text {
+  objection = raised.objection
+  place = "{objection.section else "the whole"} of version {raised.version}"
+
+  // A referee's words mustn't pass for other lines, or control the terminal.
+  words = printf.replace_control_chars(objection.text.words().list().join(" "))
+  "{objection.id} ({objection.severity.name}), by {raised.referee}, on {place}: {words}"
+}
+
+fn decision_lines(standing: DecisionStanding) -> List<Text> {
+  ["{standing.decision.name}: {if standing.is_open { "open" } else { "blocked" }}"]
+    + standing.blockers.map(blocker => "  {blocker}")
+}
