@@ -3,12 +3,14 @@ import cli
 import io
 import system
 import time { Date }
+import ./author_text
 import ./editor_text
 import ./review/events { Name }
 import ./review/journal { Journal, replay }
 import ./review/paper { Paper }
 import ./review/rules { Rules }
 import ./review/standing { Standing }
+import ./review/summary { Summary }
 
 // Replays a journal's history, and says where its papers stand.
 data Options {
@@ -18,6 +20,7 @@ data Options {
 
 type Command =
   | editor(rules: cli.File, history: cli.File, paper: Name?)  // show one paper, or all, in full
+  | author(rules: cli.File, history: cli.File, paper: Name)   // show what its authors may see
 
 Options is cli.Cli { on as "--on DATE", command as "COMMAND" }
 
@@ -55,10 +58,22 @@ fn editor_view(rules: Rules, history_file: cli.File, only: Name?, day: Date) -> 
     .join("\n")
 }
 
+// This may go straight to the authors, errors included. So it says nothing of later events, or of
+// what's wrong with a line.
+fn author_view(rules: Rules, history_file: cli.File, id: Name, day: Date) -> Text {
+  history = read(history_file)
+  replayed = replay(rules, history, day) catch _ {
+    fail Failure { exit_code: 1, message: "the history has a mistake, which the editor can see" }
+  }
+
+  author_text.render(Summary.of(find_paper(replayed.journal, id, day)))
+}
+
 fn run(options: Options) {
   day = options.on else time.date(Clock.now())
   output = match options.command {
     :editor(rules, history, id) => editor_view(read_rules(rules), history, id, day)
+    :author(rules, history, id) => author_view(read_rules(rules), history, id, day)
   }
 
   io.with_stdout(add => add(output)) catch e {

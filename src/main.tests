@@ -1,4 +1,5 @@
 // These tests run the real main on a simulated machine, with the demo's files.
+import json
 import server/scenarios { CommandResult, run_command, write_file }
 
 const demo_rules: Str = embed "../demo/rules.json"
@@ -89,5 +90,49 @@ test "each other mistake has its exit code" with scenarios {
     expect run_command("editor rules x")
       == CommandResult { exit_code: 2, stderr: "standing: \"x\": no such file or folder\n" }
     expect run_command("editor rules history --on 2026-02-30").exit_code == 2
+  })
+}
+
+test "the authors see their deadline, and where the objections are" with scenarios {
+  expected = """
+    Version 1, received 2024-02-05
+    The editor has asked for a revision, due 2025-02-28.
+    Objections at the latest decision:
+      minor, on the whole of version 1
+      major, on section 2 of version 1
+
+    """
+  with_demo(() => {
+    expect run_command("author rules history M-17 --on 2025-01-01")
+      == CommandResult { stdout: expected }
+  })
+}
+
+test "on no day does the authors' summary depend on a referee's name" with scenarios {
+  names = ["Ann", "Okafor", "okafor", "Bo", "Lindqvist", "Cy", "Novak", "Dee", "Haddad"]
+  var renamed = demo_history.replace("Short gaps", "Okafor's gaps").replace("Sieve", "Lindqvist's")
+  with_demo(() => {
+    write_file("named", renamed)
+    for name in names { renamed = renamed.replace(name, "{name}x") }
+    write_file("renamed", renamed)
+    for line in demo_history.lines() {
+      date = json.parse(line).at("date").text()
+      shown = run_command("author rules named M-17 --on {date}")
+      expect shown.exit_code == 0
+        and not names.any(name => (shown.stdout + shown.stderr).contains(name))
+      expect shown == run_command("author rules renamed M-17 --on {date}")
+    }
+  })
+}
+
+test "a mistake in the history doesn't name a referee to the authors" with scenarios {
+  stray = `{"date":"2024-03-02","paper":"M-17","event":"agree","referee":"Cy Novak"}`
+  with_demo(() => {
+    write_file("history", demo_history.lines()[..7].join("\n") + "\n" + stray)
+    expect run_command("editor rules history").stderr.contains("Cy Novak")
+    expect run_command("author rules history M-17") == CommandResult {
+      exit_code: 1,
+      stderr: "standing: the history has a mistake, which the editor can see\n",
+    }
   })
 }

@@ -1,0 +1,26 @@
+// Words a paper's summary for its authors. It's given nothing else, so it has no name to reveal.
+import ./review/summary { Point, Status, Summary }
+
+pub fn render(summary: Summary) -> Text {
+  var text =
+    "Version {summary.version}, received {summary.received}\n{status_line(summary.status)}\n"
+  if not summary.objections.is_empty() { text += "Objections at the latest decision:\n" }
+  for point in summary.objections { text += "  {point_line(point)}\n" }
+  text
+}
+
+fn status_line(status: Status) -> Text {
+  match status {
+    :with_editor => "The paper is with the editor."
+    :with_referees => "The paper is out for review."
+    :revision_due(date) => "The editor has asked for a revision, due {date}."
+    :accepted => "The paper was accepted."
+    :rejected => "The paper was rejected."
+    :withdrawn => "The paper was withdrawn."
+  }
+}
+
+fn point_line(point: Point) -> Text {
+  place = if point.section is some(number) { "section {number}" } else { "the whole" }
+  "{point.severity.name}, on {place} of version {point.version}"
+}
