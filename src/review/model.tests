@@ -247,7 +247,7 @@ fn compare(steps: [Step]) {
 }
 
 // Random steps seldom get far alone, so they follow one of these openings.
-type Opening = fresh | invited | sound | contested | revised | neglected
+type Opening = fresh | invited | sound | contested | revised | neglected | crossed
 
 fn Opening.steps(self) -> List<Step> {
   invited: List<Step> = [:invite(:ann), :invite(:bo), :invite(:cy)]
@@ -259,6 +259,7 @@ fn Opening.steps(self) -> List<Step> {
     :sound => sound
     :contested => contested
     :revised => contested + [:revise(:both), :renew(:bo, 1, 0)]
+    :crossed => sound + [:agree(:cy), :revise(:both), :wait(100), :remind(:cy), :remind(:ann)]
     :neglected => invited + [:decide(:revise), :wait(70), :remind(none), :remind(:cy), :remind(:cy)]
   }
 }
