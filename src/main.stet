@@ -1,4 +1,7 @@
 // The command that drives the library in src/review. Only this file reads, prints or asks the time.
+
+must only panic explicitly
+
 import cli
 import io
 import system

@@ -66,6 +66,13 @@ pub type Role =
   | left      // They declined, or were released.
 
 pub fn Paper.new(take rules: Rules, date: Date, submission: Submission) -> Paper {
+  claim if succeeds {
+    result.rules == old rules
+      and result.versions.size == 1
+      and result.current().sections == submission.sections
+      and result.current().reports.is_empty()
+  }
+
   Paper {
     rules,
     title: submission.title,
@@ -170,6 +177,18 @@ pub spec fn Paper.is_open(self, decision: Decision) -> Bool {
 pub fn Paper.record(edit self, date: Date, event: Event) {
   claim if fails { identical(self, old self) }
   claim if (old self).is_closed() { fails }
+
+  // What has to be checked is what the journal and the authors said.
+  claim @rules == old @rules
+  claim every i, was in old @versions {
+    @versions.get(i) is some(now) and now.sections == was.sections
+  }
+
+  claim if succeeds and event is :revise(revision) {
+    @versions.size == old @versions.size + 1 and @current().sections == revision.sections
+  } else {
+    @versions.size == old @versions.size
+  }
 
   // A report counts toward the version that its referee saw or renewed it for, and no other.
   claim every referee: Name, version: Int {
@@ -411,7 +430,7 @@ fn Paper.renew(edit self, date: Date, renewal: Renewal) {
 
 // A long report may come in parts, so this adds to what the referee has already checked.
 fn Paper.credit(edit self, date: Date, referee: Name, version: Int, checked: [Name]) {
-  proved require not @is_closed()
+  proved require not @is_closed() and 1 <= version <= @versions.size
 
   @referees[referee] = @role_after_report(date, referee, version)
   @versions[version - 1].reports.get_or_insert(referee, Set()).extend(checked)
