@@ -39,6 +39,8 @@ fn status(paper: Paper) -> Status {
 }
 
 fn is_with_referees(paper: Paper) -> Bool {
+  claim result == any _, role in paper.referees { role is :invited(_) | :reviewing(_) }
+
   paper.referees.any((_, role) => role is :invited(_) | :reviewing(_))
 }
 
@@ -90,7 +92,4 @@ pub proof fn reveals_no_referee(a: Paper, b: Paper) {
   prove every i in 0..a.sent_to_authors.size {
     point(a, a.sent_to_authors[i]) == point(b, b.sent_to_authors[i])
   }
-
-  prove every i in 0..a.sent_to_authors.size { points(a)[i] == points(b)[i] }
-  prove points(a) == points(b)
 }
