@@ -13,5 +13,22 @@
 3. An objection never goes away until a referee resolves it, however often the paper is revised.
 4. An author summary never contains a referee's name.
 5. A paper that's still open is always waiting on someone.
-6. Reminders that go unanswered are escalated, and only an answer, an extension or a release ends that.
+6. Reminders that go unanswered are escalated, and while the paper is open only an answer, an extension or a release ends that.
 7. An event that's refused changes nothing.
+
+## Other rules
+- One bad line refuses the whole history, even if it's about another paper or a later day. Unknown fields are mistakes. The editor is told the line and the reason, and the authors only that there's a mistake.
+- The editor is told how many events were left out for being after the day asked for.
+- One set of rules covers the whole history, so tightening them can make an old decision a mistake.
+- Names and ids are matched exactly. An invitation is refused if it names an author, or respells one of the paper's referees, ignoring case and how accents are encoded. Other spellings, such as initials, count as other people.
+- A paper's title and authors are those of its submission. Each version's sections and their kinds are taken as the journal gives them.
+- Authors may revise without being asked. While a requested revision is awaited, the only open decision is rejection.
+- After a revision, each referee who had reported owes a new report or a renewal, with a new deadline. One who already owed something keeps their deadline and reminders, as they do when a revision is requested.
+- A referee may report without agreeing first, may decline after agreeing, and may report in parts, which add up. Any report on the current version settles what they owe.
+- A report on an earlier version, a resolution or a reply clears its sender's reminders, and doesn't move their deadline. But an invited referee who reports has agreed, and gets the time for a report.
+- A referee who has declined or been released can't report or renew until they're invited again. Their reports and objections stand, and they may still resolve their own.
+- An objection stays when its section is dropped, and a late one about an earlier version blocks the current one too. It can't be resolved on a version before its own.
+- The editor is asked to send a reminder the day after a deadline, and again when `reminder_days` have passed since the last reminder or reply.
+- The editor is asked to decide when acceptance is open, or when enough referees have reported and nobody owes anything.
+- The authors' list of objections changes only with a decision, and is in the order of the paper. They can see whether any referee still owes something, but not who or how many.
+- For a closed paper, the editor's command prints only its title, its version and the outcome.
