@@ -5,6 +5,22 @@ import ./review/paper { Raised }
 import ./review/standing { Debt, DecisionStanding, Phase, SectionStanding, Standing, Task, Wait }
 
 pub fn render(id: Name, standing: Standing) -> Text {
+  // A closed paper is printed with its own outcome, and an open one with no outcome.
+  spec start = "{id}: {standing.title}\nVersion {standing.version}, "
+
+  claim match standing.phase {
+    :under_review => result.starts_with("{start}under review\n")
+    :revising => result.starts_with("{start}being revised\n")
+    :accepted => result == "{start}accepted\n"
+    :rejected => result == "{start}rejected\n"
+    :withdrawn => result == "{start}withdrawn\n"
+  }
+
+  // An open paper's text ends with its decisions.
+  claim if standing.phase is :under_review | :revising {
+    result.ends_with("Decisions:\n" + standing.decisions.flat_map(printed_decision))
+  }
+
   heading = "{id}: {standing.title}\nVersion {standing.version}, {phase_text(standing.phase)}\n"
   if standing.phase is :accepted | :rejected | :withdrawn { return heading }
   heading
@@ -12,7 +28,13 @@ pub fn render(id: Name, standing: Standing) -> Text {
     + block("Reports on this version", standing.reports_from.map(name => "{name}"))
     + block("Sections", standing.sections.map(section_line))
     + block("Unresolved objections", standing.objections.map(objection_line))
-    + block("Decisions", standing.decisions.flat_map(decision_lines))
+    + decisions_block(standing.decisions)
+}
+
+spec fn printed_decision(standing: DecisionStanding) -> [u8] {
+  name = standing.decision.name
+  verdict = if standing.is_open { "  {name}: open\n" } else { "  {name}: blocked\n" }
+  verdict + standing.blockers.flat_map(blocker => "    {blocker}\n".bytes)
 }
 
 fn block(title: Str, lines: [Text]) -> Text {
@@ -76,7 +98,18 @@ fn objection_line(raised: Raised) -> Text {
   "{objection.id} ({objection.severity.name}), by {raised.referee}, on {place}: {words}"
 }
 
-fn decision_lines(standing: DecisionStanding) -> List<Text> {
-  ["{standing.decision.name}: {if standing.is_open { "open" } else { "blocked" }}"]
-    + standing.blockers.map(blocker => "  {blocker}")
+fn decisions_block(decisions: [DecisionStanding]) -> Text {
+  claim result == "Decisions:\n" + decisions.flat_map(printed_decision)
+
+  var text = "Decisions:\n"
+  for each in decisions { text += decision_text(each) }
+  text
+}
+
+fn decision_text(standing: DecisionStanding) -> Text {
+  claim result == printed_decision(standing)
+
+  var text = "  {standing.decision.name}: {if standing.is_open { "open" } else { "blocked" }}\n"
+  for blocker in standing.blockers { text += "    {blocker}\n" }
+  text
 }
