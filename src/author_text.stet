@@ -2,6 +2,19 @@
 import ./review/summary { Point, Status, Summary }
 
 pub fn render(summary: Summary) -> Text {
+  // The authors are told their own paper's version, date and outcome.
+  spec start = "Version {summary.version}, received {summary.received}\n"
+
+  claim match summary.status {
+    :accepted => result.starts_with("{start}The paper was accepted.\n")
+    :rejected => result.starts_with("{start}The paper was rejected.\n")
+    :withdrawn => result.starts_with("{start}The paper was withdrawn.\n")
+    :revision_due(due) =>
+      result.starts_with("{start}The editor has asked for a revision, due {due}.\n")
+    :with_referees => result.starts_with("{start}The paper is out for review.\n")
+    :with_editor => result.starts_with("{start}The paper is with the editor.\n")
+  }
+
   var text =
     "Version {summary.version}, received {summary.received}\n{status_line(summary.status)}\n"
   if not summary.objections.is_empty() { text += "Objections at the latest decision:\n" }

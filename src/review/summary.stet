@@ -20,6 +20,21 @@ pub data Point {
 }
 
 pub fn Summary.of(paper: Paper) -> Summary {
+  claim result.version == paper.versions.size
+  claim result.received == paper.versions[result.version - 1].received
+  claim match result.status {
+    :with_editor => paper.stage is :under_review and not is_with_referees(paper)
+    :with_referees => paper.stage is :under_review and is_with_referees(paper)
+    :revision_due(due) => paper.stage is :revising(deadline) and deadline.due == due
+    :accepted => paper.stage is :accepted
+    :rejected => paper.stage is :rejected
+    :withdrawn => paper.stage is :withdrawn
+  }
+
+  // Each objection that was sent is listed once, in the order of the paper.
+  claim is_permutation(result.objections, points(paper))
+  claim is_in_paper_order(result.objections)
+
   Summary {
     version: paper.version_count(),
     received: paper.current().received,
@@ -44,6 +59,21 @@ fn is_with_referees(paper: Paper) -> Bool {
   paper.referees.any((_, role) => role is :invited(_) | :reviewing(_))
 }
 
+// By version, then by section with the whole paper first, and then major before minor.
+spec fn is_in_paper_order(listed: [Point]) -> Bool {
+  every i in 1..listed.size {
+    a = listed[i - 1]
+    b = listed[i]
+    if a.version != b.version {
+      a.version < b.version
+    } else if (a.section else 0) != (b.section else 0) {
+      (a.section else 0) < (b.section else 0)
+    } else {
+      a.severity is :major or b.severity is :minor
+    }
+  }
+}
+
 // The order in which they were raised would show which objections came from one referee.
 fn in_paper_order(unsorted: [Point]) -> List<Point> {
   unsorted.sorted_by(each => (each.version, each.section else 0, each.severity is :minor))
@@ -58,6 +88,15 @@ fn points(paper: Paper) -> List<Point> {
 
 fn point(paper: Paper, raised: Raised) -> Point {
   proved require paper.sent_to_authors.has(raised)
+
+  claim result.version == raised.version and result.severity == raised.objection.severity
+  claim if raised.objection.section is some(name) {
+    result.section is some(place)
+      and paper.versions[raised.version - 1].sections.get(place - 1) is some(named)
+      and named.name == name
+  } else {
+    result.section is none
+  }
 
   sections = paper.versions[raised.version - 1].sections
   section = raised.objection.section.map(name => place_of(sections, name))

@@ -37,3 +37,30 @@ test "the objections are in the paper's order, and not the referees'" {
   expect summary.objections.map(each => (each.section else 0, each.severity))
     == [(0, :minor), (2, :major), (2, :minor)]
 }
+
+test "the date received is that of the current version" {
+  var paper = paper_after([])
+  for version, number in [0, 30, 75] {
+    if version > 0 { paper.record(day(number), revise(["lemma"])) }
+    paper.record(day(number + 5), decide(:revise))
+    expect Summary.of(paper).version == version + 1 and Summary.of(paper).received == day(number)
+  }
+}
+
+test "an objection is listed under its own version, at its place in that version" {
+  summary = summary_after([
+    invite("Ann"),
+    revise(["theorem", "lemma"]),
+    revise(["lemma"]),
+    object("Ann", 3, "third", :major),
+    object("Ann", 1, "first", :minor),
+    object("Ann", 2, "second", :major),
+    revise(["theorem"]),
+    decide(:revise),
+  ])
+  expect summary.objections == [
+    Point { version: 1, section: 2, severity: :minor },
+    Point { version: 2, section: 3, severity: :major },
+    Point { version: 3, section: 2, severity: :major },
+  ]
+}
