@@ -73,6 +73,16 @@ pub fn Paper.new(take rules: Rules, date: Date, submission: Submission) -> Paper
       and result.current().reports.is_empty()
   }
 
+  // A review starts with nothing done.
+  claim if succeeds {
+    result.stage is :under_review
+      and result.current().received == date
+      and result.latest_date == date
+      and result.referees.is_empty()
+      and result.objections.is_empty()
+      and result.sent_to_authors.is_empty()
+  }
+
   Paper {
     rules,
     title: submission.title,
@@ -139,6 +149,21 @@ pub fn Paper.unresolved_objections(self) -> List<Raised> {
 pub fn Paper.blockers(self, decision: Decision) -> List<Blocker> {
   claim result.is_empty() == @is_open(decision)
 
+  // The sections and objections that it names are exactly those that stand in the way.
+  spec is_acceptance = decision is :accept and not @is_closed()
+
+  claim every name: Name {
+    result.has(:unchecked_section(name)) == (is_acceptance and @needs_check(name))
+  }
+
+  claim every id: Name {
+    result.has(:major_objection(id))
+      == (is_acceptance
+        and @objections.get(id) is some(raised)
+        and raised.objection.severity is :major
+        and not raised.is_resolved)
+  }
+
   if @is_closed() { return [:closed] }
   var blockers = List<Blocker>()
   if @stage is :revising(_) and decision is not :reject { blockers.push(:awaiting_revision) }
@@ -154,6 +179,13 @@ pub fn Paper.blockers(self, decision: Decision) -> List<Blocker> {
   }
 
   blockers
+}
+
+spec fn Paper.needs_check(self, name: Name) -> Bool {
+  version = @versions[@versions.size - 1]
+  (any section in version.sections {
+    section.name == name and @rules.required_kinds.has(section.kind)
+  }) and every _, checked in version.reports { not checked.has(name) }
 }
 
 fn reports_for(rules: Rules, decision: Decision) -> Int {
@@ -177,15 +209,28 @@ pub spec fn Paper.is_open(self, decision: Decision) -> Bool {
 pub fn Paper.record(edit self, date: Date, event: Event) {
   claim if fails { identical(self, old self) }
   claim if (old self).is_closed() { fails }
+  claim if succeeds { old @latest_date <= date and @latest_date == date }
+
+  // A paper is accepted, rejected or withdrawn only by the event that says so.
+  claim if succeeds {
+    (@stage is :accepted) == is_decision(event, :accept)
+      and (@stage is :rejected) == is_decision(event, :reject)
+      and (@stage is :withdrawn) == (event is :withdraw)
+      and (@stage is :revising(_))
+        == (is_decision(event, :revise)
+          or (old @stage is :revising(_) and not @is_closed() and event is not :revise(_)))
+  }
 
   // What has to be checked is what the journal and the authors said.
   claim @rules == old @rules
   claim every i, was in old @versions {
-    @versions.get(i) is some(now) and now.sections == was.sections
+    @versions.get(i) is some(now) and now.sections == was.sections and now.received == was.received
   }
 
   claim if succeeds and event is :revise(revision) {
-    @versions.size == old @versions.size + 1 and @current().sections == revision.sections
+    @versions.size == old @versions.size + 1
+      and @current().sections == revision.sections
+      and @current().received == date
   } else {
     @versions.size == old @versions.size
   }
@@ -245,8 +290,11 @@ pub fn Paper.record(edit self, date: Date, event: Event) {
     }
   }
 
-  // The authors learn of objections only by a decision.
+  // The authors learn of objections only by a decision, and then of all that are unresolved.
   claim event is :decide(_) or @sent_to_authors == old @sent_to_authors
+  claim if succeeds and event is :decide(_) {
+    @sent_to_authors == @objections.values().filter(raised => not raised.is_resolved)
+  }
 
   // A decision is taken only if it's open, and a paper that meets the rules can be accepted.
   claim if event is :decide(ruling) {
@@ -278,6 +326,10 @@ pub fn Paper.record(edit self, date: Date, event: Event) {
   }
 
   @latest_date = date
+}
+
+pub spec fn is_decision(event: Event, decision: Decision) -> Bool {
+  event is :decide(ruling) and ruling.decision == decision
 }
 
 spec fn lets_off(event: Event, party: Party) -> Bool {

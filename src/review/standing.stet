@@ -44,12 +44,56 @@ pub fn Standing.of(paper: Paper, today: Date) -> Standing {
   // An open paper is always waiting on someone, and a closed one never is.
   claim paper.is_closed() == (result.waiting_on.is_empty() and result.editor_tasks.is_empty())
 
+  claim result.version == paper.versions.size
+  claim match result.phase {
+    :under_review => paper.stage is :under_review
+    :revising => paper.stage is :revising(_)
+    :accepted => paper.stage is :accepted
+    :rejected => paper.stage is :rejected
+    :withdrawn => paper.stage is :withdrawn
+  }
+
+  // Each section of the current version is listed, as required if the journal requires its kind,
+  // and with just the referees who checked it in this version.
+  claim result.sections.size == paper.current().sections.size
+  claim every i, section in paper.current().sections {
+    shown = result.sections[i]
+    shown.name == section.name
+      and shown.kind == section.kind
+      and shown.is_required == paper.rules.required_kinds.has(section.kind)
+      and every referee: Name {
+        shown.checked_by.has(referee) == paper.has_checked(referee, result.version, section.name)
+      }
+  }
+
+  claim every referee: Name {
+    result.reports_from.has(referee) == paper.has_report(referee, result.version)
+  }
+
   // The editor is told of each decision, and truly.
   claim result.decisions.map(each => each.decision) == [:accept, :revise, :reject]
   claim every each in result.decisions { each.is_open == paper.is_open(each.decision) }
+  claim every each in result.decisions { each.blockers == paper.blockers(each.decision) }
 
   // The editor sees every unresolved objection.
   claim every _, raised in paper.objections { raised.is_resolved or result.objections.has(raised) }
+  claim every raised in result.objections {
+    not raised.is_resolved and paper.objections.values().has(raised)
+  }
+
+  // It's waiting on everyone who has a deadline, and on nobody else.
+  claim every party: Party {
+    if paper.deadline_of(party) is not none {
+      any wait in result.waiting_on { wait.party == party }
+    }
+  }
+
+  claim every wait in result.waiting_on {
+    paper.deadline_of(wait.party) is some(deadline)
+      and wait.due == deadline.due
+      and wait.unanswered_reminders == deadline.unanswered.size
+      and wait.urgency == deadline.urgency(paper.rules, today)
+  }
 
   // The editor is told of everyone who's escalated.
   claim every party: Party {
