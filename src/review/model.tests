@@ -1,10 +1,11 @@
 // Compares the library with a slow model, which keeps only a list of what happened and searches it
-// for each answer. The model follows SPEC.md, README.md and samples.rules(), and calls no rule of
-// the library's.
+// for each answer. The model follows SPEC.md, README.md and NOTES.md, and calls no rule of the
+// library's.
 import time
 import ./deadline { Urgency }
-import ./events { Decision, Event, Name, Objection, Party, Severity }
+import ./events { Decision, Event, Name, Objection, Party, Revision, Section, Severity, Submission }
 import ./paper { Paper }
+import ./rules { Rules, SectionKind }
 import ./samples { day }
 import ./standing { Standing }
 
@@ -14,15 +15,31 @@ type Id = gap | typo
 type Age = Int where 0 <= it <= 2  // How many versions before the current one.
 type Proofs = both | lemma | theorem
 
+// Every version has an introduction, and one or both of the others.
+data Kinds { intro: SectionKind, lemma: SectionKind, theorem: SectionKind }
+
+const usual_kinds = Kinds { intro: :exposition, lemma: :proof, theorem: :proof }
+
+fn Kinds.sections(self, proofs: Proofs) -> List<Section> {
+  all = [
+    Section { name: "intro", kind: @intro },
+    Section { name: "lemma", kind: @lemma },
+    Section { name: "theorem", kind: @theorem },
+  ]
+  all.filter(section => section.name == "intro" or proofs.names().has(section.name))
+}
+
 type Step =
   | invite(Person)
   | agree(Person)
   | release(Person)
   | report(Person, Age, Proofs)
+  | check_intro(Person, Age)
   | object(Person, Age, Id, Severity)
   | renew(Person, Age, Age)
   | resolve(Person, Age, Id)
   | revise(Proofs)
+  | change_kinds(Proofs, Kinds)  // A revision, whose sections may have other kinds than before.
   | remind(Person?)
   | reply(Person?)
   | extend(Person?, u8)
@@ -41,16 +58,18 @@ fn party_of(person: Person?) -> Party {
   if person is some(referee) { :referee(referee.name) } else { :authors }
 }
 
-fn Step.event(self, version: Int, today: Int) -> Event? {
+fn Step.event(self, kinds: Kinds, version: Int, today: Int) -> Event? {
   match self {
     :invite(who) => samples.invite(who.name)
     :agree(who) => samples.agree(who.name)
     :release(who) => samples.release(who.name)
     :report(who, age, proofs) => samples.report(who.name, version - age, proofs.names())
+    :check_intro(who, age) => samples.report(who.name, version - age, ["intro"])
     :object(who, age, id, severity) => samples.object(who.name, version - age, id.name, severity)
     :renew(who, from, to) => samples.renew(who.name, version - from, version - to)
     :resolve(who, age, id) => samples.resolve(who.name, id.name, version - age)
-    :revise(proofs) => samples.revise(proofs.names())
+    :revise(proofs) => :revise(Revision { sections: kinds.sections(proofs) })
+    :change_kinds(proofs, changed) => :revise(Revision { sections: changed.sections(proofs) })
     :remind(who) => samples.remind(party_of(who))
     :reply(who) => samples.reply(party_of(who))
     :extend(who, days) => samples.extend(party_of(who), today + Int(days) - 5)
@@ -61,15 +80,18 @@ fn Step.event(self, version: Int, today: Int) -> Event? {
 
 data Past { day: Int, event: Event }
 
-fn versions(log: [Past]) -> List<List<Name>> {
-  [Proofs.both.names()] + log.filter_map(past => {
-    :revise(revision) = past.event else return none
-    revision.sections.filter(section => section.kind is :proof).map(section => section.name)
+data Draft { day: Int, sections: List<Section> }
+
+fn versions(log: [Past]) -> List<Draft> {
+  log.filter_map(past => match past.event {
+    :submit(submission) => Draft { day: past.day, sections: submission.sections }
+    :revise(revision) => Draft { day: past.day, sections: revision.sections }
+    else => none
   })
 }
 
-fn has_proof(log: [Past], version: Int, proof_name: Name) -> Bool {
-  versions(log).get(version - 1) is some(names) and names.has(proof_name)
+fn has_section(log: [Past], version: Int, name: Name) -> Bool {
+  versions(log).get(version - 1) is some(draft) and draft.sections.any(each => each.name == name)
 }
 
 fn has_report(log: [Past], who: Name, version: Int) -> Bool {
@@ -80,15 +102,15 @@ fn has_report(log: [Past], who: Name, version: Int) -> Bool {
   })
 }
 
-fn has_checked(log: [Past], who: Name, version: Int, proof_name: Name) -> Bool {
+fn has_checked(log: [Past], who: Name, version: Int, name: Name) -> Bool {
   for at, past in log {
     if past.event is :report(report) and report.referee == who and report.version == version {
-      if report.checked.has(proof_name) { return true }
+      if report.checked.has(name) { return true }
     }
 
     if past.event is :renew(renewal) and renewal.referee == who and renewal.to_version == version {
-      was_checked = has_checked(log[..at], who, renewal.from_version, proof_name)
-      if was_checked and has_proof(log, version, proof_name) { return true }
+      was_checked = has_checked(log[..at], who, renewal.from_version, name)
+      if was_checked and has_section(log, version, name) { return true }
     }
   }
 
@@ -122,10 +144,10 @@ fn is_serving(log: [Past], who: Name) -> Bool {
 
 data Owed { due: Int, is_answer: Bool = false, reminders: List<Int> = [], heard: Int? = none }
 
-fn owed(log: [Past], party: Party) -> Owed? {
+fn owed(rules: Rules, log: [Past], party: Party) -> Owed? {
   past = try log.last()
   earlier = log[..log.size - 1]
-  was = owed(earlier, party)
+  was = owed(rules, earlier, party)
   heard = was.map(debt => Owed { ..debt, reminders: [], heard: past.day })
   if is_over(log) { return none }
   if past.event == samples.reply(party) { return heard }
@@ -139,15 +161,18 @@ fn owed(log: [Past], party: Party) -> Owed? {
 
   :referee(who) = party else {
     return match past.event {
-      :decide(_) => Owed { due: past.day + 60 }
+      :decide(_) => Owed { due: past.day + rules.revision_days }
       :revise(_) => none
       else => was
     }
   }
 
-  report_due = Owed { due: past.day + 90 }
+  report_due = Owed { due: past.day + rules.report_days }
   current = versions(log).size
-  if past.event == samples.invite(who) { return Owed { due: past.day + 14, is_answer: true } }
+  if past.event == samples.invite(who) {
+    return Owed { due: past.day + rules.invitation_days, is_answer: true }
+  }
+
   if past.event == samples.agree(who) { return report_due }
   if past.event == samples.release(who) { return none }
   if past.event is :revise(_) and was is none and is_serving(log, who) { return report_due }
@@ -162,37 +187,59 @@ fn owed(log: [Past], party: Party) -> Owed? {
   was
 }
 
-fn Owed.urgency(self, today: Int) -> Urgency {
+fn Owed.urgency(self, rules: Rules, today: Int) -> Urgency {
   if today <= @due { return :on_time }
-  if @reminders.count(sent => sent + 10 < today) >= 2 { return :escalated }
+  days = rules.reminder_days
+  if @reminders.count(sent => sent + days < today) >= rules.reminders_to_escalate {
+    return :escalated
+  }
+
   is_recent =
-    @reminders.any(sent => today <= sent + 10) or (@heard is some(on) and today <= on + 10)
+    @reminders.any(sent => today <= sent + days) or (@heard is some(on) and today <= on + days)
   if is_recent { :late } else { :needs_reminder }
 }
 
-fn is_open(log: [Past], decision: Decision) -> Bool {
-  current = versions(log).size
-  if is_over(log) { return false }
-  if decision is :reject { return true }
-  if owed(log, :authors) is not none { return false }
-  decision is :revise
-    or (Person.all.count(who => has_report(log, who.name, current)) >= 2
-      and unresolved(log).all(each => each.severity is :minor)
-      and versions(log)[current - 1]
-        .all(name => Person.all.any(who => has_checked(log, who.name, current, name))))
+// Who has a report on the current version.
+fn reporters(log: [Past]) -> List<Name> {
+  Person.all.map(who => Name(who.name)).filter(who => has_report(log, who, versions(log).size))
 }
 
-fn is_allowed(log: [Past], event: Event, today: Int) -> Bool {
+fn checkers(log: [Past], section: Name) -> List<Name> {
+  reporters(log).filter(who => has_checked(log, who, versions(log).size, section))
+}
+
+fn current_sections(log: [Past]) -> List<Section> { versions(log)[versions(log).size - 1].sections }
+
+fn is_fully_checked(rules: Rules, log: [Past]) -> Bool {
+  current_sections(log).all(
+    section => not rules.required_kinds.has(section.kind) or checkers(log, section.name).size > 0
+  )
+}
+
+fn is_open(rules: Rules, log: [Past], decision: Decision) -> Bool {
+  reports = reporters(log).size
+  is_revising = owed(rules, log, :authors) is not none
+  not is_over(log) and match decision {
+    :reject => reports >= rules.reports_to_reject
+    :revise => not is_revising and reports >= rules.reports_to_revise
+    :accept => not is_revising
+      and reports >= rules.reports_to_accept
+      and unresolved(log).all(each => each.severity is :minor)
+      and is_fully_checked(rules, log)
+  }
+}
+
+fn is_allowed(rules: Rules, log: [Past], event: Event, today: Int) -> Bool {
   not is_over(log) and match event {
     :submit(_) => false
     :revise(_) | :withdraw => true
-    :invite(who) => owed(log, :referee(who.referee)) is none
-    :agree(who) => owed(log, :referee(who.referee)) is some(debt) and debt.is_answer
+    :invite(who) => owed(rules, log, :referee(who.referee)) is none
+    :agree(who) => owed(rules, log, :referee(who.referee)) is some(debt) and debt.is_answer
     :decline(who) | :release(who) => is_serving(log, who.referee)
     :report(report) => is_serving(log, report.referee)
-      and report.checked.all(name => has_proof(log, report.version, name))
+      and report.checked.all(name => has_section(log, report.version, name))
       and report.objections.all(
-        objection => has_proof(log, report.version, "lemma")
+        objection => has_section(log, report.version, "lemma")
           and complaints(log).all(each => each.id != objection.id)
       )
     :renew(renewal) => is_serving(log, renewal.referee)
@@ -206,48 +253,52 @@ fn is_allowed(log: [Past], event: Event, today: Int) -> Bool {
             and is_serving(log, done.referee)
             and has_report(log, done.referee, done.version)))
     )
-    :remind(contact) | :reply(contact) => owed(log, contact.party) is not none
-    :extend(extension) =>
-      owed(log, extension.party) is some(debt) and extension.until >= day(max(debt.due + 1, today))
-    :decide(ruling) => is_open(log, ruling.decision)
+    :remind(contact) | :reply(contact) => owed(rules, log, contact.party) is not none
+    :extend(extension) => owed(rules, log, extension.party) is some(debt)
+      and extension.until >= day(max(debt.due + 1, today))
+    :decide(ruling) => is_open(rules, log, ruling.decision)
   }
 }
 
-fn expect_agreement(paper: Paper, log: [Past], today: Int) {
+fn expect_agreement(paper: Paper, rules: Rules, log: [Past], today: Int) {
   standing = Standing.of(paper, day(today))
-  for each in standing.decisions { expect each.is_open == is_open(log, each.decision) }
+  for each in standing.decisions { expect each.is_open == is_open(rules, log, each.decision) }
   expect standing.objections.map(raised => raised.objection.id)
     == unresolved(log).map(each => each.id)
+  expect standing.sections.map(each => Section { name: each.name, kind: each.kind })
+    == current_sections(log)
   for section in standing.sections {
-    checkers =
-      Person.all.filter(who => has_checked(log, who.name, versions(log).size, section.name))
-    expect section.checked_by.sorted() == checkers.map(who => Name(who.name))
+    expect section.is_required == rules.required_kinds.has(section.kind)
+    expect section.checked_by.sorted() == checkers(log, section.name)
   }
 
   for party in [Party.authors] + Person.all.map(who => party_of(who)) {
     wait = standing.waiting_on.first_where(each => each.party == party)
     expect wait.map(each => (each.due, each.owes is :answer, each.urgency))
-      == owed(log, party).map(debt => (day(debt.due), debt.is_answer, debt.urgency(today)))
+      == owed(rules, log, party)
+        .map(debt => (day(debt.due), debt.is_answer, debt.urgency(rules, today)))
   }
 }
 
-fn compare(steps: [Step]) {
-  var paper = samples.paper_after([]), log = List<Past>(), today = 0
+fn compare(rules: Rules, kinds: Kinds, steps: [Step]) {
+  submission = Submission { ..samples.submission(), sections: kinds.sections(:both) }
+  var paper = Paper(rules, day(0), submission), today = 0
+  var log: List<Past> = [Past { day: 0, event: :submit(submission) }]
   for step in steps {
     if step is :wait(days) { today += days }
-    if step.event(versions(log).size, today) is some(event) {
+    if step.event(kinds, versions(log).size, today) is some(event) {
       var is_taken = true
       paper.record(day(today), event) catch _ { is_taken = false }
-      expect is_taken == is_allowed(log, event, today)
+      expect is_taken == is_allowed(rules, log, event, today)
       if is_taken { log.push(Past { day: today, event }) }
     }
 
-    expect_agreement(paper, log, today)
+    expect_agreement(paper, rules, log, today)
   }
 }
 
 // Random steps seldom get far alone, so they follow one of these openings.
-type Opening = fresh | invited | sound | contested | revised | neglected | crossed
+type Opening = fresh | invited | sound | contested | revised | neglected | crossed | complete
 
 fn Opening.steps(self) -> List<Step> {
   invited: List<Step> = [:invite(:ann), :invite(:bo), :invite(:cy)]
@@ -257,6 +308,7 @@ fn Opening.steps(self) -> List<Step> {
     :fresh => []
     :invited => invited
     :sound => sound
+    :complete => sound + [:report(:cy, 0, :both), :check_intro(:cy, 0)]
     :contested => contested
     :revised => contested + [:revise(:both), :renew(:bo, 1, 0)]
     :crossed => sound + [:agree(:cy), :revise(:both), :wait(100), :remind(:cy), :remind(:ann)]
@@ -265,5 +317,41 @@ fn Opening.steps(self) -> List<Step> {
 }
 
 test "a paper agrees with the model after every step" (opening: Opening, steps: List<Step>) {
-  compare(opening.steps() + steps)
+  compare(samples.rules(), usual_kinds, opening.steps() + steps)
+}
+
+// Rules that three referees can meet, with deadlines that a few steps can pass.
+type Few = Int where 1 <= it <= 3
+type Span = Int where 1 <= it <= 120
+
+data Policy {
+  required_kinds: List<SectionKind>,
+  reports: [Few; 3],
+  days: [Span; 4],
+  reminders_to_escalate: Few,
+}
+
+fn Policy.rules(self) -> Rules {
+  [accept, revise, reject] = @reports
+  [invitation_days, report_days, revision_days, reminder_days] = @days
+  Rules {
+    required_kinds: @required_kinds,
+    reports_to_accept: accept,
+    reports_to_revise: min(revise - 1, accept),
+    reports_to_reject: min(reject - 1, accept),
+    invitation_days,
+    report_days,
+    revision_days,
+    reminder_days,
+    reminders_to_escalate: @reminders_to_escalate,
+  }
+}
+
+test "it agrees under any rules" (
+  policy: Policy,
+  kinds: Kinds,
+  opening: Opening,
+  steps: List<Step>,
+) {
+  compare(policy.rules(), kinds, opening.steps() + steps)
 }

@@ -1,4 +1,5 @@
-import ./events { Event }
+import ./events { Event, Section, Submission }
+import ./rules { Rules }
 import ./samples { agree, clean_review, day, decide, decline, invite, object, paper_after }
 import ./samples { remind, report, resolve, revise }
 
@@ -55,4 +56,15 @@ test "only unresolved objections are listed" {
 test "a closed paper waits on nobody" {
   standing = standing_after([invite("Ann"), each(decide(:reject), :withdraw)])
   expect standing.waiting_on == [] and standing.editor_tasks == []
+}
+
+test "a section of any kind needs a check exactly if the journal says so" {
+  required_kinds = SectionKind.all.filter(_ => each(false, true))
+  sections = SectionKind.all.map(kind => Section { name: kind.name, kind })
+  submission = Submission { ..samples.submission(), sections }
+  paper = Paper(Rules { ..samples.rules(), required_kinds }, day(0), submission)
+  standing = Standing.of(paper, day(0))
+  expect standing.sections.filter(each => each.is_required).map(each => each.kind) == required_kinds
+  expect standing.decisions[0].blockers[1..]
+    == required_kinds.map(kind => Blocker.unchecked_section(kind.name))
 }
