@@ -7,7 +7,8 @@ import ./events { Decision, Event, Name, Objection, Party, Revision, Section, Se
 import ./paper { Paper }
 import ./rules { Rules, SectionKind }
 import ./samples { day }
-import ./standing { Standing }
+import ./standing { Debt, Standing, Task }
+import ./summary { Point, Status, Summary }
 
 // With so few of each, steps often meet.
 type Person = ann | bo | cy
@@ -32,6 +33,7 @@ fn Kinds.sections(self, proofs: Proofs) -> List<Section> {
 type Step =
   | invite(Person)
   | agree(Person)
+  | decline(Person)
   | release(Person)
   | report(Person, Age, Proofs)
   | check_intro(Person, Age)
@@ -62,6 +64,7 @@ fn Step.event(self, kinds: Kinds, version: Int, today: Int) -> Event? {
   match self {
     :invite(who) => samples.invite(who.name)
     :agree(who) => samples.agree(who.name)
+    :decline(who) => samples.decline(who.name)
     :release(who) => samples.release(who.name)
     :report(who, age, proofs) => samples.report(who.name, version - age, proofs.names())
     :check_intro(who, age) => samples.report(who.name, version - age, ["intro"])
@@ -132,13 +135,20 @@ fn unresolved(log: [Past]) -> List<Complaint> {
     .filter(each => not log.any(past => past.event is :resolve(done) and done.objection == each.id))
 }
 
-fn is_over(log: [Past]) -> Bool {
-  log.any(past => past.event is :decide(ruling) and ruling.decision is not :revise)
+fn outcome(log: [Past]) -> Status? {
+  if log.any(past => past.event == samples.decide(:accept)) { return :accepted }
+  if log.any(past => past.event == samples.decide(:reject)) { return :rejected }
+  if log.any(past => past.event is :withdraw) { :withdrawn } else { none }
+}
+
+fn is_over(log: [Past]) -> Bool { outcome(log) is not none }
+
+fn is_leaving(event: Event, who: Name) -> Bool {
+  event == samples.decline(who) or event == samples.release(who)
 }
 
 fn is_serving(log: [Past], who: Name) -> Bool {
-  latest =
-    log.last_where(past => past.event == samples.invite(who) or past.event == samples.release(who))
+  latest = log.last_where(past => past.event == samples.invite(who) or is_leaving(past.event, who))
   latest is some(past) and past.event is :invite(_)
 }
 
@@ -174,7 +184,7 @@ fn owed(rules: Rules, log: [Past], party: Party) -> Owed? {
   }
 
   if past.event == samples.agree(who) { return report_due }
-  if past.event == samples.release(who) { return none }
+  if is_leaving(past.event, who) { return none }
   if past.event is :revise(_) and was is none and is_serving(log, who) { return report_due }
   if past.event is :resolve(done) and done.referee == who { return heard }
   if has_report([past], who, current) { return none }
@@ -260,6 +270,60 @@ fn is_allowed(rules: Rules, log: [Past], event: Event, today: Int) -> Bool {
   }
 }
 
+fn everyone() -> List<Party> { [Party.authors] + Person.all.map(who => party_of(who)) }
+
+fn what_is_owed(log: [Past], party: Party, debt: Owed) -> Debt {
+  :referee(who) = party else return :revision
+  if debt.is_answer { return :answer }
+  if reporters(log).has(who) { return :report }
+  for version in 1..versions(log).size {
+    if has_report(log, who, version) { return :report_or_renewal }
+  }
+
+  :report
+}
+
+fn tasks(rules: Rules, log: [Past], today: Int) -> Set<Task> {
+  var due = Set<Task>()
+  for party in everyone() {
+    urgency = owed(rules, log, party).map(debt => debt.urgency(rules, today))
+    if urgency is some(:needs_reminder) { _ = due.add(:remind(party)) }
+    if urgency is some(:escalated) { _ = due.add(:escalate(party)) }
+  }
+
+  owing = everyone().filter(party => owed(rules, log, party) is not none)
+  if is_over(log) or owing.has(:authors) { return due }
+  missing = rules.reports_to_accept
+    - Person.all.count(who => reporters(log).has(who.name) or owing.has(party_of(who)))
+  are_reports_in = missing <= 0 and owing.is_empty()
+  if missing > 0 { _ = due.add(:invite_referees(missing)) }
+  if are_reports_in and not is_fully_checked(rules, log) { _ = due.add(:find_checker) }
+  if are_reports_in or is_open(rules, log, :accept) { _ = due.add(:decide) }
+  due
+}
+
+fn status(rules: Rules, log: [Past]) -> Status {
+  if outcome(log) is some(ending) { return ending }
+  if owed(rules, log, :authors) is some(debt) { return :revision_due(day(debt.due)) }
+  is_out = everyone().any(party => owed(rules, log, party) is not none)
+  if is_out { :with_referees } else { :with_editor }
+}
+
+// Every objection here is to the lemma, which comes second in any version that has it.
+fn points_sent(log: [Past]) -> List<Point> {
+  decided_at = log.find_last_where(past => past.event is :decide(_)) else return []
+  var points = List<Point>()
+  for version in 1..=versions(log).size {
+    for severity in [Severity.major, :minor] {
+      points += unresolved(log[..decided_at])
+        .filter(each => each.version == version and each.severity == severity)
+        .map(_ => Point { version, section: 2, severity })
+    }
+  }
+
+  points
+}
+
 fn expect_agreement(paper: Paper, rules: Rules, log: [Past], today: Int) {
   standing = Standing.of(paper, day(today))
   for each in standing.decisions { expect each.is_open == is_open(rules, log, each.decision) }
@@ -272,11 +336,19 @@ fn expect_agreement(paper: Paper, rules: Rules, log: [Past], today: Int) {
     expect section.checked_by.sorted() == checkers(log, section.name)
   }
 
-  for party in [Party.authors] + Person.all.map(who => party_of(who)) {
+  for party in everyone() {
     wait = standing.waiting_on.first_where(each => each.party == party)
-    expect wait.map(each => (each.due, each.owes is :answer, each.urgency))
-      == owed(rules, log, party)
-        .map(debt => (day(debt.due), debt.is_answer, debt.urgency(rules, today)))
+    expect wait.map(each => (each.due, each.owes, each.urgency)) == owed(rules, log, party)
+      .map(debt => (day(debt.due), what_is_owed(log, party, debt), debt.urgency(rules, today)))
+  }
+
+  expect Set.of(standing.editor_tasks) == tasks(rules, log, today)
+  drafts = versions(log)
+  expect Summary.of(paper) == Summary {
+    version: drafts.size,
+    received: day(drafts[drafts.size - 1].day),
+    status: status(rules, log),
+    objections: points_sent(log),
   }
 }
 
@@ -294,6 +366,12 @@ fn compare(rules: Rules, kinds: Kinds, steps: [Step]) {
     }
 
     expect_agreement(paper, rules, log, today)
+  }
+
+  // As a step, a withdrawal would cut most histories short.
+  if not is_over(log) {
+    paper.record(day(today), :withdraw)
+    expect_agreement(paper, rules, log + [Past { day: today, event: :withdraw }], today)
   }
 }
 
