@@ -7,13 +7,40 @@ import ./events { Event, Name, Refusal }
 import ./paper { Paper }
 import ./rules { Rules }
 
-pub type Journal { rules: Rules, pub readonly papers: Map<Name, Paper> = Map() }
+pub type Journal { pub readonly rules: Rules, pub readonly papers: Map<Name, Paper> = Map() }
+  // Every paper is reviewed under the journal's rules.
+  claim every _, paper in @papers { paper.rules == @rules }
 
-pub fn Journal.new(take rules: Rules) -> Journal { Journal { rules } }
+pub fn Journal.new(take rules: Rules) -> Journal {
+  claim result.rules == old rules and result.papers.is_empty()
+
+  Journal { rules }
+}
+
+// What one event makes of a paper, or none if it's refused. `before` is none until its submission.
+// Only claims call this.
+fn paper_after(rules: Rules, before: Paper?, date: Date, event: Event) -> Paper? {
+  if before is some(paper) {
+    var next = copy paper
+    next.record(date, event) catch _ { return none }
+    return next
+  }
+
+  :submit(submission) = event else return none
+  Paper(rules, date, submission) catch _ { return none }
+}
 
 // Each paper's events have to come in order of date, but different papers' needn't.
 pub fn Journal.record(edit self, id: Name, date: Date, event: Event) {
   claim if fails { identical(self, old self) }
+  claim @rules == old @rules
+
+  // The event goes to its own paper, and is refused just when that paper refuses it.
+  claim identical(
+    paper_after(@rules, (old @papers).get(id), date, event),
+    if succeeds { @papers.get(id) } else { none },
+  )
+
   claim every other: Name {
     other == id or identical(@papers.get(other), (old @papers).get(other))
   }

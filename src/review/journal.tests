@@ -67,3 +67,25 @@ test "a damaged history is replayed or refused, without a panic" (position: u16,
     expect bad.line_number > damaged[..at].count(byte => byte == '\n')
   }
 }
+
+test "each paper gets its own events, under the journal's rules" {
+  rules = Rules { ..samples.rules(), required_kinds: [:exposition], invitation_days: 3 }
+  var journal = Journal(rules), alone = Paper(rules, day(0), samples.submission())
+  untouched = copy alone
+  for id in ["A", "B"] { journal.record(id, day(0), :submit(samples.submission())) }
+  for number, event in samples.clean_review() + [samples.invite("Cy")] {
+    journal.record("B", day(number), event)
+    alone.record(day(number), event)
+  }
+
+  expect journal.papers["A"] == untouched and journal.papers["B"] == alone
+  expect journal.record("B", day(9), samples.decide(:accept)) fails :blocked(blockers)
+    and blockers == [:unchecked_section("intro")]
+}
+
+test "a second submission doesn't start a paper's review again" {
+  var journal = replay_text(history, 31).journal
+  submission = Event.submit(samples.submission())
+  expect journal.record("A", day(40), submission) fails :already_submitted
+  expect journal.record("B", day(40), submission) fails :closed
+}
