@@ -1,5 +1,7 @@
 // All of a journal's papers, by id. Use `record` for each event as it happens, or `replay` for a
 // saved history.
+part journal_proofs
+
 import format
 import json { Json }
 import time { Date }
@@ -72,18 +74,76 @@ pub BadLine is Shown {
   }
 }
 
+const last_day = Date { year: 9999, month: 12, day: 31 }
+
+// None if the line is blank or malformed. Only claims call this.
+fn entry_in(line: [u8]) -> Entry? {
+  if line.trim().is_empty() { return none }
+  json.decode_strict<Entry>(line) catch _ { return none }
+}
+
+// What a paper's own lines, up to the end of `day`, make of it.
+pub spec fn paper_from(rules: Rules, lines: [[u8]], day: Date, id: Name) -> Paper? {
+  line = lines.last() else return none
+  before = paper_from(rules, lines[..lines.size - 1], day, id)
+  if entry_in(line) is some(entry) and entry.paper == id and entry.date <= day {
+    paper_after(rules, before, entry.date, entry.event.value)
+  } else {
+    before
+  }
+}
+
+// Each line is blank or an entry, and no paper refuses an event up to the end of `day`.
+pub spec fn is_valid(rules: Rules, lines: [[u8]], day: Date) -> Bool {
+  line = lines.last() else return true
+  is_valid(rules, lines[..lines.size - 1], day) and match entry_in(line) {
+    some(entry) => entry.date > day or paper_from(rules, lines, day, entry.paper) is not none
+    none => line.trim().is_empty()
+  }
+}
+
 // Returns the journal as it stood at the end of `day`, from a history with an Entry on each line.
 // Later events are checked too, or one with a mistyped year would just drop out.
 pub fn replay(rules: Rules, history: [u8], day: Date) -> Replay {
-  whole = replay_until(rules, history, Date { year: 9999, month: 12, day: 31 })
+  spec lines = history.parts('\n')
+
+  // No line is passed over, and each paper is what its own events up to that day make of it.
+  claim succeeds == is_valid(rules, lines, last_day)
+  claim if succeeds {
+    result.journal.rules == rules and every id: Name {
+      identical(result.journal.papers.get(id), paper_from(rules, lines, day, id))
+    }
+  }
+
+  whole = replay_until(rules, history, last_day)
+  proof earlier_day(rules, lines, day)
   if whole.journal.papers.all((_, paper) => paper.latest_date <= day) { return whole }
   replay_until(rules, history, day)
 }
 
 fn replay_until(rules: Rules, history: [u8], day: Date) -> Replay {
+  spec lines = history.parts('\n')
+
+  claim succeeds == is_valid(rules, lines, day)
+  claim if succeeds {
+    result.journal.rules == rules and every id: Name {
+      identical(result.journal.papers.get(id), paper_from(rules, lines, day, id))
+    }
+  }
+
   var journal = Journal(rules), later_events = 0, line_number = 0
   for line in history.split('\n') {
+    invariant 0 <= line_number <= lines.size and _rest.remaining() == lines[line_number..]
+    invariant journal.rules == rules and is_valid(rules, lines[..line_number], day)
+    invariant every id: Name {
+      identical(journal.papers.get(id), paper_from(rules, lines[..line_number], day, id))
+    }
+
     line_number += 1
+    prove if is_valid(rules, lines, day) { is_valid(rules, lines[..line_number], day) } by {
+      valid_prefix(rules, lines, day, line_number)
+    }
+
     if line.trim().is_empty() { continue }
     entry = json.decode_strict<Entry>(line) catch error {
       fail BadLine { line_number, reason: :malformed(error) }

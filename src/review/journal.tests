@@ -89,3 +89,12 @@ test "a second submission doesn't start a paper's review again" {
   expect journal.record("A", day(40), submission) fails :already_submitted
   expect journal.record("B", day(40), submission) fails :closed
 }
+
+test "on each day, a history is as if it ended there, and the rest is counted" {
+  number = each(-1..=32)
+  lines = history.lines().filter(line => not line.is_blank())
+  so_far = lines.filter(line => json.parse(line).at("date").text() <= "{day(number)}")
+  replayed = replay_text(history, number)
+  expect replayed.journal == replay_text(so_far.join("\n"), 1000).journal
+  expect replayed.later_events == lines.size - so_far.size
+}
