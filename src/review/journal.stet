@@ -5,8 +5,8 @@ part journal_proofs
 import format
 import json { Json }
 import time { Date }
-import ./events { Event, Name, Refusal }
-import ./paper { Paper }
+import ./events { Event, Name, Objection, Refusal }
+import ./paper { Paper, is_report_on }
 import ./rules { Rules }
 
 pub type Journal { pub readonly rules: Rules, pub readonly papers: Map<Name, Paper> = Map() }
@@ -38,11 +38,10 @@ pub fn Journal.record(edit self, id: Name, date: Date, event: Event) {
   claim @rules == old @rules
 
   // The event goes to its own paper, and is refused just when that paper refuses it.
-  claim identical(
-    paper_after(@rules, (old @papers).get(id), date, event),
-    if succeeds { @papers.get(id) } else { none },
-  )
+  spec next = paper_after(old @rules, (old @papers).get(id), date, event)
 
+  claim succeeds == (next is not none)
+  claim if succeeds { identical(@papers.get(id), next) }
   claim every other: Name {
     other == id or identical(@papers.get(other), (old @papers).get(other))
   }
@@ -115,10 +114,24 @@ pub fn replay(rules: Rules, history: [u8], day: Date) -> Replay {
     }
   }
 
+  // So the spec's rules hold of what the history says.
+  claim if succeeds {
+    every id, paper in result.journal.papers {
+      follows_spec(rules, paper, events_of(lines, day, id))
+    }
+  }
+
   whole = replay_until(rules, history, last_day)
   proof earlier_day(rules, lines, day)
-  if whole.journal.papers.all((_, paper) => paper.latest_date <= day) { return whole }
-  replay_until(rules, history, day)
+  is_current = whole.journal.papers.all((_, paper) => paper.latest_date <= day)
+  replayed = if is_current { whole } else { replay_until(rules, history, day) }
+  prove every id, paper in replayed.journal.papers {
+    follows_spec(rules, paper, events_of(lines, day, id))
+  } by {
+    follows_its_events(rules, lines, day, id, paper)
+  }
+
+  replayed
 }
 
 fn replay_until(rules: Rules, history: [u8], day: Date) -> Replay {

@@ -1,5 +1,126 @@
-// Facts about whole histories.
+// The terms in which `replay` claims the spec's rules of a history, and the lemmas that it needs.
 part of journal
+
+spec fn follows_spec(rules: Rules, paper: Paper, events: [Event]) -> Bool {
+  credits_reports(paper, events)
+    and keeps_objections(paper, events)
+    and if paper.stage is :accepted { earns_acceptance(rules, paper, events) }
+}
+
+// A paper's events, up to the end of `day`.
+spec fn events_of(lines: [[u8]], day: Date, id: Name) -> [Event] {
+  line = lines.last() else return []
+  before = events_of(lines[..lines.size - 1], day, id)
+  if entry_in(line) is some(entry) and entry.paper == id and entry.date <= day {
+    before + [entry.event.value]
+  } else {
+    before
+  }
+}
+
+spec fn reports_on(events: [Event], referee: Name, version: Int) -> Bool {
+  any event in events { is_report_on(event, referee, version) }
+}
+
+spec fn checks(events: [Event], referee: Name, section: Name) -> Bool {
+  any event in events {
+    event is :report(report) and report.referee == referee and report.checked.has(section)
+  }
+}
+
+spec fn raises(events: [Event], objection: Objection) -> Bool {
+  any event in events {
+    event is :report(report) and report.objections.has(objection)
+  }
+}
+
+spec fn resolves(events: [Event], objection: Objection) -> Bool {
+  any event in events {
+    event is :resolve(resolution) and resolution.objection == objection.id
+  }
+}
+
+// Every objection that an event raises is still there, and is resolved only if an event says so.
+spec fn keeps_objections(paper: Paper?, events: [Event]) -> Bool {
+  every objection: Objection {
+    if raises(events, objection) {
+      paper is some(kept)
+        and kept.objections.get(objection.id) is some(raised)
+        and raised.objection == objection
+        and if raised.is_resolved { resolves(events, objection) }
+    }
+  }
+}
+
+// A referee has a report on a version exactly if an event gives it, or renews one for it.
+spec fn credits_reports(paper: Paper, events: [Event]) -> Bool {
+  every referee: Name, version: Int {
+    paper.has_report(referee, version) == reports_on(events, referee, version)
+  }
+}
+
+// Each major objection that was ever raised has been resolved. And each required section was
+// checked by a referee who reported on the last version, or renewed a report for it.
+spec fn earns_acceptance(rules: Rules, paper: Paper, events: [Event]) -> Bool {
+  (every objection: Objection {
+    if objection.severity is :major and raises(events, objection) { resolves(events, objection) }
+  })
+    and every section in paper.current().sections {
+      if rules.required_kinds.has(section.kind) {
+        any referee, _ in paper.current().reports {
+          checks(events, referee, section.name) and reports_on(events, referee, paper.versions.size)
+        }
+      }
+    }
+}
+
+proof fn follows_its_events(rules: Rules, lines: [[u8]], day: Date, id: Name, paper: Paper) {
+  require is_valid(rules, lines, day), identical(paper_from(rules, lines, day, id), paper)
+  require paper.rules == rules
+
+  claim follows_spec(rules, paper, events_of(lines, day, id))
+
+  objections_are_kept(rules, lines, day, id)
+  reports_are_from_lines(rules, lines, day, id)
+  prove every section in paper.current().sections {
+    every referee, checked in paper.current().reports {
+      if checked.has(section.name) {
+        paper.has_checked(referee, paper.versions.size, section.name)
+          and paper.has_report(referee, paper.versions.size)
+      }
+    }
+  }
+}
+
+proof fn objections_are_kept(rules: Rules, lines: [[u8]], day: Date, id: Name) {
+  require is_valid(rules, lines, day)
+
+  claim keeps_objections(paper_from(rules, lines, day, id), events_of(lines, day, id))
+
+  if lines.size > 0 { objections_are_kept(rules, lines[..lines.size - 1], day, id) }
+}
+
+proof fn reports_are_from_lines(rules: Rules, lines: [[u8]], day: Date, id: Name) {
+  require is_valid(rules, lines, day)
+
+  spec found = paper_from(rules, lines, day, id)
+  spec events = events_of(lines, day, id)
+
+  claim every referee: Name, version: Int {
+    (found is some(paper) and paper.has_report(referee, version))
+      == reports_on(events, referee, version)
+  }
+
+  claim every referee: Name, version: Int, section: Name {
+    if found is some(paper) and paper.has_checked(referee, version, section) {
+      checks(events, referee, section)
+    }
+  }
+
+  if lines.size > 0 {
+    reports_are_from_lines(rules, lines[..lines.size - 1], day, id)
+  }
+}
 
 proof fn valid_prefix(rules: Rules, lines: [[u8]], day: Date, count: Int) {
   require 0 <= count <= lines.size, is_valid(rules, lines, day)

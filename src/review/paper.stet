@@ -328,7 +328,7 @@ pub fn Paper.record(edit self, date: Date, event: Event) {
   @latest_date = date
 }
 
-pub spec fn is_decision(event: Event, decision: Decision) -> Bool {
+spec fn is_decision(event: Event, decision: Decision) -> Bool {
   event is :decide(ruling) and ruling.decision == decision
 }
 
@@ -345,7 +345,7 @@ spec fn lets_off(event: Event, party: Party) -> Bool {
   }
 }
 
-spec fn is_report_on(event: Event, referee: Name, version: Int) -> Bool {
+pub spec fn is_report_on(event: Event, referee: Name, version: Int) -> Bool {
   match event {
     :report(report) => report.referee == referee and report.version == version
     :renew(renewal) => renewal.referee == referee and renewal.to_version == version
