@@ -43,7 +43,26 @@ fn find_paper(journal: Journal, id: Name, day: Date) -> read Paper {
     else fail Failure { exit_code: 1, message: "no paper {id} was submitted by {day}" }
 }
 
+fn standing_text(journal: Journal, id: Name, day: Date) -> Text {
+  claim if succeeds {
+    journal.papers.get(id) is some(paper)
+      and result == editor_text.render(id, Standing.of(paper, day))
+  }
+
+  editor_text.render(id, Standing.of(find_paper(journal, id, day), day))
+}
+
 fn editor_view(rules: Rules, history_file: cli.File, only: Name?, day: Date) -> Text {
+  // Each paper is shown as the replay left it.
+  claim before standing_text(journal, _, shown_on) {
+    any replay(used_rules, _, until) returned replayed {
+      used_rules == rules
+        and until == day
+        and shown_on == day
+        and identical(replayed.journal, journal)
+    }
+  }
+
   history = read(history_file)
   replayed = replay(rules, history, day) catch bad {
     fail Failure { exit_code: 1, message: "{history_file}: {bad}" }
@@ -56,14 +75,29 @@ fn editor_view(rules: Rules, history_file: cli.File, only: Name?, day: Date) -> 
   }
 
   ids: List<Name> = if only is some(id) { [id] } else { replayed.journal.papers.keys() }
-  ids
-    .map(id => editor_text.render(id, Standing.of(find_paper(replayed.journal, id, day), day)))
-    .join("\n")
+  ids.map(id => standing_text(replayed.journal, id, day)).join("\n")
 }
 
 // This may go straight to the authors, errors included. So it says nothing of later events, or of
 // what's wrong with a line.
 fn author_view(rules: Rules, history_file: cli.File, id: Name, day: Date) -> Text {
+  claim never uses Log
+  claim never uses Stdout
+
+  // It's the text of that paper's summary, and has nothing else from the history.
+  claim if succeeds {
+    any replay(used_rules, _, until) returned replayed {
+      used_rules == rules
+        and until == day
+        and replayed.journal.papers.get(id) is some(paper)
+        and result == author_text.render(Summary.of(paper))
+    }
+  }
+
+  claim if replay failed _ {
+    fails Failure { message: "the history has a mistake, which the editor can see", .. }
+  }
+
   history = read(history_file)
   replayed = replay(rules, history, day) catch _ {
     fail Failure { exit_code: 1, message: "the history has a mistake, which the editor can see" }
@@ -73,6 +107,14 @@ fn author_view(rules: Rules, history_file: cli.File, id: Name, day: Date) -> Tex
 }
 
 fn run(options: Options) {
+  // The authors' command prints their view, and nothing else.
+  claim if options.command is :author(_, _, asked) {
+    editor_view never called
+      and if succeeds {
+        any author_view(_, _, id, _) returned text { id == asked and io.printed() == text }
+      }
+  }
+
   day = options.on else time.date(Clock.now())
   output = match options.command {
     :editor(rules, history, id) => editor_view(read_rules(rules), history, id, day)

@@ -136,3 +136,53 @@ test "a mistake in the history doesn't name a referee to the authors" with scena
     }
   })
 }
+
+test "both commands tell a rejection or a withdrawal from an acceptance" with scenarios {
+  (event, outcome) = each((`"decide","decision":"reject"`, "rejected"), (`"withdraw"`, "withdrawn"))
+  with_demo(() => {
+    write_file("history", demo_history.replace(`"decide","decision":"accept"`, event))
+    expect run_command("editor rules history M-17").stdout
+      == "M-17: Short gaps between squarefree numbers\nVersion 2, {outcome}\n"
+    expect run_command("author rules history M-17").stdout
+      .starts_with("Version 2, received 2025-02-17\nThe paper was {outcome}.\n")
+  })
+}
+
+test "a major objection alone blocks acceptance" with scenarios {
+  expected = """
+    Decisions:
+      accept: blocked
+        major objection uniformity is unresolved
+      revise: open
+      reject: open
+
+    """
+  with_demo(() => {
+    write_file("history", demo_history.lines()[..20].join("\n"))
+    expect run_command("editor rules history M-17").stdout.ends_with(expected)
+  })
+}
+
+test "the rules file says which sections need a check" with scenarios {
+  with_demo(() => {
+    expect run_command("editor rules history M-42").stdout
+      .contains("  Enumeration (computation): UNCHECKED\n")
+    write_file("rules", demo_rules.replace(`, "computation"`, ""))
+    expect run_command("editor rules history M-42").stdout
+      .contains("  Enumeration (computation): no check needed\n")
+    write_file("rules", demo_rules.replace(`"computation"`, `"exposition"`))
+    expect run_command("author rules history M-17").exit_code == 1
+    expect run_command("editor rules history").stderr.contains("section Introduction is unchecked")
+  })
+}
+
+test "without a day, it's today" with scenarios {
+  with_demo(() => {
+    today = time.date(Clock.now())
+    tomorrow = today.plus_days(1) else panic("it's in the calendar")
+    write_file("history", demo_history.replace("2025-12-08", "{today}"))
+    expect run_command("author rules history M-17").stdout.contains("accepted")
+    write_file("history", demo_history.replace("2025-12-08", "{tomorrow}"))
+    expect run_command("author rules history M-17").stdout.contains("with the editor")
+  })
+}

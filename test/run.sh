@@ -10,3 +10,9 @@ code=0
 "$PROGRAM" editor "$demo/rules.json" missing 2> err || code=$?
 test "$code" = 2
 grep -q 'no such file or folder' err
+
+# Output that's lost has its own exit code.
+code=0
+"$PROGRAM" editor "$demo/rules.json" "$demo/history.jsonl" M-17 > /dev/full 2> err || code=$?
+test "$code" = 3
+grep -q 'the output is incomplete' err
