@@ -17,7 +17,7 @@ test "nobody is escalated without being reminded after the deadline" {
   var deadline = Deadline(day(14))
   deadline.remind(day(13))
   deadline.remind(day(14))
-  expect deadline.on(5000) == :needs_reminder
+  expect deadline.unanswered == [] and deadline.on(5000) == :needs_reminder
 }
 
 test "an answer starts the reminders again, and they're still late" {

@@ -98,3 +98,28 @@ test "on each day, a history is as if it ended there, and the rest is counted" {
   expect replayed.journal == replay_text(so_far.join("\n"), 1000).journal
   expect replayed.later_events == lines.size - so_far.size
 }
+
+// A version with no sections would have nothing to check.
+test "a paper needs an author, and each version needs a section" {
+  (bad, line_number) = each(
+    (history.replace(`["Zoë"]`, "[]"), 1),
+    (history.replace(`[{"name":"lemma","kind":"proof"}]`, "[]"), 1),
+    (history.replace(`"withdraw"`, `"revise","sections":[]`), 7),
+  )
+  expect replay_text(bad, 31) fails BadLine { line_number: at, reason: :malformed(_) }
+    and at == line_number
+}
+
+test "a field that's unknown, repeated or meant for another event is refused" {
+  (good, bad) = each(
+    (`"withdraw"`, `"withdraw","referee":"Ann"`),
+    (`"withdraw"`, `"withdraw","event":"withdraw"`),
+    (`"withdraw"`, `"withdraw","paper":"A"`),
+    (`"version":1`, `"version":1,"version":2`),
+    (`"severity":"major"`, `"severity":"major","severity":"minor"`),
+    (`"severity":"major"`, `"severity":"major","is_resolved":true`),
+    (`"kind":"proof"`, `"kind":"proof","is_required":false`),
+    (`{"referee":"Ann"}`, `{"referee":"Ann","authors":null}`),
+  )
+  expect replay_text(history.replace(good, bad), 31) fails BadLine { reason: :malformed(_), .. }
+}

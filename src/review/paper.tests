@@ -23,6 +23,17 @@ test "neither an author nor a referee gets in under another spelling" {
   expect paper_after([invite("Ann"), invite("ann")]) fails :respelled("Ann")
 }
 
+test "an accent's encoding doesn't make an author someone else" {
+  decomposed: Name = "Zoe\u{308} Park"
+  expect paper_after([invite(decomposed)]) fails :is_author(_)
+}
+
+test "no author can referee, wherever they are in the list" {
+  submission = Submission { ..samples.submission(), authors: ["Ann", "Bo", "Cy"] }
+  var paper = Paper(samples.rules(), day(0), submission)
+  expect paper.record(day(1), invite(each("Ann", "Bo", "Cy"))) fails :is_author(_)
+}
+
 test "a revision adds a version, whose sections have different names" {
   var paper = paper_after([revise(["lemma"])])
   expect paper.record(day(2), revise(["lemma", "lemma"])) fails :repeated_section("lemma")
