@@ -123,15 +123,18 @@ pub fn replay(rules: Rules, history: [u8], day: Date) -> Replay {
 
   whole = replay_until(rules, history, last_day)
   proof earlier_day(rules, lines, day)
-  is_current = whole.journal.papers.all((_, paper) => paper.latest_date <= day)
-  replayed = if is_current { whole } else { replay_until(rules, history, day) }
-  prove every id, paper in replayed.journal.papers {
-    follows_spec(rules, paper, events_of(lines, day, id))
+  prove every id: Name {
+    if paper_from(rules, lines, day, id) is some(paper) and paper.rules == rules {
+      follows_spec(rules, paper, events_of(lines, day, id))
+    }
   } by {
-    follows_its_events(rules, lines, day, id, paper)
+    if paper_from(rules, lines, day, id) is some(paper) and paper.rules == rules {
+      follows_its_events(rules, lines, day, id, paper)
+    }
   }
 
-  replayed
+  if whole.journal.papers.all((_, paper) => paper.latest_date <= day) { return whole }
+  replay_until(rules, history, day)
 }
 
 fn replay_until(rules: Rules, history: [u8], day: Date) -> Replay {
