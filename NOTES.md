@@ -21,6 +21,7 @@
 - The editor is told how many events were left out for being after the day asked for.
 - One set of rules covers the whole history, so tightening them can make an old decision a mistake.
 - Names and ids are matched exactly. An invitation is refused if it names an author, or respells one of the paper's referees, ignoring case and how accents are encoded. Other spellings, such as initials, count as other people.
+- A submission needs at least one author, and each version at least one section.
 - A paper's title and authors are those of its submission. Each version's sections and their kinds are taken as the journal gives them.
 - Authors may revise without being asked. While a requested revision is awaited, the only open decision is rejection.
 - After a revision, each referee who had reported owes a new report or a renewal, with a new deadline. One who already owed something keeps their deadline and reminders, as they do when a revision is requested.

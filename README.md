@@ -101,13 +101,36 @@ fn main() {
 ```
 
 ## What's proved
-- An accepted paper has no unresolved major objection, and its last version has enough reports and a check of every required section. The editor is told that a decision is open exactly when the rules allow it.
+Of a paper:
+- An accepted paper has no unresolved major objection, and its last version has enough reports and a check of every required section. A paper is accepted, rejected or withdrawn only by the event that says so.
 - A report, and each check in it, counts only toward the version that its referee saw or renewed it for.
-- Every objection in a recorded report is kept, and listed in the editor's `Standing`, until a referee resolves it. Nobody resolves the objection of another referee who's still serving.
-- An author summary doesn't depend on any referee's name, or on the words or ids of objections. All that it takes from the referees is whether any of them owes something, and the version, section and severity of the objections sent with a decision.
-- An open paper is always waiting on someone, and a closed one never is.
-- While a paper is open, a deadline and its unanswered reminders stand until that party is heard from, is released or gets an extension. Everyone who's escalated is among the editor's tasks, and neither time nor another reminder ends that.
-- A refused event changes nothing, and one paper's event never changes another paper.
+- Every objection in a recorded report is kept until a referee resolves it. Nobody resolves the objection of another referee who's still serving.
+- While a paper is open, a deadline and its unanswered reminders stand until that party is heard from, is released or gets an extension. Neither time nor another reminder ends an escalation.
+- A refused event changes nothing.
+
+Of a journal and its history:
+- `Journal.record` gives each event to its own paper, under the journal's rules, and changes no other paper. After a submission, it refuses just what that paper refuses.
+- `replay` passes over no line: it succeeds exactly when each is blank or an event that its paper takes. Each paper is then what its own events, up to the day asked for, make of it.
+- So a referee has a report on a version exactly if a line gives or renews one, and no line's objection is lost. An accepted paper has a line that resolves each major objection, and a line that checks each required section.
+
+Of what the editor sees:
+- A `Standing` has the paper's version and phase, its unresolved objections, and everyone who has a deadline. Each section is marked as required exactly if the journal requires its kind, and has just the referees who checked it in this version.
+- A decision is open exactly when the rules allow it. Acceptance's blockers name just the unchecked sections and the unresolved major objections.
+- An open paper is always waiting on someone, and a closed one never is. Everyone who's escalated is among the editor's tasks.
+- A paper's text gives its true version and phase or outcome. An open paper's ends with each decision, as open or blocked, and its blockers.
+
+Of what the authors see:
+- A `Summary` has the current version, the day that it was received and the paper's status. It lists each objection that was unresolved at the latest decision, once, with its own version, section and severity, in the order of the paper.
+- It doesn't depend on any referee's name, or on the words or ids of objections. All that it takes from the referees is whether any of them owes something, and that list.
+- When the authors' command succeeds, it prints that summary's text and nothing else, and the text begins with the true version, date and status. A mistake in the history gets the same words whatever it is.
+
+## Where the proofs stop
+They start from the event that the JSON reader makes of a line, and take its dates, names and kinds of section as given. They're about calls that return, so they don't rule out running out of memory. The ranges of the rules, the form of a name and the lists that can't be empty are checked at run time, as they're read.
+
+The claims about a paper read it by its own small methods, such as `has_report` and `deadline_of`. A slip in one of those is for the model below to catch.
 
 ## What's only tested
-Which events other than decisions are refused, who owes what, and by when are compared with a slow model on generated histories. Examples test the editor's other tasks, the contents of the authors' summary, reading the files, replaying to a day, and the printed text, including that the authors' command prints no referee's name. A script runs a journal of 20,000 papers. By hand, 100,000 papers with 2.2 million events took 4 seconds and 600 MB.
+- A slow model is compared with the library on generated histories, rules and kinds of section. It checks which events are refused, who owes what and by when, and the editor's tasks, as well as much of what's proved.
+- Examples test the refusal of authors and respelled names as referees, reading the arguments and the files, the line number and the reason of a mistake, the count of later events, and the exit codes.
+- They also test the rest of the printed text: the editor's waits, reports, sections and objections, the wording of blockers, the authors' lines of objections, and that the editor's command prints each paper that was asked for.
+- A script runs a journal of 20,000 papers. By hand, 100,000 papers with 2.2 million events took 600 MB, and 2 seconds, or 5 for a day before the last event.
