@@ -99,6 +99,13 @@ test "on each day, a history is as if it ended there, and the rest is counted" {
   expect replayed.later_events == lines.size - so_far.size
 }
 
+test "a name that prints as nothing is blank" {
+  expect replay_text(history.replace(`"Ann"`, `"\u200b"`), 31) fails BadLine {
+    line_number: 2,
+    reason: :malformed(_),
+  }
+}
+
 // A version with no sections would have nothing to check.
 test "a paper needs an author, and each version needs a section" {
   (bad, line_number) = each(
