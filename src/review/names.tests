@@ -1,0 +1,107 @@
+// A person is the same person however their name was typed, and nobody else is taken for them.
+import unicode
+import ./events { Name, Submission }
+import ./paper { Paper }
+import ./samples { day, invite, paper_after }
+
+// The characters with a Unicode property, apart from those that no name may have.
+fn chars_with(property: Str) -> List<Char> {
+  ranges = unicode.property_ranges(property) else panic("it's one of Unicode's")
+  var chars = List<Char>()
+  for range in ranges.chunks(2) {
+    for code in range[0]..=range[1] {
+      if Char.of(u32(code)) is some(c) and not c.is_unsafe_to_print() { chars.push(c) }
+    }
+  }
+
+  chars
+}
+
+const invisibles = chars_with("Default_Ignorable_Code_Point")
+const spaces = chars_with("White_Space")
+const dashes = chars_with("Dash_Punctuation")
+const apostrophes = "'‘’ʼ".char_list()
+
+// What a keyboard, a word processor or a paste can do to a name. Each u16 picks from a list.
+type Retyping =
+  | hide(place: u16, invisible: u16)
+  | space(u16)
+  | double_space
+  | dash(u16)
+  | apostrophe(u16)
+  | capitals
+  | turkish_capitals
+  | lower_case
+  | decompose
+  | compose
+  | full_width
+
+fn swapped(text: Str, among: [Char], pick: u16) -> Text {
+  chosen = among[Int(pick) % among.size]
+  text.char_list().map(c => "{if among.has(c) { chosen } else { c }}").join("")
+}
+
+fn Retyping.of(self, text: Str) -> Text {
+  match self {
+    :hide(place, invisible) => {
+      var chars = text.char_list()
+      chars.insert(Int(place) % (chars.size + 1), invisibles[Int(invisible) % invisibles.size])
+      chars.map(c => "{c}").join("")
+    }
+    :space(pick) => swapped(text, spaces, pick)
+    :double_space => unicode.words(text).join("  ")
+    :dash(pick) => swapped(text, dashes, pick)
+    :apostrophe(pick) => swapped(text, apostrophes, pick)
+    :capitals => unicode.upper(text)
+    :turkish_capitals => unicode.upper(text.replace("i", "İ"))
+    :lower_case => unicode.lower(text)
+    :decompose => unicode.nfd(text)
+    :compose => unicode.nfc(text)
+    :full_width => text.replace("O", "Ｏ").replace("e", "ｅ")
+  }
+}
+
+fn retyped(name: Str, changes: [Retyping]) -> Name {
+  var text: Text = name
+  for change in changes { text = change.of(text) }
+  Name(text)
+}
+
+const person = "Zoë-Işık O'Neil Weiß"
+
+test "an author is never invited, however either name was typed" (
+  as_author: List<Retyping>,
+  as_referee: List<Retyping>,
+) {
+  submission = Submission { ..samples.submission(), authors: [retyped(person, as_author)] }
+  var paper = Paper(samples.rules(), day(0), submission)
+  expect paper.record(day(1), invite(retyped(person, as_referee))) fails :is_author(_)
+}
+
+test "a referee is never invited as a second person" (
+  first: List<Retyping>,
+  second: List<Retyping>,
+) {
+  var paper = paper_after([invite(retyped(person, first))])
+  again = invite(retyped(person, second))
+  expect paper.record(day(1), again) fails :respelled(_) | :already_asked(_)
+}
+
+test "someone with a name that's nearly the same can be invited" (changes: List<Retyping>) {
+  others = [
+    "Zoe-Işık O'Neil Weiß",
+    "Zoë-Işık O'Neill Weiß",
+    "Zoë-Işık O'Neil Żeiß",
+    "Zoë-Işık O'Neil Zeiß",
+    "Zoë-Işık O'Neilweiß",
+    "Zoë-Işık Weiß O'Neil",
+    "山田 太郎",
+    "山田 次郎",
+  ]
+  paper = paper_after([invite(person)] + others.map(other => invite(retyped(other, changes))))
+  expect paper.referees.size == others.size + 1
+}
+
+test "a name has something to see" {
+  for c in invisibles { expect Name.of("{c}") is none and Name.of("{c} {c}") is none }
+}
