@@ -6,6 +6,7 @@
 - **Does a renewal cover a section that was rewritten?** Yes, if it kept its name, since the referee vouches for it. A referee who can vouch for only some sections sends a new report.
 - **May authors read the words of an objection here?** No. A referee may sign them, and blanking a name out of "Noether's lemma" would itself reveal the referee. So a summary has no text from the history at all, and the editor passes the words on.
 - **What about a report that arrives after the paper is closed?** It's refused, like any event after an acceptance, a rejection or a withdrawal. There are no appeals.
+- **Are "Z. Park" and "Zoe Park" the author Zoë Park?** No: initials, a dropped accent, another order of names or a look-alike letter from another alphabet make another person. So such a referee could review their own paper, or count twice. Ids for people, such as ORCIDs, would settle it.
 
 ## Rules that must always hold
 1. A paper is never accepted while a required section is unchecked or a major objection is unresolved.
@@ -20,7 +21,8 @@
 - One bad line refuses the whole history, even if it's about another paper or a later day. Unknown fields are mistakes. The editor is told the line and the reason, and the authors only that there's a mistake.
 - The editor is told how many events were left out for being after the day asked for.
 - One set of rules covers the whole history, so tightening them can make an old decision a mistake.
-- Names and ids are matched exactly. An invitation is refused if it names an author, or respells one of the paper's referees, ignoring case and how accents are encoded. Other spellings, such as initials, count as other people.
+- Names and ids are matched exactly. An invitation is refused if it names an author, or respells one of the paper's referees. That ignores case (Turkish too), width, the kind and number of spaces between words, invisible characters, the style of a dash or an apostrophe, and how accents are encoded.
+- A name, an id or a title has to have a visible character, and no control character or direction mark.
 - A submission needs at least one author, and each version at least one section.
 - A paper's title and authors are those of its submission. Each version's sections and their kinds are taken as the journal gives them.
 - Authors may revise without being asked. While a requested revision is awaited, the only open decision is rejection.

@@ -8,7 +8,7 @@ import ./rules { SectionKind }
 pub type Name = Text where is_name(it), "must be one line, not blank, with no space at either end"
 
 fn is_name(text: Str) -> Bool {
-  not text.is_empty()
+  text.chars.any(c => not c.is_space() and not unicode.is_default_ignorable(c))
     and unicode.trim(text) == text
     and not text.chars.any(c => c.is_unsafe_to_print())
 }

@@ -1,11 +1,11 @@
 // One paper's review. It changes only by `record`, which takes the next event or refuses it.
 import time { Date }
-import unicode { name_key }
 import ./deadline { Deadline }
 import ./events {
   Blocker, Decision, Event, Extension, Name, Objection, Party, Refusal, Renewal, Report,
   ReportCount, Resolution, Section, Submission,
 }
+import ./names { person_key }
 import ./rules { Days, Rules }
 
 pub type Paper {
@@ -380,12 +380,12 @@ fn Paper.revise(edit self, date: Date, sections: [Section]) {
 
 // A referee who has reported or left can be invited again.
 fn Paper.invite(edit self, date: Date, referee: Name) {
-  key = name_key(referee)
-  if @authors.any(author => name_key(author) == key) { fail Refusal.is_author(referee) }
+  key = person_key(referee)
+  if @authors.any(author => person_key(author) == key) { fail Refusal.is_author(referee) }
 
   // One person under two spellings would count as two referees.
   for known, _ in @referees {
-    if known != referee and name_key(known) == key { fail Refusal.respelled(known) }
+    if known != referee and person_key(known) == key { fail Refusal.respelled(known) }
   }
 
   if @referees.get(referee) is some(:invited(_) | :reviewing(_)) {
