@@ -1,7 +1,7 @@
 import ./events { Event, Section, Submission }
 import ./rules { Rules }
 import ./samples { agree, clean_review, day, decide, decline, invite, object, paper_after }
-import ./samples { remind, report, resolve, revise }
+import ./samples { remind, reply, report, resolve, revise }
 
 fn standing_after(history: [Event]) -> Standing { Standing.of(paper_after(history), day(1)) }
 
@@ -31,6 +31,13 @@ test "the editor is told whom to remind, and whom to escalate" {
   expect Standing.of(paper, day(41)).editor_tasks == [:remind(:referee("Bo"))]
   expect Standing.of(paper, day(42)).editor_tasks
     == [:escalate(:referee("Ann")), :remind(:referee("Bo"))]
+}
+
+test "a reply before the deadline doesn't put off the first reminder" {
+  var paper = paper_after([invite("Ann"), invite("Bo")])
+  paper.record(day(15), reply(:referee("Ann")))
+  expect Standing.of(paper, day(16)).editor_tasks
+    == [:remind(:referee("Ann")), :remind(:referee("Bo"))]
 }
 
 test "the editor has to act when all reports are in, or the paper could be accepted" {
