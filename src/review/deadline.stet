@@ -26,7 +26,7 @@ pub fn Deadline.remind(edit self, date: Date) {
 
 // An answer clears the reminders, but doesn't move the deadline.
 pub fn Deadline.answer(edit self, date: Date) {
-  claim @due == old @due and @unanswered.is_empty()
+  claim @due == old @due and @unanswered.is_empty() and @answered_on == date
 
   @unanswered.clear()
   @answered_on = date
@@ -38,6 +38,13 @@ pub fn Deadline.urgency(self, rules: Rules, today: Date) -> Urgency {
     == (today > @due
       and @unanswered.size >= rules.reminders_to_escalate
       and days_between(@unanswered[rules.reminders_to_escalate - 1], today) > rules.reminder_days)
+
+  // Someone who's late is only left alone after a recent reminder, or a recent answer that came
+  // after the deadline.
+  claim if result is :late {
+    (any sent in @unanswered { days_between(sent, today) <= rules.reminder_days })
+      or (@answered_on is some(on) and on > @due and days_between(on, today) <= rules.reminder_days)
+  }
 
   if today <= @due { return :on_time }
 

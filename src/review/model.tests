@@ -204,8 +204,8 @@ fn Owed.urgency(self, rules: Rules, today: Int) -> Urgency {
     return :escalated
   }
 
-  is_recent =
-    @reminders.any(sent => today <= sent + days) or (@heard is some(on) and today <= on + days)
+  is_recent = @reminders.any(sent => today <= sent + days)
+    or (@heard is some(on) and @due < on and today <= on + days)
   if is_recent { :late } else { :needs_reminder }
 }
 
@@ -376,7 +376,16 @@ fn compare(rules: Rules, kinds: Kinds, steps: [Step]) {
 }
 
 // Random steps seldom get far alone, so they follow one of these openings.
-type Opening = fresh | invited | sound | contested | revised | neglected | crossed | complete
+type Opening =
+  | fresh
+  | invited
+  | sound
+  | contested
+  | revised
+  | neglected
+  | crossed
+  | complete
+  | nearly_due
 
 fn Opening.steps(self) -> List<Step> {
   invited: List<Step> = [:invite(:ann), :invite(:bo), :invite(:cy)]
@@ -390,6 +399,7 @@ fn Opening.steps(self) -> List<Step> {
     :contested => contested
     :revised => contested + [:revise(:both), :renew(:bo, 1, 0)]
     :crossed => sound + [:agree(:cy), :revise(:both), :wait(100), :remind(:cy), :remind(:ann)]
+    :nearly_due => invited + [:wait(12), :reply(:ann), :remind(:bo), :wait(3)]
     :neglected => invited + [:decide(:revise), :wait(70), :remind(none), :remind(:cy), :remind(:cy)]
   }
 }

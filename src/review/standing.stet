@@ -103,6 +103,14 @@ pub fn Standing.of(paper: Paper, today: Date) -> Standing {
     }
   }
 
+  // And of everyone who needs a reminder, without which nobody would be escalated.
+  claim every party: Party {
+    if paper.deadline_of(party) is some(deadline)
+        and deadline.urgency(paper.rules, today) is :needs_reminder {
+      result.editor_tasks.has(:remind(party))
+    }
+  }
+
   waiting_on = waits(paper, today)
   Standing {
     title: paper.title,
