@@ -31,7 +31,7 @@
 - A report on an earlier version, a resolution or a reply clears its sender's reminders, and doesn't move their deadline. But an invited referee who reports has agreed, and gets the time for a report.
 - A referee who has declined or been released can't report or renew until they're invited again. Their reports and objections stand, and they may still resolve their own.
 - An objection stays when its section is dropped, and a late one about an earlier version blocks the current one too. It can't be resolved on a version before its own.
-- The editor is asked to send a reminder the day after a deadline, and again when `reminder_days` have passed since the last reminder or reply.
+- The editor is asked to send a reminder the day after a deadline, and again when `reminder_days` have passed since the last reminder or reply. A reminder or a reply that came before they were late doesn't count.
 - The editor is asked to decide when acceptance is open, or when enough referees have reported and nobody owes anything.
 - The authors' list of objections changes only with a decision, and is in the order of the paper. They can see whether any referee still owes something, but not who or how many.
 - For a closed paper, the editor's command prints only its title, its version and the outcome.

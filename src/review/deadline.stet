@@ -10,7 +10,7 @@ pub type Deadline {
 
 pub type Urgency =
   | on_time
-  | late  // They were reminded or heard from recently, so there's nothing to do yet.
+  | late  // They were reminded or heard from recently, while late, so there's nothing to do yet.
   | needs_reminder
   | escalated
 
@@ -54,6 +54,7 @@ pub fn Deadline.urgency(self, rules: Rules, today: Date) -> Urgency {
   }
 
   last_contact = (@unanswered.last() else @answered_on) else return :needs_reminder
+  if last_contact <= @due { return :needs_reminder }
   if days_between(last_contact, today) > rules.reminder_days { :needs_reminder } else { :late }
 }
 
