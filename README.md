@@ -66,15 +66,15 @@ It has a JSON object on each line, as in [demo/history.jsonl](demo/history.jsonl
 [NOTES.md](NOTES.md) has the finer rules, and the open questions.
 
 ## The library
-It's the folder src/review, which reads no files and no clock. `Journal.record` takes one event or fails with a `Refusal`, and `replay` reads a whole history. `Standing.of` gives the editor's view as data, and `Summary.of` the authors'. From a file in src:
+It's the folder src/review, which reads no files and no clock. `Journal.record` takes one event or fails with a `Refusal`, and `replay` reads a whole history. `Standing.of` gives the editor's view as data, and `Summary.of` the authors'. Add it to your project with `stet add THIS-PROJECT/src/review review/journal`, and then:
 
 ```stet
 import time { Date }
-import ./review/events { Referee, Section, Submission }
-import ./review/journal { Journal }
-import ./review/rules { Rules }
-import ./review/standing { Standing }
-import ./review/summary { Summary }
+import review/journal/events { Referee, Section, Submission }
+import review/journal { Journal }
+import review/journal/rules { Rules }
+import review/journal/standing { Standing }
+import review/journal/summary { Summary }
 
 fn main() {
   var journal = Journal(Rules {

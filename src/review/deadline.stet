@@ -1,4 +1,7 @@
 // When something is due from a referee or the authors, and the reminders that they've been sent.
+
+pub module
+
 import time { Date, days_between }
 import ./rules { Rules }
 

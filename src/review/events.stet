@@ -1,4 +1,7 @@
 // What can happen to a paper, and why a paper may refuse it.
+
+pub module
+
 import json { Json }
 import time { Date }
 import unicode

@@ -1,5 +1,8 @@
 // All of a journal's papers, by id. Use `record` for each event as it happens, or `replay` for a
 // saved history.
+
+pub module
+
 part journal_proofs
 
 import format
@@ -33,7 +36,7 @@ fn paper_after(rules: Rules, before: Paper?, date: Date, event: Event) -> Paper?
 }
 
 // Each paper's events have to come in order of date, but different papers' needn't.
-pub fn Journal.record(edit self, id: Name, date: Date, event: Event) {
+pub fn Journal.record(edit self, id: Name, date: Date, event: Event) fails Refusal {
   claim if fails { identical(self, old self) }
   claim @rules == old @rules
 
@@ -103,7 +106,7 @@ pub spec fn is_valid(rules: Rules, lines: [[u8]], day: Date) -> Bool {
 
 // Returns the journal as it stood at the end of `day`, from a history with an Entry on each line.
 // Later events are checked too, or one with a mistyped year would just drop out.
-pub fn replay(rules: Rules, history: [u8], day: Date) -> Replay {
+pub fn replay(rules: Rules, history: [u8], day: Date) -> Replay fails BadLine {
   spec lines = history.parts('\n')
 
   // No line is passed over, and each paper is what its own events up to that day make of it.

@@ -1,4 +1,7 @@
 // One paper's review. It changes only by `record`, which takes the next event or refuses it.
+
+pub module
+
 import time { Date }
 import ./deadline { Deadline }
 import ./events {
@@ -65,7 +68,7 @@ pub type Role =
   | reported  // They have a report on the current version, and owe nothing.
   | left      // They declined, or were released.
 
-pub fn Paper.new(take rules: Rules, date: Date, submission: Submission) -> Paper {
+pub fn Paper.new(take rules: Rules, date: Date, submission: Submission) -> Paper fails Refusal {
   claim if succeeds {
     result.rules == old rules
       and result.versions.size == 1
@@ -206,7 +209,7 @@ pub spec fn Paper.is_open(self, decision: Decision) -> Bool {
   }
 }
 
-pub fn Paper.record(edit self, date: Date, event: Event) {
+pub fn Paper.record(edit self, date: Date, event: Event) fails Refusal {
   claim if fails { identical(self, old self) }
   claim if (old self).is_closed() { fails }
   claim if succeeds { old @latest_date <= date and @latest_date == date }

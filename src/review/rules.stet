@@ -1,4 +1,7 @@
 // What a journal asks of the review of each paper.
+
+pub module
+
 import json { Json }
 
 pub type Days = Int where it >= 1
@@ -25,4 +28,4 @@ pub data Rules {
 pub Rules is Json
 
 // Unknown fields are refused, so that a misspelled rule doesn't go unnoticed.
-pub fn Rules.read(source: [u8]) -> Rules { json.decode_strict<Rules>(source) }
+pub fn Rules.read(source: [u8]) -> Rules fails json.Error { json.decode_strict<Rules>(source) }

@@ -1,4 +1,7 @@
 // What the editor sees of a paper. It names the referees, so it isn't for the authors.
+
+pub module
+
 import time { Date }
 import ./deadline { Deadline, Urgency }
 import ./events { Blocker, Decision, Name, Party }

@@ -1,5 +1,8 @@
 // What the authors see of a paper. Keep text out of these types: a referee can put their name in an
 // objection or its id, and a title or a section's name can have it by chance.
+
+pub module
+
 import time { Date }
 import ./events { Name, Section, Severity }
 import ./paper { Paper, Raised }
