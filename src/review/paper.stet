@@ -28,9 +28,21 @@ pub type Paper {
   // and a check of every required section.
   claim if @stage is :accepted { is_sound(@rules, @versions[@versions.size - 1], @objections) }
 
+  // No referee is an author, and no two are one person.
+  claim are_independent(@authors, @referees)
+
   // Each objection is about a version and a section that exist.
   claim every _, raised in @objections { is_located(@versions, raised) }
   claim every raised in @sent_to_authors { is_located(@versions, raised) }
+
+spec fn are_independent(authors: [Name], referees: Map<Name, Role>) -> Bool {
+  opaque
+
+  every name, _ in referees {
+    (every author in authors { person_key(author) != person_key(name) })
+      and every other, _ in referees { other == name or person_key(other) != person_key(name) }
+  }
+}
 
 spec fn is_located(versions: [Version], raised: Raised) -> Bool {
   1 <= raised.version <= versions.size
@@ -71,6 +83,7 @@ pub type Role =
 pub fn Paper.new(take rules: Rules, date: Date, submission: Submission) -> Paper fails Refusal {
   claim if succeeds {
     result.rules == old rules
+      and result.authors == submission.authors
       and result.versions.size == 1
       and result.current().sections == submission.sections
       and result.current().reports.is_empty()
@@ -250,6 +263,18 @@ pub fn Paper.record(edit self, date: Date, event: Event) fails Refusal {
     @has_checked(referee, version, section)
       == ((old self).has_checked(referee, version, section)
         or (succeeds and is_check_of(event, old self, referee, version, section)))
+  }
+
+  // The authors stay the same, and only an invitation makes someone a referee.
+  claim @authors == old @authors
+  claim every name: Name {
+    @referees.has(name)
+      == ((old @referees).has(name) or (succeeds and event is :invite(who) and who.referee == name))
+  }
+
+  // Only a referee who's serving can report or renew.
+  claim every referee: Name, version: Int {
+    if succeeds and is_report_on(event, referee, version) { (old self).is_serving(referee) }
   }
 
   // Only a report that exists can be renewed.
