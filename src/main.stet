@@ -29,6 +29,8 @@ Options is cli.Cli { on as "--on DATE", command as "COMMAND" }
 
 data Failure { exit_code: u8, message: Text }
 
+const mistake_for_authors = "the history has a mistake, which the editor can see"
+
 fn read(file: cli.File) -> List<u8> {
   io.read(file.path()) catch e { fail Failure { exit_code: 2, message: "{e}" } }
 }
@@ -95,12 +97,16 @@ fn author_view(rules: Rules, history_file: cli.File, id: Name, day: Date) -> Tex
   }
 
   claim if replay failed _ {
-    fails Failure { message: "the history has a mistake, which the editor can see", .. }
+    fails Failure { message, .. } and message == mistake_for_authors
+  }
+
+  claim if fails and replay returned _ {
+    fails Failure { message, .. } and message == "no paper {id} was submitted by {day}"
   }
 
   history = read(history_file)
   replayed = replay(rules, history, day) catch _ {
-    fail Failure { exit_code: 1, message: "the history has a mistake, which the editor can see" }
+    fail Failure { exit_code: 1, message: mistake_for_authors }
   }
 
   author_text.render(Summary.of(find_paper(replayed.journal, id, day)))
@@ -111,7 +117,19 @@ fn run(options: Options) {
   claim if options.command is :author(_, _, asked) {
     editor_view never called
       and if succeeds {
-        any author_view(_, _, id, _) returned text { id == asked and io.printed() == text }
+        any author_view(_, _, id, until) returned text {
+          id == asked and (options.on else until) == until and io.printed() == text
+        }
+      }
+  }
+
+  // It logs nothing, and gives no reason for a bad line.
+  claim if options.command is :author(..) {
+    Log.line never called
+      and Log.record never called
+      and Stderr.write never called
+      and if replay failed _ {
+        fails Failure { message, .. } and message == mistake_for_authors
       }
   }
 

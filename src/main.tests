@@ -137,6 +137,20 @@ test "a mistake in the history doesn't name a referee to the authors" with scena
   })
 }
 
+test "an unknown paper or swapped files tell the authors nothing of the history" with scenarios {
+  with_demo(() => {
+    expect run_command("author rules history M-1 --on 2026-01-01") == CommandResult {
+      exit_code: 1,
+      stderr: "standing: no paper M-1 was submitted by 2026-01-01\n",
+    }
+
+    expect run_command("author history rules M-17") == CommandResult {
+      exit_code: 1,
+      stderr: "standing: history: must be JSON, but has a syntax error at line 2, column 1\n",
+    }
+  })
+}
+
 test "both commands tell a rejection or a withdrawal from an acceptance" with scenarios {
   (event, outcome) = each((`"decide","decision":"reject"`, "rejected"), (`"withdraw"`, "withdrawn"))
   with_demo(() => {
