@@ -1,11 +1,14 @@
 # Notes
 
 ## Open questions about the spec
-- **Who may resolve an objection?** The referee who raised it may. Once that referee has declined or been released, so may another who has a report on the version in question. An editor can't overrule one, except by being invited and reporting as a referee.
-- **Does a revision reopen a resolved objection?** No. A resolution isn't treated as part of a report, so it needs no renewal. The new version's required sections still have to be checked.
-- **Does a renewal cover a section that was rewritten?** Yes, if it kept its name, since the referee vouches for it. A referee who can vouch for only some sections sends a new report.
+- **Who may resolve an objection?** The referee who raised it may. Once that referee has declined or been released, so may another who has a report on the version in question. That report may be older than the objection, and the paper needn't have been revised, so releasing an objector lets a friendlier referee clear it at once. The alternative is to ask for a report that came after the objection. An editor can't overrule one, except by being invited and reporting as a referee.
+- **Does a revision reopen a resolved objection?** No. A resolution isn't treated as part of a report, so it needs no renewal. The new version's required sections still have to be checked. So a fix that's accepted in version 2 and undone in version 3 no longer blocks acceptance. The alternative is to have the objector confirm it for each version.
+- **Does a renewal cover a section that was rewritten?** Yes, if it kept its name, since the referee vouches for it. That holds even if it was a statement and is now a proof. A referee who can vouch for only some sections sends a new report.
 - **May authors read the words of an objection here?** No. A referee may sign them, and blanking a name out of "Noether's lemma" would itself reveal the referee. So a summary has no text from the history at all, and the editor passes the words on.
-- **What about a report that arrives after the paper is closed?** It's refused, like any event after an acceptance, a rejection or a withdrawal. There are no appeals.
+- **What about a report that arrives after the paper is closed?** It's refused, like any event after an acceptance, a rejection or a withdrawal. There are no appeals. A released referee's late report is refused too. Either line then stops both commands for every paper, until it's taken out. The alternative is to keep such a line and ignore it.
+- **Should an event that's dated in the future be a mistake?** Now it's left out. So if a paper's last line is a major objection with a mistyped year, or with today's date in a zone that's ahead of UTC, acceptance can be shown as open. The only sign is the count on standard error, which names no paper.
+- **May a revision turn an unchecked proof into exposition, or add an author?** Each version's sections and kinds are taken as the journal gives them, so that section then needs no check. The authors are always those of the submission, so a referee who becomes a co-author still counts.
+- **Do reminders have to be spaced out?** No. Two on one day count as two, so someone can be escalated after a single wait of `reminder_days`.
 - **Are "Z. Park" and "Zoe Park" the author Zoë Park?** No: initials, a dropped accent, another order of names or a look-alike letter from another alphabet make another person. So such a referee could review their own paper, or count twice. Ids for people, such as ORCIDs, would settle it.
 
 ## Rules that must always hold
@@ -16,15 +19,16 @@
 5. A paper that's still open is always waiting on someone.
 6. Reminders that go unanswered are escalated, and while the paper is open only an answer, an extension or a release ends that.
 7. An event that's refused changes nothing.
+8. Nobody referees under an author's name, or counts as two referees by retyping their own.
 
 ## Other rules
 - One bad line refuses the whole history, even if it's about another paper or a later day. Unknown fields are mistakes. The editor is told the line and the reason, and the authors only that there's a mistake.
-- The editor is told how many events were left out for being after the day asked for.
+- The editor is told how many events, of all papers, were left out for being after the day asked for. Without `--on`, that's today in UTC.
 - One set of rules covers the whole history, so tightening them can make an old decision a mistake.
 - Names and ids are matched exactly. An invitation is refused if it names an author, or respells one of the paper's referees. That ignores case (Turkish too), width, the kind and number of spaces between words, invisible characters, the style of a dash or an apostrophe, and how accents are encoded.
 - A name, an id or a title has to have a visible character, and no control character or direction mark.
 - A submission needs at least one author, and each version at least one section.
-- A paper's title and authors are those of its submission. Each version's sections and their kinds are taken as the journal gives them.
+- A paper's title is that of its submission.
 - Authors may revise without being asked. While a requested revision is awaited, the only open decision is rejection.
 - After a revision, each referee who had reported owes a new report or a renewal, with a new deadline. One who already owed something keeps their deadline and reminders, as they do when a revision is requested.
 - A referee may report without agreeing first, may decline after agreeing, and may report in parts, which add up. Any report on the current version settles what they owe.

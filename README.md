@@ -103,6 +103,7 @@ fn main() {
 ## What's proved
 Of a paper:
 - An accepted paper has no unresolved major objection, and its last version has enough reports and a check of every required section. A paper is accepted, rejected or withdrawn only by the event that says so.
+- Only a referee who was invited, and is still serving, can report or renew. No referee has the same name as an author or another referee. Which spellings count as the same name is only tested.
 - A report, and each check in it, counts only toward the version that its referee saw or renewed it for.
 - Every objection in a recorded report is kept until a referee resolves it. Nobody resolves the objection of another referee who's still serving.
 - While a paper is open, a deadline and its unanswered reminders stand until that party is heard from, is released or gets an extension. Neither time nor another reminder ends an escalation.
@@ -116,13 +117,13 @@ Of a journal and its history:
 Of what the editor sees:
 - A `Standing` has the paper's version and phase, its unresolved objections, and everyone who has a deadline. Each section is marked as required exactly if the journal requires its kind, and has just the referees who checked it in this version.
 - A decision is open exactly when the rules allow it. Acceptance's blockers name just the unchecked sections and the unresolved major objections.
-- An open paper is always waiting on someone, and a closed one never is. Everyone who's escalated is among the editor's tasks.
+- An open paper is always waiting on someone, and a closed one never is. Everyone who's escalated is among the editor's tasks. So is anyone else who's late, unless they were reminded, or answered while late, within `reminder_days`.
 - A paper's text gives its true version and phase or outcome. An open paper's ends with each decision, as open or blocked, and its blockers.
 
 Of what the authors see:
 - A `Summary` has the current version, the day that it was received and the paper's status. It lists each objection that was unresolved at the latest decision, once, with its own version, section and severity, in the order of the paper.
 - It doesn't depend on any referee's name, or on the words or ids of objections. All that it takes from the referees is whether any of them owes something, and that list.
-- When the authors' command succeeds, it prints that summary's text and nothing else, and the text begins with the true version, date and status. A mistake in the history gets the same words whatever it is.
+- When the authors' command succeeds, it prints that summary's text and nothing else, even on standard error, and the text begins with the true version, date and status. A mistake in the history gets the same words whatever it is, and an unknown paper's message has only its id and the day. Printing a failure's message is only tested.
 
 ## Where the proofs stop
 They start from the event that the JSON reader makes of a line, and take its dates, names and kinds of section as given. They're about calls that return, so they don't rule out running out of memory. The ranges of the rules, the form of a name and the lists that can't be empty are checked at run time, as they're read.
@@ -131,6 +132,8 @@ The claims about a paper read it by its own small methods, such as `has_report` 
 
 ## What's only tested
 - A slow model is compared with the library on generated histories, rules and kinds of section. It checks which events are refused, who owes what and by when, and the editor's tasks, as well as much of what's proved.
-- Examples test the refusal of authors and respelled names as referees, reading the arguments and the files, the line number and the reason of a mistake, the count of later events, and the exit codes.
+- Generated tests retype a name with other spaces, dashes, apostrophes, capitals and invisible characters, and check that it's still that author or referee, and that similar names aren't.
+- Examples test reading the arguments and the files, the line number and the reason of a mistake, the count of later events, and the exit codes.
 - They also test the rest of the printed text: the editor's waits, reports, sections and objections, the wording of blockers, the authors' lines of objections, and that the editor's command prints each paper that was asked for.
-- A script runs a journal of 20,000 papers. By hand, 100,000 papers with 2.2 million events took 600 MB, and 2 seconds, or 5 for a day before the last event.
+- A script adds the library to a new project, and runs the example above.
+- Another runs a journal of 20,000 papers. By hand, 100,000 papers with 2.2 million events took 600 MB, and 2 seconds, or 5 for a day before the last event. Within one paper, time grows with the square of its referees or its decisions: 20,000 of either take 10 to 15 seconds.
