@@ -200,3 +200,55 @@ test "without a day, it's today" with scenarios {
     expect run_command("author rules history M-17").stdout.contains("with the editor")
   })
 }
+
+const small_rules = `{"required_kinds":["proof"],"reports_to_accept":1,"invitation_days":14,"report_days":60,"revision_days":90,"reminder_days":10,"reminders_to_escalate":2}`
+
+const submitted = `{"date":"2025-01-06","paper":"P","event":"submit","title":"Gaps","authors":["Zoe"],"sections":[{"name":"Lemma","kind":"proof"}]}`
+
+fn with_history(lines: [Str], scene: fn()) {
+  history = lines.join("\n") + "\n"
+  scenarios.run(
+    main,
+    autostart: false,
+    files: [("rules", small_rules), ("history", history)],
+    scene,
+  )
+}
+
+test "a released referee's report and renewal count, and they owe nothing" with scenarios {
+  history = [
+    submitted,
+    `{"date":"2025-01-07","paper":"P","event":"invite","referee":"Ann"}`,
+    `{"date":"2025-01-07","paper":"P","event":"invite","referee":"Bo"}`,
+    `{"date":"2025-02-01","paper":"P","event":"release","referee":"Ann"}`,
+    `{"date":"2025-02-01","paper":"P","event":"release","referee":"Bo"}`,
+    `{"date":"2025-02-05","paper":"P","event":"decline","referee":"Bo"}`,
+    `{"date":"2025-02-06","paper":"P","event":"agree","referee":"Ann"}`,
+    `{"date":"2025-03-01","paper":"P","event":"report","referee":"Ann","version":1,"checked":["Lemma"],"objections":[{"id":"gap","severity":"major","section":"Lemma","text":"The bound fails."}]}`,
+    `{"date":"2025-03-03","paper":"P","event":"decide","decision":"revise"}`,
+    `{"date":"2025-04-01","paper":"P","event":"revise","sections":[{"name":"Lemma","kind":"proof"}]}`,
+    `{"date":"2025-05-01","paper":"P","event":"renew","referee":"Ann","from_version":1,"to_version":2}`,
+  ]
+  expected = """
+    P: Gaps
+    Version 2, under review
+    Waiting on:
+      the editor, to decide
+    Reports on this version:
+      Ann
+    Sections:
+      Lemma (proof): checked by Ann
+    Unresolved objections:
+      gap (major), by Ann, on Lemma of version 1: The bound fails.
+    Decisions:
+      accept: blocked
+        major objection gap is unresolved
+      revise: open
+      reject: open
+
+    """
+  with_history(history, () => {
+    expect run_command("editor rules history P --on 2025-06-01")
+      == CommandResult { stdout: expected }
+  })
+}
