@@ -152,6 +152,12 @@ fn is_serving(log: [Past], who: Name) -> Bool {
   latest is some(past) and past.event is :invite(_)
 }
 
+fn was_invited(log: [Past], who: Name) -> Bool {
+  log.any(past => past.event == samples.invite(who))
+}
+
+fn has_left(log: [Past], who: Name) -> Bool { was_invited(log, who) and not is_serving(log, who) }
+
 data Owed { due: Int, is_answer: Bool = false, reminders: List<Int> = [], heard: Int? = none }
 
 fn owed(rules: Rules, log: [Past], party: Party) -> Owed? {
@@ -177,6 +183,7 @@ fn owed(rules: Rules, log: [Past], party: Party) -> Owed? {
     }
   }
 
+  if not is_serving(log, who) { return none }
   report_due = Owed { due: past.day + rules.report_days }
   current = versions(log).size
   if past.event == samples.invite(who) {
@@ -184,8 +191,7 @@ fn owed(rules: Rules, log: [Past], party: Party) -> Owed? {
   }
 
   if past.event == samples.agree(who) { return report_due }
-  if is_leaving(past.event, who) { return none }
-  if past.event is :revise(_) and was is none and is_serving(log, who) { return report_due }
+  if past.event is :revise(_) and was is none { return report_due }
   if past.event is :resolve(done) and done.referee == who { return heard }
   if has_report([past], who, current) { return none }
   for version in 1..current {
@@ -244,15 +250,16 @@ fn is_allowed(rules: Rules, log: [Past], event: Event, today: Int) -> Bool {
     :submit(_) => false
     :revise(_) | :withdraw => true
     :invite(who) => owed(rules, log, :referee(who.referee)) is none
-    :agree(who) => owed(rules, log, :referee(who.referee)) is some(debt) and debt.is_answer
-    :decline(who) | :release(who) => is_serving(log, who.referee)
-    :report(report) => is_serving(log, report.referee)
+    :agree(who) => has_left(log, who.referee)
+      or (owed(rules, log, :referee(who.referee)) is some(debt) and debt.is_answer)
+    :decline(who) | :release(who) => was_invited(log, who.referee)
+    :report(report) => was_invited(log, report.referee)
       and report.checked.all(name => has_section(log, report.version, name))
       and report.objections.all(
         objection => has_section(log, report.version, "lemma")
           and complaints(log).all(each => each.id != objection.id)
       )
-    :renew(renewal) => is_serving(log, renewal.referee)
+    :renew(renewal) => was_invited(log, renewal.referee)
       and has_report(log, renewal.referee, renewal.from_version)
       and renewal.from_version < renewal.to_version
     :resolve(done) => unresolved(log).any(
@@ -263,7 +270,9 @@ fn is_allowed(rules: Rules, log: [Past], event: Event, today: Int) -> Bool {
             and is_serving(log, done.referee)
             and has_report(log, done.referee, done.version)))
     )
-    :remind(contact) | :reply(contact) => owed(rules, log, contact.party) is not none
+    :remind(contact) => owed(rules, log, contact.party) is not none
+    :reply(contact) => owed(rules, log, contact.party) is not none
+      or (contact.party is :referee(who) and has_left(log, who))
     :extend(extension) => owed(rules, log, extension.party) is some(debt)
       and extension.until >= day(max(debt.due + 1, today))
     :decide(ruling) => is_open(rules, log, ruling.decision)
@@ -386,6 +395,7 @@ type Opening =
   | crossed
   | complete
   | nearly_due
+  | deserted
 
 fn Opening.steps(self) -> List<Step> {
   invited: List<Step> = [:invite(:ann), :invite(:bo), :invite(:cy)]
@@ -399,6 +409,7 @@ fn Opening.steps(self) -> List<Step> {
     :contested => contested
     :revised => contested + [:revise(:both), :renew(:bo, 1, 0)]
     :crossed => sound + [:agree(:cy), :revise(:both), :wait(100), :remind(:cy), :remind(:ann)]
+    :deserted => sound + [:release(:ann), :decline(:cy), :revise(:both)]
     :nearly_due => invited + [:wait(12), :reply(:ann), :remind(:bo), :wait(3)]
     :neglected => invited + [:decide(:revise), :wait(70), :remind(none), :remind(:cy), :remind(:cy)]
   }

@@ -272,9 +272,28 @@ pub fn Paper.record(edit self, date: Date, event: Event) fails Refusal {
       == ((old @referees).has(name) or (succeeds and event is :invite(who) and who.referee == name))
   }
 
-  // Only a referee who's serving can report or renew.
+  // Nobody who was never invited can report or renew, and anyone who was is still heard.
   claim every referee: Name, version: Int {
-    if succeeds and is_report_on(event, referee, version) { (old self).is_serving(referee) }
+    if is_report_on(event, referee, version) {
+      if (old @referees).has(referee) { never fails Refusal.not_referee(_) } else { fails }
+    }
+  }
+
+  // A referee who has left stays out until they're invited again.
+  claim every name: Name {
+    if (old self).has_left(name) and not (event is :invite(who) and who.referee == name) {
+      @has_left(name)
+    }
+  }
+
+  // Their other mail is taken, and changes nothing.
+  claim every name: Name {
+    if (old self).has_left(name)
+        and is_note_about(event, name)
+        and not (old self).is_closed()
+        and old @latest_date <= date {
+      succeeds and identical(self, Paper { ..old self, latest_date: date })
+    }
   }
 
   // Only a report that exists can be renewed.
@@ -360,6 +379,14 @@ spec fn is_decision(event: Event, decision: Decision) -> Bool {
   event is :decide(ruling) and ruling.decision == decision
 }
 
+spec fn is_note_about(event: Event, referee: Name) -> Bool {
+  match event {
+    :agree(who) | :decline(who) | :release(who) => who.referee == referee
+    :reply(contact) => contact.party == :referee(referee)
+    else => false
+  }
+}
+
 spec fn lets_off(event: Event, party: Party) -> Bool {
   match event {
     :revise(_) => party is :authors
@@ -436,6 +463,8 @@ fn Paper.release(edit self, referee: Name) {
 fn Paper.is_serving(self, referee: Name) -> Bool {
   @referees.get(referee) is some(role) and role is not :left
 }
+
+fn Paper.has_left(self, referee: Name) -> Bool { @referees.get(referee) is some(:left) }
 
 fn Paper.check_version(self, version: Int) {
   if not 1 <= version <= @versions.size { fail Refusal.no_version(version) }
