@@ -5,7 +5,7 @@
 - **Does a revision reopen a resolved objection?** No. A resolution isn't treated as part of a report, so it needs no renewal. The new version's required sections still have to be checked. So a fix that's accepted in version 2 and undone in version 3 no longer blocks acceptance. The alternative is to have the objector confirm it for each version.
 - **Does a renewal cover a section that was rewritten?** Yes, if it kept its name, since the referee vouches for it. That holds even if it was a statement and is now a proof. A referee who can vouch for only some sections sends a new report.
 - **May authors read the words of an objection here?** No. A referee may sign them, and blanking a name out of "Noether's lemma" would itself reveal the referee. So a summary has no text from the history at all, and the editor passes the words on.
-- **What about a report that arrives after the paper is closed?** It's refused, like any event after an acceptance, a rejection or a withdrawal. There are no appeals. A released referee's late report is refused too. Either line then stops both commands for every paper, until it's taken out. The alternative is to keep such a line and ignore it.
+- **What about a report that arrives after the paper is closed?** It's refused, like any event after an acceptance, a rejection or a withdrawal. There are no appeals. That line then stops both commands for every paper, until it's taken out. The alternative is to keep such a line and ignore it.
 - **Should an event that's dated in the future be a mistake?** Now it's left out. So if a paper's last line is a major objection with a mistyped year, or with today's date in a zone that's ahead of UTC, acceptance can be shown as open. The only sign is the count on standard error, which names no paper.
 - **May a revision turn an unchecked proof into exposition, or add an author?** Each version's sections and kinds are taken as the journal gives them, so that section then needs no check. The authors are always those of the submission, so a referee who becomes a co-author still counts.
 - **Do reminders have to be spaced out?** No. Two on one day count as two, so someone can be escalated after a single wait of `reminder_days`.
@@ -20,6 +20,7 @@
 6. Reminders that go unanswered are escalated, and while the paper is open only an answer, an extension or a release ends that.
 7. An event that's refused changes nothing.
 8. Nobody referees under an author's name, or counts as two referees by retyping their own.
+9. Nobody who was never invited to a paper can report on it.
 
 ## Other rules
 - One bad line refuses the whole history, even if it's about another paper or a later day. Unknown fields are mistakes. The editor is told the line and the reason, and the authors only that there's a mistake.
@@ -33,7 +34,7 @@
 - After a revision, each referee who had reported owes a new report or a renewal, with a new deadline. One who already owed something keeps their deadline and reminders, as they do when a revision is requested.
 - A referee may report without agreeing first, may decline after agreeing, and may report in parts, which add up. Any report on the current version settles what they owe.
 - A report on an earlier version, a resolution or a reply clears its sender's reminders, and doesn't move their deadline. But an invited referee who reports has agreed, and gets the time for a report.
-- A referee who has declined or been released can't report or renew until they're invited again. Their reports and objections stand, and they may still resolve their own.
+- A referee who has declined or been released may still report or renew on an open paper, and it counts like any other. They owe nothing, even after a revision, until they're invited again. An `agree`, `decline`, `release` or `reply` that names them changes nothing, and a `remind` or an `extend` is refused. Their reports and objections stand, and they may still resolve their own.
 - An objection stays when its section is dropped, and a late one about an earlier version blocks the current one too. It can't be resolved on a version before its own.
 - The editor is asked to send a reminder the day after a deadline, and again when `reminder_days` have passed since the last reminder or reply. A reminder or a reply that came before they were late doesn't count.
 - The editor is asked to decide when acceptance is open, or when enough referees have reported and nobody owes anything.

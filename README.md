@@ -103,7 +103,7 @@ fn main() {
 ## What's proved
 Of a paper:
 - An accepted paper has no unresolved major objection, and its last version has enough reports and a check of every required section. A paper is accepted, rejected or withdrawn only by the event that says so.
-- Only a referee who was invited, and is still serving, can report or renew. No referee has the same name as an author or another referee. Which spellings count as the same name is only tested.
+- Only a referee who was invited can report or renew. One who has declined or been released stays out until they're invited again, and their other mail changes nothing. No referee has the same name as an author or another referee. Which spellings count as the same name is only tested.
 - A report, and each check in it, counts only toward the version that its referee saw or renewed it for.
 - Every objection in a recorded report is kept until a referee resolves it. Nobody resolves the objection of another referee who's still serving.
 - While a paper is open, a deadline and its unanswered reminders stand until that party is heard from, is released or gets an extension. Neither time nor another reminder ends an escalation.

@@ -126,7 +126,7 @@ test "on no day does the authors' summary depend on a referee's name" with scena
 }
 
 test "a mistake in the history doesn't name a referee to the authors" with scenarios {
-  stray = `{"date":"2024-03-02","paper":"M-17","event":"agree","referee":"Cy Novak"}`
+  stray = `{"date":"2024-03-02","paper":"M-17","event":"remind","party":{"referee":"Cy Novak"}}`
   with_demo(() => {
     write_file("history", demo_history.lines()[..7].join("\n") + "\n" + stray)
     expect run_command("editor rules history").stderr.contains("Cy Novak")

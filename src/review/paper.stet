@@ -360,6 +360,10 @@ pub fn Paper.record(edit self, date: Date, event: Event) fails Refusal {
     :submit(_) => fail Refusal.already_submitted
     :revise(revision) => @revise(date, revision.sections)
     :invite(who) => @invite(date, who.referee)
+
+    // A referee who has left has nothing to answer, and nothing to give up.
+    :agree(who) | :decline(who) | :release(who) if @has_left(who.referee) => {}
+    :reply(contact) if contact.party is :referee(name) and @has_left(name) => {}
     :agree(who) => @agree(date, who.referee)
     :decline(who) | :release(who) => @release(who.referee)
     :report(report) => @add_report(date, report)
@@ -547,8 +551,9 @@ fn Paper.credit(edit self, date: Date, referee: Name, version: Int, checked: [Na
 
 // A report on an earlier version answers an invitation or a reminder, but leaves a report owed.
 fn Paper.role_after_report(self, date: Date, referee: Name, version: Int) -> Role {
-  match @referees.get(referee) else :left {
-    :left => fail Refusal.not_referee(referee)
+  role = @referees.get(referee) else fail Refusal.not_referee(referee)
+  match role {
+    :left => :left
     :reported => :reported
     _ if version == @versions.size => :reported
     :invited(_) => :reviewing(deadline_after(date, @rules.report_days))

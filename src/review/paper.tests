@@ -12,10 +12,19 @@ test "a referee has 14 days to answer, and then 90 to report" {
 
 test "a referee who has left has to be invited again" {
   var paper = paper_after([invite("Ann"), each(decline("Ann"), release("Ann"))])
-  expect paper.record(day(2), agree("Ann")) fails :no_invitation("Ann")
-  expect paper.record(day(2), release("Ann")) fails :not_referee("Ann")
+  before = copy paper
+  paper.record(day(1), each(agree("Ann"), decline("Ann"), release("Ann"), reply(:referee("Ann"))))
+  expect paper == before
+  chasing = each(remind(:referee("Ann")), extend(:referee("Ann"), 50))
+  expect paper.record(day(2), chasing) fails :nothing_owed(_)
   paper.record(day(2), invite("Ann"))
   expect paper.record(day(2), invite("Ann")) fails :already_asked("Ann")
+}
+
+test "someone who was never invited can't answer, or be released" {
+  var paper = paper_after([invite("Ann"), release("Ann")])
+  expect paper.record(day(2), agree("Bo")) fails :no_invitation("Bo")
+  expect paper.record(day(2), each(decline("Bo"), release("Bo"))) fails :not_referee("Bo")
 }
 
 test "neither an author nor a referee gets in under another spelling" {
@@ -97,6 +106,7 @@ test "the parts of a report add up" {
 
 test "a report or a renewal has to name what exists" {
   var paper = paper_after([invite("Ann"), revise(["lemma"])])
+  if each(false, true) { paper.record(day(1), release("Ann")) }
   expect paper.record(day(2), report("Bo", 1, [])) fails :not_referee("Bo")
   version = each(Int.min_value(), 0, 3)
   expect paper.record(day(2), report("Ann", version, [])) fails :no_version(_)
