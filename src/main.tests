@@ -252,3 +252,51 @@ test "a released referee's report and renewal count, and they owe nothing" with 
       == CommandResult { stdout: expected }
   })
 }
+
+// P is accepted while Bo and Cy still owe an answer.
+const accepted_early = [
+  submitted,
+  `{"date":"2025-01-07","paper":"P","event":"invite","referee":"Ann"}`,
+  `{"date":"2025-01-07","paper":"P","event":"invite","referee":"Bo"}`,
+  `{"date":"2025-01-07","paper":"P","event":"invite","referee":"Cy"}`,
+  `{"date":"2025-02-01","paper":"P","event":"report","referee":"Ann","version":1,"checked":["Lemma"]}`,
+  `{"date":"2025-02-03","paper":"P","event":"decide","decision":"accept"}`,
+  `{"date":"2025-02-04","paper":"P","event":"release","referee":"Cy"}`,
+].join("\n")
+
+const late_mail = [
+  `{"date":"2025-02-10","paper":"P","event":"reply","party":{"referee":"Bo"}}`,
+  `{"date":"2025-03-01","paper":"P","event":"report","referee":"Bo","version":1,"objections":[{"id":"gap","severity":"major","section":"Lemma","text":"The bound fails."},{"id":"typo","severity":"minor","text":"A typo."}]}`,
+  `{"date":"2025-03-02","paper":"P","event":"resolve","referee":"Bo","objection":"gap","version":1}`,
+  `{"date":"2025-03-05","paper":"P","event":"report","referee":"Cy","version":1}`,
+  `{"date":"2025-01-06","paper":"Q","event":"submit","title":"Knots","authors":["Zoe"],"sections":[{"name":"Lemma","kind":"proof"}]}`,
+  `{"date":"2025-01-07","paper":"Q","event":"invite","referee":"Bo"}`,
+  `{"date":"2025-01-10","paper":"Q","event":"decide","decision":"reject"}`,
+  `{"date":"2025-01-12","paper":"Q","event":"decline","referee":"Bo"}`,
+].join("\n")
+
+test "late mail doesn't change what the authors of a closed paper see" with scenarios {
+  with_history([accepted_early, late_mail], () => {
+    expect run_command("author rules history P --on 2025-04-01")
+      == CommandResult { stdout: "Version 1, received 2025-01-06\nThe paper was accepted.\n" }
+  })
+}
+
+test "late mail after the day asked for is left out" with scenarios {
+  with_history([accepted_early, late_mail], () => {
+    expect run_command("editor rules history P --on 2025-02-20") == CommandResult {
+      stdout: "P: Gaps\nVersion 1, accepted\n",
+      stderr: "standing: left out 3 events after 2025-02-20\n",
+    }
+  })
+}
+
+test "someone who was never invited can't report on a closed paper" with scenarios {
+  stray = `{"date":"2025-03-01","paper":"P","event":"report","referee":"Dee","version":1}`
+  with_history([accepted_early, stray], () => {
+    expect run_command("editor rules history --on 2025-04-01") == CommandResult {
+      exit_code: 1,
+      stderr: "standing: history: line 8: the paper's review has ended\n",
+    }
+  })
+}
