@@ -245,8 +245,20 @@ fn is_open(rules: Rules, log: [Past], decision: Decision) -> Bool {
   }
 }
 
+fn is_allowed_late(log: [Past], event: Event) -> Bool {
+  match event {
+    :report(report) => was_invited(log, report.referee)
+    :renew(renewal) => was_invited(log, renewal.referee)
+    :resolve(done) => was_invited(log, done.referee)
+    :agree(who) | :decline(who) | :release(who) => was_invited(log, who.referee)
+    :reply(contact) => contact.party is not :referee(who) or was_invited(log, who)
+    else => false
+  }
+}
+
 fn is_allowed(rules: Rules, log: [Past], event: Event, today: Int) -> Bool {
-  not is_over(log) and match event {
+  if is_over(log) { return is_allowed_late(log, event) }
+  match event {
     :submit(_) => false
     :revise(_) | :withdraw => true
     :invite(who) => owed(rules, log, :referee(who.referee)) is none
@@ -371,7 +383,9 @@ fn compare(rules: Rules, kinds: Kinds, steps: [Step]) {
       var is_taken = true
       paper.record(day(today), event) catch _ { is_taken = false }
       expect is_taken == is_allowed(rules, log, event, today)
-      if is_taken { log.push(Past { day: today, event }) }
+
+      // Late mail stays out of the log, so every answer has to stay as it was.
+      if is_taken and not is_over(log) { log.push(Past { day: today, event }) }
     }
 
     expect_agreement(paper, rules, log, today)
@@ -396,6 +410,8 @@ type Opening =
   | complete
   | nearly_due
   | deserted
+  | accepted
+  | rejected
 
 fn Opening.steps(self) -> List<Step> {
   invited: List<Step> = [:invite(:ann), :invite(:bo), :invite(:cy)]
@@ -410,6 +426,8 @@ fn Opening.steps(self) -> List<Step> {
     :revised => contested + [:revise(:both), :renew(:bo, 1, 0)]
     :crossed => sound + [:agree(:cy), :revise(:both), :wait(100), :remind(:cy), :remind(:ann)]
     :deserted => sound + [:release(:ann), :decline(:cy), :revise(:both)]
+    :accepted => sound + [:object(:bo, 0, :typo, :minor), :decide(:accept)]
+    :rejected => [:invite(:ann), :invite(:bo), :object(:ann, 0, :gap, :major), :decide(:reject)]
     :nearly_due => invited + [:wait(12), :reply(:ann), :remind(:bo), :wait(3)]
     :neglected => invited + [:decide(:revise), :wait(70), :remind(none), :remind(:cy), :remind(:cy)]
   }

@@ -224,8 +224,16 @@ pub spec fn Paper.is_open(self, decision: Decision) -> Bool {
 
 pub fn Paper.record(edit self, date: Date, event: Event) fails Refusal {
   claim if fails { identical(self, old self) }
-  claim if (old self).is_closed() { fails }
   claim if succeeds { old @latest_date <= date and @latest_date == date }
+
+  // A closed paper takes mail from its authors and anyone it invited, and its review stays as it
+  // was.
+  spec was_closed = (old self).is_closed()
+
+  claim if was_closed {
+    succeeds == (old @latest_date <= date and is_mail(event, old @referees))
+      and identical(self, Paper { ..old self, latest_date: @latest_date })
+  }
 
   // A paper is accepted, rejected or withdrawn only by the event that says so.
   claim if succeeds {
@@ -288,10 +296,7 @@ pub fn Paper.record(edit self, date: Date, event: Event) fails Refusal {
 
   // Their other mail is taken, and changes nothing.
   claim every name: Name {
-    if (old self).has_left(name)
-        and is_note_about(event, name)
-        and not (old self).is_closed()
-        and old @latest_date <= date {
+    if (old self).has_left(name) and is_note_about(event, name) and old @latest_date <= date {
       succeeds and identical(self, Paper { ..old self, latest_date: date })
     }
   }
@@ -381,6 +386,15 @@ pub fn Paper.record(edit self, date: Date, event: Event) fails Refusal {
 
 spec fn is_decision(event: Event, decision: Decision) -> Bool {
   event is :decide(ruling) and ruling.decision == decision
+}
+
+spec fn is_mail(event: Event, invited: Map<Name, Role>) -> Bool {
+  (event is :reply(contact) and contact.party is :authors) or any name, _ in invited {
+    is_note_about(event, name)
+      or (event is :report(report) and report.referee == name)
+      or (event is :renew(renewal) and renewal.referee == name)
+      or (event is :resolve(resolution) and resolution.referee == name)
+  }
 }
 
 spec fn is_note_about(event: Event, referee: Name) -> Bool {

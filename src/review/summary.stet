@@ -4,7 +4,7 @@
 pub module
 
 import time { Date }
-import ./events { Name, Section, Severity }
+import ./events { Event, Name, Section, Severity }
 import ./paper { Paper, Raised }
 
 pub data Summary {
@@ -134,4 +134,15 @@ pub proof fn reveals_no_referee(a: Paper, b: Paper) {
   prove every i in 0..a.sent_to_authors.size {
     point(a, a.sent_to_authors[i]) == point(b, b.sent_to_authors[i])
   }
+}
+
+// Once a paper is closed, nothing changes its outcome or its authors' summary.
+pub fn stays_closed(paper: Paper, date: Date, event: Event) -> Bool {
+  claim result
+
+  if not paper.is_closed() { return true }
+  var later = copy paper
+  later.record(date, event) catch _ {}
+  proof reveals_no_referee(later, paper)
+  later.stage == paper.stage and Summary.of(later) == Summary.of(paper)
 }

@@ -1,4 +1,4 @@
-import ./events { Event, Objection, Report }
+import ./events { Objection, Report }
 import ./samples { clean_review, day, decide, invite, object, paper_after, resolve, revise }
 
 fn summary_after(history: [Event]) -> Summary { Summary.of(paper_after(history)) }
