@@ -5,7 +5,6 @@
 - **Does a revision reopen a resolved objection?** No. A resolution isn't treated as part of a report, so it needs no renewal. The new version's required sections still have to be checked. So a fix that's accepted in version 2 and undone in version 3 no longer blocks acceptance. The alternative is to have the objector confirm it for each version.
 - **Does a renewal cover a section that was rewritten?** Yes, if it kept its name, since the referee vouches for it. That holds even if it was a statement and is now a proof. A referee who can vouch for only some sections sends a new report.
 - **May authors read the words of an objection here?** No. A referee may sign them, and blanking a name out of "Noether's lemma" would itself reveal the referee. So a summary has no text from the history at all, and the editor passes the words on.
-- **What about a report that arrives after the paper is closed?** It's refused, like any event after an acceptance, a rejection or a withdrawal. There are no appeals. That line then stops both commands for every paper, until it's taken out. The alternative is to keep such a line and ignore it.
 - **Should an event that's dated in the future be a mistake?** Now it's left out. So if a paper's last line is a major objection with a mistyped year, or with today's date in a zone that's ahead of UTC, acceptance can be shown as open. The only sign is the count on standard error, which names no paper.
 - **May a revision turn an unchecked proof into exposition, or add an author?** Each version's sections and kinds are taken as the journal gives them, so that section then needs no check. The authors are always those of the submission, so a referee who becomes a co-author still counts.
 - **Do reminders have to be spaced out?** No. Two on one day count as two, so someone can be escalated after a single wait of `reminder_days`.
@@ -21,6 +20,7 @@
 7. An event that's refused changes nothing.
 8. Nobody referees under an author's name, or counts as two referees by retyping their own.
 9. Nobody who was never invited to a paper can report on it.
+10. Once a paper is closed, nothing changes its outcome or its authors' summary.
 
 ## Other rules
 - One bad line refuses the whole history, even if it's about another paper or a later day. Unknown fields are mistakes. The editor is told the line and the reason, and the authors only that there's a mistake.
@@ -39,4 +39,5 @@
 - The editor is asked to send a reminder the day after a deadline, and again when `reminder_days` have passed since the last reminder or reply. A reminder or a reply that came before they were late doesn't count.
 - The editor is asked to decide when acceptance is open, or when enough referees have reported and nobody owes anything.
 - The authors' list of objections changes only with a decision, and is in the order of the paper. They can see whether any referee still owes something, but not who or how many.
+- A closed paper takes a `report`, `renew`, `resolve`, `agree`, `decline`, `release` or `reply` that names someone who was ever invited to it, and a `reply` from the authors. The line has to be well formed and in order of date, but its versions, sections and objection ids aren't checked. Every other event is refused, because the review has ended. There are no appeals.
 - For a closed paper, the editor's command prints only its title, its version and the outcome.

@@ -7,14 +7,21 @@ spec fn follows_spec(rules: Rules, paper: Paper, events: [Event]) -> Bool {
     and if paper.stage is :accepted { earns_acceptance(rules, paper, events) }
 }
 
-// A paper's events, up to the end of `day`.
+// The events of a paper's review, up to the end of `day`. Mail after it closed is no part of that.
 spec fn events_of(lines: [[u8]], day: Date, id: Name) -> [Event] {
   line = lines.last() else return []
   before = events_of(lines[..lines.size - 1], day, id)
+  if closes(before) { return before }
   if entry_in(line) is some(entry) and entry.paper == id and entry.date <= day {
     before + [entry.event.value]
   } else {
     before
+  }
+}
+
+spec fn closes(events: [Event]) -> Bool {
+  any event in events {
+    event is :withdraw or (event is :decide(ruling) and ruling.decision is :accept | :reject)
   }
 }
 
@@ -92,12 +99,24 @@ proof fn follows_its_events(rules: Rules, lines: [[u8]], day: Date, id: Name, pa
   }
 }
 
+proof fn is_closed_by_a_line(rules: Rules, lines: [[u8]], day: Date, id: Name) {
+  require is_valid(rules, lines, day)
+
+  claim (paper_from(rules, lines, day, id) is some(paper) and paper.is_closed())
+    == closes(events_of(lines, day, id))
+
+  if lines.size > 0 { is_closed_by_a_line(rules, lines[..lines.size - 1], day, id) }
+}
+
 proof fn objections_are_kept(rules: Rules, lines: [[u8]], day: Date, id: Name) {
   require is_valid(rules, lines, day)
 
   claim keeps_objections(paper_from(rules, lines, day, id), events_of(lines, day, id))
 
-  if lines.size > 0 { objections_are_kept(rules, lines[..lines.size - 1], day, id) }
+  if lines.size > 0 {
+    is_closed_by_a_line(rules, lines[..lines.size - 1], day, id)
+    objections_are_kept(rules, lines[..lines.size - 1], day, id)
+  }
 }
 
 proof fn reports_are_from_lines(rules: Rules, lines: [[u8]], day: Date, id: Name) {
@@ -118,6 +137,7 @@ proof fn reports_are_from_lines(rules: Rules, lines: [[u8]], day: Date, id: Name
   }
 
   if lines.size > 0 {
+    is_closed_by_a_line(rules, lines[..lines.size - 1], day, id)
     reports_are_from_lines(rules, lines[..lines.size - 1], day, id)
   }
 }

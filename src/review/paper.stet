@@ -236,7 +236,7 @@ pub fn Paper.record(edit self, date: Date, event: Event) fails Refusal {
   }
 
   // A paper is accepted, rejected or withdrawn only by the event that says so.
-  claim if succeeds {
+  claim if succeeds and not was_closed {
     (@stage is :accepted) == is_decision(event, :accept)
       and (@stage is :rejected) == is_decision(event, :reject)
       and (@stage is :withdrawn) == (event is :withdraw)
@@ -263,14 +263,16 @@ pub fn Paper.record(edit self, date: Date, event: Event) fails Refusal {
   claim every referee: Name, version: Int {
     @has_report(referee, version)
       == ((old self).has_report(referee, version)
-        or (succeeds and is_report_on(event, referee, version)))
+        or (succeeds and not was_closed and is_report_on(event, referee, version)))
   }
 
   // The same goes for each section that it checks.
   claim every referee: Name, version: Int, section: Name {
     @has_checked(referee, version, section)
       == ((old self).has_checked(referee, version, section)
-        or (succeeds and is_check_of(event, old self, referee, version, section)))
+        or (succeeds
+          and not was_closed
+          and is_check_of(event, old self, referee, version, section)))
   }
 
   // The authors stay the same, and only an invitation makes someone a referee.
@@ -302,18 +304,19 @@ pub fn Paper.record(edit self, date: Date, event: Event) fails Refusal {
   }
 
   // Only a report that exists can be renewed.
-  claim if succeeds and event is :renew(renewal) {
+  claim if succeeds and not was_closed and event is :renew(renewal) {
     (old self).has_report(renewal.referee, renewal.from_version)
   }
 
   // An objection stays as it is until it's resolved.
   claim every id, was in old @objections {
-    is_named = succeeds and event is :resolve(resolution) and resolution.objection == id
+    is_named =
+      succeeds and not was_closed and event is :resolve(resolution) and resolution.objection == id
     @objections.get(id) == Raised { ..was, is_resolved: was.is_resolved or is_named }
   }
 
   // Each objection in a report is kept, whichever version it's about.
-  claim if succeeds and event is :report(report) {
+  claim if succeeds and not was_closed and event is :report(report) {
     every objection in report.objections {
       @objections.get(objection.id)
         == Raised { objection, referee: report.referee, version: report.version }
@@ -321,7 +324,7 @@ pub fn Paper.record(edit self, date: Date, event: Event) fails Refusal {
   }
 
   // Nobody resolves the objection of another referee who's still serving.
-  claim if succeeds and event is :resolve(resolution) {
+  claim if succeeds and not was_closed and event is :resolve(resolution) {
     (old @objections).get(resolution.objection) is some(raised)
       and raised.version <= resolution.version
       and (raised.referee == resolution.referee
@@ -360,8 +363,8 @@ pub fn Paper.record(edit self, date: Date, event: Event) fails Refusal {
   }
 
   if date < @latest_date { fail Refusal.out_of_order }
-  if @is_closed() { fail Refusal.closed }
   match event {
+    _ if @is_closed() => @take_late_mail(event)
     :submit(_) => fail Refusal.already_submitted
     :revise(revision) => @revise(date, revision.sections)
     :invite(who) => @invite(date, who.referee)
@@ -438,6 +441,21 @@ spec fn is_check_of(event: Event, before: Paper, referee: Name, version: Int, na
 
 fn deadline_after(date: Date, days: Days) -> Deadline {
   Deadline(date.plus_days(days) else fail Refusal.past_calendar)
+}
+
+// The review has ended, so the versions, sections and objections that mail names aren't checked.
+fn Paper.take_late_mail(self, event: Event) {
+  party: Party = match event {
+    :agree(who) | :decline(who) | :release(who) => :referee(who.referee)
+    :report(report) => :referee(report.referee)
+    :renew(renewal) => :referee(renewal.referee)
+    :resolve(resolution) => :referee(resolution.referee)
+    :reply(contact) => contact.party
+    :submit(_) | :revise(_) | :invite(_) | :remind(_) | :extend(_) | :decide(_) | :withdraw =>
+      fail Refusal.closed
+  }
+
+  if party is :referee(name) and not @referees.has(name) { fail Refusal.closed }
 }
 
 // Referees who still owe something keep their deadlines, so a revision can't hide a silent one.

@@ -65,7 +65,44 @@ test "events come in order, between the submission and the end of the review" {
   expect paper.record(day(0), agree("Ann")) fails :out_of_order
   expect paper.record(day(1), :submit(samples.submission())) fails :already_submitted
   paper.record(day(1), :withdraw)
-  expect paper.record(day(1), agree("Ann")) fails :closed
+  expect paper.record(day(1), invite("Bo")) fails :closed
+  expect paper.record(day(0), agree("Ann")) fails :out_of_order
+}
+
+// Cy still owes an answer, Dee has declined, and Ann has a minor objection.
+fn closed_paper(ending: Event) -> Paper {
+  others = [invite("Cy"), invite("Dee"), decline("Dee"), object("Ann", 1, "typo", :minor)]
+  paper_after(clean_review() + others + [ending])
+}
+
+fn endings() -> List<Event> { [decide(:accept), decide(:reject), :withdraw] }
+
+fn mail_about(who: Name) -> List<Event> {
+  [
+    report(who, 9, ["no such section"]),
+    object(who, 1, "typo", :major),
+    renew(who, 5, 0),
+    resolve(who, "typo", 1),
+    resolve(who, "no such objection", 9),
+    agree(who),
+    decline(who),
+    release(who),
+    reply(:referee(who)),
+  ]
+}
+
+test "a closed paper takes mail from its authors and anyone it invited, whatever that names" {
+  var paper = closed_paper(each(endings()))
+  before = copy paper
+  paper.record(day(30), each(mail_about(each("Ann", "Cy", "Dee")) + [reply(:authors)]))
+  expect paper == Paper { ..before, latest_date: day(30) }
+}
+
+test "a closed paper refuses every other event" {
+  var paper = closed_paper(each(endings()))
+  others = [revise(["lemma"]), invite("Dee"), remind(:referee("Cy")), extend(:referee("Cy"), 90)]
+  event = each(mail_about("Eve") + others + endings() + [decide(:revise), remind(:authors)])
+  expect paper.record(day(30), event) fails :closed
 }
 
 test "a deadline beyond the calendar is refused" {
