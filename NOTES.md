@@ -40,4 +40,4 @@
 - The editor is asked to decide when acceptance is open, or when enough referees have reported and nobody owes anything.
 - The authors' list of objections changes only with a decision, and is in the order of the paper. They can see whether any referee still owes something, but not who or how many.
 - A closed paper takes a `report`, `renew`, `resolve`, `agree`, `decline`, `release` or `reply` that names someone who was ever invited to it, and a `reply` from the authors. The line has to be well formed and in order of date, but its versions, sections and objection ids aren't checked. Every other event is refused, because the review has ended. There are no appeals.
-- For a closed paper, the editor's command prints only its title, its version and the outcome.
+- For a closed paper, the editor's command prints only its title, its version, the outcome, and a line for each report that was recorded after it closed, in the history's order. The line counts that report's major objections, even if a later line resolves them.

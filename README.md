@@ -31,6 +31,11 @@ The authors' is:
       minor, on the whole of version 1
       major, on section 2 of version 1
 
+A report that's recorded after its paper was closed changes neither the outcome nor the authors' summary. The editor sees it under the outcome:
+
+    Version 1, accepted
+    Late report from Bo on 2025-03-01, with 1 major objection
+
 A section's number is its place in that version's list. The command exits with 1 for a mistake in the rules or the history, or an unknown paper, with 2 for wrong arguments or a file that can't be read, and with 3 if output was lost.
 
 ## The rules

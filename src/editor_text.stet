@@ -1,19 +1,21 @@
 // Words a paper's standing for the editor to read.
 import printf
 import ./review/events { Name }
-import ./review/paper { Raised }
+import ./review/paper { LateReport, Raised }
 import ./review/standing { Debt, DecisionStanding, Phase, SectionStanding, Standing, Task, Wait }
 
 pub fn render(id: Name, standing: Standing) -> Text {
-  // A closed paper is printed with its own outcome, and an open one with no outcome.
+  // A closed paper is printed with its own outcome and its late reports, and an open one with no
+  // outcome.
   spec start = "{id}: {standing.title}\nVersion {standing.version}, "
+  spec late = standing.late_reports.flat_map(each => late_line(each).bytes)
 
   claim match standing.phase {
     :under_review => result.starts_with("{start}under review\n")
     :revising => result.starts_with("{start}being revised\n")
-    :accepted => result == "{start}accepted\n"
-    :rejected => result == "{start}rejected\n"
-    :withdrawn => result == "{start}withdrawn\n"
+    :accepted => result == "{start}accepted\n" + late
+    :rejected => result == "{start}rejected\n" + late
+    :withdrawn => result == "{start}withdrawn\n" + late
   }
 
   // An open paper's text ends with its decisions.
@@ -22,7 +24,10 @@ pub fn render(id: Name, standing: Standing) -> Text {
   }
 
   heading = "{id}: {standing.title}\nVersion {standing.version}, {phase_text(standing.phase)}\n"
-  if standing.phase is :accepted | :rejected | :withdrawn { return heading }
+  if standing.phase is :accepted | :rejected | :withdrawn {
+    return heading + late_lines(standing.late_reports)
+  }
+
   heading
     + block("Waiting on", standing.waiting_on.map(wait_line) + standing.editor_tasks.map(task_line))
     + block("Reports on this version", standing.reports_from.map(name => "{name}"))
@@ -96,6 +101,20 @@ fn objection_line(raised: Raised) -> Text {
   // A referee's words mustn't pass for other lines, or control the terminal.
   words = printf.replace_control_chars(objection.text.words().list().join(" "))
   "{objection.id} ({objection.severity.name}), by {raised.referee}, on {place}: {words}"
+}
+
+fn late_lines(reports: [LateReport]) -> Text {
+  claim result == reports.flat_map(each => late_line(each).bytes)
+
+  var text = ""
+  for each in reports { text += late_line(each) }
+  text
+}
+
+fn late_line(late: LateReport) -> Text {
+  count = late.report.objections.count(objection => objection.severity is :major)
+  objections = count.with_noun("major objection", "major objections")
+  "Late report from {late.report.referee} on {late.received}, with {objections}\n"
 }
 
 fn decisions_block(decisions: [DecisionStanding]) -> Text {

@@ -87,6 +87,20 @@ test "a closed paper is printed with its own outcome, and nothing more" {
   expect text_after(clean_review() + [ending]) == "P: On gaps\nVersion 1, {outcome}\n"
 }
 
+test "each report after any outcome has its own line, in the order that they came" {
+  (ending, outcome) =
+    each((decide(:accept), "accepted"), (decide(:reject), "rejected"), (:withdraw, "withdrawn"))
+  gap = Objection { id: "gap", severity: :major, text: "A gap." }
+  twice = Event.report(Report { referee: "Bo", version: 1, objections: [gap, gap] })
+  late = [twice, object("Ann", 1, "typo", :minor), object("Bo", 1, "gap", :major)]
+  expect text_after(clean_review() + [ending] + late).lines()[1..] == [
+    "Version 1, {outcome}",
+    "Late report from Bo on 2020-01-02, with 2 major objections",
+    "Late report from Ann on 2020-01-02, with 0 major objections",
+    "Late report from Bo on 2020-01-02, with 1 major objection",
+  ]
+}
+
 test "each party is printed with what they owe, and whether they're late" {
   var paper = paper_after([invite("Ann"), invite("Bo"), invite("Cy"), agree("Cy"), decide(:revise)])
   paper.record(day(16), remind(:referee("Ann")))

@@ -275,6 +275,22 @@ const late_mail = [
   `{"date":"2025-01-12","paper":"Q","event":"decline","referee":"Bo"}`,
 ].join("\n")
 
+test "the editor sees each late report under its paper's outcome" with scenarios {
+  expected = """
+    P: Gaps
+    Version 1, accepted
+    Late report from Bo on 2025-03-01, with 1 major objection
+    Late report from Cy on 2025-03-05, with 0 major objections
+
+    Q: Knots
+    Version 1, rejected
+
+    """
+  with_history([accepted_early, late_mail], () => {
+    expect run_command("editor rules history --on 2025-04-01") == CommandResult { stdout: expected }
+  })
+}
+
 test "late mail doesn't change what the authors of a closed paper see" with scenarios {
   with_history([accepted_early, late_mail], () => {
     expect run_command("author rules history P --on 2025-04-01")

@@ -9,7 +9,7 @@ import format
 import json { Json }
 import time { Date }
 import ./events { Event, Name, Objection, Refusal }
-import ./paper { Paper, is_report_on }
+import ./paper { LateReport, Paper, is_report_on }
 import ./rules { Rules }
 
 pub type Journal { pub readonly rules: Rules, pub readonly papers: Map<Name, Paper> = Map() }
@@ -124,15 +124,24 @@ pub fn replay(rules: Rules, history: [u8], day: Date) -> Replay fails BadLine {
     }
   }
 
+  // And no report is lost for coming after its paper closed.
+  claim if succeeds {
+    every id, paper in result.journal.papers {
+      paper.late_reports == late_reports_of(lines, day, id)
+    }
+  }
+
   whole = replay_until(rules, history, last_day)
   proof earlier_day(rules, lines, day)
   prove every id: Name {
     if paper_from(rules, lines, day, id) is some(paper) and paper.rules == rules {
       follows_spec(rules, paper, events_of(lines, day, id))
+        and paper.late_reports == late_reports_of(lines, day, id)
     }
   } by {
     if paper_from(rules, lines, day, id) is some(paper) and paper.rules == rules {
       follows_its_events(rules, lines, day, id, paper)
+      late_reports_are_kept(rules, lines, day, id)
     }
   }
 

@@ -19,6 +19,21 @@ spec fn events_of(lines: [[u8]], day: Date, id: Name) -> [Event] {
   }
 }
 
+// The reports on a paper that come after the line that closes it, up to the end of `day`.
+spec fn late_reports_of(lines: [[u8]], day: Date, id: Name) -> [LateReport] {
+  line = lines.last() else return []
+  before = late_reports_of(lines[..lines.size - 1], day, id)
+  if entry_in(line) is some(entry)
+      and entry.paper == id
+      and entry.date <= day
+      and entry.event.value is :report(report)
+      and closes(events_of(lines[..lines.size - 1], day, id)) {
+    before + [LateReport { received: entry.date, report }]
+  } else {
+    before
+  }
+}
+
 spec fn closes(events: [Event]) -> Bool {
   any event in events {
     event is :withdraw or (event is :decide(ruling) and ruling.decision is :accept | :reject)
@@ -106,6 +121,21 @@ proof fn is_closed_by_a_line(rules: Rules, lines: [[u8]], day: Date, id: Name) {
     == closes(events_of(lines, day, id))
 
   if lines.size > 0 { is_closed_by_a_line(rules, lines[..lines.size - 1], day, id) }
+}
+
+proof fn late_reports_are_kept(rules: Rules, lines: [[u8]], day: Date, id: Name) {
+  require is_valid(rules, lines, day)
+
+  claim if paper_from(rules, lines, day, id) is some(paper) {
+    paper.late_reports == late_reports_of(lines, day, id)
+  } else {
+    late_reports_of(lines, day, id).is_empty()
+  }
+
+  if lines.size > 0 {
+    is_closed_by_a_line(rules, lines[..lines.size - 1], day, id)
+    late_reports_are_kept(rules, lines[..lines.size - 1], day, id)
+  }
 }
 
 proof fn objections_are_kept(rules: Rules, lines: [[u8]], day: Date, id: Name) {

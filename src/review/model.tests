@@ -4,7 +4,7 @@
 import time
 import ./deadline { Urgency }
 import ./events { Decision, Event, Name, Objection, Party, Revision, Section, Severity, Submission }
-import ./paper { Paper }
+import ./paper { LateReport, Paper }
 import ./rules { Rules, SectionKind }
 import ./samples { day }
 import ./standing { Debt, Standing, Task }
@@ -377,18 +377,23 @@ fn compare(rules: Rules, kinds: Kinds, steps: [Step]) {
   submission = Submission { ..samples.submission(), sections: kinds.sections(:both) }
   var paper = Paper(rules, day(0), submission), today = 0
   var log: List<Past> = [Past { day: 0, event: :submit(submission) }]
+  var late_reports = List<LateReport>()
   for step in steps {
     if step is :wait(days) { today += days }
     if step.event(kinds, versions(log).size, today) is some(event) {
       var is_taken = true
       paper.record(day(today), event) catch _ { is_taken = false }
       expect is_taken == is_allowed(rules, log, event, today)
+      if is_taken and is_over(log) and event is :report(report) {
+        late_reports.push(LateReport { received: day(today), report })
+      }
 
-      // Late mail stays out of the log, so every answer has to stay as it was.
+      // Late mail stays out of the log, so every other answer has to stay as it was.
       if is_taken and not is_over(log) { log.push(Past { day: today, event }) }
     }
 
     expect_agreement(paper, rules, log, today)
+    expect Standing.of(paper, day(today)).late_reports == late_reports
   }
 
   // As a step, a withdrawal would cut most histories short.

@@ -21,6 +21,7 @@ pub type Paper {
   pub readonly referees: Map<Name, Role> = Map(),
   pub readonly objections: Map<Name, Raised> = Map(),  // By id, for all versions.
   pub readonly sent_to_authors: List<Raised> = [],  // What was unresolved at the latest decision.
+  pub readonly late_reports: List<LateReport> = [],  // Those that came after it closed, in order.
 }
   claim @versions.size > 0
 
@@ -72,6 +73,9 @@ pub data Version {
 
 pub data Raised { objection: Objection, referee: Name, version: Int, is_resolved: Bool = false }
 
+// The report is as it came, so it may name a version or a section that the paper doesn't have.
+pub data LateReport { received: Date, report: Report }
+
 pub type Stage = under_review | revising(Deadline) | accepted | rejected | withdrawn
 
 pub type Role =
@@ -97,6 +101,7 @@ pub fn Paper.new(take rules: Rules, date: Date, submission: Submission) -> Paper
       and result.referees.is_empty()
       and result.objections.is_empty()
       and result.sent_to_authors.is_empty()
+      and result.late_reports.is_empty()
   }
 
   Paper {
@@ -232,7 +237,18 @@ pub fn Paper.record(edit self, date: Date, event: Event) fails Refusal {
 
   claim if was_closed {
     succeeds == (old @latest_date <= date and is_mail(event, old @referees))
-      and identical(self, Paper { ..old self, latest_date: @latest_date })
+      and identical(self, Paper {
+        ..old self,
+        latest_date: @latest_date,
+        late_reports: @late_reports,
+      })
+  }
+
+  // It keeps each report that comes then, and no other report is called late.
+  claim if succeeds and was_closed and event is :report(report) {
+    @late_reports == old @late_reports + [LateReport { received: date, report }]
+  } else {
+    @late_reports == old @late_reports
   }
 
   // A paper is accepted, rejected or withdrawn only by the event that says so.
@@ -364,7 +380,7 @@ pub fn Paper.record(edit self, date: Date, event: Event) fails Refusal {
 
   if date < @latest_date { fail Refusal.out_of_order }
   match event {
-    _ if @is_closed() => @take_late_mail(event)
+    _ if @is_closed() => @take_late_mail(date, event)
     :submit(_) => fail Refusal.already_submitted
     :revise(revision) => @revise(date, revision.sections)
     :invite(who) => @invite(date, who.referee)
@@ -444,7 +460,7 @@ fn deadline_after(date: Date, days: Days) -> Deadline {
 }
 
 // The review has ended, so the versions, sections and objections that mail names aren't checked.
-fn Paper.take_late_mail(self, event: Event) {
+fn Paper.take_late_mail(edit self, date: Date, event: Event) {
   party: Party = match event {
     :agree(who) | :decline(who) | :release(who) => :referee(who.referee)
     :report(report) => :referee(report.referee)
@@ -456,6 +472,7 @@ fn Paper.take_late_mail(self, event: Event) {
   }
 
   if party is :referee(name) and not @referees.has(name) { fail Refusal.closed }
+  if event is :report(report) { @late_reports.push(LateReport { received: date, report }) }
 }
 
 // Referees who still owe something keep their deadlines, so a revision can't hide a silent one.

@@ -94,8 +94,15 @@ fn mail_about(who: Name) -> List<Event> {
 test "a closed paper takes mail from its authors and anyone it invited, whatever that names" {
   var paper = closed_paper(each(endings()))
   before = copy paper
-  paper.record(day(30), each(mail_about(each("Ann", "Cy", "Dee")) + [reply(:authors)]))
-  expect paper == Paper { ..before, latest_date: day(30) }
+  event = each(mail_about(each("Ann", "Cy", "Dee")) + [reply(:authors)])
+  paper.record(day(30), event)
+  late_reports: List<LateReport> = if event is :report(sent) {
+    [LateReport { received: day(30), report: sent }]
+  } else {
+    []
+  }
+
+  expect paper == Paper { ..before, latest_date: day(30), late_reports }
 }
 
 test "a closed paper refuses every other event" {

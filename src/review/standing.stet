@@ -5,7 +5,7 @@ pub module
 import time { Date }
 import ./deadline { Deadline, Urgency }
 import ./events { Blocker, Decision, Name, Party }
-import ./paper { Paper, Raised }
+import ./paper { LateReport, Paper, Raised }
 import ./rules { SectionKind }
 
 pub data Standing {
@@ -18,6 +18,7 @@ pub data Standing {
   sections: List<SectionStanding>,
   objections: List<Raised>,  // Those that are unresolved, oldest first.
   decisions: List<DecisionStanding>,
+  late_reports: List<LateReport>,  // Those that came after it closed, in the history's order.
 }
 
 pub type Phase = under_review | revising | accepted | rejected | withdrawn
@@ -84,6 +85,9 @@ pub fn Standing.of(paper: Paper, today: Date) -> Standing {
     not raised.is_resolved and paper.objections.values().has(raised)
   }
 
+  // And every report that came after the paper closed.
+  claim result.late_reports == paper.late_reports
+
   // It's waiting on everyone who has a deadline, and on nobody else.
   claim every party: Party {
     if paper.deadline_of(party) is not none {
@@ -125,6 +129,7 @@ pub fn Standing.of(paper: Paper, today: Date) -> Standing {
     sections: sections(paper),
     objections: paper.unresolved_objections(),
     decisions: Decision.all.map(decision => decision_standing(paper, decision)),
+    late_reports: paper.late_reports,
   }
 }
 
