@@ -316,3 +316,33 @@ test "someone who was never invited can't report on a closed paper" with scenari
     }
   })
 }
+
+test "a major objection with a mistyped year still blocks acceptance" with scenarios {
+  history = [
+    submitted,
+    `{"date":"2025-01-07","paper":"P","event":"invite","referee":"Ann"}`,
+    `{"date":"2025-02-01","paper":"P","event":"report","referee":"Ann","version":1,"checked":["Lemma"]}`,
+    `{"date":"2205-02-08","paper":"P","event":"report","referee":"Ann","version":1,"objections":[{"id":"gap","severity":"major","section":"Lemma","text":"The bound fails."}]}`,
+  ]
+  expected = """
+    P: Gaps
+    Version 1, under review
+    Waiting on:
+      the editor, to decide
+    Reports on this version:
+      Ann
+    Sections:
+      Lemma (proof): checked by Ann
+    Unresolved objections:
+      gap (major), by Ann, on Lemma of version 1: The bound fails.
+    Decisions:
+      accept: blocked
+        major objection gap is unresolved
+      revise: open
+      reject: open
+
+    """
+  with_history(history, () => {
+    expect run_command("editor rules history P") == CommandResult { stdout: expected }
+  })
+}
