@@ -113,6 +113,15 @@ fn author_view(rules: Rules, history_file: cli.File, id: Name, day: Date) -> Tex
 }
 
 fn run(options: Options) {
+  // Without --on, neither command leaves out an event, whatever its date.
+  claim before replay(_, _, until) {
+    if options.on is some(day) {
+      until == day
+    } else {
+      every date: Date { date <= until }
+    }
+  }
+
   // The authors' command prints their view, and nothing else.
   claim if options.command is :author(_, _, asked) {
     editor_view never called
