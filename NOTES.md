@@ -5,7 +5,6 @@
 - **Does a revision reopen a resolved objection?** No. A resolution isn't treated as part of a report, so it needs no renewal. The new version's required sections still have to be checked. So a fix that's accepted in version 2 and undone in version 3 no longer blocks acceptance. The alternative is to have the objector confirm it for each version.
 - **Does a renewal cover a section that was rewritten?** Yes, if it kept its name, since the referee vouches for it. That holds even if it was a statement and is now a proof. A referee who can vouch for only some sections sends a new report.
 - **May authors read the words of an objection here?** No. A referee may sign them, and blanking a name out of "Noether's lemma" would itself reveal the referee. So a summary has no text from the history at all, and the editor passes the words on.
-- **Should an event that's dated in the future be a mistake?** Now it's left out. So if a paper's last line is a major objection with a mistyped year, or with today's date in a zone that's ahead of UTC, acceptance can be shown as open. The only sign is the count on standard error, which names no paper.
 - **May a revision turn an unchecked proof into exposition, or add an author?** Each version's sections and kinds are taken as the journal gives them, so that section then needs no check. The authors are always those of the submission, so a referee who becomes a co-author still counts.
 - **Do reminders have to be spaced out?** No. Two on one day count as two, so someone can be escalated after a single wait of `reminder_days`.
 - **Are "Z. Park" and "Zoe Park" the author Zoë Park?** No: initials, a dropped accent, another order of names or a look-alike letter from another alphabet make another person. So such a referee could review their own paper, or count twice. Ids for people, such as ORCIDs, would settle it.
@@ -21,10 +20,11 @@
 8. Nobody referees under an author's name, or counts as two referees by retyping their own.
 9. Nobody who was never invited to a paper can report on it.
 10. Once a paper is closed, nothing changes its outcome or its authors' summary.
+11. Without `--on`, no event in the history is left out.
 
 ## Other rules
 - One bad line refuses the whole history, even if it's about another paper or a later day. Unknown fields are mistakes. The editor is told the line and the reason, and the authors only that there's a mistake.
-- The editor is told how many events, of all papers, were left out for being after the day asked for. Without `--on`, that's today in UTC.
+- With `--on`, the editor is told how many events, of all papers, were left out for being after that day.
 - One set of rules covers the whole history, so tightening them can make an old decision a mistake.
 - Names and ids are matched exactly. An invitation is refused if it names an author, or respells one of the paper's referees. That ignores case (Turkish too), width, the kind and number of spaces between words, invisible characters, the style of a dash or an apostrophe, and how accents are encoded.
 - A name, an id or a title has to have a visible character, and no control character or direction mark.

@@ -9,6 +9,8 @@ A library, and a small command, that replay a journal's history of invitations, 
     tmp/standing editor demo/rules.json demo/history.jsonl M-17 --on 2025-09-01
     tmp/standing author demo/rules.json demo/history.jsonl M-17 --on 2025-01-01
 
+Without `--on`, both commands count every event, whatever its date, and today (in UTC) only decides who's late. With `--on`, they show the end of that day, and leave out later events.
+
 The editor's view of M-17 includes:
 
     Waiting on:
@@ -71,7 +73,7 @@ It has a JSON object on each line, as in [demo/history.jsonl](demo/history.jsonl
 [NOTES.md](NOTES.md) has the finer rules, and the open questions.
 
 ## The library
-It's the folder src/review, which reads no files and no clock. `Journal.record` takes one event or fails with a `Refusal`, and `replay` reads a whole history. `Standing.of` gives the editor's view as data, and `Summary.of` the authors'. Add it to your project with `stet add THIS-PROJECT/src/review review/journal`, and then:
+It's the folder src/review, which reads no files and no clock. `Journal.record` takes one event or fails with a `Refusal`, and `replay` reads a history up to a day, or all of it if that's `last_day`. `Standing.of` gives the editor's view as data, and `Summary.of` the authors'. Add it to your project with `stet add THIS-PROJECT/src/review review/journal`, and then:
 
 ```stet
 import time { Date }

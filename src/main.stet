@@ -9,7 +9,7 @@ import time { Date }
 import ./author_text
 import ./editor_text
 import ./review/events { Name }
-import ./review/journal { Journal, replay }
+import ./review/journal { Journal, last_day, replay }
 import ./review/paper { Paper }
 import ./review/rules { Rules }
 import ./review/standing { Standing }
@@ -17,7 +17,7 @@ import ./review/summary { Summary }
 
 // Replays a journal's history, and says where its papers stand.
 data Options {
-  on: Date?,  // replay up to the end of this day, and not today (UTC)
+  on: Date?,  // show the end of this day, and leave out later events
   command: Command,
 }
 
@@ -54,25 +54,26 @@ fn standing_text(journal: Journal, id: Name, day: Date) -> Text {
   editor_text.render(id, Standing.of(find_paper(journal, id, day), day))
 }
 
-fn editor_view(rules: Rules, history_file: cli.File, only: Name?, day: Date) -> Text {
+// Events after `until` are left out, and `day` decides who's late.
+fn editor_view(rules: Rules, history_file: cli.File, only: Name?, until: Date, day: Date) -> Text {
   // Each paper is shown as the replay left it.
   claim before standing_text(journal, _, shown_on) {
-    any replay(used_rules, _, until) returned replayed {
+    any replay(used_rules, _, used_until) returned replayed {
       used_rules == rules
-        and until == day
+        and used_until == until
         and shown_on == day
         and identical(replayed.journal, journal)
     }
   }
 
   history = read(history_file)
-  replayed = replay(rules, history, day) catch bad {
+  replayed = replay(rules, history, until) catch bad {
     fail Failure { exit_code: 1, message: "{history_file}: {bad}" }
   }
 
   if replayed.later_events > 0 {
     io.print_error(
-      "standing: left out {replayed.later_events.with_noun("event", "events")} after {day}"
+      "standing: left out {replayed.later_events.with_noun("event", "events")} after {until}"
     )
   }
 
@@ -82,15 +83,15 @@ fn editor_view(rules: Rules, history_file: cli.File, only: Name?, day: Date) -> 
 
 // This may go straight to the authors, errors included. So it says nothing of later events, or of
 // what's wrong with a line.
-fn author_view(rules: Rules, history_file: cli.File, id: Name, day: Date) -> Text {
+fn author_view(rules: Rules, history_file: cli.File, id: Name, until: Date, day: Date) -> Text {
   claim never uses Log
   claim never uses Stdout
 
   // It's the text of that paper's summary, and has nothing else from the history.
   claim if succeeds {
-    any replay(used_rules, _, until) returned replayed {
+    any replay(used_rules, _, used_until) returned replayed {
       used_rules == rules
-        and until == day
+        and used_until == until
         and replayed.journal.papers.get(id) is some(paper)
         and result == author_text.render(Summary.of(paper))
     }
@@ -105,7 +106,7 @@ fn author_view(rules: Rules, history_file: cli.File, id: Name, day: Date) -> Tex
   }
 
   history = read(history_file)
-  replayed = replay(rules, history, day) catch _ {
+  replayed = replay(rules, history, until) catch _ {
     fail Failure { exit_code: 1, message: mistake_for_authors }
   }
 
@@ -126,8 +127,8 @@ fn run(options: Options) {
   claim if options.command is :author(_, _, asked) {
     editor_view never called
       and if succeeds {
-        any author_view(_, _, id, until) returned text {
-          id == asked and (options.on else until) == until and io.printed() == text
+        any author_view(_, _, id, _, shown_on) returned text {
+          id == asked and (options.on else shown_on) == shown_on and io.printed() == text
         }
       }
   }
@@ -142,10 +143,11 @@ fn run(options: Options) {
       }
   }
 
+  until = options.on else last_day
   day = options.on else time.date(Clock.now())
   output = match options.command {
-    :editor(rules, history, id) => editor_view(read_rules(rules), history, id, day)
-    :author(rules, history, id) => author_view(read_rules(rules), history, id, day)
+    :editor(rules, history, id) => editor_view(read_rules(rules), history, id, until, day)
+    :author(rules, history, id) => author_view(read_rules(rules), history, id, until, day)
   }
 
   io.with_stdout(add => add(output)) catch e {

@@ -190,14 +190,16 @@ test "the rules file says which sections need a check" with scenarios {
   })
 }
 
-test "without a day, it's today" with scenarios {
+test "without a day, both commands count an event of any date" with scenarios {
   with_demo(() => {
     today = time.date(Clock.now())
-    tomorrow = today.plus_days(1) else panic("it's in the calendar")
-    write_file("history", demo_history.replace("2025-12-08", "{today}"))
-    expect run_command("author rules history M-17").stdout.contains("accepted")
-    write_file("history", demo_history.replace("2025-12-08", "{tomorrow}"))
-    expect run_command("author rules history M-17").stdout.contains("with the editor")
+    for date in [today, today.plus_days(1) else panic("it's in the calendar"), last_day] {
+      write_file("history", demo_history.replace("2025-12-08", "{date}"))
+      expect run_command("author rules history M-17").stdout.contains("accepted")
+      expect run_command("editor rules history M-17") == CommandResult {
+        stdout: "M-17: Short gaps between squarefree numbers\nVersion 2, accepted\n",
+      }
+    }
   })
 }
 
@@ -344,5 +346,22 @@ test "a major objection with a mistyped year still blocks acceptance" with scena
     """
   with_history(history, () => {
     expect run_command("editor rules history P") == CommandResult { stdout: expected }
+  })
+}
+
+test "without a day, today decides who's late, whatever the dates of later events" with scenarios {
+  with_history([], () => {
+    today = time.date(Clock.now())
+    var history = submitted.replace("2025-01-06", "2000-01-01")
+    for (referee, days) in [("Ann", -15), ("Bo", -14), ("Cy", 400)] {
+      date = today.plus_days(days) else panic("it's in the calendar")
+      invitation = `{"date":"DATE","paper":"P","event":"invite","referee":"NAME"}`
+      history += "\n" + invitation.replace("DATE", "{date}").replace("NAME", referee)
+    }
+
+    write_file("history", history)
+    lines = run_command("editor rules history").stdout.lines().map(line => "{line}")
+    waits = lines.filter(line => line.contains("for an answer"))
+    expect waits.map(line => line.ends_with(", late")) == [true, false, false]
   })
 }

@@ -76,7 +76,8 @@ pub BadLine is Shown {
   }
 }
 
-const last_day = Date { year: 9999, month: 12, day: 31 }
+// No date is later, so a replay up to this day has every event.
+pub const last_day: Date = Date { year: 9999, month: 12, day: 31 }
 
 // None if the line is blank or malformed. Only claims call this.
 fn entry_in(line: [u8]) -> Entry? {
