@@ -365,3 +365,41 @@ test "without a day, today decides who's late, whatever the dates of later event
     expect waits.map(line => line.ends_with(", late")) == [true, false, false]
   })
 }
+
+test "a renewal doesn't check a statement that became a proof" with scenarios {
+  history = [
+    `{"date":"2025-01-06","paper":"P","event":"submit","title":"Gaps","authors":["Zoe"],"sections":[{"name":"Lemma","kind":"proof"},{"name":"Claim","kind":"statement"}]}`,
+    `{"date":"2025-01-07","paper":"P","event":"invite","referee":"Ann"}`,
+    `{"date":"2025-02-01","paper":"P","event":"report","referee":"Ann","version":1,"checked":["Lemma","Claim"]}`,
+    `{"date":"2025-03-01","paper":"P","event":"revise","sections":[{"name":"Lemma","kind":"proof"},{"name":"Claim","kind":"proof"}]}`,
+    `{"date":"2025-03-10","paper":"P","event":"renew","referee":"Ann","from_version":1,"to_version":2}`,
+  ].join("\n")
+  expected = """
+    P: Gaps
+    Version 2, under review
+    Waiting on:
+      the editor, to find someone for the unchecked sections
+      the editor, to decide
+    Reports on this version:
+      Ann
+    Sections:
+      Lemma (proof): checked by Ann
+      Claim (proof): UNCHECKED
+    Unresolved objections: none
+    Decisions:
+      accept: blocked
+        section Claim is unchecked
+      revise: open
+      reject: open
+
+    """
+  accepted = `{"date":"2025-05-01","paper":"P","event":"decide","decision":"accept"}`
+  reason = "that decision isn't open: section Claim is unchecked"
+  with_history([history], () => {
+    expect run_command("editor rules history P --on 2025-04-01")
+      == CommandResult { stdout: expected }
+    write_file("history", "{history}\n{accepted}")
+    expect run_command("editor rules history P")
+      == CommandResult { exit_code: 1, stderr: "standing: history: line 6: {reason}\n" }
+  })
+}
