@@ -20,6 +20,7 @@ type Proofs = both | lemma | theorem
 data Kinds { intro: SectionKind, lemma: SectionKind, theorem: SectionKind }
 
 const usual_kinds = Kinds { intro: :exposition, lemma: :proof, theorem: :proof }
+const all_proofs = Kinds { ..usual_kinds, intro: :proof }
 
 fn Kinds.sections(self, proofs: Proofs) -> List<Section> {
   all = [
@@ -94,7 +95,12 @@ fn versions(log: [Past]) -> List<Draft> {
 }
 
 fn has_section(log: [Past], version: Int, name: Name) -> Bool {
-  versions(log).get(version - 1) is some(draft) and draft.sections.any(each => each.name == name)
+  kind_of(log, version, name) is not none
+}
+
+fn kind_of(log: [Past], version: Int, name: Name) -> SectionKind? {
+  draft = try versions(log).get(version - 1)
+  draft.sections.first_where(each => each.name == name)?.kind
 }
 
 fn has_report(log: [Past], who: Name, version: Int) -> Bool {
@@ -113,7 +119,8 @@ fn has_checked(log: [Past], who: Name, version: Int, name: Name) -> Bool {
 
     if past.event is :renew(renewal) and renewal.referee == who and renewal.to_version == version {
       was_checked = has_checked(log[..at], who, renewal.from_version, name)
-      if was_checked and has_section(log, version, name) { return true }
+      is_alike = kind_of(log, version, name) == kind_of(log, renewal.from_version, name)
+      if was_checked and is_alike { return true }
     }
   }
 
@@ -415,6 +422,7 @@ type Opening =
   | complete
   | nearly_due
   | deserted
+  | recast
   | accepted
   | rejected
 
@@ -433,6 +441,7 @@ fn Opening.steps(self) -> List<Step> {
     :deserted => sound + [:release(:ann), :decline(:cy), :revise(:both)]
     :accepted => sound + [:object(:bo, 0, :typo, :minor), :decide(:accept)]
     :rejected => [:invite(:ann), :invite(:bo), :object(:ann, 0, :gap, :major), :decide(:reject)]
+    :recast => sound + [:check_intro(:ann, 0), :change_kinds(:both, all_proofs), :renew(:ann, 1, 0)]
     :nearly_due => invited + [:wait(12), :reply(:ann), :remind(:bo), :wait(3)]
     :neglected => invited + [:decide(:revise), :wait(70), :remind(none), :remind(:cy), :remind(:cy)]
   }

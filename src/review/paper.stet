@@ -282,7 +282,8 @@ pub fn Paper.record(edit self, date: Date, event: Event) fails Refusal {
         or (succeeds and not was_closed and is_report_on(event, referee, version)))
   }
 
-  // The same goes for each section that it checks.
+  // The same goes for each section that it checks. A renewal carries a check only to a section that
+  // has the same name and kind in both of its versions.
   claim every referee: Name, version: Int, section: Name {
     @has_checked(referee, version, section)
       == ((old self).has_checked(referee, version, section)
@@ -449,10 +450,17 @@ spec fn is_check_of(event: Event, before: Paper, referee: Name, version: Int, na
   is_report_on(event, referee, version) and match event {
     :report(report) => report.checked.has(name)
     :renew(renewal) => before.has_checked(referee, renewal.from_version, name)
-      and 1 <= version <= before.versions.size
-      and any section in before.versions[version - 1].sections { section.name == name }
+      and any section: Section {
+        section.name == name
+          and before.has_section(renewal.from_version, section)
+          and before.has_section(version, section)
+      }
     else => false
   }
+}
+
+pub spec fn Paper.has_section(self, version: Int, section: Section) -> Bool {
+  1 <= version <= @versions.size and @versions[version - 1].sections.has(section)
 }
 
 fn deadline_after(date: Date, days: Days) -> Deadline {

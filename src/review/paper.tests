@@ -1,3 +1,5 @@
+import ./events { Revision, Sections }
+import ./rules { SectionKind }
 import ./samples {
   agree, clean_review, day, decide, decline, extend, invite, object, paper_after, release, remind,
   renew, reply, report, resolve, revise,
@@ -141,6 +143,23 @@ test "a renewal doesn't cover a section that's new, even if an older version had
     renew("Ann", 2, 3),
   ])
   expect paper.has_checked("Ann", 3, "theorem") and not paper.has_checked("Ann", 3, "lemma")
+}
+
+test "a check reaches a later version only if the section has the kind that its referee saw" {
+  kinds = [each(SectionKind.all), each(SectionKind.all), each(SectionKind.all)]
+  drafts = kinds.map(kind => Sections([Section { name: "claim", kind }]))
+  var paper =
+    Paper(samples.rules(), day(0), Submission { ..samples.submission(), sections: drafts[0] })
+  for event in [invite("Ann"), report("Ann", 1, ["claim"])] { paper.record(day(1), event) }
+  for sections in drafts[1..] { paper.record(day(1), :revise(Revision { sections })) }
+
+  // Only the two versions that a renewal names matter, and each renewal is a report.
+  from_version = each(1, 2)
+  for event in [renew("Ann", 1, 2), renew("Ann", from_version, 3)] { paper.record(day(2), event) }
+  expect paper.has_report("Ann", 2) and paper.has_report("Ann", 3)
+  expect paper.has_checked("Ann", 2, "claim") == (kinds[1] == kinds[0])
+  expect paper.has_checked("Ann", 3, "claim")
+    == (kinds[2] == kinds[0] and kinds[from_version - 1] == kinds[0])
 }
 
 test "the parts of a report add up" {
