@@ -3,7 +3,6 @@
 ## Open questions about the spec
 - **Who may resolve an objection?** The referee who raised it may. Once that referee has declined or been released, so may another who has a report on the version in question. That report may be older than the objection, and the paper needn't have been revised, so releasing an objector lets a friendlier referee clear it at once. The alternative is to ask for a report that came after the objection. An editor can't overrule one, except by being invited and reporting as a referee.
 - **Does a revision reopen a resolved objection?** No. A resolution isn't treated as part of a report, so it needs no renewal. The new version's required sections still have to be checked. So a fix that's accepted in version 2 and undone in version 3 no longer blocks acceptance. The alternative is to have the objector confirm it for each version.
-- **Does a renewal cover a section that was rewritten?** Yes, if it kept its name, since the referee vouches for it. That holds even if it was a statement and is now a proof. A referee who can vouch for only some sections sends a new report.
 - **May authors read the words of an objection here?** No. A referee may sign them, and blanking a name out of "Noether's lemma" would itself reveal the referee. So a summary has no text from the history at all, and the editor passes the words on.
 - **May a revision turn an unchecked proof into exposition, or add an author?** Each version's sections and kinds are taken as the journal gives them, so that section then needs no check. The authors are always those of the submission, so a referee who becomes a co-author still counts.
 - **Do reminders have to be spaced out?** No. Two on one day count as two, so someone can be escalated after a single wait of `reminder_days`.
@@ -33,6 +32,7 @@
 - Authors may revise without being asked. While a requested revision is awaited, the only open decision is rejection.
 - After a revision, each referee who had reported owes a new report or a renewal, with a new deadline. One who already owed something keeps their deadline and reminders, as they do when a revision is requested.
 - A referee may report without agreeing first, may decline after agreeing, and may report in parts, which add up. Any report on the current version settles what they owe.
+- A renewal carries a check only to a section that has the same name and the same kind in the two versions that it names, even if that section was rewritten. It counts as a report whether or not it carries any. A referee who can vouch for only some sections sends a new report.
 - A report on an earlier version, a resolution or a reply clears its sender's reminders, and doesn't move their deadline. But an invited referee who reports has agreed, and gets the time for a report.
 - A referee who has declined or been released may still report or renew on an open paper, and it counts like any other. They owe nothing, even after a revision, until they're invited again. An `agree`, `decline`, `release` or `reply` that names them changes nothing, and a `remind` or an `extend` is refused. Their reports and objections stand, and they may still resolve their own.
 - An objection stays when its section is dropped, and a late one about an earlier version blocks the current one too. It can't be resolved on a version before its own.

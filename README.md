@@ -63,7 +63,7 @@ It has a JSON object on each line, as in [demo/history.jsonl](demo/history.jsonl
 | `agree`, `decline` | `referee` | They answered |
 | `release` | `referee` | The editor let them go |
 | `report` | `referee`, `version`, and optionally `checked` (names of sections) and `objections` | They reported on the version that they saw. An objection has an `id`, a `severity` (`major` or `minor`), a `text`, and optionally a `section` |
-| `renew` | `referee`, `from_version`, `to_version` | They said that their report holds for a later version |
+| `renew` | `referee`, `from_version`, `to_version` | They said that their report holds for a later version. Its checks carry over to the sections that have the same name and kind in both |
 | `resolve` | `referee`, `objection`, `version` | They were satisfied, having seen that version |
 | `remind`, `reply` | `party`, which is `"authors"` or `{"referee": NAME}` | A reminder was sent, or answered |
 | `extend` | `party`, `until` | The editor moved a deadline, which clears its reminders |

@@ -593,8 +593,12 @@ fn Paper.renew(edit self, date: Date, renewal: Renewal) {
   if renewal.to_version <= renewal.from_version { fail Refusal.not_later }
   checked = @versions[renewal.from_version - 1].reports.get(renewal.referee)
     else fail Refusal.no_report(renewal.referee, renewal.from_version)
-  target = @versions[renewal.to_version - 1]
-  kept = checked.keys().filter(name => target.has_section(name))
+  seen = @versions[renewal.from_version - 1].sections
+  target = @versions[renewal.to_version - 1].sections
+
+  // The kind has to match too, or a check of a statement would pass for a check of a proof.
+  kept =
+    checked.keys().filter(name => target.any(section => section.name == name and seen.has(section)))
   @credit(date, renewal.referee, renewal.to_version, kept)
 }
 
