@@ -403,3 +403,30 @@ test "a renewal doesn't check a statement that became a proof" with scenarios {
       == CommandResult { exit_code: 1, stderr: "standing: history: line 6: {reason}\n" }
   })
 }
+
+test "a reminder that's recorded twice counts once" with scenarios {
+  reminder = `{"date":"2025-02-01","paper":"P","event":"remind","party":{"referee":"Ann"}}`
+  invitation = `{"date":"2025-01-07","paper":"P","event":"invite","referee":"Ann"}`
+  expected = """
+    P: Gaps
+    Version 1, under review
+    Waiting on:
+      Ann, for an answer to the invitation, due 2025-01-21, late, 1 reminder unanswered
+      the editor, to remind Ann
+    Reports on this version: none
+    Sections:
+      Lemma (proof): UNCHECKED
+    Unresolved objections: none
+    Decisions:
+      accept: blocked
+        this version has 0 of 1 reports
+        section Lemma is unchecked
+      revise: open
+      reject: open
+
+    """
+  with_history([submitted, invitation, reminder, reminder], () => {
+    expect run_command("editor rules history P --on 2025-02-12")
+      == CommandResult { stdout: expected }
+  })
+}
