@@ -10,6 +10,8 @@ pub type Deadline {
   pub readonly unanswered: List<Date> = [],  // Reminders since they last answered, oldest first.
   answered_on: Date? = none,
 }
+  // Each reminder that counts has a day of its own.
+  claim every i in 1..@unanswered.size { @unanswered[i - 1] < @unanswered[i] }
 
 pub type Urgency =
   | on_time

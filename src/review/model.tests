@@ -165,17 +165,17 @@ fn was_invited(log: [Past], who: Name) -> Bool {
 
 fn has_left(log: [Past], who: Name) -> Bool { was_invited(log, who) and not is_serving(log, who) }
 
-data Owed { due: Int, is_answer: Bool = false, reminders: List<Int> = [], heard: Int? = none }
+data Owed { due: Int, is_answer: Bool = false, reminders: Set<Int> = Set(), heard: Int? = none }
 
 fn owed(rules: Rules, log: [Past], party: Party) -> Owed? {
   past = try log.last()
   earlier = log[..log.size - 1]
   was = owed(rules, earlier, party)
-  heard = was.map(debt => Owed { ..debt, reminders: [], heard: past.day })
+  heard = was.map(debt => Owed { ..debt, reminders: Set(), heard: past.day })
   if is_over(log) { return none }
   if past.event == samples.reply(party) { return heard }
   if past.event == samples.remind(party) and was is some(debt) and past.day > debt.due {
-    return Owed { ..debt, reminders: debt.reminders + [past.day] }
+    return Owed { ..debt, reminders: debt.reminders.union(Set.of([past.day])) }
   }
 
   if past.event is :extend(extension) and extension.party == party {
@@ -368,6 +368,7 @@ fn expect_agreement(paper: Paper, rules: Rules, log: [Past], today: Int) {
     wait = standing.waiting_on.first_where(each => each.party == party)
     expect wait.map(each => (each.due, each.owes, each.urgency)) == owed(rules, log, party)
       .map(debt => (day(debt.due), what_is_owed(log, party, debt), debt.urgency(rules, today)))
+    expect wait?.unanswered_reminders == owed(rules, log, party).map(debt => debt.reminders.size)
   }
 
   expect Set.of(standing.editor_tasks) == tasks(rules, log, today)
@@ -418,6 +419,7 @@ type Opening =
   | contested
   | revised
   | neglected
+  | repeated
   | crossed
   | complete
   | nearly_due
@@ -430,6 +432,7 @@ fn Opening.steps(self) -> List<Step> {
   invited: List<Step> = [:invite(:ann), :invite(:bo), :invite(:cy)]
   sound = invited + [:report(:ann, 0, :lemma), :report(:bo, 0, :theorem)]
   contested = sound + [:object(:ann, 0, :gap, :major)]
+  reminded = invited + [:decide(:revise), :wait(70), :remind(none), :remind(:cy)]
   match self {
     :fresh => []
     :invited => invited
@@ -443,7 +446,8 @@ fn Opening.steps(self) -> List<Step> {
     :rejected => [:invite(:ann), :invite(:bo), :object(:ann, 0, :gap, :major), :decide(:reject)]
     :recast => sound + [:check_intro(:ann, 0), :change_kinds(:both, all_proofs), :renew(:ann, 1, 0)]
     :nearly_due => invited + [:wait(12), :reply(:ann), :remind(:bo), :wait(3)]
-    :neglected => invited + [:decide(:revise), :wait(70), :remind(none), :remind(:cy), :remind(:cy)]
+    :neglected => reminded + [:wait(1), :remind(:cy)]
+    :repeated => reminded + [:remind(none), :remind(:cy)]
   }
 }
 
