@@ -5,7 +5,6 @@
 - **Does a revision reopen a resolved objection?** No. A resolution isn't treated as part of a report, so it needs no renewal. The new version's required sections still have to be checked. So a fix that's accepted in version 2 and undone in version 3 no longer blocks acceptance. The alternative is to have the objector confirm it for each version.
 - **May authors read the words of an objection here?** No. A referee may sign them, and blanking a name out of "Noether's lemma" would itself reveal the referee. So a summary has no text from the history at all, and the editor passes the words on.
 - **May a revision turn an unchecked proof into exposition, or add an author?** Each version's sections and kinds are taken as the journal gives them, so that section then needs no check. The authors are always those of the submission, so a referee who becomes a co-author still counts.
-- **Do reminders have to be spaced out?** No. Two on one day count as two, so someone can be escalated after a single wait of `reminder_days`.
 - **Are "Z. Park" and "Zoe Park" the author Zoë Park?** No: initials, a dropped accent, another order of names or a look-alike letter from another alphabet make another person. So such a referee could review their own paper, or count twice. Ids for people, such as ORCIDs, would settle it.
 
 ## Rules that must always hold
@@ -37,6 +36,7 @@
 - A referee who has declined or been released may still report or renew on an open paper, and it counts like any other. They owe nothing, even after a revision, until they're invited again. An `agree`, `decline`, `release` or `reply` that names them changes nothing, and a `remind` or an `extend` is refused. Their reports and objections stand, and they may still resolve their own.
 - An objection stays when its section is dropped, and a late one about an earlier version blocks the current one too. It can't be resolved on a version before its own.
 - The editor is asked to send a reminder the day after a deadline, and again when `reminder_days` have passed since the last reminder or reply. A reminder or a reply that came before they were late doesn't count.
+- A party's unanswered reminders of one day count as one, both in the number shown and toward escalation. Those of different days each count, however close they are.
 - The editor is asked to decide when acceptance is open, or when enough referees have reported and nobody owes anything.
 - The authors' list of objections changes only with a decision, and is in the order of the paper. They can see whether any referee still owes something, but not who or how many.
 - A closed paper takes a `report`, `renew`, `resolve`, `agree`, `decline`, `release` or `reply` that names someone who was ever invited to it, and a `reply` from the authors. The line has to be well formed and in order of date, but its versions, sections and objection ids aren't checked. Every other event is refused, because the review has ended. There are no appeals.

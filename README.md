@@ -50,7 +50,7 @@ They're one JSON object, as in [demo/rules.json](demo/rules.json).
 | `reports_to_revise`, `reports_to_reject` | The same for the other decisions. They're 0 if left out, and never above `reports_to_accept` |
 | `invitation_days`, `report_days`, `revision_days` | The time to answer an invitation, to report, and to revise |
 | `reminder_days` | The time to answer a reminder |
-| `reminders_to_escalate` | Someone is escalated once this many reminders, sent after their deadline, have gone unanswered for that time |
+| `reminders_to_escalate` | Someone is escalated once this many reminders, sent on different days after their deadline, have gone unanswered for that time |
 
 ## The history
 It has a JSON object on each line, as in [demo/history.jsonl](demo/history.jsonl). Each has a `date`, a `paper` and an `event`, and each paper's lines are in order of date.

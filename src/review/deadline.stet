@@ -10,8 +10,10 @@ pub type Deadline {
   pub readonly unanswered: List<Date> = [],  // Reminders since they last answered, oldest first.
   answered_on: Date? = none,
 }
-  // Each reminder that counts has a day of its own.
-  claim every i in 1..@unanswered.size { @unanswered[i - 1] < @unanswered[i] }
+  // Each reminder that counts has a day of its own, after the deadline.
+  claim every i, sent in @unanswered {
+    sent > @due and every j in 0..i { @unanswered[j] < sent }
+  }
 
 pub type Urgency =
   | on_time
@@ -21,12 +23,17 @@ pub type Urgency =
 
 pub fn Deadline.new(due: Date) -> Deadline { Deadline { due } }
 
-// A reminder that's sent before they're late is a courtesy, and isn't held against them.
+// A reminder that's sent before they're late is a courtesy, and isn't held against them. Reminders
+// come in order of date, and those of one day count as one.
 pub fn Deadline.remind(edit self, date: Date) {
   claim @due == old @due
-  claim @unanswered == if date > @due { old @unanswered + [date] } else { old @unanswered }
+  claim @unanswered == old @unanswered + if (old self).counts_reminder(date) { [date] } else { [] }
 
-  if date > @due { @unanswered.push(date) }
+  if date > (@unanswered.last() else @due) { @unanswered.push(date) }
+}
+
+pub spec fn Deadline.counts_reminder(self, date: Date) -> Bool {
+  date > @due and every sent in @unanswered { sent < date }
 }
 
 // An answer clears the reminders, but doesn't move the deadline.

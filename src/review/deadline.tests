@@ -27,3 +27,13 @@ test "an answer starts the reminders again, and they're still late" {
   deadline.answer(day(50))
   expect deadline.on(60) == :late and deadline.on(61) == :needs_reminder
 }
+
+test "one day's reminders count as one, and an answer that day starts them again" {
+  var deadline = Deadline(day(14))
+  for number in [20, 20, 21, 21, 21] { deadline.remind(day(number)) }
+  expect deadline.unanswered == [day(20), day(21)]
+  expect deadline.on(31) == :late and deadline.on(32) == :escalated
+  deadline.answer(day(21))
+  deadline.remind(day(21))
+  expect deadline.unanswered == [day(21)]
+}

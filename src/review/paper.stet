@@ -358,7 +358,7 @@ pub fn Paper.record(edit self, date: Date, event: Event) fails Refusal {
       @deadline_of(party) is some(now)
         and now.due == was.due
         and now.unanswered
-          == was.unanswered + if is_reminded and date > was.due { [date] } else { [] }
+          == was.unanswered + if is_reminded and was.counts_reminder(date) { [date] } else { [] }
     }
   }
 
