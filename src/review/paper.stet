@@ -459,7 +459,7 @@ spec fn is_check_of(event: Event, before: Paper, referee: Name, version: Int, na
   }
 }
 
-pub spec fn Paper.has_section(self, version: Int, section: Section) -> Bool {
+spec fn Paper.has_section(self, version: Int, section: Section) -> Bool {
   1 <= version <= @versions.size and @versions[version - 1].sections.has(section)
 }
 

@@ -143,6 +143,5 @@ pub fn stays_closed(paper: Paper, date: Date, event: Event) -> Bool {
   if not paper.is_closed() { return true }
   var later = copy paper
   later.record(date, event) catch _ {}
-  proof reveals_no_referee(later, paper)
   later.stage == paper.stage and Summary.of(later) == Summary.of(paper)
 }
