@@ -1,8 +1,9 @@
 #!/usr/bin/env python3
-# Runs the built program on a large journal, and on one paper with a very long review.
+# Runs the built program on a large journal, on a very long review, and on centuries of mail.
 import json
 import os
 import subprocess
+from datetime import date, timedelta
 from pathlib import Path
 
 DEMO = Path(__file__).resolve().parent.parent / "demo"
@@ -43,5 +44,26 @@ def test_long_review(size):
     assert run("author", "P", "--on", "2025-01-01").count("major, on section") == size
 
 
+def test_much_mail(count):
+    days = [str(date(2025, 1, 1) + timedelta(days=n)) for n in range(count)]
+    sections = [{"name": "s", "kind": "proof"}]
+    objection = dict(id="gap", severity="major", text="Why?")
+    events = []
+    for paper in "PQ":
+        events.append(dict(date="2024-01-01", paper=paper, event="submit", title="T", authors=["A"], sections=sections))
+        events.append(dict(date="2024-01-01", paper=paper, event="invite", referee="R"))
+    events.append(dict(date="2024-01-01", paper="P", event="withdraw"))
+    for day in days:
+        events.append(dict(date=day, paper="P", event="report", referee="R", version=1, objections=[objection]))
+        events += [dict(date=day, paper="Q", event="remind", party={"referee": "R"})] * 2
+    with open("history", "w") as history:
+        history.writelines(json.dumps(event) + "\n" for event in events)
+    late = [f"Late report from R on {day}, with 1 major objection" for day in days]
+    assert run("editor", "P").splitlines()[2:] == late
+    assert f"{count:,} reminders unanswered" in run("editor", "Q")
+    assert run("author", "P") == "Version 1, received 2024-01-01\nThe paper was withdrawn.\n"
+
+
 test_many_papers(20_000)
 test_long_review(1_000)
+test_much_mail(100_000)
