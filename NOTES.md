@@ -1,11 +1,8 @@
 # Notes
 
 ## Open questions about the spec
-- **Who may resolve an objection?** The referee who raised it may. Once that referee has declined or been released, so may another who has a report on the version in question. That report may be older than the objection, and the paper needn't have been revised, so releasing an objector lets a friendlier referee clear it at once. The alternative is to ask for a report that came after the objection. An editor can't overrule one, except by being invited and reporting as a referee.
-- **Does a revision reopen a resolved objection?** No. A resolution isn't treated as part of a report, so it needs no renewal. The new version's required sections still have to be checked. So a fix that's accepted in version 2 and undone in version 3 no longer blocks acceptance. The alternative is to have the objector confirm it for each version.
-- **May authors read the words of an objection here?** No. A referee may sign them, and blanking a name out of "Noether's lemma" would itself reveal the referee. So a summary has no text from the history at all, and the editor passes the words on.
-- **May a revision turn an unchecked proof into exposition, or add an author?** Each version's sections and kinds are taken as the journal gives them, so that section then needs no check. The authors are always those of the submission, so a referee who becomes a co-author still counts.
-- **Are "Z. Park" and "Zoe Park" the author Zoë Park?** No: initials, a dropped accent, another order of names or a look-alike letter from another alphabet make another person. So such a referee could review their own paper, or count twice. Ids for people, such as ORCIDs, would settle it.
+- **Should the editor be warned of a date in the future?** Now there's no warning. An invitation, a reminder or a reply with a mistyped year counts, so the editor may not be asked to chase that person until then. The slip shows only in a deadline, or when the paper's next line is refused as out of order.
+- **Should an open paper take other mail that asks nothing of it?** It still refuses a `reply` from a serving referee or authors who owe nothing, and an `agree` from a referee who has already agreed or reported. Like any bad line, that stops both commands for every paper.
 
 ## Rules that must always hold
 1. A paper is never accepted while a required section is unchecked or a major objection is unresolved.
@@ -27,17 +24,21 @@
 - Names and ids are matched exactly. An invitation is refused if it names an author, or respells one of the paper's referees. That ignores case (Turkish too), width, the kind and number of spaces between words, invisible characters, the style of a dash or an apostrophe, and how accents are encoded.
 - A name, an id or a title has to have a visible character, and no control character or direction mark.
 - A submission needs at least one author, and each version at least one section.
-- A paper's title is that of its submission.
+- A paper's title and authors are those of its submission, so a referee who becomes a co-author still counts.
+- Each version's sections and kinds are taken as given. A proof that a revision calls exposition is then treated as exposition.
 - Authors may revise without being asked. While a requested revision is awaited, the only open decision is rejection.
 - After a revision, each referee who had reported owes a new report or a renewal, with a new deadline. One who already owed something keeps their deadline and reminders, as they do when a revision is requested.
 - A referee may report without agreeing first, may decline after agreeing, and may report in parts, which add up. Any report on the current version settles what they owe.
 - A renewal carries a check only to a section that has the same name and the same kind in the two versions that it names, even if that section was rewritten. It counts as a report whether or not it carries any. A referee who can vouch for only some sections sends a new report.
 - A report on an earlier version, a resolution or a reply clears its sender's reminders, and doesn't move their deadline. But an invited referee who reports has agreed, and gets the time for a report.
 - A referee who has declined or been released may still report or renew on an open paper, and it counts like any other. They owe nothing, even after a revision, until they're invited again. An `agree`, `decline`, `release` or `reply` that names them changes nothing, and a `remind` or an `extend` is refused. Their reports and objections stand, and they may still resolve their own.
+- The referee who raised an objection may resolve it. Once they've declined or been released, so may a serving referee who has a report on the version in question, even if that report is older than the objection and there's been no revision. An editor can't overrule one, except by being invited and reporting as a referee.
+- A revision doesn't reopen a resolved objection, even if it undoes the fix, and a resolution needs no renewal.
 - An objection stays when its section is dropped, and a late one about an earlier version blocks the current one too. It can't be resolved on a version before its own.
 - The editor is asked to send a reminder the day after a deadline, and again when `reminder_days` have passed since the last reminder or reply. A reminder or a reply that came before they were late doesn't count.
 - A party's unanswered reminders of one day count as one, both in the number shown and toward escalation. Those of different days each count, however close they are.
 - The editor is asked to decide when acceptance is open, or when enough referees have reported and nobody owes anything.
+- Authors see no text from the history, not even the words of an objection, since a referee may have signed them. The editor passes those on.
 - The authors' list of objections changes only with a decision, and is in the order of the paper. They can see whether any referee still owes something, but not who or how many.
 - A closed paper takes a `report`, `renew`, `resolve`, `agree`, `decline`, `release` or `reply` that names someone who was ever invited to it, and a `reply` from the authors. The line has to be well formed and in order of date, but its versions, sections and objection ids aren't checked. Every other event is refused, because the review has ended. There are no appeals.
 - For a closed paper, the editor's command prints only its title, its version, the outcome, and a line for each report that was recorded after it closed, in the history's order. The line counts that report's major objections, even if a later line resolves them.

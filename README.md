@@ -70,6 +70,8 @@ It has a JSON object on each line, as in [demo/history.jsonl](demo/history.jsonl
 | `decide` | `decision`: `accept`, `revise` or `reject` | The editor decided |
 | `withdraw` | | The authors withdrew the paper |
 
+**Spell each person one way,** as an author and as a referee. Initials, a dropped accent, another order of names or a look-alike letter from another alphabet make another person, so "Z. Park" isn't "Zoë Park". Under a second spelling, someone could referee their own paper, or count as two referees.
+
 [NOTES.md](NOTES.md) has the finer rules, and the open questions.
 
 ## The library
