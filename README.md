@@ -113,21 +113,23 @@ fn main() {
 Of a paper:
 - An accepted paper has no unresolved major objection, and its last version has enough reports and a check of every required section. A paper is accepted, rejected or withdrawn only by the event that says so.
 - Only a referee who was invited can report or renew. One who has declined or been released stays out until they're invited again, and their other mail changes nothing. No referee has the same name as an author or another referee. Which spellings count as the same name is only tested.
-- A report, and each check in it, counts only toward the version that its referee saw or renewed it for.
-- Every objection in a recorded report is kept until a referee resolves it. Nobody resolves the objection of another referee who's still serving.
-- While a paper is open, a deadline and its unanswered reminders stand until that party is heard from, is released or gets an extension. Neither time nor another reminder ends an escalation.
+- A report, and each check in it, counts only toward the version that its referee saw or renewed it for. A renewal carries just the checks of sections that have the same name and kind in both versions. That a version has no two sections of one name is only tested.
+- Every objection in a report on an open paper is kept until a referee resolves it. Nobody resolves the objection of another referee who's still serving.
+- While a paper is open, a deadline and its unanswered reminders stand until that party is heard from, is released or gets an extension. Neither time nor another reminder ends an escalation. No two of a party's unanswered reminders are of one day.
+- A closed paper takes just the mail, in order of date, that names someone it invited or is the authors' reply. It keeps each such report, and nothing changes its outcome or its authors' summary.
 - A refused event changes nothing.
 
 Of a journal and its history:
 - `Journal.record` gives each event to its own paper, under the journal's rules, and changes no other paper. After a submission, it refuses just what that paper refuses.
 - `replay` passes over no line: it succeeds exactly when each is blank or an event that its paper takes. Each paper is then what its own events, up to the day asked for, make of it.
-- So a referee has a report on a version exactly if a line gives or renews one, and no line's objection is lost. An accepted paper has a line that resolves each major objection, and a line that checks each required section.
+- So a referee has a report on a version exactly if a line gives or renews one while the paper is open, and the paper's late reports are just those that follow the line that closed it, in order. No line's objection is lost. Before a paper's acceptance, a line resolves each major objection raised so far, and a line checks each required section.
+- Without `--on`, both commands replay up to a day that no date comes after, so no event is left out.
 
 Of what the editor sees:
-- A `Standing` has the paper's version and phase, its unresolved objections, and everyone who has a deadline. Each section is marked as required exactly if the journal requires its kind, and has just the referees who checked it in this version.
+- A `Standing` has the paper's version and phase, its unresolved objections, its late reports, and everyone who has a deadline. Each section is marked as required exactly if the journal requires its kind, and has just the referees who checked it in this version.
 - A decision is open exactly when the rules allow it. Acceptance's blockers name just the unchecked sections and the unresolved major objections.
 - An open paper is always waiting on someone, and a closed one never is. Everyone who's escalated is among the editor's tasks. So is anyone else who's late, unless they were reminded, or answered while late, within `reminder_days`.
-- A paper's text gives its true version and phase or outcome. An open paper's ends with each decision, as open or blocked, and its blockers.
+- A paper's text gives its true version and phase or outcome. An open paper's ends with each decision, as open or blocked, and its blockers. A closed paper's ends with a line for each late report, whose words and count are only tested.
 
 Of what the authors see:
 - A `Summary` has the current version, the day that it was received and the paper's status. It lists each objection that was unresolved at the latest decision, once, with its own version, section and severity, in the order of the paper.
@@ -140,9 +142,9 @@ They start from the event that the JSON reader makes of a line, and take its dat
 The claims about a paper read it by its own small methods, such as `has_report` and `deadline_of`. A slip in one of those is for the model below to catch.
 
 ## What's only tested
-- A slow model is compared with the library on generated histories, rules and kinds of section. It checks which events are refused, who owes what and by when, and the editor's tasks, as well as much of what's proved.
+- A slow model is compared with the library on generated histories, rules and kinds of section. It checks which events are refused (such as that a released referee's report is refused only for the usual mistakes), who owes what and by when, and the editor's tasks, as well as much of what's proved.
 - Generated tests retype a name with other spaces, dashes, apostrophes, capitals and invisible characters, and check that it's still that author or referee, and that similar names aren't.
-- Examples test reading the arguments and the files, the line number and the reason of a mistake, the count of later events, and the exit codes.
+- Examples test reading the arguments and the files, the line number and the reason of a mistake, the count of later events, that today decides who's late, and the exit codes.
 - They also test the rest of the printed text: the editor's waits, reports, sections and objections, the wording of blockers, the authors' lines of objections, and that the editor's command prints each paper that was asked for.
 - A script adds the library to a new project, and runs the example above.
-- Another runs a journal of 20,000 papers. By hand, 100,000 papers with 2.2 million events took 600 MB, and 2 seconds, or 5 for a day before the last event. Within one paper, time grows with the square of its referees or its decisions: 20,000 of either take 10 to 15 seconds.
+- Another runs a journal of 20,000 papers, and papers with 100,000 late reports or reminders. By hand, 100,000 papers with 2.2 million events took 600 MB, and 4 seconds, or 7 for a day before the last event. Within one paper, time grows with the square of its referees or its decisions: 20,000 of either take 10 to 15 seconds.
