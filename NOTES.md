@@ -27,7 +27,7 @@
 - A paper's title and authors are those of its submission, so a referee who becomes a co-author still counts.
 - Each version's sections and kinds are taken as given. A proof that a revision calls exposition is then treated as exposition.
 - Authors may revise without being asked. While a requested revision is awaited, the only open decision is rejection.
-- After a revision, each referee who had reported owes a new report or a renewal, with a new deadline. One who already owed something keeps their deadline and reminders, as they do when a revision is requested.
+- After a revision, each serving referee who had reported owes a new report or a renewal, with a new deadline. One who already owed something keeps their deadline and reminders, as they do when a revision is requested.
 - A referee may report without agreeing first, may decline after agreeing, and may report in parts, which add up. Any report on the current version settles what they owe.
 - A renewal carries a check only to a section that has the same name and the same kind in the two versions that it names, even if that section was rewritten. It counts as a report whether or not it carries any. A referee who can vouch for only some sections sends a new report.
 - A report on an earlier version, a resolution or a reply clears its sender's reminders, and doesn't move their deadline. But an invited referee who reports has agreed, and gets the time for a report.
