@@ -163,8 +163,6 @@ fn was_invited(log: [Past], who: Name) -> Bool {
   log.any(past => past.event == samples.invite(who))
 }
 
-fn has_left(log: [Past], who: Name) -> Bool { was_invited(log, who) and not is_serving(log, who) }
-
 data Owed { due: Int, is_answer: Bool = false, reminders: Set<Int> = Set(), heard: Int? = none }
 
 fn owed(rules: Rules, log: [Past], party: Party) -> Owed? {
@@ -197,7 +195,7 @@ fn owed(rules: Rules, log: [Past], party: Party) -> Owed? {
     return Owed { due: past.day + rules.invitation_days, is_answer: true }
   }
 
-  if past.event == samples.agree(who) { return report_due }
+  if past.event == samples.agree(who) and was is some(debt) and debt.is_answer { return report_due }
   if past.event is :revise(_) and was is none { return report_due }
   if past.event is :resolve(done) and done.referee == who { return heard }
   if has_report([past], who, current) { return none }
@@ -269,9 +267,7 @@ fn is_allowed(rules: Rules, log: [Past], event: Event, today: Int) -> Bool {
     :submit(_) => false
     :revise(_) | :withdraw => true
     :invite(who) => owed(rules, log, :referee(who.referee)) is none
-    :agree(who) => has_left(log, who.referee)
-      or (owed(rules, log, :referee(who.referee)) is some(debt) and debt.is_answer)
-    :decline(who) | :release(who) => was_invited(log, who.referee)
+    :agree(who) | :decline(who) | :release(who) => was_invited(log, who.referee)
     :report(report) => was_invited(log, report.referee)
       and report.checked.all(name => has_section(log, report.version, name))
       and report.objections.all(
@@ -290,8 +286,7 @@ fn is_allowed(rules: Rules, log: [Past], event: Event, today: Int) -> Bool {
             and has_report(log, done.referee, done.version)))
     )
     :remind(contact) => owed(rules, log, contact.party) is not none
-    :reply(contact) => owed(rules, log, contact.party) is not none
-      or (contact.party is :referee(who) and has_left(log, who))
+    :reply(contact) => contact.party is not :referee(who) or was_invited(log, who)
     :extend(extension) => owed(rules, log, extension.party) is some(debt)
       and extension.until >= day(max(debt.due + 1, today))
     :decide(ruling) => is_open(rules, log, ruling.decision)

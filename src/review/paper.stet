@@ -320,6 +320,16 @@ pub fn Paper.record(edit self, date: Date, event: Event) fails Refusal {
     }
   }
 
+  // So is a reply from someone who owes nothing, and an agreement with no invitation to answer.
+  claim if answers_nothing(event, old self) and old @latest_date <= date {
+    succeeds and identical(self, Paper { ..old self, latest_date: date })
+  }
+
+  // But neither is taken from someone who was never invited.
+  claim every name: Name {
+    if is_note_about(event, name) and not (old @referees).has(name) { fails }
+  }
+
   // Only a report that exists can be renewed.
   claim if succeeds and not was_closed and event is :renew(renewal) {
     (old self).has_report(renewal.referee, renewal.from_version)
@@ -386,9 +396,10 @@ pub fn Paper.record(edit self, date: Date, event: Event) fails Refusal {
     :revise(revision) => @revise(date, revision.sections)
     :invite(who) => @invite(date, who.referee)
 
-    // A referee who has left has nothing to answer, and nothing to give up.
-    :agree(who) | :decline(who) | :release(who) if @has_left(who.referee) => {}
-    :reply(contact) if contact.party is :referee(name) and @has_left(name) => {}
+    // A referee who has left has nothing to give up, and one who owes nothing has nothing to
+    // answer.
+    :decline(who) | :release(who) if @has_left(who.referee) => {}
+    :reply(contact) if @owes_nothing(contact.party) => {}
     :agree(who) => @agree(date, who.referee)
     :decline(who) | :release(who) => @release(who.referee)
     :report(report) => @add_report(date, report)
@@ -421,6 +432,15 @@ spec fn is_note_about(event: Event, referee: Name) -> Bool {
   match event {
     :agree(who) | :decline(who) | :release(who) => who.referee == referee
     :reply(contact) => contact.party == :referee(referee)
+    else => false
+  }
+}
+
+spec fn answers_nothing(event: Event, before: Paper) -> Bool {
+  match event {
+    :agree(who) => before.referees.get(who.referee) is some(role) and role is not :invited(_)
+    :reply(contact) => before.deadline_of(contact.party) is none
+      and if contact.party is :referee(name) { before.referees.has(name) }
     else => false
   }
 }
@@ -512,8 +532,10 @@ fn Paper.invite(edit self, date: Date, referee: Name) {
 }
 
 fn Paper.agree(edit self, date: Date, referee: Name) {
-  if @referees.get(referee) is not some(:invited(_)) { fail Refusal.no_invitation(referee) }
-  @referees[referee] = :reviewing(deadline_after(date, @rules.report_days))
+  role = @referees.get(referee) else fail Refusal.no_invitation(referee)
+  if role is :invited(_) {
+    @referees[referee] = :reviewing(deadline_after(date, @rules.report_days))
+  }
 }
 
 fn Paper.release(edit self, referee: Name) {
@@ -526,6 +548,14 @@ fn Paper.is_serving(self, referee: Name) -> Bool {
 }
 
 fn Paper.has_left(self, referee: Name) -> Bool { @referees.get(referee) is some(:left) }
+
+// False of someone who was never invited.
+fn Paper.owes_nothing(self, party: Party) -> Bool {
+  match party {
+    :authors => @stage is not :revising(_)
+    :referee(name) => @referees.get(name) is some(:reported | :left)
+  }
+}
 
 fn Paper.check_version(self, version: Int) {
   if not 1 <= version <= @versions.size { fail Refusal.no_version(version) }

@@ -300,8 +300,23 @@ test "a revision doesn't hide a silent referee" {
 test "a reminder or an extension needs something to be owed" {
   var paper = paper_after([invite("Ann"), report("Ann", 1, [])])
   party = each(Party.authors, :referee("Ann"), :referee("Bo"))
-  event = each(remind(party), reply(party), extend(party, 50))
+  event = each(remind(party), extend(party, 50))
   expect paper.record(day(2), event) fails :nothing_owed(_)
+}
+
+test "a reply from someone who owes nothing is ignored, unless they were never invited" {
+  var paper = paper_after([invite("Ann"), report("Ann", 1, [])])
+  before = copy paper
+  expect paper.record(day(2), reply(:referee("Bo"))) fails :nothing_owed(_)
+  paper.record(day(2), each(reply(:authors), reply(:referee("Ann")), agree("Ann")))
+  expect paper == Paper { ..before, latest_date: day(2) }
+}
+
+test "agreeing again neither moves a deadline nor answers a reminder" {
+  var paper = neglected_paper()
+  before = copy paper
+  paper.record(day(200), agree("Ann"))
+  expect paper == Paper { ..before, latest_date: day(200) }
 }
 
 test "an extension can't shorten a deadline, or end in the past" {
