@@ -430,3 +430,49 @@ test "a reminder that's recorded twice counts once" with scenarios {
       == CommandResult { stdout: expected }
   })
 }
+
+// These write a line of paper P, in 2025. `day` is the month and the day.
+fn line(day: Str, event: Str, fields: Str) -> Text {
+  `{"date":"2025-` + "{day}" + `","paper":"P","event":"` + "{event}\",{fields}" + "}"
+}
+
+fn submit(sections: Str) -> Text {
+  line("01-01", "submit", `"title":"Gaps","authors":["Zoë"],"sections":` + sections)
+}
+
+fn revise(day: Str, sections: Str, changed: Str? = none) -> Text {
+  listed = if changed is some(names) { `,"changed":` + names } else { "" }
+  line(day, "revise", `"sections":` + sections + listed)
+}
+
+const linked_sections = `[{"name":"Lemma","kind":"proof"},{"name":"Main","kind":"proof","uses":["Lemma"]},{"name":"Aside","kind":"proof"}]`
+
+test "a revision without `changed` is a mistake after one that has it" with scenarios {
+  sections = `[{"name":"Lemma","kind":"proof"},{"name":"Main","kind":"proof"}]`
+  history = [
+    submit(sections),
+    revise("02-01", sections),
+    revise("03-01", sections, "[]"),
+    revise("04-01", sections, each(none, "null")),
+  ]
+  reason = "the revision needs `changed`, since this paper has `uses` or `changed`"
+  with_history([history.join("\n")], () => {
+    expect run_command("editor rules history")
+      == CommandResult { exit_code: 1, stderr: "standing: history: line 4: {reason}\n" }
+  })
+}
+
+test "a section can't use one that its version has dropped" with scenarios {
+  dropped = `[{"name":"Main","kind":"proof","uses":["Lemma"]},{"name":"Aside","kind":"proof"}]`
+  history = [
+    submit(linked_sections),
+    revise("02-01", linked_sections, `["Aside"]`),
+    revise("03-01", dropped, `["Main"]`),
+  ]
+  with_history([history.join("\n")], () => {
+    expect run_command("editor rules history") == CommandResult {
+      exit_code: 1,
+      stderr: "standing: history: line 3: version 3 has no section named Lemma\n",
+    }
+  })
+}

@@ -37,9 +37,19 @@ pub Event is Json { tag = :member("event") }
 pub type Authors = List<Name> where it.size > 0, "must have at least one name"
 pub type Sections = List<Section> where it.size > 0, "must have at least one section"
 
-pub data Section { name: Name, kind: SectionKind }
+pub data Section {
+  name: Name,
+  kind: SectionKind,
+  uses: List<Name> = [],  // The sections of the same version that it rests on.
+}
+
 pub data Submission { title: Name, authors: Authors, sections: Sections }
-pub data Revision { sections: Sections }
+
+pub data Revision {
+  sections: Sections,
+  changed: List<Name>? = none,  // The sections that were rewritten. Without it, none is affected.
+}
+
 pub data Referee { referee: Name }
 
 pub data Report {
@@ -113,6 +123,8 @@ pub type Refusal =
   | closed
   | past_calendar
   | repeated_section(Name)
+  | uses_itself(Name)
+  | missing_changed
   | is_author(Name)
   | respelled(Name)
   | already_asked(Name)
@@ -140,6 +152,8 @@ pub Refusal is Shown {
       :closed => "the paper's review has ended"
       :past_calendar => "the deadline would be after the year 9999"
       :repeated_section(name) => "two sections are named {name}"
+      :uses_itself(name) => "section {name} uses itself"
+      :missing_changed => "the revision needs `changed`, since this paper has `uses` or `changed`"
       :is_author(name) => "{name} is an author of the paper"
       :respelled(name) => "this referee's name was first spelled {name}"
       :already_asked(name) => "{name} already owes an answer or a report"

@@ -8,6 +8,8 @@ test words {
   :closed                    => "the paper's review has ended"
   :past_calendar             => "the deadline would be after the year 9999"
   :repeated_section("lemma") => "two sections are named lemma"
+  :uses_itself("lemma")      => "section lemma uses itself"
+  :missing_changed           => "the revision needs `changed`, since this paper has `uses` or `changed`"
   :is_author("Zoë")          => "Zoë is an author of the paper"
   :respelled("Ann")          => "this referee's name was first spelled Ann"
   :already_asked("Ann")      => "Ann already owes an answer or a report"

@@ -6,16 +6,18 @@ import time { Date }
 import ./deadline { Deadline }
 import ./events {
   Blocker, Decision, Event, Extension, Name, Objection, Party, Refusal, Renewal, Report,
-  ReportCount, Resolution, Section, Submission,
+  ReportCount, Resolution, Revision, Section, Submission,
 }
 import ./names { person_key }
-import ./rules { Days, Rules }
+import ./rules { Days, Rules, SectionKind }
 
 pub type Paper {
   pub readonly rules: Rules,
   pub readonly title: Name,
   pub readonly authors: List<Name>,
   pub readonly versions: List<Version>,  // Version 1 is first.
+  // A version has had `changed`, or a section that uses another.
+  pub readonly tracks_changes: Bool,
   pub readonly latest_date: Date,
   pub readonly stage: Stage = :under_review,
   pub readonly referees: Map<Name, Role> = Map(),
@@ -108,19 +110,34 @@ pub fn Paper.new(take rules: Rules, date: Date, submission: Submission) -> Paper
     rules,
     title: submission.title,
     authors: submission.authors,
-    versions: [Version.new(date, submission.sections)],
+    versions: [Version.new(1, date, submission.sections, [])],
+    tracks_changes: has_uses(submission.sections),
     latest_date: date,
   }
 }
 
-fn Version.new(received: Date, sections: [Section]) -> Version {
+fn Version.new(number: Int, received: Date, sections: [Section], changed: [Name]) -> Version {
   var names = Set<Name>()
   for section in sections {
     if not names.add(section.name) { fail Refusal.repeated_section(section.name) }
   }
 
+  for section in sections {
+    if section.uses.has(section.name) { fail Refusal.uses_itself(section.name) }
+    check_names(section.uses, names, number)
+  }
+
+  check_names(changed, names, number)
   Version { received, sections: copy sections }
 }
+
+fn check_names(listed: [Name], known: Set<Name>, version: Int) {
+  if listed.first_where(name => not known.has(name)) is some(name) {
+    fail Refusal.no_section(name, version)
+  }
+}
+
+fn has_uses(sections: [Section]) -> Bool { sections.any(section => not section.uses.is_empty()) }
 
 fn Version.has_section(self, name: Name) -> Bool { @sections.any(section => section.name == name) }
 
@@ -393,7 +410,7 @@ pub fn Paper.record(edit self, date: Date, event: Event) fails Refusal {
   match event {
     _ if @is_closed() => @take_late_mail(date, event)
     :submit(_) => fail Refusal.already_submitted
-    :revise(revision) => @revise(date, revision.sections)
+    :revise(revision) => @revise(date, revision)
     :invite(who) => @invite(date, who.referee)
 
     // A referee who has left has nothing to give up, and one who owes nothing has nothing to
@@ -470,17 +487,18 @@ spec fn is_check_of(event: Event, before: Paper, referee: Name, version: Int, na
   is_report_on(event, referee, version) and match event {
     :report(report) => report.checked.has(name)
     :renew(renewal) => before.has_checked(referee, renewal.from_version, name)
-      and any section: Section {
-        section.name == name
-          and before.has_section(renewal.from_version, section)
-          and before.has_section(version, section)
+      and any kind: SectionKind {
+        before.has_section(renewal.from_version, name, kind)
+          and before.has_section(version, name, kind)
       }
     else => false
   }
 }
 
-spec fn Paper.has_section(self, version: Int, section: Section) -> Bool {
-  1 <= version <= @versions.size and @versions[version - 1].sections.has(section)
+spec fn Paper.has_section(self, version: Int, name: Name, kind: SectionKind) -> Bool {
+  1 <= version <= @versions.size and any section in @versions[version - 1].sections {
+    section.name == name and section.kind == kind
+  }
 }
 
 fn deadline_after(date: Date, days: Days) -> Deadline {
@@ -504,9 +522,14 @@ fn Paper.take_late_mail(edit self, date: Date, event: Event) {
 }
 
 // Referees who still owe something keep their deadlines, so a revision can't hide a silent one.
-fn Paper.revise(edit self, date: Date, sections: [Section]) {
-  version = Version.new(date, sections)
+fn Paper.revise(edit self, date: Date, revision: Revision) {
+  version = Version.new(@versions.size + 1, date, revision.sections, revision.changed else [])
+  if revision.changed is none and (@tracks_changes or has_uses(revision.sections)) {
+    fail Refusal.missing_changed
+  }
+
   deadline = deadline_after(date, @rules.report_days)
+  @tracks_changes = revision.changed is not none
   @versions.push(version)
   @stage = :under_review
   for _, edit role in @referees {
@@ -625,11 +648,13 @@ fn Paper.renew(edit self, date: Date, renewal: Renewal) {
     else fail Refusal.no_report(renewal.referee, renewal.from_version)
   seen = @versions[renewal.from_version - 1].sections
   target = @versions[renewal.to_version - 1].sections
-
-  // The kind has to match too, or a check of a statement would pass for a check of a proof.
-  kept =
-    checked.keys().filter(name => target.any(section => section.name == name and seen.has(section)))
+  kept = checked.keys().filter(name => is_alike(name, seen, target))
   @credit(date, renewal.referee, renewal.to_version, kept)
+}
+
+// The kind has to match too, or a check of a statement would pass for a check of a proof.
+fn is_alike(name: Name, seen: [Section], target: [Section]) -> Bool {
+  target.any(now => now.name == name and seen.any(was => was.name == name and was.kind == now.kind))
 }
 
 // A long report may come in parts, so this adds to what the referee has already checked.

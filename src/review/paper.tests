@@ -1,8 +1,7 @@
-import ./events { Revision, Sections }
-import ./rules { SectionKind }
+import ./events { Sections }
 import ./samples {
-  agree, clean_review, day, decide, decline, extend, invite, object, paper_after, release, remind,
-  renew, reply, report, resolve, revise,
+  agree, clean_review, day, decide, decline, extend, invite, object, paper_after, proof_of, release,
+  remind, renew, reply, report, resolve, revise, rewrite,
 }
 
 test "a referee has 14 days to answer, and then 90 to report" {
@@ -60,6 +59,37 @@ test "a revision adds a version, whose sections have different names" {
   var paper = paper_after([revise(["lemma"])])
   expect paper.record(day(2), revise(["lemma", "lemma"])) fails :repeated_section("lemma")
   expect paper.versions.map(version => version.sections.size) == [3, 2]
+}
+
+fn submit(sections: Sections) -> Paper {
+  Paper(samples.rules(), day(0), Submission { ..samples.submission(), sections })
+}
+
+fn revise_to(sections: Sections, changed: List<Name>?) -> Event {
+  :revise(Revision { sections, changed })
+}
+
+test "a section may use any other of its own version, even in a circle" {
+  circle: Sections = [proof_of("a", ["b", "b"]), proof_of("b", ["a"])]
+  var paper = submit(circle)
+  paper.record(day(1), revise_to(circle, ["b", "a", "b"]))
+  expect submit([proof_of("a", ["a"])]) fails :uses_itself("a")
+  expect submit([proof_of("a", ["b"])]) fails :no_section("b", 1)
+  expect paper.record(day(1), revise_to([proof_of("a", ["a"])], [])) fails :uses_itself("a")
+  expect paper.record(day(1), revise_to([proof_of("a", ["b"])], [])) fails :no_section("b", 3)
+  expect paper.record(day(1), revise_to([proof_of("a")], ["a", "b"])) fails :no_section("b", 3)
+}
+
+test "a revision has to say what changed once the paper has `uses` or `changed`" {
+  linked: Sections = [proof_of("a", ["b"]), proof_of("b")]
+  plain = revise(["lemma"])
+  expect paper_after([plain, plain, rewrite([])]).version_count() == 4
+  expect paper_after([revise_to(linked, none)]) fails :missing_changed
+  expect paper_after([rewrite([]), plain]) fails :missing_changed
+
+  var paper = submit(linked)
+  if each(false, true) { paper.record(day(1), rewrite([])) }
+  expect paper.record(day(1), plain) fails :missing_changed
 }
 
 test "events come in order, between the submission and the end of the review" {

@@ -43,6 +43,16 @@ pub fn paper_after(history: [Event]) -> Paper {
 }
 
 pub fn revise(proofs: [Name]) -> Event { :revise(Revision { sections: sections(proofs) }) }
+
+pub fn proof_of(name: Name, used: [Name] = []) -> Section {
+  Section { name, kind: :proof, uses: copy used }
+}
+
+// A revision with the submission's sections, which says that these were rewritten.
+pub fn rewrite(changed: [Name]) -> Event {
+  :revise(Revision { sections: submission().sections, changed: copy changed })
+}
+
 pub fn invite(referee: Name) -> Event { :invite(Referee { referee }) }
 pub fn agree(referee: Name) -> Event { :agree(Referee { referee }) }
 pub fn decline(referee: Name) -> Event { :decline(Referee { referee }) }
