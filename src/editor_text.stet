@@ -1,5 +1,6 @@
 // Words a paper's standing for the editor to read.
 import printf
+import ./review/changes { Impact }
 import ./review/events { Name }
 import ./review/paper { LateReport, Raised }
 import ./review/standing { Debt, DecisionStanding, Phase, SectionStanding, Standing, Task, Wait }
@@ -62,6 +63,11 @@ table debt_text(debt: Debt) -> Str {
   :revision          => "a revision"
 }
 
+table impact_text(impact: Impact) -> Str {
+  :changed         => "changed"
+  :rests_on_change => "rests on a change"
+}
+
 fn wait_line(wait: Wait) -> Text {
   var line = "{wait.party}, for {debt_text(wait.owes)}, due {wait.due}"
   if wait.urgency is not :on_time { line += ", late" }
@@ -91,7 +97,12 @@ fn section_line(section: SectionStanding) -> Text {
     "no check needed"
   }
 
-  "{section.name} ({section.kind.name}): {state}"
+  var line = "{section.name} ({section.kind.name}): {state}"
+  if section.latest_change is some(change) {
+    line += ", {impact_text(change.impact)} in version {change.version}"
+  }
+
+  line
 }
 
 fn objection_line(raised: Raised) -> Text {

@@ -1,8 +1,8 @@
-import ./review/events { Event, Objection, Report }
+import ./review/events { Event, Objection, Report, Revision, Sections }
 import ./review/paper { Paper }
 import ./review/rules { Rules }
 import ./review/samples {
-  agree, clean_review, day, decide, invite, object, paper_after, remind, report, revise,
+  agree, clean_review, day, decide, invite, object, paper_after, proof_of, remind, report, revise,
 }
 
 fn text_on(paper: Paper, today: Int) -> Text { render("P", Standing.of(paper, day(today))) }
@@ -132,6 +132,22 @@ test "a section is printed as unchecked only if the journal requires its kind" {
     "intro (exposition): UNCHECKED",
     "lemma (proof): no check needed",
     "theorem (proof): no check needed",
+  ]
+}
+
+test "a section is printed with the latest version that affected it, and how" {
+  sections: Sections = [proof_of("lemma"), proof_of("theorem", ["lemma"]), proof_of("aside")]
+  lists: List<List<Name>> = [[], ["lemma"], []]
+  history = lists.map(changed => Event.revise(Revision { sections, changed }))
+  expect under("Sections", text_after(history[..1])) == [
+    "lemma (proof): UNCHECKED",
+    "theorem (proof): UNCHECKED, changed in version 2",
+    "aside (proof): UNCHECKED, changed in version 2",
+  ]
+  expect under("Sections", text_after(history)) == [
+    "lemma (proof): UNCHECKED, changed in version 3",
+    "theorem (proof): UNCHECKED, rests on a change in version 3",
+    "aside (proof): UNCHECKED, changed in version 2",
   ]
 }
 

@@ -3,6 +3,7 @@
 pub module
 
 import time { Date }
+import ./changes { ChangeLog, impacts_of }
 import ./deadline { Deadline }
 import ./events {
   Blocker, Decision, Event, Extension, Name, Objection, Party, Refusal, Renewal, Report,
@@ -18,6 +19,7 @@ pub type Paper {
   pub readonly versions: List<Version>,  // Version 1 is first.
   // A version has had `changed`, or a section that uses another.
   pub readonly tracks_changes: Bool,
+  pub readonly changes: ChangeLog = ChangeLog(),
   pub readonly latest_date: Date,
   pub readonly stage: Stage = :under_review,
   pub readonly referees: Map<Name, Role> = Map(),
@@ -529,8 +531,10 @@ fn Paper.revise(edit self, date: Date, revision: Revision) {
   }
 
   deadline = deadline_after(date, @rules.report_days)
+  impacts = impacts_of(@current().sections, revision)
   @tracks_changes = revision.changed is not none
   @versions.push(version)
+  @changes.add(@versions.size, impacts)
   @stage = :under_review
   for _, edit role in @referees {
     if role is :reported { role = :reviewing(deadline) }

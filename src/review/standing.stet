@@ -3,6 +3,7 @@
 pub module
 
 import time { Date }
+import ./changes { Change }
 import ./deadline { Deadline, Urgency }
 import ./events { Blocker, Decision, Name, Party }
 import ./paper { LateReport, Paper, Raised }
@@ -38,6 +39,7 @@ pub data SectionStanding {
   kind: SectionKind,
   is_required: Bool,
   checked_by: List<Name>,
+  latest_change: Change?,  // None if no revision has affected it.
 }
 
 pub data DecisionStanding { decision: Decision, is_open: Bool, blockers: List<Blocker> }
@@ -197,6 +199,7 @@ fn sections(paper: Paper) -> List<SectionStanding> {
     kind: section.kind,
     is_required: paper.rules.required_kinds.has(section.kind),
     checked_by: reports.keys().filter(referee => reports[referee].has(section.name)),
+    latest_change: paper.changes.latest(section.name),
   })
 }
 
