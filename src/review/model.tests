@@ -2,6 +2,7 @@
 // for each answer. The model follows SPEC.md, README.md and NOTES.md, and calls no rule of the
 // library's.
 import time
+import ./changes { Change }
 import ./deadline { Urgency }
 import ./events { Decision, Event, Name, Objection, Party, Revision, Section, Severity, Submission }
 import ./paper { LateReport, Paper }
@@ -15,6 +16,7 @@ type Person = ann | bo | cy
 type Id = gap | typo
 type Age = Int where 0 <= it <= 2  // How many versions before the current one.
 type Proofs = both | lemma | theorem
+type Part = intro | lemma | theorem
 
 // Every version has an introduction, and one or both of the others.
 data Kinds { intro: SectionKind, lemma: SectionKind, theorem: SectionKind }
@@ -42,7 +44,10 @@ type Step =
   | renew(Person, Age, Age)
   | resolve(Person, Age, Id)
   | revise(Proofs)
-  | change_kinds(Proofs, Kinds)  // A revision, whose sections may have other kinds than before.
+  | change_kinds(Proofs, Kinds)   // A revision, whose sections may have other kinds than before.
+  | rewrite(List<Part>)           // A revision with the same sections, and a `changed`.
+  | reshape(Proofs, Kinds?)       // One that lists no change, but may add, drop or recast sections.
+  | toggle_use(Part, Part, Bool)  // One that adds or removes a use, with `changed` or without.
   | remind(Person?)
   | reply(Person?)
   | extend(Person?, u8)
@@ -61,7 +66,26 @@ fn party_of(person: Person?) -> Party {
   if person is some(referee) { :referee(referee.name) } else { :authors }
 }
 
-fn Step.event(self, kinds: Kinds, version: Int, today: Int) -> Event? {
+// A section that stays keeps its uses of those that stay.
+fn reshaped(before: [Section], sections: [Section]) -> List<Section> {
+  sections.map(section => {
+    was = before.first_where(each => each.name == section.name) else return section
+    Section { ..section, uses: was.uses.filter(name => sections.any(each => each.name == name)) }
+  })
+}
+
+// Every section that then has this use lists it twice, and first, which mustn't matter.
+fn toggled(sections: [Section], user: Name, used: Name) -> List<Section> {
+  sections.map(section => {
+    others = section.uses.filter(name => name != used)
+    has_use = section.uses.has(used) != (section.name == user)
+    Section { ..section, uses: if has_use { [used] + others + [used] } else { others } }
+  })
+}
+
+fn Step.event(self, kinds: Kinds, log: [Past], today: Int) -> Event? {
+  version = versions(log).size
+  sections = current_sections(log)
   match self {
     :invite(who) => samples.invite(who.name)
     :agree(who) => samples.agree(who.name)
@@ -74,6 +98,15 @@ fn Step.event(self, kinds: Kinds, version: Int, today: Int) -> Event? {
     :resolve(who, age, id) => samples.resolve(who.name, id.name, version - age)
     :revise(proofs) => :revise(Revision { sections: kinds.sections(proofs) })
     :change_kinds(proofs, changed) => :revise(Revision { sections: changed.sections(proofs) })
+    :rewrite(parts) => :revise(Revision { sections, changed: parts.map(part => Name(part.name)) })
+    :reshape(proofs, recast) => :revise(Revision {
+      sections: reshaped(sections, (recast else kinds).sections(proofs)),
+      changed: [],
+    })
+    :toggle_use(user, used, has_changed) => :revise(Revision {
+      sections: toggled(sections, user.name, used.name),
+      changed: if has_changed { [] } else { none },
+    })
     :remind(who) => samples.remind(party_of(who))
     :reply(who) => samples.reply(party_of(who))
     :extend(who, days) => samples.extend(party_of(who), today + Int(days) - 5)
@@ -84,12 +117,16 @@ fn Step.event(self, kinds: Kinds, version: Int, today: Int) -> Event? {
 
 data Past { day: Int, event: Event }
 
-data Draft { day: Int, sections: List<Section> }
+data Draft { day: Int, sections: List<Section>, changed: List<Name>? = none }
 
 fn versions(log: [Past]) -> List<Draft> {
   log.filter_map(past => match past.event {
     :submit(submission) => Draft { day: past.day, sections: submission.sections }
-    :revise(revision) => Draft { day: past.day, sections: revision.sections }
+    :revise(revision) => Draft {
+      day: past.day,
+      sections: revision.sections,
+      changed: revision.changed,
+    }
     else => none
   })
 }
@@ -100,7 +137,36 @@ fn has_section(log: [Past], version: Int, name: Name) -> Bool {
 
 fn kind_of(log: [Past], version: Int, name: Name) -> SectionKind? {
   draft = try versions(log).get(version - 1)
-  draft.sections.first_where(each => each.name == name)?.kind
+  draft.section(name)?.kind
+}
+
+fn Draft.section(self, name: Name) -> Section? { @sections.first_where(each => each.name == name) }
+
+fn is_changed(drafts: [Draft], version: Int, name: Name) -> Bool {
+  listed = drafts[version - 1].changed else return false
+  now = drafts[version - 1].section(name) else return false
+  was = drafts[version - 2].section(name) else return true
+  listed.has(name)
+    or now.kind != was.kind
+    or now.uses.any(used => not was.uses.has(used))
+    or was.uses.any(used => not now.uses.has(used))
+}
+
+// With three sections, no chain of uses needs more than two links.
+fn is_affected(drafts: [Draft], version: Int, name: Name, links: Int = 2) -> Bool {
+  section = drafts[version - 1].section(name) else return false
+  is_changed(drafts, version, name)
+    or (links > 0 and section.uses.any(used => is_affected(drafts, version, used, links - 1)))
+}
+
+fn latest_change(log: [Past], name: Name) -> Change? {
+  drafts = versions(log)
+  for version in reverse 1..=drafts.size {
+    if is_changed(drafts, version, name) { return Change { version, impact: :changed } }
+    if is_affected(drafts, version, name) { return Change { version, impact: :rests_on_change } }
+  }
+
+  none
 }
 
 fn has_report(log: [Past], who: Name, version: Int) -> Bool {
@@ -261,11 +327,27 @@ fn is_allowed_late(log: [Past], event: Event) -> Bool {
   }
 }
 
+fn is_well_formed(log: [Past], revision: Revision) -> Bool {
+  names = revision.sections.map(section => section.name)
+  all_sections = revision.sections + versions(log).flat_map(draft => draft.sections)
+  needs_changed = versions(log).any(draft => draft.changed is not none)
+    or all_sections.any(section => section.uses.size > 0)
+  revision.sections.all(
+    section => section.uses.all(used => names.has(used) and used != section.name)
+  )
+    and if revision.changed is some(listed) {
+      listed.all(name => names.has(name))
+    } else {
+      not needs_changed
+    }
+}
+
 fn is_allowed(rules: Rules, log: [Past], event: Event, today: Int) -> Bool {
   if is_over(log) { return is_allowed_late(log, event) }
   match event {
     :submit(_) => false
-    :revise(_) | :withdraw => true
+    :revise(revision) => is_well_formed(log, revision)
+    :withdraw => true
     :invite(who) => owed(rules, log, :referee(who.referee)) is none
     :agree(who) | :decline(who) | :release(who) => was_invited(log, who.referee)
     :report(report) => was_invited(log, report.referee)
@@ -352,11 +434,12 @@ fn expect_agreement(paper: Paper, rules: Rules, log: [Past], today: Int) {
   for each in standing.decisions { expect each.is_open == is_open(rules, log, each.decision) }
   expect standing.objections.map(raised => raised.objection.id)
     == unresolved(log).map(each => each.id)
-  expect standing.sections.map(each => Section { name: each.name, kind: each.kind })
-    == current_sections(log)
+  expect standing.sections.map(each => (each.name, each.kind))
+    == current_sections(log).map(each => (each.name, each.kind))
   for section in standing.sections {
     expect section.is_required == rules.required_kinds.has(section.kind)
     expect section.checked_by.sorted() == checkers(log, section.name)
+    expect section.latest_change == latest_change(log, section.name)
   }
 
   for party in everyone() {
@@ -383,7 +466,7 @@ fn compare(rules: Rules, kinds: Kinds, steps: [Step]) {
   var late_reports = List<LateReport>()
   for step in steps {
     if step is :wait(days) { today += days }
-    if step.event(kinds, versions(log).size, today) is some(event) {
+    if step.event(kinds, log, today) is some(event) {
       var is_taken = true
       paper.record(day(today), event) catch _ { is_taken = false }
       expect is_taken == is_allowed(rules, log, event, today)
@@ -420,6 +503,8 @@ type Opening =
   | nearly_due
   | deserted
   | recast
+  | chained
+  | circular
   | accepted
   | rejected
 
@@ -428,6 +513,7 @@ fn Opening.steps(self) -> List<Step> {
   sound = invited + [:report(:ann, 0, :lemma), :report(:bo, 0, :theorem)]
   contested = sound + [:object(:ann, 0, :gap, :major)]
   reminded = invited + [:decide(:revise), :wait(70), :remind(none), :remind(:cy)]
+  chained: List<Step> = [:toggle_use(:theorem, :intro, true), :toggle_use(:intro, :lemma, true)]
   match self {
     :fresh => []
     :invited => invited
@@ -440,6 +526,8 @@ fn Opening.steps(self) -> List<Step> {
     :accepted => sound + [:object(:bo, 0, :typo, :minor), :decide(:accept)]
     :rejected => [:invite(:ann), :invite(:bo), :object(:ann, 0, :gap, :major), :decide(:reject)]
     :recast => sound + [:check_intro(:ann, 0), :change_kinds(:both, all_proofs), :renew(:ann, 1, 0)]
+    :chained => chained + contested
+    :circular => chained + [:toggle_use(:lemma, :theorem, true)] + sound
     :nearly_due => invited + [:wait(12), :reply(:ann), :remind(:bo), :wait(3)]
     :neglected => reminded + [:wait(1), :remind(:cy)]
     :repeated => reminded + [:remind(none), :remind(:cy)]
