@@ -59,3 +59,8 @@ pub fn ChangeLog.add(edit self, version: Int, impacts: Map<Name, Impact>) {
 
 // None if no revision has affected the section.
 pub fn ChangeLog.latest(self, section: Name) -> Change? { (try @by_section.get(section)).last() }
+
+// Whether a version after `from`, up to and including `to`, affected the section.
+pub fn ChangeLog.has_between(self, section: Name, from: Int, to: Int) -> Bool {
+  @by_section.get(section) is some(changes) and changes.any(change => from < change.version <= to)
+}

@@ -159,6 +159,14 @@ fn is_affected(drafts: [Draft], version: Int, name: Name, links: Int = 2) -> Boo
     or (links > 0 and section.uses.any(used => is_affected(drafts, version, used, links - 1)))
 }
 
+fn is_affected_after(drafts: [Draft], version: Int, name: Name) -> Bool {
+  for later in version + 1..=drafts.size {
+    if is_affected(drafts, later, name) { return true }
+  }
+
+  false
+}
+
 fn latest_change(log: [Past], name: Name) -> Change? {
   drafts = versions(log)
   for version in reverse 1..=drafts.size {
@@ -186,7 +194,8 @@ fn has_checked(log: [Past], who: Name, version: Int, name: Name) -> Bool {
     if past.event is :renew(renewal) and renewal.referee == who and renewal.to_version == version {
       was_checked = has_checked(log[..at], who, renewal.from_version, name)
       is_alike = kind_of(log, version, name) == kind_of(log, renewal.from_version, name)
-      if was_checked and is_alike { return true }
+      is_stale = is_affected_after(versions(log)[..version], renewal.from_version, name)
+      if was_checked and is_alike and not is_stale { return true }
     }
   }
 
@@ -505,6 +514,7 @@ type Opening =
   | recast
   | chained
   | circular
+  | rewritten
   | accepted
   | rejected
 
@@ -528,6 +538,7 @@ fn Opening.steps(self) -> List<Step> {
     :recast => sound + [:check_intro(:ann, 0), :change_kinds(:both, all_proofs), :renew(:ann, 1, 0)]
     :chained => chained + contested
     :circular => chained + [:toggle_use(:lemma, :theorem, true)] + sound
+    :rewritten => chained + sound + [:rewrite([:lemma]), :rewrite([]), :renew(:bo, 2, 0)]
     :nearly_due => invited + [:wait(12), :reply(:ann), :remind(:bo), :wait(3)]
     :neglected => reminded + [:wait(1), :remind(:cy)]
     :repeated => reminded + [:remind(none), :remind(:cy)]

@@ -302,7 +302,7 @@ pub fn Paper.record(edit self, date: Date, event: Event) fails Refusal {
   }
 
   // The same goes for each section that it checks. A renewal carries a check only to a section that
-  // has the same name and kind in both of its versions.
+  // has the same name and kind in both of its versions, and that no revision between them affected.
   claim every referee: Name, version: Int, section: Name {
     @has_checked(referee, version, section)
       == ((old self).has_checked(referee, version, section)
@@ -489,6 +489,7 @@ spec fn is_check_of(event: Event, before: Paper, referee: Name, version: Int, na
   is_report_on(event, referee, version) and match event {
     :report(report) => report.checked.has(name)
     :renew(renewal) => before.has_checked(referee, renewal.from_version, name)
+      and not before.changes.has_between(name, renewal.from_version, version)
       and any kind: SectionKind {
         before.has_section(renewal.from_version, name, kind)
           and before.has_section(version, name, kind)
@@ -652,7 +653,10 @@ fn Paper.renew(edit self, date: Date, renewal: Renewal) {
     else fail Refusal.no_report(renewal.referee, renewal.from_version)
   seen = @versions[renewal.from_version - 1].sections
   target = @versions[renewal.to_version - 1].sections
-  kept = checked.keys().filter(name => is_alike(name, seen, target))
+  kept = checked.keys().filter(
+    name => is_alike(name, seen, target)
+      and not @changes.has_between(name, renewal.from_version, renewal.to_version)
+  )
   @credit(date, renewal.referee, renewal.to_version, kept)
 }
 

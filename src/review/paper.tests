@@ -192,6 +192,31 @@ test "a check reaches a later version only if the section has the kind that its 
     == (kinds[2] == kinds[0] and kinds[from_version - 1] == kinds[0])
 }
 
+test "a renewal carries no check past a revision that affected its section" {
+  var paper = paper_after([invite("Ann")])
+  rewritten_in = each(2..=5)
+  for version in 2..=5 {
+    paper.record(day(1), rewrite(if version == rewritten_in { ["lemma"] } else { [] }))
+  }
+
+  for event in [report("Ann", 2, ["lemma", "theorem"]), renew("Ann", 2, 4)] {
+    paper.record(day(2), event)
+  }
+
+  expect paper.has_report("Ann", 4) and paper.has_checked("Ann", 4, "theorem")
+  expect paper.has_checked("Ann", 4, "lemma") == (rewritten_in is 2 | 5)
+}
+
+test "a renewal carries a check though the section's uses were reordered" {
+  var paper = submit([proof_of("a", ["b", "c"]), proof_of("b"), proof_of("c")])
+  revision = revise_to([proof_of("c"), proof_of("b"), proof_of("a", ["c", "b", "c"])], [])
+  for event in [invite("Ann"), report("Ann", 1, ["a"]), revision, renew("Ann", 1, 2)] {
+    paper.record(day(1), event)
+  }
+
+  expect paper.has_checked("Ann", 2, "a")
+}
+
 test "the parts of a report add up" {
   paper = paper_after([invite("Ann"), report("Ann", 1, ["lemma"]), report("Ann", 1, ["theorem"])])
   expect paper.versions[0].reports == Map.of_pairs([("Ann", Set.of(["lemma", "theorem"]))])
