@@ -75,6 +75,10 @@ fn wait_line(wait: Wait) -> Text {
     line += ", {wait.unanswered_reminders.with_noun("reminder", "reminders")} unanswered"
   }
 
+  if not wait.to_read_again.is_empty() {
+    line += ", to read again: {wait.to_read_again.join("; ")}"
+  }
+
   line
 }
 

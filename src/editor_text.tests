@@ -3,6 +3,7 @@ import ./review/paper { Paper }
 import ./review/rules { Rules }
 import ./review/samples {
   agree, clean_review, day, decide, invite, object, paper_after, proof_of, remind, report, revise,
+  rewrite,
 }
 
 fn text_on(paper: Paper, today: Int) -> Text { render("P", Standing.of(paper, day(today))) }
@@ -111,6 +112,17 @@ test "each party is printed with what they owe, and whether they're late" {
     "Cy, for a report, due 2020-04-01",
     "the editor, to remind Bo",
   ]
+}
+
+test "the sections to read again come last on a referee's line" {
+  var paper = paper_after([
+    invite("Ann"),
+    report("Ann", 1, ["theorem", "lemma"]),
+    rewrite(["theorem", "lemma"]),
+  ])
+  paper.record(day(92), remind(:referee("Ann")))
+  expect under("Waiting on", text_on(paper, 92))[0]
+    == "Ann, for a new report or a renewal, due 2020-04-01, late, 1 reminder unanswered, to read again: lemma; theorem"
 }
 
 test "every referee who checked a section is printed, and the editor is asked to fill a gap" {

@@ -476,3 +476,126 @@ test "a section can't use one that its version has dropped" with scenarios {
     }
   })
 }
+
+fn by_ann(day: Str, event: Str, fields: Str = "") -> Text {
+  line(day, event, `"referee":"Ann"` + if fields.is_empty() { "" } else { ",{fields}" })
+}
+
+// The main proof rests on the lemma through a statement. The lemma is rewritten, and Ann renews.
+fn renewed_history() -> Text {
+  sections = `[{"name":"Intro","kind":"exposition"},{"name":"Main","kind":"proof","uses":["Bound"]},{"name":"Bound","kind":"statement","uses":["Lemma"]},{"name":"Lemma","kind":"proof"},{"name":"Aside","kind":"proof"}]`
+  [
+    submit(sections),
+    by_ann("01-02", "invite"),
+    by_ann("02-01", "report", `"version":1,"checked":["Intro","Lemma","Bound","Main","Aside"]`),
+    revise("03-01", sections, `["Lemma","Intro"]`),
+    line("05-02", "remind", `"party":{"referee":"Ann"}`),
+    by_ann("05-05", "renew", `"from_version":1,"to_version":2`),
+  ].join("\n")
+}
+
+test "a renewal doesn't check a rewritten lemma, or the proof that rests on it" with scenarios {
+  expected = """
+    P: Gaps
+    Version 2, under review
+    Waiting on:
+      Ann, for a report, due 2025-04-30, late, to read again: Main; Lemma
+    Reports on this version:
+      Ann
+    Sections:
+      Intro (exposition): no check needed, changed in version 2
+      Main (proof): UNCHECKED, rests on a change in version 2
+      Bound (statement): no check needed, rests on a change in version 2
+      Lemma (proof): UNCHECKED, changed in version 2
+      Aside (proof): checked by Ann
+    Unresolved objections: none
+    Decisions:
+      accept: blocked
+        section Main is unchecked
+        section Lemma is unchecked
+      revise: open
+      reject: open
+
+    """
+  with_history([renewed_history()], () => {
+    expect run_command("editor rules history --on 2025-05-06") == CommandResult { stdout: expected }
+  })
+}
+
+test "a new report opens acceptance, and mail that answers nothing is ignored" with scenarios {
+  more = [
+    by_ann("05-07", "agree"),
+    by_ann("05-20", "report", `"version":2,"checked":["Lemma","Main"]`),
+    line("05-21", "reply", `"party":{"referee":"Ann"}`),
+    line("05-21", "reply", `"party":"authors"`),
+    by_ann("05-22", "agree"),
+  ]
+  expected = """
+    P: Gaps
+    Version 2, under review
+    Waiting on:
+      the editor, to decide
+    Reports on this version:
+      Ann
+    Sections:
+      Intro (exposition): no check needed, changed in version 2
+      Main (proof): checked by Ann, rests on a change in version 2
+      Bound (statement): no check needed, rests on a change in version 2
+      Lemma (proof): checked by Ann, changed in version 2
+      Aside (proof): checked by Ann
+    Unresolved objections: none
+    Decisions:
+      accept: open
+      revise: open
+      reject: open
+
+    """
+  with_history([renewed_history(), more.join("\n")], () => {
+    expect run_command("editor rules history --on 2025-06-01") == CommandResult { stdout: expected }
+  })
+}
+
+test "a change that isn't listed still goes round a circle, and outlasts a later version"
+    with scenarios {
+  first = `[{"name":"A","kind":"proof","uses":["B"]},{"name":"B","kind":"proof","uses":["A","C"]},{"name":"C","kind":"proof"},{"name":"D","kind":"proof","uses":["E","F"]},{"name":"E","kind":"proof"},{"name":"F","kind":"proof"},{"name":"G","kind":"statement"}]`
+  later = `[{"name":"A","kind":"proof","uses":["B"]},{"name":"B","kind":"proof","uses":["A","C"]},{"name":"C","kind":"proof","uses":["New"]},{"name":"D","kind":"proof","uses":["F","E","F"]},{"name":"E","kind":"proof"},{"name":"F","kind":"proof"},{"name":"G","kind":"proof"},{"name":"New","kind":"proof"}]`
+  history = [
+    submit(first),
+    by_ann("01-02", "invite"),
+    by_ann("02-01", "report", `"version":1,"checked":["A","B","C","D","E","F","G"]`),
+    revise("03-01", later, "[]"),
+    revise("03-10", later, "[]"),
+    by_ann("03-20", "renew", `"from_version":1,"to_version":3`),
+  ]
+  expected = """
+    P: Gaps
+    Version 3, under review
+    Waiting on:
+      Ann, for a report, due 2025-04-30, to read again: A; B; C; G
+    Reports on this version:
+      Ann
+    Sections:
+      A (proof): UNCHECKED, rests on a change in version 2
+      B (proof): UNCHECKED, rests on a change in version 2
+      C (proof): UNCHECKED, changed in version 2
+      D (proof): checked by Ann
+      E (proof): checked by Ann
+      F (proof): checked by Ann
+      G (proof): UNCHECKED, changed in version 2
+      New (proof): UNCHECKED, changed in version 2
+    Unresolved objections: none
+    Decisions:
+      accept: blocked
+        section A is unchecked
+        section B is unchecked
+        section C is unchecked
+        section G is unchecked
+        section New is unchecked
+      revise: open
+      reject: open
+
+    """
+  with_history([history.join("\n")], () => {
+    expect run_command("editor rules history --on 2025-04-01") == CommandResult { stdout: expected }
+  })
+}

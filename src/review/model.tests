@@ -202,6 +202,25 @@ fn has_checked(log: [Past], who: Name, version: Int, name: Name) -> Bool {
   false
 }
 
+fn to_read_again(rules: Rules, log: [Past], who: Name) -> List<Name> {
+  var names = List<Name>()
+  for section in current_sections(log) {
+    change = latest_change(log, section.name) else continue
+    var was_read = false, is_read = false
+    for version in 1..=versions(log).size {
+      if has_checked(log, who, version, section.name) {
+        if version < change.version { was_read = true } else { is_read = true }
+      }
+    }
+
+    if rules.required_kinds.has(section.kind) and was_read and not is_read {
+      names.push(section.name)
+    }
+  }
+
+  names
+}
+
 data Complaint { id: Name, who: Name, version: Int, severity: Severity }
 
 fn complaints(log: [Past]) -> List<Complaint> {
@@ -273,8 +292,12 @@ fn owed(rules: Rules, log: [Past], party: Party) -> Owed? {
   if past.event == samples.agree(who) and was is some(debt) and debt.is_answer { return report_due }
   if past.event is :revise(_) and was is none { return report_due }
   if past.event is :resolve(done) and done.referee == who { return heard }
-  if has_report([past], who, current) { return none }
-  for version in 1..current {
+  if has_report([past], who, current)
+      and (past.event is :report(_) or to_read_again(rules, log, who).is_empty()) {
+    return none
+  }
+
+  for version in 1..=current {
     if has_report([past], who, version) {
       return if (try was).is_answer { report_due } else { heard }
     }
@@ -456,6 +479,10 @@ fn expect_agreement(paper: Paper, rules: Rules, log: [Past], today: Int) {
     expect wait.map(each => (each.due, each.owes, each.urgency)) == owed(rules, log, party)
       .map(debt => (day(debt.due), what_is_owed(log, party, debt), debt.urgency(rules, today)))
     expect wait?.unanswered_reminders == owed(rules, log, party).map(debt => debt.reminders.size)
+    if wait is some(found) {
+      expect found.to_read_again
+        == if party is :referee(who) { to_read_again(rules, log, who) } else { [] }
+    }
   }
 
   expect Set.of(standing.editor_tasks) == tasks(rules, log, today)

@@ -143,6 +143,10 @@ fn has_uses(sections: [Section]) -> Bool { sections.any(section => not section.u
 
 fn Version.has_section(self, name: Name) -> Bool { @sections.any(section => section.name == name) }
 
+fn Version.has_checked(self, referee: Name, section: Name) -> Bool {
+  @reports.get(referee) is some(checked) and checked.has(section)
+}
+
 // Versions are numbered from 1, so this is also the number of the current one.
 pub fn Paper.version_count(self) -> Int { @versions.size }
 
@@ -151,9 +155,7 @@ pub fn Paper.has_report(self, referee: Name, version: Int) -> Bool {
 }
 
 pub fn Paper.has_checked(self, referee: Name, version: Int, section: Name) -> Bool {
-  1 <= version <= @versions.size
-    and @versions[version - 1].reports.get(referee) is some(checked)
-    and checked.has(section)
+  1 <= version <= @versions.size and @versions[version - 1].has_checked(referee, section)
 }
 
 pub fn Paper.is_closed(self) -> Bool { @stage is :accepted | :rejected | :withdrawn }
@@ -178,6 +180,22 @@ pub fn Paper.unchecked_sections(self) -> List<Section> {
     section => @rules.required_kinds.has(section.kind)
       and not @current().reports.any((_, checked) => checked.has(section.name))
   )
+}
+
+// The required sections of the current version that a referee has checked, but only before the
+// latest revision that affected them.
+pub fn Paper.to_read_again(self, referee: Name) -> List<Name> {
+  @current().sections
+    .filter(
+      section => @rules.required_kinds.has(section.kind) and @has_stale_check(referee, section.name)
+    )
+    .map(section => section.name)
+}
+
+fn Paper.has_stale_check(self, referee: Name, section: Name) -> Bool {
+  change = @changes.latest(section) else return false
+  at = @versions.find_last_where(version => version.has_checked(referee, section)) else return false
+  at + 1 < change.version
 }
 
 // Oldest first.
@@ -603,7 +621,8 @@ fn Paper.add_report(edit self, date: Date, report: Report) {
     fail Refusal.repeated_objection(id)
   }
 
-  @credit(date, report.referee, report.version, report.checked)
+  @hear_report(date, report.referee, settles: report.version == @versions.size)
+  @credit(report.referee, report.version, report.checked)
   add_objections(edit @objections, report)
 }
 
@@ -657,7 +676,9 @@ fn Paper.renew(edit self, date: Date, renewal: Renewal) {
     name => is_alike(name, seen, target)
       and not @changes.has_between(name, renewal.from_version, renewal.to_version)
   )
-  @credit(date, renewal.referee, renewal.to_version, kept)
+  settles = renewal.to_version == @versions.size and @to_read_again(renewal.referee).is_empty()
+  @hear_report(date, renewal.referee, settles)
+  @credit(renewal.referee, renewal.to_version, kept)
 }
 
 // The kind has to match too, or a check of a statement would pass for a check of a proof.
@@ -666,20 +687,19 @@ fn is_alike(name: Name, seen: [Section], target: [Section]) -> Bool {
 }
 
 // A long report may come in parts, so this adds to what the referee has already checked.
-fn Paper.credit(edit self, date: Date, referee: Name, version: Int, checked: [Name]) {
+fn Paper.credit(edit self, referee: Name, version: Int, checked: [Name]) {
   proved require not @is_closed() and 1 <= version <= @versions.size
 
-  @referees[referee] = @role_after_report(date, referee, version)
   @versions[version - 1].reports.get_or_insert(referee, Set()).extend(checked)
 }
 
-// A report on an earlier version answers an invitation or a reminder, but leaves a report owed.
-fn Paper.role_after_report(self, date: Date, referee: Name, version: Int) -> Role {
+// A report or a renewal that doesn't settle what's owed still answers an invitation or a reminder.
+fn Paper.hear_report(edit self, date: Date, referee: Name, settles: Bool) {
   role = @referees.get(referee) else fail Refusal.not_referee(referee)
-  match role {
+  @referees[referee] = match role {
     :left => :left
     :reported => :reported
-    _ if version == @versions.size => :reported
+    _ if settles => :reported
     :invited(_) => :reviewing(deadline_after(date, @rules.report_days))
     :reviewing(deadline) => {
       var answered = copy deadline

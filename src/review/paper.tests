@@ -217,6 +217,51 @@ test "a renewal carries a check though the section's uses were reordered" {
   expect paper.has_checked("Ann", 2, "a")
 }
 
+// Ann checked every section of version 1, and version 2 rewrote the introduction and the lemma.
+fn rewritten_paper() -> Paper {
+  paper_after([
+    invite("Ann"),
+    report("Ann", 1, ["theorem", "lemma", "intro"]),
+    rewrite(["intro", "lemma"]),
+  ])
+}
+
+test "a referee has a required section to read again until they check it as it now is" {
+  var paper = rewritten_paper()
+  for event in [invite("Bo"), report("Bo", 2, ["lemma"]), rewrite(["theorem"])] {
+    paper.record(day(2), event)
+  }
+
+  expect paper.to_read_again("Ann") == ["lemma", "theorem"] and paper.to_read_again("Bo") == []
+  paper.record(day(2), report("Ann", 2, ["lemma", "theorem"]))
+  expect paper.to_read_again("Ann") == ["theorem"]
+  paper.record(day(2), revise_to([proof_of("lemma")], []))
+  expect paper.to_read_again("Ann") == []
+}
+
+test "a renewal that leaves sections to read again answers reminders, and a report is still owed" {
+  var paper = rewritten_paper()
+  for event in [remind(:referee("Ann")), renew("Ann", 1, 2)] { paper.record(day(100), event) }
+  expect paper.has_report("Ann", 2)
+    and paper.referees["Ann"] is :reviewing(deadline)
+    and deadline.due == day(91)
+    and deadline.unanswered == []
+
+  // Any report settles it, and a renewal doesn't unsettle it.
+  for event in [report("Ann", 2, []), renew("Ann", 1, 2)] {
+    paper.record(day(101), event)
+    expect paper.referees["Ann"] == :reported and paper.to_read_again("Ann") == ["lemma"]
+  }
+}
+
+test "such a renewal accepts an invitation, and doesn't bring back a referee who has left" {
+  var paper = rewritten_paper()
+  for event in [release("Ann"), renew("Ann", 1, 2)] { paper.record(day(2), event) }
+  expect paper.referees["Ann"] == :left
+  for event in [invite("Ann"), renew("Ann", 1, 2)] { paper.record(day(10), event) }
+  expect paper.referees["Ann"] == :reviewing(Deadline(day(100)))
+}
+
 test "the parts of a report add up" {
   paper = paper_after([invite("Ann"), report("Ann", 1, ["lemma"]), report("Ann", 1, ["theorem"])])
   expect paper.versions[0].reports == Map.of_pairs([("Ann", Set.of(["lemma", "theorem"]))])

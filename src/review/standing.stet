@@ -24,7 +24,15 @@ pub data Standing {
 
 pub type Phase = under_review | revising | accepted | rejected | withdrawn
 
-pub data Wait { party: Party, owes: Debt, due: Date, unanswered_reminders: Int, urgency: Urgency }
+pub data Wait {
+  party: Party,
+  owes: Debt,
+  due: Date,
+  unanswered_reminders: Int,
+  urgency: Urgency,
+  to_read_again: List<Name>,  // A referee's sections, in the current version's order.
+}
+
 pub type Debt = answer | report | report_or_renewal | revision
 
 pub type Task =
@@ -158,6 +166,7 @@ fn wait_on(paper: Paper, party: Party, today: Date) -> Wait? {
     due: deadline.due,
     unanswered_reminders: deadline.unanswered.size,
     urgency: deadline.urgency(paper.rules, today),
+    to_read_again: if party is :referee(name) { paper.to_read_again(name) } else { [] },
   }
 }
 
