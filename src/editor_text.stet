@@ -111,7 +111,8 @@ fn section_line(section: SectionStanding) -> Text {
 
 fn objection_line(raised: Raised) -> Text {
   objection = raised.objection
-  place = "{objection.section else "the whole"} of version {raised.version}"
+  var place = "{objection.section else "the whole"} of version {raised.version}"
+  if raised.reopened_by is some(version) { place += ", reopened by version {version}" }
 
   // A referee's words mustn't pass for other lines, or control the terminal.
   words = printf.replace_control_chars(objection.text.words().list().join(" "))

@@ -599,3 +599,98 @@ test "a change that isn't listed still goes round a circle, and outlasts a later
     expect run_command("editor rules history --on 2025-04-01") == CommandResult { stdout: expected }
   })
 }
+
+fn resolve(day: Str, id: Str, version: Int) -> Text {
+  by_ann(day, "resolve", "\"objection\":\"{id}\",\"version\":{version}")
+}
+
+// Ann is satisfied by version 2, and then version 3 rewrites the lemma.
+fn reopened_history() -> Text {
+  objections = [
+    `{"id":"gap","severity":"major","text":"Not uniform.","section":"Main"}`,
+    `{"id":"typo","severity":"minor","text":"A sign.","section":"Lemma"}`,
+    `{"id":"scope","severity":"major","text":"Too narrow."}`,
+    `{"id":"case","severity":"major","text":"A case is missing.","section":"Aside"}`,
+    `{"id":"limit","severity":"major","text":"Why converge?","section":"Lemma"}`,
+    `{"id":"cite","severity":"minor","text":"Cite more."}`,
+  ].join(",")
+  checked = `"checked":["Lemma","Main","Aside"]`
+  [
+    submit(linked_sections),
+    by_ann("01-02", "invite"),
+    by_ann("02-01", "report", "\"version\":1,{checked},\"objections\":[{objections}]"),
+    line("02-02", "decide", `"decision":"revise"`),
+    revise("03-01", linked_sections, `["Lemma","Main","Aside"]`),
+    by_ann("03-10", "report", `"version":2,` + checked),
+    resolve("03-10", "gap", 2),
+    resolve("03-10", "typo", 2),
+    resolve("03-10", "scope", 2),
+    resolve("03-10", "case", 2),
+    revise("04-01", linked_sections, `["Lemma"]`),
+    resolve("04-02", "limit", 2),
+    by_ann("04-10", "report", `"version":3,"checked":["Lemma","Main"]`),
+    by_ann("04-10", "renew", `"from_version":2,"to_version":3`),
+  ].join("\n")
+}
+
+test "a revision reopens the major objections to the sections that it affects" with scenarios {
+  expected = """
+    P: Gaps
+    Version 3, under review
+    Waiting on:
+      the editor, to decide
+    Reports on this version:
+      Ann
+    Sections:
+      Lemma (proof): checked by Ann, changed in version 3
+      Main (proof): checked by Ann, rests on a change in version 3
+      Aside (proof): checked by Ann, changed in version 2
+    Unresolved objections:
+      gap (major), by Ann, on Main of version 1, reopened by version 3: Not uniform.
+      limit (major), by Ann, on Lemma of version 1, reopened by version 3: Why converge?
+      cite (minor), by Ann, on the whole of version 1: Cite more.
+    Decisions:
+      accept: blocked
+        major objection gap is unresolved
+        major objection limit is unresolved
+      revise: open
+      reject: open
+
+    """
+  with_history([reopened_history()], () => {
+    expect run_command("editor rules history --on 2025-04-11") == CommandResult { stdout: expected }
+  })
+}
+
+test "the authors see a reopened objection like any other" with scenarios {
+  more = [resolve("04-12", "limit", 3), line("04-15", "decide", `"decision":"revise"`)]
+  expected = """
+    Version 3, received 2025-04-01
+    The editor has asked for a revision, due 2025-07-14.
+    Objections at the latest decision:
+      minor, on the whole of version 1
+      major, on section 2 of version 1
+
+    """
+  with_history([reopened_history(), more.join("\n")], () => {
+    expect run_command("author rules history P --on 2025-04-20")
+      == CommandResult { stdout: expected }
+  })
+}
+
+test "a paper is accepted once its reopened objections are resolved again" with scenarios {
+  more = [
+    resolve("04-12", "limit", 3),
+    resolve("04-12", "gap", 2),
+    resolve("04-13", "gap", 3),
+    line("04-15", "decide", `"decision":"accept"`),
+  ]
+  reason = "that decision isn't open: major objection gap is unresolved"
+  with_history([reopened_history(), more.join("\n")], () => {
+    expect run_command("editor rules history")
+      == CommandResult { stdout: "P: Gaps\nVersion 3, accepted\n" }
+    write_file("history", [reopened_history(), more[0], more[1], more[3]].join("\n"))
+    expect run_command("editor rules history")
+      == CommandResult { exit_code: 1, stderr: "standing: history: line 17: {reason}\n" }
+  })
+}

@@ -232,8 +232,23 @@ fn complaints(log: [Past]) -> List<Complaint> {
 }
 
 fn unresolved(log: [Past]) -> List<Complaint> {
-  complaints(log)
-    .filter(each => not log.any(past => past.event is :resolve(done) and done.objection == each.id))
+  complaints(log).filter(
+    each => not resolved_on(log, each).any(
+      version => each.severity is :minor or not is_affected_after(versions(log), version, "lemma")
+    )
+  )
+}
+
+// The version that each of its resolutions names.
+fn resolved_on(log: [Past], complaint: Complaint) -> List<Int> {
+  log.filter_map(past => {
+    :resolve(done) = past.event else return none
+    if done.objection == complaint.id { done.version } else { none }
+  })
+}
+
+fn reopened_by(log: [Past], complaint: Complaint) -> Int? {
+  if resolved_on(log, complaint).is_empty() { none } else { latest_change(log, "lemma")?.version }
 }
 
 fn outcome(log: [Past]) -> Status? {
@@ -464,8 +479,8 @@ fn points_sent(log: [Past]) -> List<Point> {
 fn expect_agreement(paper: Paper, rules: Rules, log: [Past], today: Int) {
   standing = Standing.of(paper, day(today))
   for each in standing.decisions { expect each.is_open == is_open(rules, log, each.decision) }
-  expect standing.objections.map(raised => raised.objection.id)
-    == unresolved(log).map(each => each.id)
+  expect standing.objections.map(raised => (raised.objection.id, raised.reopened_by))
+    == unresolved(log).map(each => (each.id, reopened_by(log, each)))
   expect standing.sections.map(each => (each.name, each.kind))
     == current_sections(log).map(each => (each.name, each.kind))
   for section in standing.sections {
@@ -542,6 +557,8 @@ type Opening =
   | chained
   | circular
   | rewritten
+  | satisfied
+  | outdated
   | accepted
   | rejected
 
@@ -566,6 +583,11 @@ fn Opening.steps(self) -> List<Step> {
     :chained => chained + contested
     :circular => chained + [:toggle_use(:lemma, :theorem, true)] + sound
     :rewritten => chained + sound + [:rewrite([:lemma]), :rewrite([]), :renew(:bo, 2, 0)]
+    :satisfied => chained
+      + contested
+      + [:object(:bo, 0, :typo, :minor), :resolve(:bo, 0, :typo), :resolve(:ann, 0, :gap)]
+    :outdated =>
+      contested + [:rewrite([:lemma]), :wait(100), :remind(:ann), :resolve(:ann, 1, :gap)]
     :nearly_due => invited + [:wait(12), :reply(:ann), :remind(:bo), :wait(3)]
     :neglected => reminded + [:wait(1), :remind(:cy)]
     :repeated => reminded + [:remind(none), :remind(:cy)]

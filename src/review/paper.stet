@@ -3,7 +3,7 @@
 pub module
 
 import time { Date }
-import ./changes { ChangeLog, impacts_of }
+import ./changes { ChangeLog, Impact, impacts_of }
 import ./deadline { Deadline }
 import ./events {
   Blocker, Decision, Event, Extension, Name, Objection, Party, Refusal, Renewal, Report,
@@ -75,7 +75,14 @@ pub data Version {
   reports: Map<Name, Set<Name>> = Map(),
 }
 
-pub data Raised { objection: Objection, referee: Name, version: Int, is_resolved: Bool = false }
+pub data Raised {
+  objection: Objection,
+  referee: Name,
+  version: Int,
+  is_resolved: Bool = false,
+  // While its resolutions are all out of date, the latest version that affected its section.
+  reopened_by: Int? = none,
+}
 
 // The report is as it came, so it may name a version or a section that the paper doesn't have.
 pub data LateReport { received: Date, report: Report }
@@ -372,11 +379,19 @@ pub fn Paper.record(edit self, date: Date, event: Event) fails Refusal {
     (old self).has_report(renewal.referee, renewal.from_version)
   }
 
-  // An objection stays as it is until it's resolved.
+  // An objection stays as it is until it's resolved, and then until that's out of date.
   claim every id, was in old @objections {
-    is_named =
-      succeeds and not was_closed and event is :resolve(resolution) and resolution.objection == id
-    @objections.get(id) == Raised { ..was, is_resolved: was.is_resolved or is_named }
+    @objections.get(id) is some(now)
+      and now == Raised { ..was, is_resolved: now.is_resolved, reopened_by: now.reopened_by }
+      and if succeeds and not was_closed and event is :resolve(done) and done.objection == id {
+        now.is_resolved == resolution_holds(@changes, was.objection, done.version)
+          and now.is_resolved == (now.reopened_by is none)
+      } else if (was.is_resolved or was.reopened_by is not none)
+          and not resolution_holds(@changes, was.objection, old @versions.size) {
+            not now.is_resolved and now.reopened_by == @versions.size
+          } else {
+            now == was
+          }
   }
 
   // Each objection in a report is kept, whichever version it's about.
@@ -450,6 +465,15 @@ pub fn Paper.record(edit self, date: Date, event: Event) fails Refusal {
   }
 
   @latest_date = date
+}
+
+// Whether a resolution that names this version holds.
+pub spec fn resolution_holds(changes: ChangeLog, objection: Objection, version: Int) -> Bool {
+  if objection.severity is :major and objection.section is some(name) {
+    not changes.has_between(name, version, Int.max_value())
+  } else {
+    true
+  }
 }
 
 spec fn is_decision(event: Event, decision: Decision) -> Bool {
@@ -554,10 +578,26 @@ fn Paper.revise(edit self, date: Date, revision: Revision) {
   @tracks_changes = revision.changed is not none
   @versions.push(version)
   @changes.add(@versions.size, impacts)
+  if not impacts.is_empty() { reopen(edit @objections, impacts, @versions.size) }
   @stage = :under_review
   for _, edit role in @referees {
     if role is :reported { role = :reviewing(deadline) }
   }
+}
+
+fn reopen(edit objections: Map<Name, Raised>, impacts: Map<Name, Impact>, version: Int) {
+  for _, edit raised in objections {
+    was_resolved = raised.is_resolved or raised.reopened_by is not none
+    if was_resolved and reopening_section(raised.objection) is some(name) and impacts.has(name) {
+      raised.is_resolved = false
+      raised.reopened_by = version
+    }
+  }
+}
+
+// The section whose changes undo a resolution of this objection, if any can.
+fn reopening_section(objection: Objection) -> Name? {
+  if objection.severity is :major { objection.section } else { none }
 }
 
 // A referee who has reported or left can be invited again.
@@ -724,10 +764,17 @@ fn Paper.resolve(edit self, date: Date, resolution: Resolution) {
     if not @has_report(referee, version) { fail Refusal.no_report(referee, version) }
   }
 
-  @objections[id].is_resolved = true
+  reopened_by = @outdated_by(raised.objection, version)
+  @objections[id] = Raised { ..raised, is_resolved: reopened_by is none, reopened_by }
   if edit @referees.get(referee) is some(:invited(deadline) | :reviewing(deadline)) {
     deadline.answer(date)
   }
+}
+
+// None if a resolution that names this version holds.
+fn Paper.outdated_by(self, objection: Objection, version: Int) -> Int? {
+  change = try @changes.latest(try reopening_section(objection))
+  if change.version > version { change.version } else { none }
 }
 
 fn Paper.change_deadline(edit self, party: Party, change: fn(edit Deadline)) {

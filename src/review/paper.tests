@@ -302,6 +302,51 @@ test "an objection is resolved once, by its referee, on that version or a later 
   expect paper.record(day(2), resolve("Ann", "gap", 3)) fails :already_resolved("gap")
 }
 
+fn Paper.state_of(self, id: Name) -> (Bool, Int?) {
+  (@objections[id].is_resolved, @objections[id].reopened_by)
+}
+
+test "a resolved objection is reopened by each revision that affects its section" {
+  var paper =
+    paper_after([invite("Ann"), object("Ann", 1, "gap", :major), resolve("Ann", "gap", 1)])
+  steps: List<(Event, (Bool, Int?))> = [
+    (rewrite(["theorem"]), (true, none)),
+    (rewrite(["lemma"]), (false, 3)),
+    (rewrite(["lemma"]), (false, 4)),
+    (revise_to([proof_of("theorem")], []), (false, 4)),
+    (resolve("Ann", "gap", 3), (false, 4)),
+    (resolve("Ann", "gap", 4), (true, none)),
+    (revise_to([proof_of("theorem")], ["theorem"]), (true, none)),
+    (rewrite([]), (false, 7)),
+  ]
+  for (event, state) in steps {
+    paper.record(day(2), event)
+    expect paper.state_of("gap") == state
+  }
+}
+
+test "an objection that was never resolved isn't reopened, until a resolution comes out of date" {
+  var paper = paper_after([invite("Ann"), object("Ann", 1, "gap", :major), rewrite(["lemma"])])
+  expect paper.state_of("gap") == (false, none)
+  for event in [remind(:referee("Ann")), resolve("Ann", "gap", 1)] { paper.record(day(100), event) }
+  expect paper.state_of("gap") == (false, 2)
+    and paper.referees["Ann"] is :reviewing(deadline)
+    and deadline.unanswered == []
+  paper.record(day(100), resolve("Ann", "gap", 2))
+  expect paper.record(day(100), resolve("Ann", "gap", 1)) fails :already_resolved("gap")
+}
+
+test "a minor objection, or one on the whole paper, stays resolved" {
+  general = Objection { id: "scope", severity: :major, text: "Too narrow." }
+  raised = each(
+    object("Ann", 1, "scope", :minor),
+    :report(Report { referee: "Ann", version: 1, objections: [general] }),
+  )
+  revision = rewrite(["intro", "lemma", "theorem"])
+  paper = paper_after([invite("Ann"), raised, revision, resolve("Ann", "scope", 1), revision])
+  expect paper.state_of("scope") == (true, none)
+}
+
 test "a referee who has reported can stand in for one who has left" {
   var paper = paper_after([invite("Ann"), invite("Bo"), object("Ann", 1, "gap", :major)])
   expect paper.record(day(2), resolve("Bo", "gap", 1)) fails :not_objector("Ann")

@@ -1,5 +1,7 @@
 import ./events { Objection, Report }
-import ./samples { clean_review, day, decide, invite, object, paper_after, resolve, revise }
+import ./samples {
+  clean_review, day, decide, invite, object, paper_after, resolve, revise, rewrite,
+}
 
 fn summary_after(history: [Event]) -> Summary { Summary.of(paper_after(history)) }
 
@@ -23,6 +25,19 @@ test "the objections change only with a decision" {
 
   paper.record(day(3), decide(:revise))
   expect Summary.of(paper).objections == []
+}
+
+test "a reopened objection is listed from the next decision on" {
+  var paper = paper_after([
+    invite("Ann"),
+    object("Ann", 1, "gap", :major),
+    resolve("Ann", "gap", 1),
+    decide(:revise),
+    rewrite(["lemma"]),
+  ])
+  expect Summary.of(paper).objections == []
+  paper.record(day(2), decide(:revise))
+  expect Summary.of(paper).objections == [Point { version: 1, section: 2, severity: :major }]
 }
 
 test "the objections are in the paper's order, and not the referees'" {
