@@ -1,5 +1,5 @@
 #!/usr/bin/env python3
-# Runs the built program on a large journal, on a very long review, and on centuries of mail.
+# Runs the built program on a large journal, on very long reviews and papers, and on centuries of mail.
 import json
 import os
 import subprocess
@@ -12,6 +12,11 @@ DEMO = Path(__file__).resolve().parent.parent / "demo"
 def run(command, *arguments):
     line = [os.environ["PROGRAM"], command, DEMO / "rules.json", "history", *arguments]
     return subprocess.run(line, check=True, capture_output=True, text=True, timeout=50).stdout
+
+
+def write_paper(events):
+    with open("history", "w") as history:
+        history.writelines(json.dumps(dict(date="2025-01-01", paper="P", **event)) + "\n" for event in events)
 
 
 def test_many_papers(count):
@@ -37,11 +42,41 @@ def test_long_review(size):
         events.append(dict(event="revise", sections=sections))
         for name in names:
             events.append(dict(event="renew", referee=f"R{name}", from_version=version - 1, to_version=version))
-    with open("history", "w") as history:
-        history.writelines(json.dumps(dict(date="2025-01-01", paper="P", **event)) + "\n" for event in events)
+    write_paper(events)
     standing = run("editor", "--on", "2025-01-01")
     assert standing.count("is unresolved") == size and "UNCHECKED" not in standing
     assert run("author", "P", "--on", "2025-01-01").count("major, on section") == size
+
+
+# Each section uses the next, and the last uses the first, so a change to one affects them all.
+def circle(names):
+    return [dict(name=name, kind="proof", uses=[used]) for name, used in zip(names, names[1:] + names[:1])]
+
+
+def test_long_circle(size):
+    names = [f"s{n}" for n in range(size)]
+    submit = dict(event="submit", title="Long", authors=["A"], sections=circle(names))
+    write_paper([submit, dict(event="revise", sections=circle(names), changed=names[-1:])])
+    standing = run("editor", "--on", "2025-01-01")
+    assert standing.count(", rests on a change in version 2") == size - 1
+    assert standing.count(", changed in version 2") == 1
+
+
+def test_many_rewrites(size, last_version):
+    names = [f"s{n}" for n in range(size)]
+    events = [dict(event="submit", title="Long", authors=["A"], sections=circle(names))]
+    for name in names:
+        objection = dict(id=name, severity="major", section=name, text="Why?")
+        events.append(dict(event="invite", referee=f"R{name}"))
+        events.append(dict(event="report", referee=f"R{name}", version=1, checked=[name], objections=[objection]))
+    for version in range(2, last_version + 1):
+        events += [dict(event="resolve", referee=f"R{name}", objection=name, version=version - 1) for name in names]
+        events.append(dict(event="revise", sections=circle(names), changed=names[:1]))
+        events += [dict(event="renew", referee=f"R{name}", from_version=1, to_version=version) for name in names]
+    write_paper(events)
+    standing = run("editor", "--on", "2025-01-01")
+    assert standing.count("UNCHECKED") == standing.count(f"reopened by version {last_version}:") == size
+    assert all(f"R{name}, for a report, due 2025-05-01, to read again: {name}\n" in standing for name in names)
 
 
 def test_much_mail(count):
@@ -66,4 +101,6 @@ def test_much_mail(count):
 
 test_many_papers(20_000)
 test_long_review(1_000)
+test_long_circle(100_000)
+test_many_rewrites(1_000, 21)
 test_much_mail(100_000)

@@ -192,6 +192,7 @@ pub fn Paper.unchecked_sections(self) -> List<Section> {
 // The required sections of the current version that a referee has checked, but only before the
 // latest revision that affected them.
 pub fn Paper.to_read_again(self, referee: Name) -> List<Name> {
+  if @changes.by_section.is_empty() { return [] }  // This spares most renewals the search.
   @current().sections
     .filter(
       section => @rules.required_kinds.has(section.kind) and @has_stale_check(referee, section.name)
