@@ -9,7 +9,7 @@ import format
 import json { Json }
 import time { Date }
 import ./events { Event, Name, Objection, Refusal }
-import ./paper { LateReport, Paper, is_report_on }
+import ./paper { LateReport, Paper, holds, is_report_on }
 import ./rules { Rules }
 
 pub type Journal { pub readonly rules: Rules, pub readonly papers: Map<Name, Paper> = Map() }

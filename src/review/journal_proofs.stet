@@ -44,9 +44,14 @@ spec fn reports_on(events: [Event], referee: Name, version: Int) -> Bool {
   any event in events { is_report_on(event, referee, version) }
 }
 
-spec fn checks(events: [Event], referee: Name, section: Name) -> Bool {
+// A report checks the section, and no revision after it, up to this version, affected that section.
+spec fn checks(events: [Event], paper: Paper, referee: Name, section: Name, version: Int) -> Bool {
   any event in events {
-    event is :report(report) and report.referee == referee and report.checked.has(section)
+    event is :report(report)
+      and report.referee == referee
+      and report.checked.has(section)
+      and report.version <= version
+      and not paper.changes.affects(section, report.version, version)
   }
 }
 
@@ -56,9 +61,12 @@ spec fn raises(events: [Event], objection: Objection) -> Bool {
   }
 }
 
-spec fn resolves(events: [Event], objection: Objection) -> Bool {
+// An event resolves the objection, and no revision has made that out of date.
+spec fn resolves(events: [Event], paper: Paper, objection: Objection) -> Bool {
   any event in events {
-    event is :resolve(resolution) and resolution.objection == objection.id
+    event is :resolve(resolution)
+      and resolution.objection == objection.id
+      and holds(paper.changes, objection, resolution.version, paper.versions.size)
   }
 }
 
@@ -69,7 +77,7 @@ spec fn keeps_objections(paper: Paper?, events: [Event]) -> Bool {
       paper is some(kept)
         and kept.objections.get(objection.id) is some(raised)
         and raised.objection == objection
-        and if raised.is_resolved { resolves(events, objection) }
+        and if raised.is_resolved { resolves(events, kept, objection) }
     }
   }
 }
@@ -82,15 +90,19 @@ spec fn credits_reports(paper: Paper, events: [Event]) -> Bool {
 }
 
 // Each major objection that was ever raised has been resolved. And each required section was
-// checked by a referee who reported on the last version, or renewed a report for it.
+// checked by a referee who reported on the last version, or renewed a report for it. None of that
+// was done on a version before one that affected the section.
 spec fn earns_acceptance(rules: Rules, paper: Paper, events: [Event]) -> Bool {
   (every objection: Objection {
-    if objection.severity is :major and raises(events, objection) { resolves(events, objection) }
+    if objection.severity is :major and raises(events, objection) {
+      resolves(events, paper, objection)
+    }
   })
     and every section in paper.current().sections {
       if rules.required_kinds.has(section.kind) {
         any referee, _ in paper.current().reports {
-          checks(events, referee, section.name) and reports_on(events, referee, paper.versions.size)
+          checks(events, paper, referee, section.name, paper.versions.size)
+            and reports_on(events, referee, paper.versions.size)
         }
       }
     }
@@ -104,6 +116,7 @@ proof fn follows_its_events(rules: Rules, lines: [[u8]], day: Date, id: Name, pa
 
   objections_are_kept(rules, lines, day, id)
   reports_are_from_lines(rules, lines, day, id)
+  checks_are_from_lines(rules, lines, day, id)
   prove every section in paper.current().sections {
     every referee, checked in paper.current().reports {
       if checked.has(section.name) {
@@ -160,15 +173,82 @@ proof fn reports_are_from_lines(rules: Rules, lines: [[u8]], day: Date, id: Name
       == reports_on(events, referee, version)
   }
 
-  claim every referee: Name, version: Int, section: Name {
-    if found is some(paper) and paper.has_checked(referee, version, section) {
-      checks(events, referee, section)
-    }
-  }
-
   if lines.size > 0 {
     is_closed_by_a_line(rules, lines[..lines.size - 1], day, id)
     reports_are_from_lines(rules, lines[..lines.size - 1], day, id)
+  }
+}
+
+spec fn has_fresh_checks(paper: Paper, events: [Event]) -> Bool {
+  every referee: Name, version: Int, section: Name {
+    if paper.has_checked(referee, version, section) {
+      checks(events, paper, referee, section, version)
+    }
+  }
+}
+
+proof fn checks_are_from_lines(rules: Rules, lines: [[u8]], day: Date, id: Name) {
+  require is_valid(rules, lines, day)
+
+  claim if paper_from(rules, lines, day, id) is some(paper) {
+    has_fresh_checks(paper, events_of(lines, day, id))
+  }
+
+  line = lines.last() else return
+  earlier = lines[..lines.size - 1]
+  is_closed_by_a_line(rules, earlier, day, id)
+  checks_are_from_lines(rules, earlier, day, id)
+  if entry_in(line) is some(entry)
+      and entry.paper == id
+      and entry.date <= day
+      and paper_from(rules, earlier, day, id) is some(before)
+      and not before.is_closed()
+      and paper_from(rules, lines, day, id) is some(after) {
+    checks_stay_fresh(
+      rules,
+      before,
+      entry.date,
+      entry.event.value,
+      after,
+      events_of(earlier, day, id),
+    )
+  }
+}
+
+proof fn checks_stay_fresh(
+  rules: Rules,
+  before: Paper,
+  date: Date,
+  event: Event,
+  after: Paper,
+  events: [Event],
+) {
+  require identical(paper_after(rules, before, date, event), after), not before.is_closed()
+  require has_fresh_checks(before, events)
+
+  claim has_fresh_checks(after, events + [event])
+
+  prove every section: Name, from: Int, to: Int {
+    if to <= before.versions.size {
+      after.changes.affects(section, from, to) == before.changes.affects(section, from, to)
+    }
+  }
+
+  prove every referee: Name, version: Int, section: Name {
+    if before.has_checked(referee, version, section) {
+      checks(events + [event], after, referee, section, version)
+    }
+  }
+
+  prove every referee: Name, version: Int, section: Name {
+    if after.has_checked(referee, version, section)
+        and not before.has_checked(referee, version, section)
+        and event is :renew(renewal) {
+      before.has_checked(referee, renewal.from_version, section)
+        and checks(events + [event], after, referee, section, renewal.from_version)
+        and not after.changes.affects(section, renewal.from_version, version)
+        and checks(events + [event], after, referee, section, version)
+    }
   }
 }
 

@@ -3,7 +3,7 @@
 pub module
 
 import time { Date }
-import ./changes { ChangeLog, Impact, impacts_of }
+import ./changes { Change, ChangeLog, Impact, impacts_of }
 import ./deadline { Deadline }
 import ./events {
   Blocker, Decision, Event, Extension, Name, Objection, Party, Refusal, Renewal, Report,
@@ -28,6 +28,7 @@ pub type Paper {
   pub readonly late_reports: List<LateReport> = [],  // Those that came after it closed, in order.
 }
   claim @versions.size > 0
+  claim @changes.ends_by(@versions.size)
 
   // An accepted paper has no unresolved major objection, and its last version has enough reports
   // and a check of every required section.
@@ -84,6 +85,9 @@ pub data Raised {
   reopened_by: Int? = none,
 }
 
+// It may be out of date.
+fn Raised.has_resolution(self) -> Bool { @is_resolved or @reopened_by is not none }
+
 // The report is as it came, so it may name a version or a section that the paper doesn't have.
 pub data LateReport { received: Date, report: Report }
 
@@ -113,6 +117,7 @@ pub fn Paper.new(take rules: Rules, date: Date, submission: Submission) -> Paper
       and result.objections.is_empty()
       and result.sent_to_authors.is_empty()
       and result.late_reports.is_empty()
+      and result.changes.by_section.is_empty()
   }
 
   Paper {
@@ -320,6 +325,22 @@ pub fn Paper.record(edit self, date: Date, event: Event) fails Refusal {
     @versions.size == old @versions.size
   }
 
+  // What a revision affects is logged under its version, and nothing else changes the log.
+  claim if succeeds and event is :revise(revision) {
+    impacts = impacts_of((old self).current().sections, revision)
+    every name: Name {
+      @changes.of(name)
+        == (old @changes).of(name)
+          + if impacts.get(name) is some(impact) {
+            [Change { version: @versions.size, impact }]
+          } else {
+            []
+          }
+    }
+  } else {
+    identical(@changes, old @changes)
+  }
+
   // A report counts toward the version that its referee saw or renewed it for, and no other.
   claim every referee: Name, version: Int {
     @has_report(referee, version)
@@ -375,24 +396,32 @@ pub fn Paper.record(edit self, date: Date, event: Event) fails Refusal {
     if is_note_about(event, name) and not (old @referees).has(name) { fails }
   }
 
-  // Only a report that exists can be renewed.
+  // Only a report that exists can be renewed, and only for a later version.
   claim if succeeds and not was_closed and event is :renew(renewal) {
     (old self).has_report(renewal.referee, renewal.from_version)
+      and renewal.from_version < renewal.to_version
   }
 
-  // An objection stays as it is until it's resolved, and then until that's out of date.
+  // An objection stays as it is, apart from whether it's resolved or reopened.
   claim every id, was in old @objections {
     @objections.get(id) is some(now)
       and now == Raised { ..was, is_resolved: now.is_resolved, reopened_by: now.reopened_by }
-      and if succeeds and not was_closed and event is :resolve(done) and done.objection == id {
-        now.is_resolved == resolution_holds(@changes, was.objection, done.version)
-          and now.is_resolved == (now.reopened_by is none)
-      } else if (was.is_resolved or was.reopened_by is not none)
-          and not resolution_holds(@changes, was.objection, old @versions.size) {
-            not now.is_resolved and now.reopened_by == @versions.size
-          } else {
-            now == was
-          }
+  }
+
+  // It's resolved just from a resolution that holds until a revision makes that out of date. Once
+  // it has had any resolution, it's either resolved or reopened.
+  claim every id, was in old @objections {
+    if @objections.get(id) is some(now) {
+      if succeeds and not was_closed and event is :resolve(done) and done.objection == id {
+        now.is_resolved == holds(@changes, was.objection, done.version, @versions.size)
+          and now.has_resolution()
+      } else {
+        now.is_resolved
+            == (was.is_resolved
+              and holds(@changes, was.objection, old @versions.size, @versions.size))
+          and now.has_resolution() == was.has_resolution()
+      }
+    }
   }
 
   // Each objection in a report is kept, whichever version it's about.
@@ -468,10 +497,10 @@ pub fn Paper.record(edit self, date: Date, event: Event) fails Refusal {
   @latest_date = date
 }
 
-// Whether a resolution that names this version holds.
-pub spec fn resolution_holds(changes: ChangeLog, objection: Objection, version: Int) -> Bool {
+// Whether a resolution that names version `named` holds in version `current`.
+pub spec fn holds(changes: ChangeLog, objection: Objection, named: Int, current: Int) -> Bool {
   if objection.severity is :major and objection.section is some(name) {
-    not changes.has_between(name, version, Int.max_value())
+    not changes.affects(name, named, current)
   } else {
     true
   }
@@ -531,20 +560,23 @@ pub spec fn is_report_on(event: Event, referee: Name, version: Int) -> Bool {
 spec fn is_check_of(event: Event, before: Paper, referee: Name, version: Int, name: Name) -> Bool {
   is_report_on(event, referee, version) and match event {
     :report(report) => report.checked.has(name)
-    :renew(renewal) => before.has_checked(referee, renewal.from_version, name)
-      and not before.changes.has_between(name, renewal.from_version, version)
-      and any kind: SectionKind {
-        before.has_section(renewal.from_version, name, kind)
-          and before.has_section(version, name, kind)
-      }
+    :renew(renewal) =>
+      before.has_checked(referee, renewal.from_version, name) and before.is_carried(renewal, name)
     else => false
   }
 }
 
-spec fn Paper.has_section(self, version: Int, name: Name, kind: SectionKind) -> Bool {
-  1 <= version <= @versions.size and any section in @versions[version - 1].sections {
-    section.name == name and section.kind == kind
-  }
+spec fn Paper.is_carried(self, renewal: Renewal, name: Name) -> Bool {
+  1 <= renewal.from_version < renewal.to_version <= @versions.size
+    and not @changes.affects(name, renewal.from_version, renewal.to_version)
+    and any kind: SectionKind {
+      has_kind(@versions[renewal.from_version - 1].sections, name, kind)
+        and has_kind(@versions[renewal.to_version - 1].sections, name, kind)
+    }
+}
+
+spec fn has_kind(sections: [Section], name: Name, kind: SectionKind) -> Bool {
+  any section in sections { section.name == name and section.kind == kind }
 }
 
 fn deadline_after(date: Date, days: Days) -> Deadline {
@@ -569,6 +601,26 @@ fn Paper.take_late_mail(edit self, date: Date, event: Event) {
 
 // Referees who still owe something keep their deadlines, so a revision can't hide a silent one.
 fn Paper.revise(edit self, date: Date, revision: Revision) {
+  claim every referee: Name, number: Int {
+    @has_report(referee, number) == (old self).has_report(referee, number)
+  }
+
+  claim every referee: Name, number: Int, section: Name {
+    @has_checked(referee, number, section) == (old self).has_checked(referee, number, section)
+  }
+
+  claim every name: Name {
+    if (old @referees).get(name) is some(role) and role is not :reported {
+      @referees.get(name) == role
+    }
+  }
+
+  claim every id, was in old @objections {
+    @objections.get(id) is some(now)
+      and now.is_resolved
+        == (was.is_resolved and holds(@changes, was.objection, old @versions.size, @versions.size))
+  }
+
   version = Version.new(@versions.size + 1, date, revision.sections, revision.changed else [])
   if revision.changed is none and (@tracks_changes or has_uses(revision.sections)) {
     fail Refusal.missing_changed
@@ -587,9 +639,22 @@ fn Paper.revise(edit self, date: Date, revision: Revision) {
 }
 
 fn reopen(edit objections: Map<Name, Raised>, impacts: Map<Name, Impact>, version: Int) {
+  claim every id: Name {
+    if (old objections).get(id) is some(was) {
+      is_undone = was.has_resolution()
+        and reopening_section(was.objection) is some(name)
+        and impacts.has(name)
+      objections.get(id)
+        == if is_undone { Raised { ..was, is_resolved: false, reopened_by: version } } else { was }
+    } else {
+      not objections.has(id)
+    }
+  }
+
   for _, edit raised in objections {
-    was_resolved = raised.is_resolved or raised.reopened_by is not none
-    if was_resolved and reopening_section(raised.objection) is some(name) and impacts.has(name) {
+    if raised.has_resolution()
+        and reopening_section(raised.objection) is some(name)
+        and impacts.has(name) {
       raised.is_resolved = false
       raised.reopened_by = version
     }
@@ -706,6 +771,12 @@ fn add_objections(edit raised: Map<Name, Raised>, report: Report) {
 fn Paper.renew(edit self, date: Date, renewal: Renewal) {
   proved require not @is_closed()
 
+  claim every who: Name, number: Int, section: Name {
+    @has_checked(who, number, section)
+      == ((old self).has_checked(who, number, section)
+        or (succeeds and is_check_of(:renew(renewal), old self, who, number, section)))
+  }
+
   @check_version(renewal.from_version)
   @check_version(renewal.to_version)
   if renewal.to_version <= renewal.from_version { fail Refusal.not_later }
@@ -717,6 +788,11 @@ fn Paper.renew(edit self, date: Date, renewal: Renewal) {
     name => is_alike(name, seen, target)
       and not @changes.has_between(name, renewal.from_version, renewal.to_version)
   )
+  prove every name: Name {
+    kept.has(name)
+      == (@has_checked(renewal.referee, renewal.from_version, name) and @is_carried(renewal, name))
+  }
+
   settles = renewal.to_version == @versions.size and @to_read_again(renewal.referee).is_empty()
   @hear_report(date, renewal.referee, settles)
   @credit(renewal.referee, renewal.to_version, kept)
@@ -724,12 +800,26 @@ fn Paper.renew(edit self, date: Date, renewal: Renewal) {
 
 // The kind has to match too, or a check of a statement would pass for a check of a proof.
 fn is_alike(name: Name, seen: [Section], target: [Section]) -> Bool {
+  claim result
+    == any kind: SectionKind { has_kind(seen, name, kind) and has_kind(target, name, kind) }
+
   target.any(now => now.name == name and seen.any(was => was.name == name and was.kind == now.kind))
 }
 
 // A long report may come in parts, so this adds to what the referee has already checked.
 fn Paper.credit(edit self, referee: Name, version: Int, checked: [Name]) {
   proved require not @is_closed() and 1 <= version <= @versions.size
+
+  claim every who: Name, number: Int {
+    @has_report(who, number)
+      == ((old self).has_report(who, number) or (who == referee and number == version))
+  }
+
+  claim every who: Name, number: Int, section: Name {
+    @has_checked(who, number, section)
+      == ((old self).has_checked(who, number, section)
+        or (who == referee and number == version and checked.has(section)))
+  }
 
   @versions[version - 1].reports.get_or_insert(referee, Set()).extend(checked)
 }
