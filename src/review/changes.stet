@@ -189,6 +189,7 @@ pub fn ChangeLog.add(edit self, version: Int, impacts: Map<Name, Impact>) {
 
 // None if no revision has affected the section.
 pub fn ChangeLog.latest(self, section: Name) -> Change? {
+  claim result == @of(section).last()
   claim if result is some(last) {
     @of(section).has(last) and every change in @of(section) { change.version <= last.version }
   } else {

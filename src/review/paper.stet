@@ -41,6 +41,9 @@ pub type Paper {
   claim every _, raised in @objections { is_located(@versions, raised) }
   claim every raised in @sent_to_authors { is_located(@versions, raised) }
 
+  // A reopened objection is unresolved and major, and names the latest change to its section.
+  claim every _, raised in @objections { is_truly_reopened(@changes, raised) }
+
 spec fn are_independent(authors: [Name], referees: Map<Name, Role>) -> Bool {
   opaque
 
@@ -55,6 +58,15 @@ spec fn is_located(versions: [Version], raised: Raised) -> Bool {
     and if raised.objection.section is some(name) {
       any section in versions[raised.version - 1].sections { section.name == name }
     }
+}
+
+spec fn is_truly_reopened(changes: ChangeLog, raised: Raised) -> Bool {
+  version = raised.reopened_by else return true
+  not raised.is_resolved
+    and raised.objection.severity is :major
+    and raised.objection.section is some(name)
+    and changes.of(name).last() is some(latest)
+    and latest.version == version
 }
 
 spec fn is_sound(rules: Rules, version: Version, objections: Map<Name, Raised>) -> Bool {
@@ -197,6 +209,13 @@ pub fn Paper.unchecked_sections(self) -> List<Section> {
 // The required sections of the current version that a referee has checked, but only before the
 // latest revision that affected them.
 pub fn Paper.to_read_again(self, referee: Name) -> List<Name> {
+  claim every name: Name {
+    result.has(name)
+      == ((any section in @current().sections {
+        section.name == name and @rules.required_kinds.has(section.kind)
+      }) and @is_stale(referee, name))
+  }
+
   if @changes.by_section.is_empty() { return [] }  // This spares most renewals the search.
   @current().sections
     .filter(
@@ -205,7 +224,17 @@ pub fn Paper.to_read_again(self, referee: Name) -> List<Name> {
     .map(section => section.name)
 }
 
+// They've checked the section, and a later revision affected it each time.
+spec fn Paper.is_stale(self, referee: Name, section: Name) -> Bool {
+  (any version in @versions { version.has_checked(referee, section) })
+    and every at, version in @versions {
+      if version.has_checked(referee, section) { @changes.affects(section, at + 1, @versions.size) }
+    }
+}
+
 fn Paper.has_stale_check(self, referee: Name, section: Name) -> Bool {
+  claim result == @is_stale(referee, section)
+
   change = @changes.latest(section) else return false
   at = @versions.find_last_where(version => version.has_checked(referee, section)) else return false
   at + 1 < change.version
@@ -451,6 +480,18 @@ pub fn Paper.record(edit self, date: Date, event: Event) fails Refusal {
         and now.due == was.due
         and now.unanswered
           == was.unanswered + if is_reminded and was.counts_reminder(date) { [date] } else { [] }
+    }
+  }
+
+  // A report on the current version settles what its referee owes. A renewal for it does only if
+  // they have nothing to read again.
+  claim every referee: Name, version: Int {
+    if succeeds
+        and is_report_on(event, referee, version)
+        and (old self).deadline_of(:referee(referee)) is not none {
+      (@deadline_of(:referee(referee)) is none)
+        == (version == @versions.size
+          and (event is :report(_) or (old self).to_read_again(referee).is_empty()))
     }
   }
 

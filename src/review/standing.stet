@@ -68,12 +68,13 @@ pub fn Standing.of(paper: Paper, today: Date) -> Standing {
   }
 
   // Each section of the current version is listed, as required if the journal requires its kind,
-  // and with just the referees who checked it in this version.
+  // and with its latest change and just the referees who checked it in this version.
   claim result.sections.size == paper.current().sections.size
   claim every i, section in paper.current().sections {
     shown = result.sections[i]
     shown.name == section.name
       and shown.kind == section.kind
+      and shown.latest_change == paper.changes.of(section.name).last()
       and shown.is_required == paper.rules.required_kinds.has(section.kind)
       and every referee: Name {
         shown.checked_by.has(referee) == paper.has_checked(referee, result.version, section.name)
@@ -110,6 +111,14 @@ pub fn Standing.of(paper: Paper, today: Date) -> Standing {
       and wait.due == deadline.due
       and wait.unanswered_reminders == deadline.unanswered.size
       and wait.urgency == deadline.urgency(paper.rules, today)
+  }
+
+  claim every wait in result.waiting_on {
+    if wait.party is :referee(name) {
+      wait.to_read_again == paper.to_read_again(name)
+    } else {
+      wait.to_read_again.is_empty()
+    }
   }
 
   // The editor is told of everyone who's escalated.
