@@ -120,6 +120,11 @@ pub fn Paper.new(take rules: Rules, date: Date, submission: Submission) -> Paper
       and result.current().reports.is_empty()
   }
 
+  claim if succeeds {
+    are_uses_known(submission.sections)
+      and result.tracks_changes == any_has_uses(submission.sections)
+  }
+
   // A review starts with nothing done.
   claim if succeeds {
     result.stage is :under_review
@@ -142,13 +147,31 @@ pub fn Paper.new(take rules: Rules, date: Date, submission: Submission) -> Paper
   }
 }
 
-fn Version.new(number: Int, received: Date, sections: [Section], changed: [Name]) -> Version {
-  var names = Set<Name>()
-  for section in sections {
-    if not names.add(section.name) { fail Refusal.repeated_section(section.name) }
+spec fn are_uses_known(sections: [Section]) -> Bool {
+  every section in sections {
+    not section.uses.has(section.name) and are_known(section.uses, sections)
   }
+}
 
-  for section in sections {
+spec fn are_known(names: [Name], sections: [Section]) -> Bool {
+  every name in names {
+    any section in sections { section.name == name }
+  }
+}
+
+spec fn any_has_uses(sections: [Section]) -> Bool {
+  any section in sections { section.uses.size > 0 }
+}
+
+fn Version.new(number: Int, received: Date, sections: [Section], changed: [Name]) -> Version {
+  claim if succeeds { are_uses_known(sections) and are_known(changed, sections) }
+
+  names = names_of(sections)
+  for at, section in sections {
+    invariant every done in sections[..at] {
+      not done.uses.has(done.name) and are_known(done.uses, sections)
+    }
+
     if section.uses.has(section.name) { fail Refusal.uses_itself(section.name) }
     check_names(section.uses, names, number)
   }
@@ -157,7 +180,24 @@ fn Version.new(number: Int, received: Date, sections: [Section], changed: [Name]
   Version { received, sections: copy sections }
 }
 
+fn names_of(sections: [Section]) -> Set<Name> {
+  claim if succeeds {
+    every name in result {
+      any section in sections { section.name == name }
+    }
+  }
+
+  var names = Set<Name>()
+  for section in sections {
+    if not names.add(section.name) { fail Refusal.repeated_section(section.name) }
+  }
+
+  names
+}
+
 fn check_names(listed: [Name], known: Set<Name>, version: Int) {
+  claim succeeds == every name in listed { known.has(name) }
+
   if listed.first_where(name => not known.has(name)) is some(name) {
     fail Refusal.no_section(name, version)
   }
@@ -352,6 +392,19 @@ pub fn Paper.record(edit self, date: Date, event: Event) fails Refusal {
       and @current().received == date
   } else {
     @versions.size == old @versions.size
+  }
+
+  // A revision names only its own sections. It has `changed` if it or any earlier version has that
+  // or a use.
+  claim if succeeds and event is :revise(revision) {
+    are_uses_known(revision.sections)
+      and if revision.changed is some(listed) {
+        are_known(listed, revision.sections) and @tracks_changes
+      } else {
+        not (old @tracks_changes or @tracks_changes or any_has_uses(revision.sections))
+      }
+  } else {
+    @tracks_changes == old @tracks_changes
   }
 
   // What a revision affects is logged under its version, and nothing else changes the log.
