@@ -164,6 +164,10 @@ spec fn any_has_uses(sections: [Section]) -> Bool {
 }
 
 fn Version.new(number: Int, received: Date, sections: [Section], changed: [Name]) -> Version {
+  claim if succeeds {
+    result.received == received and result.sections == sections and result.reports.is_empty()
+  }
+
   claim if succeeds { are_uses_known(sections) and are_known(changed, sections) }
 
   names = names_of(sections)
@@ -695,18 +699,19 @@ fn Paper.take_late_mail(edit self, date: Date, event: Event) {
 
 // Referees who still owe something keep their deadlines, so a revision can't hide a silent one.
 fn Paper.revise(edit self, date: Date, revision: Revision) {
+  claim if succeeds {
+    @versions.size == old @versions.size + 1
+      and @current().sections == revision.sections
+      and @current().received == date
+      and @current().reports.is_empty()
+  }
+
   claim every referee: Name, number: Int {
     @has_report(referee, number) == (old self).has_report(referee, number)
   }
 
   claim every referee: Name, number: Int, section: Name {
     @has_checked(referee, number, section) == (old self).has_checked(referee, number, section)
-  }
-
-  claim every name: Name {
-    if (old @referees).get(name) is some(role) and role is not :reported {
-      @referees.get(name) == role
-    }
   }
 
   claim every id, was in old @objections {
@@ -727,7 +732,16 @@ fn Paper.revise(edit self, date: Date, revision: Revision) {
   @changes.add(@versions.size, impacts)
   if not impacts.is_empty() { reopen(edit @objections, impacts, @versions.size) }
   @stage = :under_review
-  for _, edit role in @referees {
+  ask_again(edit @referees, deadline)
+}
+
+fn ask_again(edit referees: Map<Name, Role>, deadline: Deadline) {
+  claim every name: Name {
+    was = (old referees).get(name)
+    referees.get(name) == if was is some(:reported) { Role.reviewing(deadline) } else { was }
+  }
+
+  for _, edit role in referees {
     if role is :reported { role = :reviewing(deadline) }
   }
 }
