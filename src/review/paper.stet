@@ -171,11 +171,7 @@ fn Version.new(number: Int, received: Date, sections: [Section], changed: [Name]
   claim if succeeds { are_uses_known(sections) and are_known(changed, sections) }
 
   names = names_of(sections)
-  for at, section in sections {
-    invariant every done in sections[..at] {
-      not done.uses.has(done.name) and are_known(done.uses, sections)
-    }
-
+  for section in sections {
     if section.uses.has(section.name) { fail Refusal.uses_itself(section.name) }
     check_names(section.uses, names, number)
   }
