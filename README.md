@@ -57,25 +57,64 @@ It has a JSON object on each line, as in [demo/history.jsonl](demo/history.jsonl
 
 | `event` | Its other fields | What happened |
 |-|-|-|
-| `submit` | `title`, `authors`, `sections` (each a `name` and a `kind`) | Version 1 arrived |
-| `revise` | `sections` | The next version arrived |
+| `submit` | `title`, `authors`, `sections` (each a `name`, a `kind` and optionally `uses`) | Version 1 arrived |
+| `revise` | `sections`, and optionally `changed` | The next version arrived. See [What a revision changed](#what-a-revision-changed) |
 | `invite` | `referee` | The editor asked a referee, or asked one who has reported for more |
 | `agree`, `decline` | `referee` | They answered |
 | `release` | `referee` | The editor let them go |
 | `report` | `referee`, `version`, and optionally `checked` (names of sections) and `objections` | They reported on the version that they saw. An objection has an `id`, a `severity` (`major` or `minor`), a `text`, and optionally a `section` |
-| `renew` | `referee`, `from_version`, `to_version` | They said that their report holds for a later version. Its checks carry over to the sections that have the same name and kind in both |
+| `renew` | `referee`, `from_version`, `to_version` | They said that their report holds for a later version. Its checks carry over to the sections that have the same name and kind in both, unless a revision affected them |
 | `resolve` | `referee`, `objection`, `version` | They were satisfied, having seen that version |
 | `remind`, `reply` | `party`, which is `"authors"` or `{"referee": NAME}` | A reminder was sent, or answered |
 | `extend` | `party`, `until` | The editor moved a deadline, which clears its reminders |
 | `decide` | `decision`: `accept`, `revise` or `reject` | The editor decided |
 | `withdraw` | | The authors withdrew the paper |
 
+A `reply` from someone who owes nothing, or an `agree` with no invitation to answer, is ignored. Either is a mistake from someone who was never invited.
+
 **Spell each person one way,** as an author and as a referee. Initials, a dropped accent, another order of names or a look-alike letter from another alphabet make another person, so "Z. Park" isn't "Zoë Park". Under a second spelling, someone could referee their own paper, or count as two referees.
 
 [NOTES.md](NOTES.md) has the finer rules, and the open questions.
 
+## What a revision changed
+A section may have `uses`, the sections of its version that it rests on, even in a circle. A revision may have `changed`, the sections that were rewritten. Either list may be empty, and order and repeats don't matter. It's a mistake to name a section that the version doesn't have, or for a section to use itself. Once a paper has a `changed`, or a section that uses another, that revision and every later one must have `changed`.
+
+A revision with `changed` *changes* each section that it lists, that the previous version didn't have, or whose kind or `uses` differ. It *affects* those, and every section that rests on one, directly or through others of any kind. A revision without `changed` affects nothing.
+
+- **A renewal** doesn't carry the check of a section that was affected after `from_version`, up to and including `to_version`. It still counts as a report.
+- **A referee has a section to read again** if its kind is required, and they've checked it, but only before the latest version that affected it. While they have any, a renewal clears their reminders, but they still owe a report. Any `report` on the current version settles that.
+- **A major objection is reopened** if a version later than the one that its resolution names affects its section, whichever was recorded first. It blocks acceptance until it's resolved again, and the authors see it from the next decision on. Minor objections, and those on the whole paper, never reopen.
+
+In [demo/rewritten.jsonl](demo/rewritten.jsonl), Main has `"uses":["Lemma"]`. Ann checks both and resolves her objection to Main, and Bo checks the tables. Then version 2 comes with `"changed":["Lemma"]`, and both referees renew.
+
+```console
+$ tmp/standing editor demo/rules.json demo/rewritten.jsonl --on 2025-04-01
+M-58: Sums of three cubes
+Version 2, under review
+Waiting on:
+  Ann, for a report, due 2025-07-01, to read again: Lemma; Main
+Reports on this version:
+  Ann
+  Bo
+Sections:
+  Lemma (proof): UNCHECKED, changed in version 2
+  Main (proof): UNCHECKED, rests on a change in version 2
+  Tables (computation): checked by Bo
+Unresolved objections:
+  gap (major), by Ann, on Main of version 1, reopened by version 2: Not uniform.
+Decisions:
+  accept: blocked
+    section Lemma is unchecked
+    section Main is unchecked
+    major objection gap is unresolved
+  revise: open
+  reject: open
+```
+
+The version shown for a change or a reopening is the latest that affected the section.
+
 ## The library
-It's the folder src/review, which reads no files and no clock. `Journal.record` takes one event or fails with a `Refusal`, and `replay` reads a history up to a day, or all of it if that's `last_day`. `Standing.of` gives the editor's view as data, and `Summary.of` the authors'. Add it to your project with `stet add THIS-PROJECT/src/review review/journal`, and then:
+It's the folder src/review, which reads no files and no clock. `Journal.record` takes one event or fails with a `Refusal`, and `replay` reads a history up to a day, or all of it if that's `last_day`. `Standing.of` gives the editor's view as data, and `Summary.of` the authors'. In a `Standing`, a section has its `latest_change`, a wait its `to_read_again`, and an objection its `reopened_by`. Add it to your project with `stet add THIS-PROJECT/src/review review/journal`, and then:
 
 ```stet
 import time { Date }
@@ -113,8 +152,11 @@ fn main() {
 Of a paper:
 - An accepted paper has no unresolved major objection, and its last version has enough reports and a check of every required section. A paper is accepted, rejected or withdrawn only by the event that says so.
 - Only a referee who was invited can report or renew. One who has declined or been released stays out until they're invited again, and their other mail changes nothing. No referee has the same name as an author or another referee. Which spellings count as the same name is only tested.
-- A report, and each check in it, counts only toward the version that its referee saw or renewed it for. A renewal carries just the checks of sections that have the same name and kind in both versions. That a version has no two sections of one name is only tested.
-- Every objection in a report on an open paper is kept until a referee resolves it. Nobody resolves the objection of another referee who's still serving.
+- A report, and each check in it, counts only toward the version that its referee saw or renewed it for. A renewal carries just the checks of sections that have the same name and kind in both versions, and that no revision between them affected. That a version has no two sections of one name is only tested.
+- Given that, a revision changes just the sections that the rule above says, and affects just those and all that rest on them. A version with a mistake in `uses` or `changed` is refused. That one without a mistake is taken is only tested.
+- A referee has just those sections to read again that the rule says. A report on the current version settles what they owe, and a renewal for it does exactly if they have none. The order of those sections, and the deadline and reminders after a renewal that doesn't settle, are only tested.
+- Every objection in a report on an open paper is kept until a referee resolves it. Nobody resolves the objection of another referee who's still serving. A resolution holds exactly until a version later than the one that it names affects the section of a major objection, which is then reopened by the latest such version.
+- A `reply` from the authors or a referee who owe nothing, and an `agree` with no invitation to answer, are taken if they're in order of date, and change nothing. From someone who was never invited, they're refused.
 - While a paper is open, a deadline and its unanswered reminders stand until that party is heard from, is released or gets an extension. Neither time nor another reminder ends an escalation. No two of a party's unanswered reminders are of one day.
 - A closed paper takes just the mail, in order of date, that names someone it invited or is the authors' reply. It keeps each such report, and nothing changes its outcome or its authors' summary.
 - A refused event changes nothing.
@@ -122,11 +164,11 @@ Of a paper:
 Of a journal and its history:
 - `Journal.record` gives each event to its own paper, under the journal's rules, and changes no other paper. After a submission, it refuses just what that paper refuses.
 - `replay` passes over no line: it succeeds exactly when each is blank or an event that its paper takes. Each paper is then what its own events, up to the day asked for, make of it.
-- So a referee has a report on a version exactly if a line gives or renews one while the paper is open, and the paper's late reports are just those that follow the line that closed it, in order. No line's objection is lost. Before a paper's acceptance, a line resolves each major objection raised so far, and a line checks each required section.
+- So a referee has a report on a version exactly if a line gives or renews one while the paper is open, and the paper's late reports are just those that follow the line that closed it, in order. No line's objection is lost. Before a paper's acceptance, a line resolves each major objection raised so far, and a line checks each required section. No version later than the one that such a line names affected its section.
 - Without `--on`, both commands replay up to a day that no date comes after, so no event is left out.
 
 Of what the editor sees:
-- A `Standing` has the paper's version and phase, its unresolved objections, its late reports, and everyone who has a deadline. Each section is marked as required exactly if the journal requires its kind, and has just the referees who checked it in this version.
+- A `Standing` has the paper's version and phase, its unresolved objections, its late reports, and everyone who has a deadline. Each section is marked as required exactly if the journal requires its kind, and has its latest change and just the referees who checked it in this version. Each referee who owes something has their sections to read again.
 - A decision is open exactly when the rules allow it. Acceptance's blockers name just the unchecked sections and the unresolved major objections.
 - An open paper is always waiting on someone, and a closed one never is. Everyone who's escalated is among the editor's tasks. So is anyone else who's late, unless they were reminded, or answered while late, within `reminder_days`.
 - A paper's text gives its true version and phase or outcome. An open paper's ends with each decision, as open or blocked, and its blockers. A closed paper's ends with a line for each late report, whose words and count are only tested.
@@ -142,9 +184,10 @@ They start from the event that the JSON reader makes of a line, and take its dat
 The claims about a paper read it by its own small methods, such as `has_report` and `deadline_of`. A slip in one of those is for the model below to catch.
 
 ## What's only tested
-- A slow model is compared with the library on generated histories, rules and kinds of section. It checks which events are refused (such as that a released referee's report is refused only for the usual mistakes), who owes what and by when, and the editor's tasks, as well as much of what's proved.
+- A slow model is compared with the library on generated histories, rules, kinds of section, `uses` and `changed`. It checks which events are refused (such as that a released referee's report is refused only for the usual mistakes), who owes what and by when, and the editor's tasks, as well as much of what's proved.
 - Generated tests retype a name with other spaces, dashes, apostrophes, capitals and invisible characters, and check that it's still that author or referee, and that similar names aren't.
 - Examples test reading the arguments and the files, the line number and the reason of a mistake, the count of later events, that today decides who's late, and the exit codes.
 - They also test the rest of the printed text: the editor's waits, reports, sections and objections, the wording of blockers, the authors' lines of objections, and that the editor's command prints each paper that was asked for.
-- A script adds the library to a new project, and runs the example above.
-- Another runs a journal of 20,000 papers, and papers with 100,000 late reports or reminders. By hand, 100,000 papers with 2.2 million events took 600 MB, and 4 seconds, or 7 for a day before the last event. Within one paper, time grows with the square of its referees or its decisions: 20,000 of either take 10 to 15 seconds.
+- That a history without `uses` or `changed` gives the same answers as it did before them is tested by the model and the examples, and was compared once by hand with the older program.
+- Scripts run both examples above, and one adds the library to a new project to do so.
+- Another runs a journal of 20,000 papers, papers with 100,000 late reports or reminders, and a circle of 100,000 sections. By hand, 100,000 papers with 2.2 million events took 600 MB, and 4 seconds, or 7 for a day before the last event. Within one paper, time grows with the square of its referees or its decisions: 20,000 of either take 10 to 15 seconds. Once it has changes, a renewal takes time for each section in each version: 20,000 renewals of 1,000 sections over 20 rewrites take 2.5 seconds.

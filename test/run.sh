@@ -6,6 +6,10 @@ demo=$(dirname "$0")/../demo
 "$PROGRAM" editor "$demo/rules.json" "$demo/history.jsonl" M-17 > out
 printf 'M-17: Short gaps between squarefree numbers\nVersion 2, accepted\n' | diff - out
 
+# README.md's example of a revision prints what it says.
+"$PROGRAM" editor "$demo/rules.json" "$demo/rewritten.jsonl" --on 2025-04-01 > out
+sed -n '/^```console$/,/^```$/p' "$demo/../README.md" | grep -v '^[`$]' | diff - out
+
 code=0
 "$PROGRAM" editor "$demo/rules.json" missing 2> err || code=$?
 test "$code" = 2
