@@ -1,8 +1,8 @@
 # Notes
 
 ## Open questions about the spec
-- **Should a resolved objection reopen when its section is renamed?** Sections are known by name, so now it doesn't: the old name is dropped, and a revision affects only sections that it has. The new name is a new section, and needs a new check if its kind is required.
-- **Should an out-of-date resolution be taken when a newer one already holds?** Now it's refused, like any resolution of a resolved objection, since taking it couldn't leave the objection reopened without undoing the newer one. Like any bad line, that stops both commands for every paper.
+- **What should happen to a note that names a referee?** The ticket has every note shown, but the authors' summary must never contain a referee's name (rule 4). So the decision is refused, and so is an invitation to someone whom the note on show names. Like any bad line, that stops both commands until the note is reworded. Hiding the name or the note would need no mending, but the gap would tell the authors who the referee is.
+- **Should part of a referee's name be refused in a note too?** Now only the whole name is, as it was invited, so "Okafor" alone reaches the authors when the referee is "Ann Okafor". Refusing each word of a name would also refuse "van", or an author's own surname.
 
 ## Rules that must always hold
 1. A paper is never accepted while a required section is unchecked or a major objection is unresolved.
@@ -18,6 +18,8 @@
 11. Without `--on`, no event in the history is left out.
 12. Once a revision affects a section, no check of it, and no resolution of a major objection to it, that was made on an earlier version counts toward acceptance.
 13. A history that was taken before there were `uses` and `changed` gives the same answers as it did then.
+14. The authors are never shown the note of an earlier decision, or of another paper.
+15. A history that was taken before decisions had notes gives the same answers as it did then.
 
 ## Other rules
 - One bad line refuses the whole history, even if it's about another paper or a later day. Unknown fields are mistakes. The editor is told the line and the reason, and the authors only that there's a mistake.
@@ -41,12 +43,17 @@
 - A referee who has declined or been released may still report or renew on an open paper, and it counts like any other. They owe nothing, even after a revision, until they're invited again. An `agree`, `decline`, `release` or `reply` that names them changes nothing, and a `remind` or an `extend` is refused. Their reports and objections stand, and they may still resolve their own.
 - The referee who raised an objection may resolve it. Once they've declined or been released, so may a serving referee who has a report on the version in question, even if that report is only a renewal, or is older than the objection and there's been no revision. An editor can't overrule one, except by being invited and reporting as a referee.
 - A resolution needs no renewal. But that of a major objection to a section holds only while no version later than the one that it names has affected that section. Otherwise the objection is reopened, in its old place in the order, until it's resolved again, even if the section is then dropped. Minor objections, and those on the whole paper, never reopen.
-- A resolution that's out of date when it's recorded is taken, answers reminders, and leaves the objection reopened. An objection that nobody ever resolved isn't called reopened.
+- Renaming a section doesn't reopen a resolved objection to its old name.
+- A resolution that's out of date when it's recorded is taken, answers reminders, and leaves the objection reopened. But it's refused while a newer one holds. An objection that nobody ever resolved isn't called reopened.
 - An objection stays when its section is dropped, and a late one about an earlier version blocks the current one too. It can't be resolved on a version before its own.
 - The editor is asked to send a reminder the day after a deadline, and again when `reminder_days` have passed since the last reminder or reply. A reminder or a reply that came before they were late doesn't count.
 - A party's unanswered reminders of one day count as one, both in the number shown and toward escalation. Those of different days each count, however close they are.
 - The editor is asked to decide when acceptance is open, or when enough referees have reported and nobody owes anything.
-- Authors see no text from the history, not even the words of an objection, since a referee may have signed them. The editor passes those on.
+- Authors see no text from the history but the editor's note, not even the words of an objection, since a referee may have signed them. The editor passes those on.
+- Any `decide`, and no other event, may have a `note`. `"note": null` is the same as leaving it out. One that isn't text, or has only white space of any kind, even of zero width, is a mistake.
+- The authors' summary ends with the latest decision's note and date, if it has a note, whatever has happened since. The editor's view doesn't show it.
+- A note is printed just as an objection's words are. Runs of ASCII white space become one space, with none at either end. Any other control character, line separator or direction mark becomes U+FFFD, and a no-break space stays. The library gives the note as it was written.
+- A note may not name anyone who was ever invited to its paper, even if they declined. Names are compared as for an invitation, and don't count inside a longer word or number, so "Annals" doesn't name Ann, but "may" names May. In a script without capitals, which may have no spaces either, they count anywhere.
 - The authors' list of objections changes only with a decision, and is in the order of the paper. A reopened objection is listed like any other. They can see whether any referee still owes something, but not who or how many.
 - A closed paper takes a `report`, `renew`, `resolve`, `agree`, `decline`, `release` or `reply` that names someone who was ever invited to it, and a `reply` from the authors. The line has to be well formed and in order of date, but its versions, sections and objection ids aren't checked. Every other event is refused, because the review has ended. There are no appeals.
 - For a closed paper, the editor's command prints only its title, its version, the outcome, and a line for each report that was recorded after it closed, in the history's order. The line counts that report's major objections, even if a later line resolves them.
