@@ -92,7 +92,12 @@ pub data Contact { party: Party }
 pub data Extension { party: Party, until: Date }
 
 pub type Decision = accept | revise | reject
-pub data Ruling { decision: Decision }
+pub type NoteText = Text where not it.is_blank(), "can't be blank"
+
+pub data Ruling {
+  decision: Decision,
+  note: NoteText? = none,  // For the authors to read.
+}
 
 // A reason why a decision isn't open.
 pub type Blocker =

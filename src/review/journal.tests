@@ -130,3 +130,30 @@ test "a field that's unknown, repeated or meant for another event is refused" {
   )
   expect replay_text(history.replace(good, bad), 31) fails BadLine { reason: :malformed(_), .. }
 }
+
+fn rejected_with(note: Str) -> Text {
+  history.replace(`"withdraw"`, `"decide","decision":"reject","note":` + note)
+}
+
+test "a decision's note goes to its own paper, and null is no note" {
+  papers = replay_text(rejected_with(`"Out of scope."`), 31).journal.papers
+  expect papers["B"].note?.text == "Out of scope." and papers["A"].note is none
+  plain = history.replace(`"withdraw"`, `"decide","decision":"reject"`)
+  expect replay_text(rejected_with("null"), 31) == replay_text(plain, 31)
+}
+
+test "a note that isn't text, or is blank, is refused" {
+  note = each("7", "true", `["No."]`, "\{}", `""`, `" \t\r\n"`, `"\u00a0\u2028\u3000"`, `"\u200b"`)
+  expect replay_text(rejected_with(note), 31) fails BadLine {
+    line_number: 7,
+    reason: :malformed(_),
+  }
+}
+
+test "no other event has a note" {
+  (event, line_number) =
+    each(("submit", 1), ("invite", 2), ("remind", 5), ("report", 6), ("withdraw", 7))
+  noted = history.replace("\"{event}\"", "\"{event}\",\"note\":{each("null", `"Thanks."`)}")
+  expect replay_text(noted, 31) fails BadLine { line_number: at, reason: :malformed(_) }
+    and at == line_number
+}

@@ -6,8 +6,8 @@ import time { Date }
 import ./changes { Change, ChangeLog, Impact, impacts_of }
 import ./deadline { Deadline }
 import ./events {
-  Blocker, Decision, Event, Extension, Name, Objection, Party, Refusal, Renewal, Report,
-  ReportCount, Resolution, Revision, Section, Submission,
+  Blocker, Decision, Event, Extension, Name, NoteText, Objection, Party, Refusal, Renewal, Report,
+  ReportCount, Resolution, Revision, Ruling, Section, Submission,
 }
 import ./names { person_key }
 import ./rules { Days, Rules, SectionKind }
@@ -25,6 +25,7 @@ pub type Paper {
   pub readonly referees: Map<Name, Role> = Map(),
   pub readonly objections: Map<Name, Raised> = Map(),  // By id, for all versions.
   pub readonly sent_to_authors: List<Raised> = [],  // What was unresolved at the latest decision.
+  pub readonly note: Note? = none,  // The latest decision's.
   pub readonly late_reports: List<LateReport> = [],  // Those that came after it closed, in order.
 }
   claim @versions.size > 0
@@ -102,6 +103,9 @@ fn Raised.has_resolution(self) -> Bool { @is_resolved or @reopened_by is not non
 
 // The report is as it came, so it may name a version or a section that the paper doesn't have.
 pub data LateReport { received: Date, report: Report }
+
+// The editor's words to the authors, as they were written, and the date of their decision.
+pub data Note { date: Date, text: NoteText }
 
 pub type Stage = under_review | revising(Deadline) | accepted | rejected | withdrawn
 
@@ -584,7 +588,7 @@ pub fn Paper.record(edit self, date: Date, event: Event) fails Refusal {
     :remind(contact) => @change_deadline(contact.party, deadline => deadline.remind(date))
     :reply(contact) => @change_deadline(contact.party, deadline => deadline.answer(date))
     :extend(extension) => @extend(date, extension)
-    :decide(ruling) => @decide(date, ruling.decision)
+    :decide(ruling) => @decide(date, ruling)
     :withdraw => @stage = :withdrawn
   }
 
@@ -990,14 +994,15 @@ fn Paper.extend(edit self, date: Date, extension: Extension) {
   @change_deadline(extension.party, deadline => deadline = Deadline(extension.until))
 }
 
-fn Paper.decide(edit self, date: Date, decision: Decision) {
-  blockers = @blockers(decision)
+fn Paper.decide(edit self, date: Date, ruling: Ruling) {
+  blockers = @blockers(ruling.decision)
   if not blockers.is_empty() { fail Refusal.blocked(blockers) }
-  @stage = match decision {
+  @stage = match ruling.decision {
     :accept => :accepted
     :revise => :revising(deadline_after(date, @rules.revision_days))
     :reject => :rejected
   }
 
   @sent_to_authors = @unresolved_objections()
+  @note = ruling.note.map(text => Note { date, text })
 }

@@ -469,3 +469,23 @@ test "an extension can't shorten a deadline, or end in the past" {
   expect paper.record(day(2), extend(:referee("Ann"), 15)) fails :not_extension
   expect paper.record(day(30), extend(:referee("Ann"), 29)) fails :not_extension
 }
+
+test "a paper keeps its latest decision's note, and no earlier one" {
+  var paper = paper_after(clean_review() + [decide(:revise, "Shorten it.")])
+  for event in [revise(["lemma", "theorem"]), renew("Ann", 1, 2), renew("Bo", 1, 2)] {
+    paper.record(day(2), event)
+    expect paper.note == Note { date: day(1), text: "Shorten it." }
+  }
+
+  later: NoteText? = each(none, " Thank you.\n")
+  paper.record(day(3), decide(each(Decision.all), later))
+  expect paper.note == later.map(text => Note { date: day(3), text })
+}
+
+test "a decision that's refused leaves the earlier note" {
+  var paper = paper_after([decide(:revise, "Shorten it.")])
+  expect paper.record(day(2), decide(:accept, "Well done.")) fails :blocked(_)
+  paper.record(day(2), :withdraw)
+  expect paper.record(day(3), decide(:reject, "Too late.")) fails :closed
+  expect paper.note == Note { date: day(1), text: "Shorten it." }
+}

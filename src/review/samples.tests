@@ -1,8 +1,8 @@
 // Values that the library's tests share.
 import time { Date }
 import ./events {
-  Contact, Decision, Event, Extension, Name, Objection, Party, Referee, Renewal, Report, Resolution,
-  Revision, Ruling, Section, Severity, Submission,
+  Contact, Decision, Event, Extension, Name, NoteText, Objection, Party, Referee, Renewal, Report,
+  Resolution, Revision, Ruling, Section, Severity, Submission,
 }
 import ./paper { Paper }
 import ./rules { Rules }
@@ -79,7 +79,10 @@ pub fn resolve(referee: Name, objection: Name, version: Int) -> Event {
 pub fn remind(party: Party) -> Event { :remind(Contact { party }) }
 pub fn reply(party: Party) -> Event { :reply(Contact { party }) }
 pub fn extend(party: Party, until: Int) -> Event { :extend(Extension { party, until: day(until) }) }
-pub fn decide(decision: Decision) -> Event { :decide(Ruling { decision }) }
+
+pub fn decide(decision: Decision, take note: NoteText? = none) -> Event {
+  :decide(Ruling { decision, note })
+}
 
 // Two reports that between them check both proofs of version 1.
 pub fn clean_review() -> List<Event> {
