@@ -1,8 +1,8 @@
 // Words a paper's standing for the editor to read.
-import printf
 import ./review/changes { Impact }
 import ./review/events { Name }
 import ./review/paper { LateReport, Raised }
+import ./review/printing { one_line }
 import ./review/standing { Debt, DecisionStanding, Phase, SectionStanding, Standing, Task, Wait }
 
 pub fn render(id: Name, standing: Standing) -> Text {
@@ -113,9 +113,7 @@ fn objection_line(raised: Raised) -> Text {
   objection = raised.objection
   var place = "{objection.section else "the whole"} of version {raised.version}"
   if raised.reopened_by is some(version) { place += ", reopened by version {version}" }
-
-  // A referee's words mustn't pass for other lines, or control the terminal.
-  words = printf.replace_control_chars(objection.text.words().list().join(" "))
+  words = one_line(objection.text)
   "{objection.id} ({objection.severity.name}), by {raised.referee}, on {place}: {words}"
 }
 

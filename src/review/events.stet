@@ -132,6 +132,7 @@ pub type Refusal =
   | missing_changed
   | is_author(Name)
   | respelled(Name)
+  | named_in_note(Name)
   | already_asked(Name)
   | no_invitation(Name)
   | not_referee(Name)
@@ -161,6 +162,7 @@ pub Refusal is Shown {
       :missing_changed => "the revision needs `changed`, since this paper has `uses` or `changed`"
       :is_author(name) => "{name} is an author of the paper"
       :respelled(name) => "this referee's name was first spelled {name}"
+      :named_in_note(name) => "the note to the authors names {name}, and may not name a referee"
       :already_asked(name) => "{name} already owes an answer or a report"
       :no_invitation(name) => "{name} has no invitation to answer"
       :not_referee(name) => "{name} isn't refereeing the paper"

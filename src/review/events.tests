@@ -12,6 +12,7 @@ test words {
   :missing_changed           => "the revision needs `changed`, since this paper has `uses` or `changed`"
   :is_author("Zoë")          => "Zoë is an author of the paper"
   :respelled("Ann")          => "this referee's name was first spelled Ann"
+  :named_in_note("Ann")      => "the note to the authors names Ann, and may not name a referee"
   :already_asked("Ann")      => "Ann already owes an answer or a report"
   :no_invitation("Ann")      => "Ann has no invitation to answer"
   :not_referee("Ann")        => "Ann isn't refereeing the paper"

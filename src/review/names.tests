@@ -1,8 +1,8 @@
 // A person is the same person however their name was typed, and nobody else is taken for them.
 import unicode
-import ./events { Name, Submission }
+import ./events { Name, NoteText, Submission }
 import ./paper { Paper }
-import ./samples { day, invite, paper_after }
+import ./samples { day, decide, invite, paper_after }
 
 // The characters with a Unicode property, apart from those that no name may have.
 fn chars_with(property: Str) -> List<Char> {
@@ -104,4 +104,41 @@ test "someone with a name that's nearly the same can be invited" (changes: List<
 
 test "a name has something to see" {
   for c in invisibles { expect Name.of("{c}") is none and Name.of("{c} {c}") is none }
+}
+
+test "a note never names a referee, however either was typed, and whichever came first" (
+  as_referee: List<Retyping>,
+  in_note: List<Retyping>,
+  is_note_first: Bool,
+) {
+  invitation = invite(retyped(person, as_referee))
+  decision = decide(:revise, NoteText("I share {retyped(person, in_note)}'s doubts."))
+  var paper = paper_after([if is_note_first { decision } else { invitation }])
+  expect paper.record(
+    day(2),
+    if is_note_first { invitation } else { decision },
+  ) fails :named_in_note(_)
+}
+
+fn names(note: Str, name: Str) -> Bool { has_name(note_key(note), name) }
+
+test names {
+  "Ann", "Ann"                          => true
+  "(ANN) agrees", "Ann"                 => true
+  "See the Annals, and ask Ann.", "Ann" => true
+  "See the Annals, and Riemann.", "Ann" => false
+  "See Ann_report.pdf", "Ann"           => true
+  "See Ann2.pdf", "Ann"                 => true
+  "Ask Ann\r\n  Okafor.", "Ann Okafor"  => true
+  "Ask Okafor.", "Ann Okafor"           => false
+  "Ask Lili Li Li.", "Li Li"            => true
+  "Ask Zoë or Zoëlla.", "Zoe"           => false
+  "Ask Zoëlla.", "Zoë"                  => false
+  "Ask ΝΊΚΟΣ's view.", "Νίκος"          => true
+  "R1 agrees.", "R1"                    => true
+  "R12 agrees.", "R1"                   => false
+  "我同意王伟的意见", "王伟"            => true
+  "Ask A\u{200e}nn.", "Ann"             => true
+  "Ann\u{200e}agrees.", "Ann"           => true
+  "Ask Zo\u{1b}.", "Zo\u{fffd}"         => true
 }

@@ -9,7 +9,7 @@ import ./events {
   Blocker, Decision, Event, Extension, Name, NoteText, Objection, Party, Refusal, Renewal, Report,
   ReportCount, Resolution, Revision, Ruling, Section, Submission,
 }
-import ./names { person_key }
+import ./names { has_name, note_key, person_key }
 import ./rules { Days, Rules, SectionKind }
 
 pub type Paper {
@@ -52,6 +52,10 @@ spec fn are_independent(authors: [Name], referees: Map<Name, Role>) -> Bool {
     (every author in authors { person_key(author) != person_key(name) })
       and every other, _ in referees { other == name or person_key(other) != person_key(name) }
   }
+}
+
+spec fn names_any(note: NoteText, referees: Map<Name, Role>) -> Bool {
+  any name, _ in referees { has_name(note_key(note), name) }
 }
 
 spec fn is_located(versions: [Version], raised: Raised) -> Bool {
@@ -564,6 +568,7 @@ pub fn Paper.record(edit self, date: Date, event: Event) fails Refusal {
       (old self).is_open(ruling.decision)
     } else {
       not (old self).is_open(ruling.decision)
+        or (ruling.note is some(text) and names_any(text, old @referees))
         or date < old @latest_date
         or (ruling.decision is :revise and date.plus_days(@rules.revision_days) is none)
     }
@@ -788,6 +793,11 @@ fn Paper.invite(edit self, date: Date, referee: Name) {
     fail Refusal.already_asked(referee)
   }
 
+  // The authors can still read the note, and would notice if the name went missing from it.
+  if @note is some(note) and has_name(note_key(note.text), referee) {
+    fail Refusal.named_in_note(referee)
+  }
+
   @referees[referee] = :invited(deadline_after(date, @rules.invitation_days))
 }
 
@@ -997,6 +1007,7 @@ fn Paper.extend(edit self, date: Date, extension: Extension) {
 fn Paper.decide(edit self, date: Date, ruling: Ruling) {
   blockers = @blockers(ruling.decision)
   if not blockers.is_empty() { fail Refusal.blocked(blockers) }
+  if ruling.note is some(text) { @check_note(text) }
   @stage = match ruling.decision {
     :accept => :accepted
     :revise => :revising(deadline_after(date, @rules.revision_days))
@@ -1005,4 +1016,11 @@ fn Paper.decide(edit self, date: Date, ruling: Ruling) {
 
   @sent_to_authors = @unresolved_objections()
   @note = ruling.note.map(text => Note { date, text })
+}
+
+fn Paper.check_note(self, text: NoteText) {
+  key = note_key(text)
+  for referee, _ in @referees {
+    if has_name(key, referee) { fail Refusal.named_in_note(referee) }
+  }
 }

@@ -489,3 +489,21 @@ test "a decision that's refused leaves the earlier note" {
   expect paper.record(day(3), decide(:reject, "Too late.")) fails :closed
   expect paper.note == Note { date: day(1), text: "Shorten it." }
 }
+
+test "a note can't name a referee, even one who has left" {
+  var paper =
+    paper_after([invite("Ann"), invite("Bo"), each(agree("Bo"), decline("Bo"), release("Bo"))])
+  before = copy paper
+  expect paper.record(
+    day(2),
+    decide(each(:revise, :reject), "Bo has doubts."),
+  ) fails :named_in_note("Bo")
+  expect paper == before
+  paper.record(day(2), decide(:revise, "Zoë Park, please cite Cy's Bound in the Annals."))
+}
+
+test "someone whom the note names can be invited only once it's replaced" {
+  var paper = paper_after([decide(:revise, "Cite Cy."), revise(["lemma"]), invite("Ann")])
+  expect paper.record(day(2), invite("Cy")) fails :named_in_note("Cy")
+  for event in [decide(:revise), invite("Cy")] { paper.record(day(2), event) }
+}
