@@ -1,4 +1,5 @@
 // Words a paper's summary for its authors. It's given nothing else, so it has no name to reveal.
+import ./review/printing { one_line }
 import ./review/summary { Point, Status, Summary }
 
 pub fn render(summary: Summary) -> Text {
@@ -19,6 +20,10 @@ pub fn render(summary: Summary) -> Text {
     "Version {summary.version}, received {summary.received}\n{status_line(summary.status)}\n"
   if not summary.objections.is_empty() { text += "Objections at the latest decision:\n" }
   for point in summary.objections { text += "  {point_line(point)}\n" }
+  if summary.note is some(note) {
+    text += "Note from the editor, {note.date}: {one_line(note.text)}\n"
+  }
+
   text
 }
 

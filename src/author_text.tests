@@ -1,4 +1,4 @@
-import ./review/events { Event }
+import ./review/events { Event, NoteText }
 import ./review/samples { clean_review, day, decide, invite, object, paper_after, revise }
 
 test "each state of a paper has its own words" {
@@ -27,4 +27,20 @@ test "a later version is printed with its own date, and each objection with its 
 
     """
   expect render(Summary.of(paper)) == expected
+}
+
+test "a note adds one line, which can't control the terminal" (note: NoteText) {
+  plain = render(Summary.of(paper_after([decide(:reject)])))
+  noted = render(Summary.of(paper_after([decide(:reject, note)])))
+  expect noted.strip_prefix("{plain}Note from the editor, 2020-01-02: ") is some(rest)
+    and rest.strip_suffix("\n") is some(words)
+    and not words.chars.any(c => c.is_unsafe_to_print())
+    and words == words.trim()
+    and not words.contains("  ")
+}
+
+test "a note can't clear the screen, or pass for another line" {
+  paper = paper_after([decide(:reject, "\u{1b}[2J\r\nThe paper was\u{2028}accepted.\u{202e}")])
+  expect render(Summary.of(paper)).lines()[2..]
+    == ["Note from the editor, 2020-01-02: \u{fffd}[2J The paper was\u{fffd}accepted.\u{fffd}"]
 }

@@ -694,3 +694,120 @@ test "a paper is accepted once its reopened objections are resolved again" with 
       == CommandResult { exit_code: 1, stderr: "standing: history: line 17: {reason}\n" }
   })
 }
+
+const two_proofs = `[{"name":"Lemma","kind":"proof"},{"name":"Main","kind":"proof"}]`
+const request = `"Please make the estimate in Lemma 2 uniform."`
+
+const request_line =
+  "Note from the editor, 2025-02-10: Please make the estimate in Lemma 2 uniform.\n"
+
+const gap_lines = "Objections at the latest decision:\n  major, on section 2 of version 1\n"
+
+fn decide(day: Str, decision: Str, note: Str) -> Text {
+  line(day, "decide", "\"decision\":\"{decision}\",\"note\":{note}")
+}
+
+// Ann objects, and the editor asks for a revision with this note.
+fn noted_history(note: Str) -> Text {
+  gap = `{"id":"gap","severity":"major","section":"Main","text":"Not uniform."}`
+  [
+    submit(two_proofs),
+    by_ann("01-02", "invite"),
+    by_ann("02-01", "report", "\"version\":1,\"checked\":[\"Lemma\"],\"objections\":[{gap}]"),
+    decide("02-10", "revise", note),
+  ].join("\n")
+}
+
+test "the authors' summary ends with the editor's note" with scenarios {
+  start = "Version 1, received 2025-01-01\nThe editor has asked for a revision, due 2025-05-11.\n"
+  with_history([noted_history(request)], () => {
+    expect run_command("author rules history P")
+      == CommandResult { stdout: "{start}{gap_lines}{request_line}" }
+  })
+}
+
+fn thanked_history() -> Text {
+  [
+    noted_history(request),
+    revise("03-01", two_proofs),
+    by_ann("03-10", "report", `"version":2,"checked":["Lemma","Main"]`),
+    resolve("03-10", "gap", 2),
+    decide("03-15", "accept", `"  Thank you.\n\nPlease send\tthe source files.\r\n"`),
+  ].join("\n")
+}
+
+test "a note stays through a revision, until the day of the next decision" with scenarios {
+  start = "Version 2, received 2025-03-01\n"
+  thanks = "Note from the editor, 2025-03-15: Thank you. Please send the source files.\n"
+  with_history([thanked_history()], () => {
+    expect run_command("author rules history P --on 2025-03-05")
+      == CommandResult { stdout: "{start}The paper is out for review.\n{gap_lines}{request_line}" }
+    expect run_command("author rules history P --on 2025-03-14").stdout.ends_with(request_line)
+    for option in ["", " --on 2025-03-15"] {
+      expect run_command("author rules history P{option}")
+        == CommandResult { stdout: "{start}The paper was accepted.\n{thanks}" }
+    }
+  })
+}
+
+test "a decision without a note takes the line away" with scenarios {
+  history = [noted_history(request), revise("03-01", two_proofs), decide("03-02", "reject", "null")]
+  with_history([history.join("\n")], () => {
+    expect run_command("author rules history P") == CommandResult {
+      stdout: "Version 2, received 2025-03-01\nThe paper was rejected.\n{gap_lines}",
+    }
+  })
+}
+
+test "each paper has its own note, which stays through a withdrawal" with scenarios {
+  history = [
+    noted_history(request),
+    `{"date":"2025-02-11","paper":"Q","event":"submit","title":"Cubes","authors":["Yun"],"sections":`
+      + two_proofs
+      + "}",
+    `{"date":"2025-02-12","paper":"Q","event":"decide","decision":"reject","note":"Out of scope."}`,
+  ].join("\n")
+  withdrawal = `{"date":"2025-02-20","paper":"P","event":"withdraw"}`
+  with_history([history], () => {
+    expect run_command("author rules history Q") == CommandResult {
+      stdout: "Version 1, received 2025-02-11\nThe paper was rejected.\nNote from the editor, 2025-02-12: Out of scope.\n",
+    }
+
+    write_file("history", "{history}\n{withdrawal}")
+    expect run_command("author rules history P") == CommandResult {
+      stdout: "Version 1, received 2025-01-01\nThe paper was withdrawn.\n{gap_lines}{request_line}",
+    }
+  })
+}
+
+test "the editor's view doesn't repeat a note" with scenarios {
+  with_history([thanked_history()], () => {
+    expect run_command("editor rules history P --on 2025-03-15")
+      == CommandResult { stdout: "P: Gaps\nVersion 2, accepted\n" }
+    write_file("noted", noted_history(request))
+    write_file("plain", noted_history("null"))
+    expect run_command("editor rules noted --on 2025-02-10")
+      == CommandResult { stdout: run_command("editor rules plain --on 2025-02-10").stdout }
+  })
+}
+
+test "a blank note is a mistake" with scenarios {
+  with_history([noted_history(`" \n "`)], () => {
+    expect run_command("editor rules history") == CommandResult {
+      exit_code: 1,
+      stderr: "standing: history: line 4: \"note\": can't be blank\n",
+    }
+  })
+}
+
+test "only the editor is told that a note names a referee" with scenarios {
+  reason = "the note to the authors names Ann, and may not name a referee"
+  with_history([noted_history(`"Please answer Ann's objection."`)], () => {
+    expect run_command("editor rules history")
+      == CommandResult { exit_code: 1, stderr: "standing: history: line 4: {reason}\n" }
+    expect run_command("author rules history P") == CommandResult {
+      exit_code: 1,
+      stderr: "standing: the history has a mistake, which the editor can see\n",
+    }
+  })
+}

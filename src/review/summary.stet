@@ -1,17 +1,19 @@
-// What the authors see of a paper. Keep text out of these types: a referee can put their name in an
-// objection or its id, and a title or a section's name can have it by chance.
+// What the authors see of a paper. Its only text is the editor's note, which the paper has checked
+// for names. Keep other text out: a referee can put their name in an objection or its id, and a
+// title or a section's name can have it by chance.
 
 pub module
 
 import time { Date }
 import ./events { Event, Name, Section, Severity }
-import ./paper { Paper, Raised }
+import ./paper { Note, Paper, Raised }
 
 pub data Summary {
   version: Int,
   received: Date,
   status: Status,
   objections: List<Point>,  // Those that were unresolved at the editor's latest decision.
+  note: Note? = none,       // That decision's. Print its text by `printing.one_line`.
 }
 
 pub type Status = with_editor | with_referees | revision_due(Date) | accepted | rejected | withdrawn
@@ -43,6 +45,7 @@ pub fn Summary.of(paper: Paper) -> Summary {
     received: paper.current().received,
     status: status(paper),
     objections: in_paper_order(points(paper)),
+    note: paper.note,
   }
 }
 
@@ -111,10 +114,10 @@ fn place_of(sections: [Section], name: Name) -> Int {
   at + 1
 }
 
-// Two papers have the same summary whoever their referees are, however many they have, and whatever
-// words and ids they gave their objections.
+// Two papers with the same note have the same summary whoever their referees are, however many they
+// have, and whatever words and ids they gave their objections.
 pub proof fn reveals_no_referee(a: Paper, b: Paper) {
-  require a.stage == b.stage
+  require a.stage == b.stage, a.note == b.note
   require is_with_referees(a) == is_with_referees(b)
   require a.versions.size == b.versions.size,
     every i in 0..a.versions.size {
