@@ -4,8 +4,10 @@
 import time
 import ./changes { Change }
 import ./deadline { Urgency }
-import ./events { Decision, Event, Name, Objection, Party, Revision, Section, Severity, Submission }
-import ./paper { LateReport, Paper }
+import ./events {
+  Decision, Event, Name, NoteText, Objection, Party, Revision, Section, Severity, Submission,
+}
+import ./paper { LateReport, Note, Paper }
 import ./rules { Rules, SectionKind }
 import ./samples { day }
 import ./standing { Debt, Standing, Task }
@@ -52,6 +54,7 @@ type Step =
   | reply(Person?)
   | extend(Person?, u8)
   | decide(Decision)
+  | explain(Decision, Person?)  // A decision with a note, which may name someone.
   | wait(u8)
 
 fn Proofs.names(self) -> List<Name> {
@@ -111,6 +114,10 @@ fn Step.event(self, kinds: Kinds, log: [Past], today: Int) -> Event? {
     :reply(who) => samples.reply(party_of(who))
     :extend(who, days) => samples.extend(party_of(who), today + Int(days) - 5)
     :decide(decision) => samples.decide(decision)
+    :explain(decision, who) => samples.decide(
+      decision,
+      NoteText("point {log.size}: ask {who?.name else "anybody"} about it"),
+    )
     :wait(_) => none
   }
 }
@@ -252,8 +259,14 @@ fn reopened_by(log: [Past], complaint: Complaint) -> Int? {
 }
 
 fn outcome(log: [Past]) -> Status? {
-  if log.any(past => past.event == samples.decide(:accept)) { return :accepted }
-  if log.any(past => past.event == samples.decide(:reject)) { return :rejected }
+  if log.any(past => past.event is :decide(ruling) and ruling.decision is :accept) {
+    return :accepted
+  }
+
+  if log.any(past => past.event is :decide(ruling) and ruling.decision is :reject) {
+    return :rejected
+  }
+
   if log.any(past => past.event is :withdraw) { :withdrawn } else { none }
 }
 
@@ -389,6 +402,16 @@ fn is_well_formed(log: [Past], revision: Revision) -> Bool {
     }
 }
 
+fn latest_note(log: [Past]) -> Note? {
+  for past in reverse log {
+    if past.event is :decide(ruling) { return Note { date: day(past.day), text: try ruling.note } }
+  }
+
+  none
+}
+
+fn mentions(note: NoteText?, who: Name) -> Bool { note is some(text) and text.words().has(who) }
+
 fn is_allowed(rules: Rules, log: [Past], event: Event, today: Int) -> Bool {
   if is_over(log) { return is_allowed_late(log, event) }
   match event {
@@ -396,6 +419,7 @@ fn is_allowed(rules: Rules, log: [Past], event: Event, today: Int) -> Bool {
     :revise(revision) => is_well_formed(log, revision)
     :withdraw => true
     :invite(who) => owed(rules, log, :referee(who.referee)) is none
+      and not mentions(latest_note(log)?.text, who.referee)
     :agree(who) | :decline(who) | :release(who) => was_invited(log, who.referee)
     :report(report) => was_invited(log, report.referee)
       and report.checked.all(name => has_section(log, report.version, name))
@@ -419,6 +443,7 @@ fn is_allowed(rules: Rules, log: [Past], event: Event, today: Int) -> Bool {
     :extend(extension) => owed(rules, log, extension.party) is some(debt)
       and extension.until >= day(max(debt.due + 1, today))
     :decide(ruling) => is_open(rules, log, ruling.decision)
+      and not Person.all.any(who => was_invited(log, who.name) and mentions(ruling.note, who.name))
   }
 }
 
@@ -507,6 +532,7 @@ fn expect_agreement(paper: Paper, rules: Rules, log: [Past], today: Int) {
     received: day(drafts[drafts.size - 1].day),
     status: status(rules, log),
     objections: points_sent(log),
+    note: latest_note(log),
   }
 }
 
@@ -559,6 +585,7 @@ type Opening =
   | rewritten
   | satisfied
   | outdated
+  | explained
   | accepted
   | rejected
 
@@ -588,6 +615,7 @@ fn Opening.steps(self) -> List<Step> {
       + [:object(:bo, 0, :typo, :minor), :resolve(:bo, 0, :typo), :resolve(:ann, 0, :gap)]
     :outdated =>
       contested + [:rewrite([:lemma]), :wait(100), :remind(:ann), :resolve(:ann, 1, :gap)]
+    :explained => [:invite(:ann), :explain(:revise, :cy), :wait(9), :revise(:both)]
     :nearly_due => invited + [:wait(12), :reply(:ann), :remind(:bo), :wait(3)]
     :neglected => reminded + [:wait(1), :remind(:cy)]
     :repeated => reminded + [:remind(none), :remind(:cy)]
