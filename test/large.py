@@ -99,8 +99,20 @@ def test_much_mail(count):
     assert run("author", "P") == "Version 1, received 2024-01-01\nThe paper was withdrawn.\n"
 
 
+# The note nearly names each referee, and is searched at the decision and at each later invitation.
+def test_long_note(repeats, referees):
+    words = [f"R{n}0000" for n in range(referees * 2)] * repeats
+    invitations = [dict(event="invite", referee=f"R{n}") for n in range(referees * 2)]
+    submit = dict(event="submit", title="T", authors=["A"], sections=[dict(name="s", kind="proof")])
+    report = dict(event="report", referee="R0", version=1)
+    decision = dict(event="decide", decision="revise", note=" \n".join(words))
+    write_paper([submit, *invitations[:referees], report, decision, *invitations[referees:]])
+    assert run("author", "P").splitlines()[2:] == ["Note from the editor, 2025-01-01: " + " ".join(words)]
+
+
 test_many_papers(20_000)
 test_long_review(1_000)
 test_long_circle(100_000)
 test_many_rewrites(1_000, 21)
 test_much_mail(100_000)
+test_long_note(6_000, 10)
