@@ -16,6 +16,11 @@ pub fn render(summary: Summary) -> Text {
     :with_editor => result.starts_with("{start}The paper is with the editor.\n")
   }
 
+  // A note comes last, with its own date.
+  claim if summary.note is some(note) {
+    result.ends_with("Note from the editor, {note.date}: {one_line(note.text)}\n")
+  }
+
   var text =
     "Version {summary.version}, received {summary.received}\n{status_line(summary.status)}\n"
   if not summary.objections.is_empty() { text += "Objections at the latest decision:\n" }

@@ -9,7 +9,7 @@ import format
 import json { Json }
 import time { Date }
 import ./events { Event, Name, Objection, Refusal }
-import ./paper { LateReport, Paper, holds, is_report_on }
+import ./paper { LateReport, Note, Paper, holds, is_report_on, note_in }
 import ./rules { Rules }
 
 pub type Journal { pub readonly rules: Rules, pub readonly papers: Map<Name, Paper> = Map() }
@@ -132,17 +132,24 @@ pub fn replay(rules: Rules, history: [u8], day: Date) -> Replay fails BadLine {
     }
   }
 
+  // A paper has the note of its own latest decision, and never an earlier one's or another paper's.
+  claim if succeeds {
+    every id, paper in result.journal.papers { paper.note == note_of(lines, day, id) }
+  }
+
   whole = replay_until(rules, history, last_day)
   proof earlier_day(rules, lines, day)
   prove every id: Name {
     if paper_from(rules, lines, day, id) is some(paper) and paper.rules == rules {
       follows_spec(rules, paper, events_of(lines, day, id))
         and paper.late_reports == late_reports_of(lines, day, id)
+        and paper.note == note_of(lines, day, id)
     }
   } by {
     if paper_from(rules, lines, day, id) is some(paper) and paper.rules == rules {
       follows_its_events(rules, lines, day, id, paper)
       late_reports_are_kept(rules, lines, day, id)
+      note_is_latest(rules, lines, day, id)
     }
   }
 

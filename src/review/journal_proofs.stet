@@ -34,6 +34,19 @@ spec fn late_reports_of(lines: [[u8]], day: Date, id: Name) -> [LateReport] {
   }
 }
 
+// The note on the last line that decides on a paper, up to the end of `day`.
+spec fn note_of(lines: [[u8]], day: Date, id: Name) -> Note? {
+  line = lines.last() else return none
+  if entry_in(line) is some(entry)
+      and entry.paper == id
+      and entry.date <= day
+      and entry.event.value is :decide(ruling) {
+    note_in(ruling, entry.date)
+  } else {
+    note_of(lines[..lines.size - 1], day, id)
+  }
+}
+
 spec fn closes(events: [Event]) -> Bool {
   any event in events {
     event is :withdraw or (event is :decide(ruling) and ruling.decision is :accept | :reject)
@@ -149,6 +162,14 @@ proof fn late_reports_are_kept(rules: Rules, lines: [[u8]], day: Date, id: Name)
     is_closed_by_a_line(rules, lines[..lines.size - 1], day, id)
     late_reports_are_kept(rules, lines[..lines.size - 1], day, id)
   }
+}
+
+proof fn note_is_latest(rules: Rules, lines: [[u8]], day: Date, id: Name) {
+  require is_valid(rules, lines, day)
+
+  claim paper_from(rules, lines, day, id)?.note == note_of(lines, day, id)
+
+  if lines.size > 0 { note_is_latest(rules, lines[..lines.size - 1], day, id) }
 }
 
 proof fn objections_are_kept(rules: Rules, lines: [[u8]], day: Date, id: Name) {

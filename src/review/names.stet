@@ -40,7 +40,8 @@ pub fn has_name(key: Str, name: Str) -> Bool {
 }
 
 fn is_inside_word(key: Str, at: Int) -> Bool {
-  var start = key[..at], rest = key[at..]
+  var start = key.slice(0, at) else panic("a name starts and ends between characters")
+  var rest = key[start.size..]
   before = start.next_back() else return false
   after = rest.next_char() else return false
   (is_cased(before) and is_cased(after)) or (before.is_digit() and after.is_digit())

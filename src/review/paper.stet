@@ -38,6 +38,9 @@ pub type Paper {
   // No referee is an author, and no two are one person.
   claim are_independent(@authors, @referees)
 
+  // The note that the authors can read names nobody who was ever invited.
+  claim if @note is some(note) { not names_any(note.text, @referees) }
+
   // Each objection is about a version and a section that exist.
   claim every _, raised in @objections { is_located(@versions, raised) }
   claim every raised in @sent_to_authors { is_located(@versions, raised) }
@@ -55,7 +58,13 @@ spec fn are_independent(authors: [Name], referees: Map<Name, Role>) -> Bool {
 }
 
 spec fn names_any(note: NoteText, referees: Map<Name, Role>) -> Bool {
-  any name, _ in referees { has_name(note_key(note), name) }
+  any name, _ in referees { mentions(note, name) }
+}
+
+spec fn mentions(note: NoteText, name: Name) -> Bool {
+  opaque
+
+  has_name(note_key(note), name)
 }
 
 spec fn is_located(versions: [Version], raised: Raised) -> Bool {
@@ -141,6 +150,7 @@ pub fn Paper.new(take rules: Rules, date: Date, submission: Submission) -> Paper
       and result.referees.is_empty()
       and result.objections.is_empty()
       and result.sent_to_authors.is_empty()
+      and result.note is none
       and result.late_reports.is_empty()
       and result.changes.by_section.is_empty()
   }
@@ -562,6 +572,10 @@ pub fn Paper.record(edit self, date: Date, event: Event) fails Refusal {
     @sent_to_authors == @objections.values().filter(raised => not raised.is_resolved)
   }
 
+  // Each decision replaces the note with its own, or with none, and nothing else changes it.
+  claim @note
+    == if succeeds and event is :decide(ruling) { note_in(ruling, date) } else { old @note }
+
   // A decision is taken only if it's open, and a paper that meets the rules can be accepted.
   claim if event is :decide(ruling) {
     if succeeds {
@@ -608,6 +622,8 @@ pub spec fn holds(changes: ChangeLog, objection: Objection, named: Int, current:
     true
   }
 }
+
+pub spec fn note_in(ruling: Ruling, date: Date) -> Note? { Note { date, text: try ruling.note } }
 
 spec fn is_decision(event: Event, decision: Decision) -> Bool {
   event is :decide(ruling) and ruling.decision == decision
@@ -781,6 +797,8 @@ fn reopening_section(objection: Objection) -> Name? {
 
 // A referee who has reported or left can be invited again.
 fn Paper.invite(edit self, date: Date, referee: Name) {
+  claim if fails { identical(self, old self) }
+
   key = person_key(referee)
   if @authors.any(author => person_key(author) == key) { fail Refusal.is_author(referee) }
 
@@ -873,7 +891,9 @@ fn add_objections(edit raised: Map<Name, Raised>, report: Report) {
   claim every id, was in old raised { raised.get(id) == was }
   claim every id, now in raised {
     (old raised).get(id) == now
-      or (now.version == report.version and report.objections.has(now.objection))
+      or (now.version == report.version
+        and report.objections.has(now.objection)
+        and now.reopened_by is none)
   }
 
   claim every objection in report.objections {
@@ -1005,6 +1025,8 @@ fn Paper.extend(edit self, date: Date, extension: Extension) {
 }
 
 fn Paper.decide(edit self, date: Date, ruling: Ruling) {
+  claim if fails { identical(self, old self) }
+
   blockers = @blockers(ruling.decision)
   if not blockers.is_empty() { fail Refusal.blocked(blockers) }
   if ruling.note is some(text) { @check_note(text) }
@@ -1019,6 +1041,8 @@ fn Paper.decide(edit self, date: Date, ruling: Ruling) {
 }
 
 fn Paper.check_note(self, text: NoteText) {
+  claim fails == names_any(text, @referees)
+
   key = note_key(text)
   for referee, _ in @referees {
     if has_name(key, referee) { fail Refusal.named_in_note(referee) }

@@ -40,6 +40,8 @@ pub fn Summary.of(paper: Paper) -> Summary {
   claim is_permutation(result.objections, points(paper))
   claim is_in_paper_order(result.objections)
 
+  claim result.note == paper.note
+
   Summary {
     version: paper.version_count(),
     received: paper.current().received,
