@@ -67,7 +67,7 @@ It has a JSON object on each line, as in [demo/history.jsonl](demo/history.jsonl
 | `resolve` | `referee`, `objection`, `version` | They were satisfied, having seen that version |
 | `remind`, `reply` | `party`, which is `"authors"` or `{"referee": NAME}` | A reminder was sent, or answered |
 | `extend` | `party`, `until` | The editor moved a deadline, which clears its reminders |
-| `decide` | `decision`: `accept`, `revise` or `reject` | The editor decided |
+| `decide` | `decision`: `accept`, `revise` or `reject`, and optionally `note` | The editor decided. See [A note to the authors](#a-note-to-the-authors) |
 | `withdraw` | | The authors withdrew the paper |
 
 A `reply` from someone who owes nothing, or an `agree` with no invitation to answer, is ignored. Either is a mistake from someone who was never invited.
@@ -84,6 +84,7 @@ A revision with `changed` *changes* each section that it lists, that the previou
 - **A renewal** doesn't carry the check of a section that was affected after `from_version`, up to and including `to_version`. It still counts as a report.
 - **A referee has a section to read again** if its kind is required, and they've checked it, but only before the latest version that affected it. While they have any, a renewal clears their reminders, but they still owe a report. Any `report` on the current version settles that.
 - **A major objection is reopened** if a version later than the one that its resolution names affects its section, whichever was recorded first. It blocks acceptance until it's resolved again, and the authors see it from the next decision on. Minor objections, and those on the whole paper, never reopen.
+- **Renaming a section** doesn't reopen a resolved objection to its old name. The new name is a new section, which needs a new check if its kind is required.
 
 In [demo/rewritten.jsonl](demo/rewritten.jsonl), Main has `"uses":["Lemma"]`. Ann checks both and resolves her objection to Main, and Bo checks the tables. Then version 2 comes with `"changed":["Lemma"]`, and both referees renew.
 
@@ -113,8 +114,30 @@ Decisions:
 
 The version shown for a change or a reopening is the latest that affected the section.
 
+## A note to the authors
+A `decide` of any kind may have a `note`, and no other event may. `"note": null` is the same as leaving it out, and a note that isn't text, or is empty or only white space, is a mistake. The last line of [demo/noted.jsonl](demo/noted.jsonl) is:
+
+    {"date":"2025-02-10","paper":"M-63","event":"decide","decision":"revise","note":"Please make the estimate in Lemma 2 uniform."}
+
+The authors' summary then ends with the note, and that decision's date:
+
+```console
+$ tmp/standing author demo/rules.json demo/noted.jsonl M-63
+Version 1, received 2025-01-01
+The editor has asked for a revision, due 2025-05-11.
+Objections at the latest decision:
+  major, on section 2 of version 1
+Note from the editor, 2025-02-10: Please make the estimate in Lemma 2 uniform.
+```
+
+It's printed on one line, as an objection's words are for the editor: each run of spaces, tabs and line breaks becomes one space, with none at either end, and nothing in it can control the terminal.
+
+Only the latest decision's note is shown, or with `--on`, that of the latest up to the end of that day. It stays through a revision or a withdrawal. The next decision replaces it, or takes the line away if it has no note. The editor's view doesn't repeat it.
+
+**A note may not name a referee.** A decision is a mistake if its note has the name of anyone who was ever invited to that paper. So is an invitation to someone whom the latest decision's note names. In either case, reword the note. Only the whole name is looked for, in any case or spacing, so a surname alone, initials or a description would reach the authors as you wrote them.
+
 ## The library
-It's the folder src/review, which reads no files and no clock. `Journal.record` takes one event or fails with a `Refusal`, and `replay` reads a history up to a day, or all of it if that's `last_day`. `Standing.of` gives the editor's view as data, and `Summary.of` the authors'. In a `Standing`, a section has its `latest_change`, a wait its `to_read_again`, and an objection its `reopened_by`. Add it to your project with `stet add THIS-PROJECT/src/review review/journal`, and then:
+It's the folder src/review, which reads no files and no clock. `Journal.record` takes one event or fails with a `Refusal`, and `replay` reads a history up to a day, or all of it if that's `last_day`. `Standing.of` gives the editor's view as data, and `Summary.of` the authors'. In a `Standing`, a section has its `latest_change`, a wait its `to_read_again`, and an objection its `reopened_by`. A `Summary` may have a `note`, with its `date` and its `text` as it was written, which `printing.one_line` makes safe to print. Add it to your project with `stet add THIS-PROJECT/src/review review/journal`, and then:
 
 ```stet
 import time { Date }
@@ -158,6 +181,7 @@ Of a paper:
 - Every objection in a report on an open paper is kept until a referee resolves it. Nobody resolves the objection of another referee who's still serving. A resolution holds exactly until a version later than the one that it names affects the section of a major objection, which is then reopened by the latest such version.
 - A `reply` from the authors or a referee who owe nothing, and an `agree` with no invitation to answer, are taken if they're in order of date, and change nothing. From someone who was never invited, they're refused.
 - While a paper is open, a deadline and its unanswered reminders stand until that party is heard from, is released or gets an extension. Neither time nor another reminder ends an escalation. No two of a party's unanswered reminders are of one day.
+- Each decision replaces the note with its own, or with none, and nothing else changes it. The search for names finds nobody who was ever invited in the note that a paper keeps. What that search finds is only tested.
 - A closed paper takes just the mail, in order of date, that names someone it invited or is the authors' reply. It keeps each such report, and nothing changes its outcome or its authors' summary.
 - A refused event changes nothing.
 
@@ -165,6 +189,7 @@ Of a journal and its history:
 - `Journal.record` gives each event to its own paper, under the journal's rules, and changes no other paper. After a submission, it refuses just what that paper refuses.
 - `replay` passes over no line: it succeeds exactly when each is blank or an event that its paper takes. Each paper is then what its own events, up to the day asked for, make of it.
 - So a referee has a report on a version exactly if a line gives or renews one while the paper is open, and the paper's late reports are just those that follow the line that closed it, in order. No line's objection is lost. Before a paper's acceptance, a line resolves each major objection raised so far, and a line checks each required section. No version later than the one that such a line names affected its section.
+- A paper's note and its date are those of the last line that decides on that paper, up to the day asked for, and it has none if that line has none. So it's never an earlier decision's, or another paper's.
 - Without `--on`, both commands replay up to a day that no date comes after, so no event is left out.
 
 Of what the editor sees:
@@ -174,20 +199,20 @@ Of what the editor sees:
 - A paper's text gives its true version and phase or outcome. An open paper's ends with each decision, as open or blocked, and its blockers. A closed paper's ends with a line for each late report, whose words and count are only tested.
 
 Of what the authors see:
-- A `Summary` has the current version, the day that it was received and the paper's status. It lists each objection that was unresolved at the latest decision, once, with its own version, section and severity, in the order of the paper.
-- It doesn't depend on any referee's name, or on the words or ids of objections. All that it takes from the referees is whether any of them owes something, and that list.
-- When the authors' command succeeds, it prints that summary's text and nothing else, even on standard error, and the text begins with the true version, date and status. A mistake in the history gets the same words whatever it is, and an unknown paper's message has only its id and the day. Printing a failure's message is only tested.
+- A `Summary` has the current version, the day that it was received and the paper's status and note. It lists each objection that was unresolved at the latest decision, once, with its own version, section and severity, in the order of the paper.
+- Apart from the editor's note, it doesn't depend on any referee's name, or on the words or ids of objections. All that it takes from the referees is whether any of them owes something, and that list.
+- When the authors' command succeeds, it prints that summary's text and nothing else, even on standard error, and the text begins with the true version, date and status. If there's a note, the text ends with it and its date. Putting the note on one safe line is only tested. A mistake in the history gets the same words whatever it is, and an unknown paper's message has only its id and the day. Printing a failure's message is only tested.
 
 ## Where the proofs stop
-They start from the event that the JSON reader makes of a line, and take its dates, names and kinds of section as given. They're about calls that return, so they don't rule out running out of memory. The ranges of the rules, the form of a name and the lists that can't be empty are checked at run time, as they're read.
+They start from the event that the JSON reader makes of a line, and take its dates, names and kinds of section as given. They're about calls that return, so they don't rule out running out of memory. The ranges of the rules, the form of a name or a note, and the lists that can't be empty are checked at run time, as they're read.
 
 The claims about a paper read it by its own small methods, such as `has_report` and `deadline_of`. A slip in one of those is for the model below to catch.
 
 ## What's only tested
-- A slow model is compared with the library on generated histories, rules, kinds of section, `uses` and `changed`. It checks which events are refused (such as that a released referee's report is refused only for the usual mistakes), who owes what and by when, and the editor's tasks, as well as much of what's proved.
-- Generated tests retype a name with other spaces, dashes, apostrophes, capitals and invisible characters, and check that it's still that author or referee, and that similar names aren't.
+- A slow model is compared with the library on generated histories, rules, kinds of section, `uses`, `changed` and notes. It checks which events are refused (such as that a released referee's report is refused only for the usual mistakes), who owes what and by when, and the editor's tasks, as well as much of what's proved.
+- Generated tests retype a name with other spaces, dashes, apostrophes, capitals and invisible characters, and check that it's still that author or referee, even in a note, and that similar names aren't.
 - Examples test reading the arguments and the files, the line number and the reason of a mistake, the count of later events, that today decides who's late, and the exit codes.
-- They also test the rest of the printed text: the editor's waits, reports, sections and objections, the wording of blockers, the authors' lines of objections, and that the editor's command prints each paper that was asked for.
-- That a history without `uses` or `changed` gives the same answers as it did before them is tested by the model and the examples, and was compared once by hand with the older program.
-- Scripts run both examples above, and one adds the library to a new project to do so.
-- Another runs a journal of 20,000 papers, papers with 100,000 late reports or reminders, and a circle of 100,000 sections. By hand, 100,000 papers with 2.2 million events took 600 MB, and 4 seconds, or 7 for a day before the last event. Within one paper, time grows with the square of its referees or its decisions: 20,000 of either take 10 to 15 seconds. Once it has changes, a renewal takes time for each section in each version: 20,000 renewals of 1,000 sections over 20 rewrites take 2.5 seconds.
+- They also test the rest of the printed text: the editor's waits, reports, sections and objections, the wording of blockers, the authors' lines of objections, that there's no line without a note, and that the editor's command prints each paper that was asked for.
+- That a history without `uses`, `changed` or notes gives the same answers as it did before them is tested by the model and the examples, and was compared once by hand with the older program.
+- Scripts run the examples of a revision, a note and the library, for which one adds the library to a new project.
+- Another runs a journal of 20,000 papers, papers with 100,000 late reports or reminders, a circle of 100,000 sections and a note of a megabyte. By hand, 100,000 papers with 2.2 million events took 600 MB, and 4 seconds, or 7 for a day before the last event. Within one paper, time grows with the square of its referees or its decisions: 20,000 of either take 10 to 15 seconds. Once it has changes, a renewal takes time for each section in each version: 20,000 renewals of 1,000 sections over 20 rewrites take 2.5 seconds.

@@ -6,8 +6,9 @@ demo=$(dirname "$0")/../demo
 "$PROGRAM" editor "$demo/rules.json" "$demo/history.jsonl" M-17 > out
 printf 'M-17: Short gaps between squarefree numbers\nVersion 2, accepted\n' | diff - out
 
-# README.md's example of a revision prints what it says.
+# README.md's examples of a revision and of a note print what it says.
 "$PROGRAM" editor "$demo/rules.json" "$demo/rewritten.jsonl" --on 2025-04-01 > out
+"$PROGRAM" author "$demo/rules.json" "$demo/noted.jsonl" M-63 >> out
 sed -n '/^```console$/,/^```$/p' "$demo/../README.md" | grep -v '^[`$]' | diff - out
 
 code=0

@@ -336,6 +336,13 @@ test "an objection that was never resolved isn't reopened, until a resolution co
   expect paper.record(day(100), resolve("Ann", "gap", 1)) fails :already_resolved("gap")
 }
 
+test "renaming a section doesn't reopen an objection to its old name" {
+  renamed = revise_to([proof_of("key lemma")], ["key lemma"])
+  paper =
+    paper_after([invite("Ann"), object("Ann", 1, "gap", :major), resolve("Ann", "gap", 1), renamed])
+  expect paper.state_of("gap") == (true, none)
+}
+
 test "a minor objection, or one on the whole paper, stays resolved" {
   general = Objection { id: "scope", severity: :major, text: "Too narrow." }
   raised = each(
