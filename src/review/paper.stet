@@ -798,6 +798,9 @@ fn reopening_section(objection: Objection) -> Name? {
 // A referee who has reported or left can be invited again.
 fn Paper.invite(edit self, date: Date, referee: Name) {
   claim if fails { identical(self, old self) }
+  claim every name: Name {
+    @referees.has(name) == ((old @referees).has(name) or (succeeds and name == referee))
+  }
 
   key = person_key(referee)
   if @authors.any(author => person_key(author) == key) { fail Refusal.is_author(referee) }
