@@ -174,28 +174,30 @@ fn main() {
 ## What's proved
 Of a paper:
 - An accepted paper has no unresolved major objection, and its last version has enough reports and a check of every required section. A paper is accepted, rejected or withdrawn only by the event that says so.
-- Only a referee who was invited can report or renew. One who has declined or been released stays out until they're invited again, and their other mail changes nothing. No referee has the same name as an author or another referee. Which spellings count as the same name is only tested.
-- A report, and each check in it, counts only toward the version that its referee saw or renewed it for. A renewal carries just the checks of sections that have the same name and kind in both versions, and that no revision between them affected. That a version has no two sections of one name is only tested.
-- Given that, a revision changes just the sections that the rule above says, and affects just those and all that rest on them. A version with a mistake in `uses` or `changed` is refused. That one without a mistake is taken is only tested.
-- A referee has just those sections to read again that the rule says. A report on the current version settles what they owe, and a renewal for it does exactly if they have none. The order of those sections, and the deadline and reminders after a renewal that doesn't settle, are only tested.
-- Every objection in a report on an open paper is kept until a referee resolves it. Nobody resolves the objection of another referee who's still serving. A resolution holds exactly until a version later than the one that it names affects the section of a major objection, which is then reopened by the latest such version.
+- Only a referee who was invited can report or renew. One who has left stays out until they're invited again, and an `agree`, `decline`, `release` or `reply` that names them changes nothing.
+- No referee has the same name as an author or another referee.
+- A report, and each check in it, counts only toward the version that its referee saw or renewed it for. A renewal carries just the checks of sections that have the same name and kind in both versions, and that no revision between them affected.
+- A revision changes and affects just the sections that [What a revision changed](#what-a-revision-changed) says, provided that no version has two sections of one name. Refusing those is only tested. A version with a mistake in `uses` or `changed` is refused.
+- A referee's sections to read again are just those described there. A report on the current version settles what they owe. A renewal for it settles that just when they have nothing to read again. The order of those sections, and the deadline and reminders after a renewal that doesn't settle, are only tested.
+- Every objection in a report on an open paper is kept until a referee resolves it. Nobody resolves the objection of another referee who's still serving. A resolved objection is reopened just when it's major, and a version later than the one that its resolution names affects its section.
 - A `reply` from the authors or a referee who owe nothing, and an `agree` with no invitation to answer, are taken if they're in order of date, and change nothing. From someone who was never invited, they're refused.
 - While a paper is open, a deadline and its unanswered reminders stand until that party is heard from, is released or gets an extension. Neither time nor another reminder ends an escalation. No two of a party's unanswered reminders are of one day.
-- Each decision replaces the note with its own, or with none, and nothing else changes it. The search for names finds nobody who was ever invited in the note that a paper keeps. What that search finds is only tested.
+- Each decision replaces the note with its own, or with none, and nothing else changes it. The note that a paper keeps has passed a search for the name of everyone invited so far.
 - A closed paper takes just the mail, in order of date, that names someone it invited or is the authors' reply. It keeps each such report, and nothing changes its outcome or its authors' summary.
 - A refused event changes nothing.
 
 Of a journal and its history:
 - `Journal.record` gives each event to its own paper, under the journal's rules, and changes no other paper. After a submission, it refuses just what that paper refuses.
 - `replay` passes over no line: it succeeds exactly when each is blank or an event that its paper takes. Each paper is then what its own events, up to the day asked for, make of it.
-- So a referee has a report on a version exactly if a line gives or renews one while the paper is open, and the paper's late reports are just those that follow the line that closed it, in order. No line's objection is lost. Before a paper's acceptance, a line resolves each major objection raised so far, and a line checks each required section. No version later than the one that such a line names affected its section.
+- A referee has a report on a version exactly if a line gives or renews one while the paper is open, and the paper's late reports are just those that follow the line that closed it, in order. No line's objection is lost.
+- If a paper was accepted, then earlier lines resolved each of its major objections and checked each required section, and no revision had made those lines out of date.
 - A paper's note and its date are those of the last line that decides on that paper, up to the day asked for, and it has none if that line has none. So it's never an earlier decision's, or another paper's.
 - Without `--on`, both commands replay up to a day that no date comes after, so no event is left out.
 
 Of what the editor sees:
 - A `Standing` has the paper's version and phase, its unresolved objections, its late reports, and everyone who has a deadline. Each section is marked as required exactly if the journal requires its kind, and has its latest change and just the referees who checked it in this version. Each referee who owes something has their sections to read again.
-- A decision is open exactly when the rules allow it. Acceptance's blockers name just the unchecked sections and the unresolved major objections.
-- An open paper is always waiting on someone, and a closed one never is. Everyone who's escalated is among the editor's tasks. So is anyone else who's late, unless they were reminded, or answered while late, within `reminder_days`.
+- A decision is open exactly when the rules allow it. The sections and objections that are listed as blocking acceptance are just the required sections that are unchecked, and the major objections that are unresolved.
+- An open paper is always waiting on someone, and a closed one never is. Everyone who's escalated is among the editor's tasks. So is anyone else who's late, unless they were reminded, or answered while late, within `reminder_days`. A reminder or an answer that's dated in the future counts as within that time.
 - A paper's text gives its true version and phase or outcome. An open paper's ends with each decision, as open or blocked, and its blockers. A closed paper's ends with a line for each late report, whose words and count are only tested.
 
 Of what the authors see:
@@ -204,7 +206,12 @@ Of what the authors see:
 - When the authors' command succeeds, it prints that summary's text and nothing else, even on standard error, and the text begins with the true version, date and status. If there's a note, the text ends with it and its date. Putting the note on one safe line is only tested. A mistake in the history gets the same words whatever it is, and an unknown paper's message has only its id and the day. Printing a failure's message is only tested.
 
 ## Where the proofs stop
-They start from the event that the JSON reader makes of a line, and take its dates, names and kinds of section as given. They're about calls that return, so they don't rule out running out of memory. The ranges of the rules, the form of a name or a note, and the lists that can't be empty are checked at run time, as they're read.
+Several of the rules above depend on things that are only tested:
+- **Recognizing a name.** The proofs say that names are compared and notes are searched, but not what that finds, and it misses some spellings. So it isn't proved that a note reveals no referee, or that nobody referees their own paper or counts twice.
+- **Who owes what, and by when.** It isn't proved that an invitation, an agreement or a revision sets the right deadline, or that a referee leaves just when they decline or are released.
+- **Taking every good event.** The proofs mostly say what's refused. Unless a rule above says that an event is taken, that's only tested.
+
+The proofs start from the event that the JSON reader makes of a line, and take its dates, names and kinds of section as given. They're about calls that return, so they don't rule out running out of memory. The ranges of the rules, the form of a name or a note, and the lists that can't be empty are checked at run time, as they're read.
 
 The claims about a paper read it by its own small methods, such as `has_report` and `deadline_of`. A slip in one of those is for the model below to catch.
 
