@@ -41,3 +41,31 @@ I saw each of these. Most are gaps that README.md or NOTES.md names.
 - Sizes: a 4 MB note takes 1 s. Checking and renewing every section takes time by the square of their number, 0.3 s for 10,000 and 9 s for 50,000, which no real paper has.
 
 I tried the library only through the command.
+
+## 2027-01-09, a second look, of commit 399a17e
+The code is the same as above, so those two bugs stand. This review looked where that one didn't.
+
+### Bug
+**3. A referee's name, spelled exactly as invited, reaches the authors if an accent key was typed just before it.**
+- Input: demo/noted.jsonl with the note `Répondez à la remarque d´Ann Okafor.`, run by `tmp/main author demo/rules.json HISTORY M-63`. The mark is U+00B4. The same goes for such marks used as quotes: `Please answer ´Ann Okafor´.`, `¨Ann Okafor¨` and `˝Ann Okafor˝`.
+- Right answer: the decision is refused, as it is with `d'Ann Okafor`, `"Ann Okafor"` and `Ann Okafor´s`. SPEC.md says that author summaries never contain a referee's name, and NOTES.md only excuses one that's inside a longer word or number. Unlike in bug 2, nothing in the name was retyped.
+- The program exits with 0, and prints `Note from the editor, 2025-02-10: Répondez à la remarque d´Ann Okafor.`
+
+### For the owner to decide
+I saw each of these, and none is in the list above.
+- **A `revise` line that's recorded twice makes a version that doesn't exist,** with no warning. The authors are told `Version 3` of their second version. Reports on version 2 no longer count, and the editor is asked to chase the referees who sent them. Doubling any other line of the demos changes nothing or is refused. A doubled late report is listed twice.
+- **An `agree` can undo an extension.** Ann is invited, gets an `extend` until 2025-12-31, and agrees on 2025-01-04. Her report is then due 2025-05-04, and in June she's late. So a longer time that was promised with the invitation has to be recorded after the `agree`.
+- **A referee who declines and then agrees is never waited on.** The `agree` is ignored with no warning, and the editor is told to invite someone else.
+- **A major objection that comes during a revision can't be passed on.** The authors' list changes only with a decision, and a second `revise` decision is refused, so they revise without seeing it. Nor can a new note be sent then.
+- **TeX with single backslashes can garble a note unseen.** `"note":"Assume $x \neq 0$ and $\theta < 1$."` is valid JSON, and the authors read `Assume $x eq 0$ and $ heta < 1$.` The editor's view doesn't show the note. An objection's words are garbled in the same way.
+- **More spellings make a second person.** In each of these pairs, the second refereed the first's paper to acceptance: `Jean-Pierre Roy` and `Jean−Pierre Roy` (a minus sign, though NOTES.md ignores the style of a dash), `Ștefan Popa` and `Ştefan Popa` (two Romanian keyboards), `علي كريمي` and `علی کریمی` (Arabic and Persian keyboards), and `Γιώργος Παπάς` and `ΓΙΩΡΓΟΣ ΠΑΠΑΣ` (Greek capitals have no accents).
+- **More forms of a name reach the authors:** those four, `Ann Okaforᵃ` (an affiliation mark), `Jean--Pierre Roy` (TeX), and a name with a line break after its hyphen, as in wrapped mail, which is another way into bug 1. So does `ნინო ბერიძეს` for `ნინო ბერიძე`. NOTES.md has a name count anywhere in a script without capitals, and Georgian is written without them, though Unicode gives it some.
+- **A library caller is stopped by a title that ends in a space,** if it puts typed text straight into a `Submission`. That's a panic, and not a `Refusal`. `Name.of` checks the text first, but README.md doesn't mention it.
+
+### What I tried that was right
+- **The library, from another project.** I gave `Journal.record` 600,000 random events under 150 sets of rules, and went on past each refusal. They had the largest and smallest integers, and the first and last years. Nothing panicked. The 88,000 that were taken, saved as JSON and replayed, gave the same standings and summaries.
+- For those histories, the editor's text was the same with the papers' lines mixed or apart, and with `--on` or with the later lines removed.
+- Each character of Unicode 14 as a name, each mark of punctuation, symbol, digit and space on either side of a name, and 24,000 changes of case or encoding. Only bug 3's marks, symbols that stand for letters, such as ™, and invisible characters between words hid a name.
+- Arguments: empty, repeated and malformed `--on`, ids that look like options, swapped files, and a closed or full output.
+- Files: UTF-16, Latin-1, CR alone, trailing zeros, two histories joined without a line break, and one replaced over and over while it was read. Escaped field names, and a `withdraw` that names a referee.
+- Sizes: 10,000 versions, 100,000 objections, 5,000 authors, 500,000 `uses`, and a note of 200,000 accents each took under a second.
