@@ -811,3 +811,38 @@ test "only the editor is told that a note names a referee" with scenarios {
     }
   })
 }
+
+fn invite(day: Str, referee: Str) -> Text { line(day, "invite", "\"referee\":\"{referee}\"") }
+
+fn expect_mistake(history: [Text], line_number: Int, reason: Str) {
+  with_history([history.join("\n")], () => {
+    expect run_command("editor rules history")
+      == CommandResult { exit_code: 1, stderr: "standing: history: line {line_number}: {reason}\n" }
+
+    expect run_command("author rules history P") == CommandResult {
+      exit_code: 1,
+      stderr: "standing: the history has a mistake, which the editor can see\n",
+    }
+  })
+}
+
+test "an author can't referee their paper under a retyped name" with scenarios {
+  (author, referee) = each(
+    ("Sean O'Neil", "Sean O´Neil"),
+    ("山田 太郎", "山田太郎"),
+    ("Jean-Pierre Roy", "Jean\u{2212}Pierre Roy"),
+    ("\u{218}tefan Popa", "\u{15e}tefan Popa"),
+  )
+  history = [submit(two_proofs).replace("Zoë", author), invite("01-02", referee)]
+  expect_mistake(history, 2, "{referee} is an author of the paper")
+}
+
+test "a referee can't count twice under a retyped name" with scenarios {
+  (first, second) = each(("J. R. Smith", "J.R. Smith"), ("山田 太郎", "山田太郎"))
+  invitations = [first, "山田 次郎", second].map(name => invite("01-02", name))
+  expect_mistake(
+    [submit(two_proofs)] + invitations,
+    4,
+    "this referee's name was first spelled {first}",
+  )
+}
