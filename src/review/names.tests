@@ -1,6 +1,6 @@
 // A person is the same person however their name was typed, and nobody else is taken for them.
 import unicode
-import ./events { Name, NoteText, Submission }
+import ./events { Event, Name, NoteText, Submission }
 import ./paper { Paper }
 import ./samples { day, decide, invite, paper_after }
 
@@ -100,6 +100,101 @@ test "someone with a name that's nearly the same can be invited" (changes: List<
   ]
   paper = paper_after([invite(person)] + others.map(other => invite(retyped(other, changes))))
   expect paper.referees.size == others.size + 1
+}
+
+// Whether the second name is refused beside the first, both as an author's and as a referee's.
+fn are_alike(first: Str, second: Str) -> Bool {
+  submission = Submission { ..samples.submission(), authors: [Name(first)] }
+  var authored = Paper(samples.rules(), day(0), submission)
+  var refereed = paper_after([invite(Name(first))])
+  as_author = is_refused(edit authored, invite(Name(second)))
+  expect is_refused(edit refereed, invite(Name(second))) == as_author
+  as_author
+}
+
+fn is_refused(edit paper: Paper, event: Event) -> Bool {
+  paper.record(day(2), event) catch _ { return true }
+  false
+}
+
+// Everything that only ends a word.
+const marks = chars_with("Punctuation") + chars_with("Symbol")
+const gaps = spaces + invisibles + marks
+
+// These leave out the symbols that can also be read as letters or digits, such as Ⓐ.
+const plain_gaps = spaces + marks.filter(c => unicode.nfkd("{c}") == "{c}")
+
+// The tests below choose a text's letters first, and then how each is typed. So they know the right
+// answer without reading the text.
+table Letter | forms: Str {
+  a          | "a A á a\u{301} Ǟ Ａ"
+  s          | "s S ș ş Ş S\u{326} ｓ"
+  i          | "i I ı İ î"
+  alpha      | "α Α ά Ἄ"
+  ie         | "е Е ё Ё"
+  one        | "1 １"
+  wang       | "王"
+  ka         | "カ ｶ"
+  nar        | "ნ Ნ"
+}
+
+// Each number picks from a list.
+data Style { form: u8, gap_before: u16? }
+
+fn typed(letters: [Letter], styles: [Style]) -> Text {
+  var text = ""
+  for at, letter in letters {
+    style = styles.get(at) else Style { form: 0, gap_before: none }
+    if at > 0 and style.gap_before is some(pick) {
+      text.push_char(plain_gaps[Int(pick) % plain_gaps.size])
+    }
+
+    forms = letter.forms.words().list()
+    text += forms[Int(style.form) % forms.size]
+  }
+
+  text
+}
+
+test "two names are one person's just when they have the same letters and digits, in order" (
+  first: Letter,
+  rest: List<Letter>,
+  other_rest: List<Letter>,
+  styles: List<Style>,
+  other_styles: List<Style>,
+) {
+  letters = [first] + rest
+  for other in [letters, letters.reversed(), [first] + other_rest] {
+    expect are_alike(typed(letters, styles), typed(other, other_styles)) == (other == letters)
+  }
+}
+
+test "no space, punctuation mark, symbol or invisible character makes another person" {
+  for c in gaps { expect are_alike("Sean O'Neil", "Se{c}an O{c}Neil") }
+}
+
+test "no accent on a Latin, Greek or Cyrillic letter makes another person" {
+  for c in chars_with("Nonspacing_Mark") { expect are_alike("Aαи", "A{c}α{c}и{c}") }
+}
+
+test are_alike {
+  "Γιώργος Παπάς", "ΓΙΩΡΓΟΣ ΠΑΠΑΣ" => true
+  "Sean OʼNeil", "Sean O´Neil"     => true
+  "Kaʻiulani", "Ka'iulani"         => true
+  "Ann Okafor", "Ann Okafor™"      => true
+  "Wei Li", "Li Wei"               => false
+  "Wei Li", "Wei Li (2)"           => false
+  "Ann Okafor", "A. Okafor"        => false
+  "Dr. Ann Okafor", "Ann Okafor"   => false
+  "Søren", "Soren"                 => false
+  "علي كريمي", "علی کریمی"         => false
+  "राम", "रमा"                     => false
+  "कुल", "कल"                       => false
+  "カン", "ガン"                   => false
+  "ユキ", "ユーキ"                 => false
+  "Ann", "Ⓐⓝⓝ"                     => true
+  "?-?", "？–？"                   => true
+  "?", "!"                         => false
 }
 
 test "a name has something to see" {
