@@ -12,7 +12,7 @@
 5. A paper that's still open is always waiting on someone.
 6. Reminders that go unanswered are escalated, and while the paper is open only an answer, an extension or a release ends that.
 7. An event that's refused changes nothing.
-8. Nobody referees under an author's name, or counts as two referees by retyping their own.
+8. Nobody referees under an author's name, or counts as two referees by retyping their own, as README.md's "Names" compares them.
 9. Nobody who was never invited to a paper can report on it.
 10. Once a paper is closed, nothing changes its outcome or its authors' summary.
 11. Without `--on`, no event in the history is left out.
@@ -26,7 +26,8 @@
 - With `--on`, the editor is told how many events, of all papers, were left out for being after that day.
 - A date in the future gets no warning. An invitation, a reminder or a reply with a mistyped year counts, so the editor may not be asked to chase that person until then.
 - One set of rules covers the whole history, so tightening them can make an old decision a mistake.
-- Names and ids are matched exactly. An invitation is refused if it names an author, or respells one of the paper's referees. That ignores case (Turkish too), width, the kind and number of spaces between words, invisible characters, the style of a dash or an apostrophe, and how accents are encoded.
+- Names and ids are matched exactly, except that an invitation is compared with the paper's authors and referees as README.md's "Names" says. A mark on a letter of another script, such as a Hindi vowel sign, an Arabic vowel or a Japanese voicing mark, counts as part of the name. An apostrophe or a loose accent that Unicode calls a letter, such as ʼ or ʻ, is punctuation.
+- Names are also alike if, with their punctuation and symbols, they differ only in case (Turkish too), width, the kind and number of spaces between words, invisible characters, the style of a dash or an apostrophe, and how accents are encoded. That's how a name with no letter or digit is compared, and it makes Ⓐⓝⓝ Ann.
 - A name, an id or a title has to have a visible character, and no control character or direction mark.
 - A submission needs at least one author, and each version at least one section.
 - A paper's title and authors are those of its submission, so a referee who becomes a co-author still counts.

@@ -72,9 +72,20 @@ It has a JSON object on each line, as in [demo/history.jsonl](demo/history.jsonl
 
 A `reply` from someone who owes nothing, or an `agree` with no invitation to answer, is ignored. Either is a mistake from someone who was never invited.
 
-**Spell each person one way,** as an author and as a referee. Initials, a dropped accent, another order of names or a look-alike letter from another alphabet make another person, so "Z. Park" isn't "Zoë Park". Under a second spelling, someone could referee their own paper, or count as two referees.
+**Spell each person one way,** as an author and as a referee. [Names](#names) says which other spellings are caught.
 
 [NOTES.md](NOTES.md) has the finer rules, and the open questions.
+
+## Names
+An invitation is a mistake if it names an author of the paper, or one of its referees under another spelling. Names are compared by their letters and digits alone, in order, ignoring case, width, and accents on Latin, Greek and Cyrillic letters. Spaces, punctuation, symbols and invisible characters only end a word. So `J.R. Smith` is J. R. Smith, `Jose Garcia` is José García and `山田太郎` is 山田 太郎, but Wei Li and Li Wei are two people.
+
+**These aren't recognized.** Under such a spelling, someone could referee their own paper, or count as two referees.
+- A surname alone: `Okafor` for Ann Okafor.
+- Initials: `A. Okafor` for Ann Okafor.
+- A dropped title: `Ann Okafor` for Dr. Ann Okafor.
+- Other letters: o for ø, l for ł, ue for ü, Persian ی and ک for Arabic ي and ك, or a look-alike from another alphabet.
+
+**To record two people whose names compare alike,** add a word or a number to one of them, such as `Jose Garcia (Lima)` beside `José García`, and use it in every line about that person. Punctuation alone won't do.
 
 ## What a revision changed
 A section may have `uses`, the sections of its version that it rests on, even in a circle. A revision may have `changed`, the sections that were rewritten. Either list may be empty, and order and repeats don't matter. It's a mistake to name a section that the version doesn't have, or for a section to use itself. Once a paper has a `changed`, or a section that uses another, that revision and every later one must have `changed`.

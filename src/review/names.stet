@@ -2,10 +2,68 @@
 import unicode
 import ./printing { one_line }
 
-// Two names have the same key if they differ only in how they were typed: in case, width or
-// spacing, in invisible characters, in the style of a dash or an apostrophe, or in how accents are
-// encoded.
-pub fn person_key(name: Str) -> Text {
+// A name is compared by its letters and digits. It's also compared with its symbols, since it may
+// have nothing else, and some of them can be read as letters, such as Ⓐ.
+pub type PersonKey { letters: Text, with_symbols: Text }
+
+pub fn person_key(name: Str) -> PersonKey {
+  PersonKey { letters: words_of(name).replace(" ", ""), with_symbols: with_symbols(name) }
+}
+
+pub fn is_same_person(a: PersonKey, b: PersonKey) -> Bool {
+  (a.letters == b.letters and not a.letters.is_empty()) or a.with_symbols == b.with_symbols
+}
+
+// A text's words, with a space between each two. They have only letters and digits, without case,
+// width, or the accents of Latin, Greek and Cyrillic.
+fn words_of(text: Str) -> Text {
+  // Symbols go before the text is decomposed, which would make ™ into letters.
+  var spaced = ""
+  for c in text.chars {
+    spaced.push_char(if is_separator(c) { ' ' } else { c })
+  }
+
+  var words = "", has_ended = false, keeps_marks = false
+  for c in unicode.nfkd(spaced).chars {
+    if is_separator(c) {
+      has_ended = true
+      keeps_marks = false
+    } else if unicode.is_default_ignorable(c) {
+      has_ended = true
+    } else if is_mark(c) {
+      if keeps_marks { words.push_char(c) }
+    } else {
+      if has_ended and not words.is_empty() { words += " " }
+      words.push_char(plain_form(c))
+      has_ended = false
+
+      // In other scripts, a mark may be a vowel, or make another letter.
+      keeps_marks = unicode.is_letter(c) and unicode.script(c) is not :latin | :greek | :cyrillic
+    }
+  }
+
+  unicode.fold_full(words)
+}
+
+// Whether this is printed as something other than a letter, a digit or a mark on one.
+fn is_separator(c: Char) -> Bool {
+  match unicode.category(c) {
+    :uppercase_letter | :lowercase_letter | :titlecase_letter | :other_letter => false
+    :decimal_number | :letter_number | :other_number => false
+    :nonspacing_mark | :spacing_mark | :enclosing_mark => false
+    // Unicode counts some apostrophes and loose accents as letters, such as ʼ, ʻ and ˊ.
+    :modifier_letter => c is '\u{2b9}'..='\u{2d1}' | '\u{02ee}'
+    else => c.is_unsafe_to_print() or not unicode.is_default_ignorable(c)
+  }
+}
+
+fn is_mark(c: Char) -> Bool {
+  unicode.category(c) is :nonspacing_mark | :spacing_mark | :enclosing_mark
+}
+
+// This is the same for texts that differ only in case, width or spacing, in invisible characters,
+// in the style of a dash or an apostrophe, or in how accents are encoded.
+fn with_symbols(name: Str) -> Text {
   var plain = ""
   for c in unicode.nfkd(name).chars {
     // Turkish pairs İ with i, so a dot on either isn't an accent.
@@ -26,11 +84,11 @@ fn plain_form(c: Char) -> Char {
 }
 
 // A note as it's written and as it's printed, keyed like a name. No name's key has a line break.
-pub fn note_key(note: Str) -> Text { "{person_key(note)}\n{person_key(one_line(note))}" }
+pub fn note_key(note: Str) -> Text { "{with_symbols(note)}\n{with_symbols(one_line(note))}" }
 
 // Whether the note with this key has the whole name, other than inside a longer word.
 pub fn has_name(key: Str, name: Str) -> Bool {
-  wanted = person_key(name)
+  wanted = with_symbols(name)
   key.contains(wanted)
     and unicode.char_indices(key).any(
       ((at, _)) => key[at..].starts_with(wanted)

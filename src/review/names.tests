@@ -89,11 +89,11 @@ test "a referee is never invited as a second person" (
 
 test "someone with a name that's nearly the same can be invited" (changes: List<Retyping>) {
   others = [
-    "Zoe-Işık O'Neil Weiß",
+    "Zoey-Işık O'Neil Weiß",
     "Zoë-Işık O'Neill Weiß",
-    "Zoë-Işık O'Neil Żeiß",
+    "Zoë-Işık O'Neil Veiß",
     "Zoë-Işık O'Neil Zeiß",
-    "Zoë-Işık O'Neilweiß",
+    "Zoë-Işık Neil Weiß",
     "Zoë-Işık Weiß O'Neil",
     "山田 太郎",
     "山田 次郎",

@@ -9,7 +9,7 @@ import ./events {
   Blocker, Decision, Event, Extension, Name, NoteText, Objection, Party, Refusal, Renewal, Report,
   ReportCount, Resolution, Revision, Ruling, Section, Submission,
 }
-import ./names { has_name, note_key, person_key }
+import ./names { has_name, is_same_person, note_key, person_key }
 import ./rules { Days, Rules, SectionKind }
 
 pub type Paper {
@@ -52,8 +52,10 @@ spec fn are_independent(authors: [Name], referees: Map<Name, Role>) -> Bool {
   opaque
 
   every name, _ in referees {
-    (every author in authors { person_key(author) != person_key(name) })
-      and every other, _ in referees { other == name or person_key(other) != person_key(name) }
+    (every author in authors { not is_same_person(person_key(author), person_key(name)) })
+      and every other, _ in referees {
+        other == name or not is_same_person(person_key(other), person_key(name))
+      }
   }
 }
 
@@ -803,11 +805,13 @@ fn Paper.invite(edit self, date: Date, referee: Name) {
   }
 
   key = person_key(referee)
-  if @authors.any(author => person_key(author) == key) { fail Refusal.is_author(referee) }
+  if @authors.any(author => is_same_person(person_key(author), key)) {
+    fail Refusal.is_author(referee)
+  }
 
   // One person under two spellings would count as two referees.
   for known, _ in @referees {
-    if known != referee and person_key(known) == key { fail Refusal.respelled(known) }
+    if known != referee and is_same_person(person_key(known), key) { fail Refusal.respelled(known) }
   }
 
   if @referees.get(referee) is some(:invited(_) | :reviewing(_)) {
