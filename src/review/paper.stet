@@ -9,7 +9,7 @@ import ./events {
   Blocker, Decision, Event, Extension, Name, NoteText, Objection, Party, Refusal, Renewal, Report,
   ReportCount, Resolution, Revision, Ruling, Section, Submission,
 }
-import ./names { has_name, is_same_person, note_key, person_key }
+import ./names { PersonKey, has_name, is_same_person, note_key, person_key }
 import ./rules { Days, Rules, SectionKind }
 
 pub type Paper {
@@ -23,6 +23,7 @@ pub type Paper {
   pub readonly latest_date: Date,
   pub readonly stage: Stage = :under_review,
   pub readonly referees: Map<Name, Role> = Map(),
+  referee_keys: Map<Name, PersonKey> = Map(),  // Each invitation is compared with them all.
   pub readonly objections: Map<Name, Raised> = Map(),  // By id, for all versions.
   pub readonly sent_to_authors: List<Raised> = [],  // What was unresolved at the latest decision.
   pub readonly note: Note? = none,  // The latest decision's.
@@ -37,6 +38,7 @@ pub type Paper {
 
   // No referee is an author, and no two are one person.
   claim are_independent(@authors, @referees)
+  claim are_keys_of(@referees, @referee_keys)
 
   // The note that the authors can read names nobody who was ever invited.
   claim if @note is some(note) { not names_any(note.text, @referees) }
@@ -57,6 +59,13 @@ spec fn are_independent(authors: [Name], referees: Map<Name, Role>) -> Bool {
         other == name or not is_same_person(person_key(other), person_key(name))
       }
   }
+}
+
+spec fn are_keys_of(referees: Map<Name, Role>, keys: Map<Name, PersonKey>) -> Bool {
+  opaque
+
+  (every name, _ in referees { keys.has(name) })
+    and every name, key in keys { referees.has(name) and key == person_key(name) }
 }
 
 spec fn names_any(note: NoteText, referees: Map<Name, Role>) -> Bool {
@@ -810,8 +819,8 @@ fn Paper.invite(edit self, date: Date, referee: Name) {
   }
 
   // One person under two spellings would count as two referees.
-  for known, _ in @referees {
-    if known != referee and is_same_person(person_key(known), key) { fail Refusal.respelled(known) }
+  for known, known_key in @referee_keys {
+    if known != referee and is_same_person(known_key, key) { fail Refusal.respelled(known) }
   }
 
   if @referees.get(referee) is some(:invited(_) | :reviewing(_)) {
@@ -824,6 +833,7 @@ fn Paper.invite(edit self, date: Date, referee: Name) {
   }
 
   @referees[referee] = :invited(deadline_after(date, @rules.invitation_days))
+  @referee_keys[referee] = key
 }
 
 fn Paper.agree(edit self, date: Date, referee: Name) {
