@@ -846,3 +846,30 @@ test "a referee can't count twice under a retyped name" with scenarios {
     "this referee's name was first spelled {first}",
   )
 }
+
+fn naming(referee: Str) -> Text {
+  "the note to the authors names {referee}, and may not name a referee"
+}
+
+test "a note can't have a referee's whole name in another form" with scenarios {
+  (referee, note) = each(
+    ("J. R. Smith", "Please answer J.R. Smith."),
+    ("王 伟", "请回答王伟的意见"),
+    ("山田太郎", "山田 太郎先生"),
+    ("Sean O'Neil", "Sean O´Neil"),
+    ("Ann Okafor", "Répondez à la remarque d´Ann Okafor."),
+    ("Ann Okafor", "Ann Okafor™"),
+    ("Ann Okafor", "ann.okafor@x.org"),
+    ("Ann Okafor", "Okafor, Ann"),
+    ("José García", "Jose Garcia"),
+    ("ნინო ბერიძე", "ნინო ბერიძეს"),
+  )
+  history = [submit(two_proofs), invite("01-02", referee), decide("02-10", "revise", "\"{note}\"")]
+  expect_mistake(history, 3, naming(referee))
+}
+
+test "someone whom the note names in another form can't be invited" with scenarios {
+  decision = decide("02-10", "revise", `"Compare with the thesis of Garcia, Jose."`)
+  history = [submit(two_proofs), decision, invite("02-11", "José García")]
+  expect_mistake(history, 3, naming("José García"))
+}
