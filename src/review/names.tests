@@ -126,17 +126,20 @@ const plain_gaps = spaces + marks.filter(c => unicode.nfkd("{c}") == "{c}")
 
 // The tests below choose a text's letters first, and then how each is typed. So they know the right
 // answer without reading the text.
-table Letter | forms: Str {
-  a          | "a A á a\u{301} Ǟ Ａ"
-  s          | "s S ș ş Ş S\u{326} ｓ"
-  i          | "i I ı İ î"
-  alpha      | "α Α ά Ἄ"
-  ie         | "е Е ё Ё"
-  one        | "1 １"
-  wang       | "王"
-  ka         | "カ ｶ"
-  nar        | "ნ Ნ"
+table Letter | forms: Str              | run: Run {
+  a          | "a A á a\u{301} Ǟ Ａ"   | :word
+  s          | "s S ș ş Ş S\u{326} ｓ" | :word
+  i          | "i I ı İ î"             | :word
+  alpha      | "α Α ά Ἄ"               | :word
+  ie         | "е Е ё Ё"               | :word
+  one        | "1 １"                  | :number
+  wang       | "王"                    | :caseless
+  ka         | "カ ｶ"                  | :caseless
+  nar        | "ნ Ნ"                   | :caseless
 }
+
+// What several of them make, side by side.
+type Run = word | number | caseless
 
 // Each number picks from a list.
 data Style { form: u8, gap_before: u16? }
@@ -215,25 +218,109 @@ test "a note never names a referee, however either was typed, and whichever came
   ) fails :named_in_note(_)
 }
 
+fn has_gap_before(styles: [Style], at: Int) -> Bool {
+  at > 0 and styles.get(at) is some(style) and style.gap_before is not none
+}
+
+// Tries each order of the name at each place in the note, as README.md describes.
+fn model_names(note: [Letter], note_styles: [Style], name: [Letter], styles: [Style]) -> Bool {
+  var starts: List<Int> = [0]
+  for at in 1..name.size {
+    if has_gap_before(styles, at) { starts.push(at) }
+  }
+
+  allows_pieces = starts.size > 1 or name.any(letter => letter.run is :caseless)
+  for start in starts {
+    for from in 0..=note.size - name.size {
+      to = from + name.size
+      var is_in_pieces = false
+      for at in from + 1..to {
+        is_in_pieces = is_in_pieces or has_gap_before(note_styles, at)
+      }
+
+      is_inside = [from, to].any(
+        at => 0 < at < note.size
+          and not has_gap_before(note_styles, at)
+          and note[at - 1].run == note[at].run
+          and note[at].run is not :caseless
+      )
+      if note[from..to] == name[start..] + name[..start]
+          and not is_inside
+          and (allows_pieces or not is_in_pieces) {
+        return true
+      }
+    }
+  }
+
+  false
+}
+
+// Short names and contexts keep the styles from running out before the name ends.
+type Few = List<Letter> where it.size <= 4
+
+test "a note is refused just when it has a referee's letters in an order that counts" (
+  first: Letter,
+  rest: Few,
+  before: Few,
+  after: Few,
+  styles: [Style; 5],
+  note_styles: [Style; 13],
+) {
+  name = [first] + rest
+  invitation = invite(Name(typed(name, styles)))
+  var orders: List<List<Letter>> = [name.reversed(), rest]
+  for moved in 0..name.size { orders.push(name[moved..] + name[..moved]) }
+  for order in orders {
+    note = before + order + after
+    decision = decide(:revise, NoteText("«{typed(note, note_styles)} »"))
+    is_named = model_names(note, note_styles, name, styles)
+    var invited = paper_after([invitation]), decided = paper_after([decision])
+    expect is_refused(edit invited, decision) == is_named
+    expect is_refused(edit decided, invitation) == is_named
+  }
+}
+
+test "no space, punctuation mark, symbol or invisible character hides a name in a note" {
+  for c in gaps { expect names("d{c}Okafor{c}Ann{c}s", "Ann Okafor") }
+}
+
 fn names(note: Str, name: Str) -> Bool { has_name(note_key(note), name) }
 
 test names {
-  "Ann", "Ann"                          => true
-  "(ANN) agrees", "Ann"                 => true
-  "See the Annals, and ask Ann.", "Ann" => true
-  "See the Annals, and Riemann.", "Ann" => false
-  "See Ann_report.pdf", "Ann"           => true
-  "See Ann2.pdf", "Ann"                 => true
-  "Ask Ann\r\n  Okafor.", "Ann Okafor"  => true
-  "Ask Okafor.", "Ann Okafor"           => false
-  "Ask Lili Li Li.", "Li Li"            => true
-  "Ask Zoë or Zoëlla.", "Zoe"           => false
-  "Ask Zoëlla.", "Zoë"                  => false
-  "Ask ΝΊΚΟΣ's view.", "Νίκος"          => true
-  "R1 agrees.", "R1"                    => true
-  "R12 agrees.", "R1"                   => false
-  "我同意王伟的意见", "王伟"            => true
-  "Ask A\u{200e}nn.", "Ann"             => true
-  "Ann\u{200e}agrees.", "Ann"           => true
-  "Ask Zo\u{1b}.", "Zo\u{fffd}"         => true
+  "Ann", "Ann"                                 => true
+  "(ANN) agrees", "Ann"                        => true
+  "See the Annals, and ask Ann.", "Ann"        => true
+  "See the Annals, and Riemann.", "Ann"        => false
+  "See Ann_report.pdf", "Ann"                  => true
+  "See Ann2.pdf", "Ann"                        => true
+  "Ask Ann\r\n  Okafor.", "Ann Okafor"         => true
+  "Ask Okafor.", "Ann Okafor"                  => false
+  "Ask Lili Li Li.", "Li Li"                   => true
+  "Ask Zoë or Zoëlla.", "Zoe"                  => false
+  "Ask Zoëlla.", "Zoë"                         => false
+  "Ask ΝΊΚΟΣ's view.", "Νίκος"                 => true
+  "R1 agrees.", "R1"                           => true
+  "R12 agrees.", "R1"                          => false
+  "我同意王伟的意见", "王伟"                   => true
+  "Ask A\u{200e}nn.", "Ann"                    => true
+  "Ann\u{200e}agrees.", "Ann"                  => true
+  "Ask Zo\u{1b}.", "Zo\u{fffd}"                => true
+  "Ask \u{1b}.", "\u{fffd}"                    => true
+  "Who? Nobody.", "?"                          => true
+  "Nobody.", "?"                               => false
+  "Ask Ⓐⓝⓝ.", "Ann"                            => true
+  "An n-dimensional case", "Ann"               => false
+  "Lemma 1.2", "12"                            => false
+  "Ask AnnOkafor.", "Ann Okafor"               => true
+  "Ask Joann Okafor.", "Ann Okafor"            => false
+  "Ann Okafors Bericht", "Ann Okafor"          => false
+  "Ann Okafor¹", "Ann Okafor"                  => true
+  "Ask Jean--\nPierre Roy.", "Jean-Pierre Roy" => true
+  "Smith, J.R.", "J. R. Smith"                 => true
+  "Smith, R. J.", "J. R. Smith"                => false
+  "van der Berg, Jan", "Jan van der Berg"      => true
+  "太郎・山田", "山田 太郎"                    => true
+  "太郎・山田", "山田太郎"                     => false
+  "रमा से पूछिए", "राम"                          => false
+  "र\u{200e}ाम", "रम"                          => true
 }
