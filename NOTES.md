@@ -1,14 +1,13 @@
 # Notes
 
 ## Open questions about the spec
-- **What should happen to a note that names a referee?** The ticket has every note shown, but the authors' summary must never contain a referee's name (rule 4). So the decision is refused, and so is an invitation to someone whom the note on show names. Like any bad line, that stops both commands until the note is reworded. Hiding the name or the note would need no mending, but the gap would tell the authors who the referee is.
-- **Should part of a referee's name be refused in a note too?** Now only the whole name is, as it was invited, so "Okafor" alone reaches the authors when the referee is "Ann Okafor". Refusing each word of a name would also refuse "van", or an author's own surname.
+None.
 
 ## Rules that must always hold
 1. A paper is never accepted while a required section is unchecked or a major objection is unresolved.
 2. A report counts only toward the version its referee saw, unless they renew it.
 3. An objection never goes away until a referee resolves it, however often the paper is revised.
-4. An author summary never contains a referee's name.
+4. An author summary never contains a referee's name, as README.md's "Names" compares them.
 5. A paper that's still open is always waiting on someone.
 6. Reminders that go unanswered are escalated, and while the paper is open only an answer, an extension or a release ends that.
 7. An event that's refused changes nothing.
@@ -54,7 +53,7 @@
 - Any `decide`, and no other event, may have a `note`. `"note": null` is the same as leaving it out. One that isn't text, or has only white space of any kind, even of zero width, is a mistake.
 - The authors' summary ends with the latest decision's note and date, if it has a note, whatever has happened since. The editor's view doesn't show it.
 - A note is printed just as an objection's words are. Runs of ASCII white space become one space, with none at either end. Any other control character, line separator or direction mark becomes U+FFFD, and a no-break space stays. The library gives the note as it was written.
-- A note may not name anyone who was ever invited to its paper, even if they declined. Names are compared as for an invitation, and don't count inside a longer word or number, so "Annals" doesn't name Ann, but "may" names May. In a script without capitals, which may have no spaces either, they count anywhere.
+- A note may not name anyone who was ever invited to its paper, even if they declined, and even by chance: "may" names May. Both comparisons of names are used. An apostrophe or a hyphen ends a word, so O'Neil is two words. A name may end where letters meet digits, as in "Ann2.pdf". A one-word name that's a number isn't found in pieces, and one with any letter of a script without capitals is.
 - The authors' list of objections changes only with a decision, and is in the order of the paper. A reopened objection is listed like any other. They can see whether any referee still owes something, but not who or how many.
 - A closed paper takes a `report`, `renew`, `resolve`, `agree`, `decline`, `release` or `reply` that names someone who was ever invited to it, and a `reply` from the authors. The line has to be well formed and in order of date, but its versions, sections and objection ids aren't checked. Every other event is refused, because the review has ended. There are no appeals.
 - For a closed paper, the editor's command prints only its title, its version, the outcome, and a line for each report that was recorded after it closed, in the history's order. The line counts that report's major objections, even if a later line resolves them.

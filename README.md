@@ -79,13 +79,18 @@ A `reply` from someone who owes nothing, or an `agree` with no invitation to ans
 ## Names
 An invitation is a mistake if it names an author of the paper, or one of its referees under another spelling. Names are compared by their letters and digits alone, in order, ignoring case, width, and accents on Latin, Greek and Cyrillic letters. Spaces, punctuation, symbols and invisible characters only end a word. So `J.R. Smith` is J. R. Smith, `Jose Garcia` is José García and `山田太郎` is 山田 太郎, but Wei Li and Li Wei are two people.
 
-**These aren't recognized.** Under such a spelling, someone could referee their own paper, or count as two referees.
-- A surname alone: `Okafor` for Ann Okafor.
+A [note to the authors](#a-note-to-the-authors) is searched for each referee's whole name by the same comparison, so `ann.okafor@x.org` names Ann Okafor.
+- There a name also counts with its last word or words moved to the front, as in `Okafor, Ann`.
+- It doesn't count inside a longer word or number, so `Annals` doesn't name Ann. But in a script without capitals, such as Chinese or Georgian, it counts anywhere.
+- In a script with capitals, a one-word name isn't found in pieces, so `an n-dimensional` doesn't name Ann. A longer name is, so `Lina` and `li, n, a` both name Li Na.
+
+**These aren't recognized, in an invitation or in a note.** Under such a spelling, someone could referee their own paper or count as two referees, and a note reaches the authors as you wrote it.
+- A surname alone: `Okafor` for Ann Okafor. So you can cite a result by its surname.
 - Initials: `A. Okafor` for Ann Okafor.
-- A dropped title: `Ann Okafor` for Dr. Ann Okafor.
+- A dropped title: `Ann Okafor` for Dr. Ann Okafor. So invite people without their titles.
 - Other letters: o for ø, l for ł, ue for ü, Persian ی and ک for Arabic ي and ك, or a look-alike from another alphabet.
 
-**To record two people whose names compare alike,** add a word or a number to one of them, such as `Jose Garcia (Lima)` beside `José García`, and use it in every line about that person. Punctuation alone won't do.
+**To record two people whose names compare alike,** add a word or a number to one of them, such as `Jose Garcia (Lima)` beside `José García`, and use it in every line about that person. Punctuation alone won't do. If one of them is an author, add it to the author's name, in the `submit` line. Notes are searched for a referee's name just as it was invited, addition and all, so one referee should always have the plain name.
 
 ## What a revision changed
 A section may have `uses`, the sections of its version that it rests on, even in a circle. A revision may have `changed`, the sections that were rewritten. Either list may be empty, and order and repeats don't matter. It's a mistake to name a section that the version doesn't have, or for a section to use itself. Once a paper has a `changed`, or a section that uses another, that revision and every later one must have `changed`.
@@ -145,7 +150,7 @@ It's printed on one line, as an objection's words are for the editor: each run o
 
 Only the latest decision's note is shown, or with `--on`, that of the latest up to the end of that day. It stays through a revision or a withdrawal. The next decision replaces it, or takes the line away if it has no note. The editor's view doesn't repeat it.
 
-**A note may not name a referee.** A decision is a mistake if its note has the name of anyone who was ever invited to that paper. So is an invitation to someone whom the latest decision's note names. In either case, reword the note. Only the whole name is looked for, in any case or spacing, so a surname alone, initials or a description would reach the authors as you wrote them.
+**A note may not name a referee.** A decision is a mistake if its note has the name of anyone who was ever invited to that paper. So is an invitation to someone whom the latest decision's note names. In either case, reword the note. Someone may also be invited once a later decision has replaced the note that named them. [Names](#names) says which forms of a name are found, and which aren't. Nor is a description of a referee.
 
 ## The library
 It's the folder src/review, which reads no files and no clock. `Journal.record` takes one event or fails with a `Refusal`, and `replay` reads a history up to a day, or all of it if that's `last_day`. `Standing.of` gives the editor's view as data, and `Summary.of` the authors'. In a `Standing`, a section has its `latest_change`, a wait its `to_read_again`, and an objection its `reopened_by`. A `Summary` may have a `note`, with its `date` and its `text` as it was written, which `printing.one_line` makes safe to print. Add it to your project with `stet add THIS-PROJECT/src/review review/journal`, and then:

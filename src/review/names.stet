@@ -83,18 +83,61 @@ fn plain_form(c: Char) -> Char {
   }
 }
 
-// A note as it's written and as it's printed, keyed like a name. No name's key has a line break.
-pub fn note_key(note: Str) -> Text { "{with_symbols(note)}\n{with_symbols(one_line(note))}" }
+// A note in each of the forms that are searched for names.
+pub type NoteKey { words: Text, letters: Text, with_symbols: Text }
 
-// Whether the note with this key has the whole name, other than inside a longer word.
-pub fn has_name(key: Str, name: Str) -> Bool {
-  wanted = with_symbols(name)
+pub fn note_key(note: Str) -> NoteKey {
+  words = words_of(note)
+  NoteKey {
+    letters: words.replace(" ", ""),
+    words,
+    // As it's written and as it's printed. No name has a line break.
+    with_symbols: "{with_symbols(note)}\n{with_symbols(one_line(note))}",
+  }
+}
+
+pub fn has_name(note: NoteKey, name: Str) -> Bool {
+  has_words(note, words_of(name)) or has_whole(note.with_symbols, with_symbols(name))
+}
+
+// Whether the note has a name's letters, perhaps with its last words moved to the front.
+fn has_words(note: NoteKey, name: Str) -> Bool {
+  if name.is_empty() { return false }
+
+  // One word isn't found in pieces, or "an n-dimensional" would name Ann.
+  if name.chars.all(c => is_cased(c) or c.is_digit()) { return has_whole(note.words, name) }
+
+  var letters = name.replace(" ", "")
+  for word in name.split(' ') {
+    if note.letters.contains(letters) and has_pieces(note.words, letters) { return true }
+    letters = "{letters.trim_prefix(word)}{word}"
+  }
+
+  false
+}
+
+// Whether a key has this text, other than inside a longer word.
+fn has_whole(key: Str, wanted: Str) -> Bool {
   key.contains(wanted)
-    and unicode.char_indices(key).any(
-      ((at, _)) => key[at..].starts_with(wanted)
-        and not is_inside_word(key, at)
-        and not is_inside_word(key, at + wanted.size)
-    )
+    and unicode.char_indices(key)
+      .any(((at, _)) => key[at..].starts_with(wanted) and stands_apart(key, at, at + wanted.size))
+}
+
+// The same, but the key may have spaces between the letters.
+fn has_pieces(key: Str, letters: Str) -> Bool {
+  unicode.char_indices(key).any(((at, _)) => {
+    var rest = key[at..]
+    for letter in letters.chars {
+      rest = rest.trim_prefix(" ")
+      if rest.next_char() != letter { return false }
+    }
+
+    stands_apart(key, at, key.size - rest.size)
+  })
+}
+
+fn stands_apart(key: Str, start: Int, end: Int) -> Bool {
+  not is_inside_word(key, start) and not is_inside_word(key, end)
 }
 
 fn is_inside_word(key: Str, at: Int) -> Bool {
@@ -107,5 +150,7 @@ fn is_inside_word(key: Str, at: Int) -> Bool {
 
 // A letter of a script that has capitals, or its accent. Other scripts may not space their words.
 fn is_cased(c: Char) -> Bool {
+  // Unicode gives Georgian capitals, but it's written without them.
+  if unicode.script(c) is :georgian { return false }
   unicode.category(c) is :lowercase_letter | :uppercase_letter or c is '\u{300}'..='\u{36f}'
 }

@@ -296,7 +296,8 @@ test names {
   "Ask Ann\r\n  Okafor.", "Ann Okafor"         => true
   "Ask Okafor.", "Ann Okafor"                  => false
   "Ask Lili Li Li.", "Li Li"                   => true
-  "Ask Zoë or Zoëlla.", "Zoe"                  => false
+  "Ask Zoë or Zoëlla.", "Zoe"                  => true
+  "Ask Zoëlla.", "Zoe"                         => false
   "Ask Zoëlla.", "Zoë"                         => false
   "Ask ΝΊΚΟΣ's view.", "Νίκος"                 => true
   "R1 agrees.", "R1"                           => true
