@@ -873,3 +873,21 @@ test "someone whom the note names in another form can't be invited" with scenari
   history = [submit(two_proofs), decision, invite("02-11", "José García")]
   expect_mistake(history, 3, naming("José García"))
 }
+
+const repeated_revision = "the paper's previous revision has the same date, sections and `changed`"
+
+test "a revision that's recorded twice is a mistake" with scenarios {
+  history = [noted_history(request), revise("03-01", two_proofs), revise("03-01", two_proofs)]
+  expect_mistake(history, 6, repeated_revision)
+}
+
+test "a day may have different revisions, but not one again after other lines" with scenarios {
+  history = [
+    submit(`[{"name":"Lemma","kind":"proof"}]`),
+    revise("03-01", two_proofs, `["Lemma"]`),
+    revise("03-01", two_proofs, `["Lemma","Main"]`),
+    invite("03-01", "Ann"),
+    revise("03-01", two_proofs, `["Main","Lemma"]`),
+  ]
+  expect_mistake(history, 5, repeated_revision)
+}
