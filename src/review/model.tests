@@ -50,6 +50,7 @@ type Step =
   | rewrite(List<Part>)           // A revision with the same sections, and a `changed`.
   | reshape(Proofs, Kinds?)       // One that lists no change, but may add, drop or recast sections.
   | toggle_use(Part, Part, Bool)  // One that adds or removes a use, with `changed` or without.
+  | revise_again                  // The previous revision, with its lists reversed and repeated.
   | remind(Person?)
   | reply(Person?)
   | extend(Person?, u8)
@@ -109,6 +110,10 @@ fn Step.event(self, kinds: Kinds, log: [Past], today: Int) -> Event? {
     :toggle_use(user, used, has_changed) => :revise(Revision {
       sections: toggled(sections, user.name, used.name),
       changed: if has_changed { [] } else { none },
+    })
+    :revise_again => :revise(Revision {
+      sections: sections.map(each => Section { ..each, uses: each.uses.reversed() + each.uses }),
+      changed: versions(log)[version - 1].changed.map(listed => listed.reversed() + listed),
     })
     :remind(who) => samples.remind(party_of(who))
     :reply(who) => samples.reply(party_of(who))
@@ -402,6 +407,21 @@ fn is_well_formed(log: [Past], revision: Revision) -> Bool {
     }
 }
 
+fn is_repeat(log: [Past], revision: Revision, today: Int) -> Bool {
+  was = versions(log)[1..].last() else return false
+  was.day == today
+    and was.sections.map(tidied) == revision.sections.map(tidied)
+    and was.changed.map(names => tidy(names)) == revision.changed.map(names => tidy(names))
+}
+
+fn tidied(section: Section) -> Section { Section { ..section, uses: tidy(section.uses) } }
+
+fn tidy(names: [Name]) -> List<Name> {
+  var sorted = names.sorted()
+  sorted.dedup()
+  sorted
+}
+
 fn latest_note(log: [Past]) -> Note? {
   for past in reverse log {
     if past.event is :decide(ruling) { return Note { date: day(past.day), text: try ruling.note } }
@@ -416,7 +436,7 @@ fn is_allowed(rules: Rules, log: [Past], event: Event, today: Int) -> Bool {
   if is_over(log) { return is_allowed_late(log, event) }
   match event {
     :submit(_) => false
-    :revise(revision) => is_well_formed(log, revision)
+    :revise(revision) => is_well_formed(log, revision) and not is_repeat(log, revision, today)
     :withdraw => true
     :invite(who) => owed(rules, log, :referee(who.referee)) is none
       and not mentions(latest_note(log)?.text, who.referee)
@@ -536,6 +556,15 @@ fn expect_agreement(paper: Paper, rules: Rules, log: [Past], today: Int) {
   }
 }
 
+// A line that's recorded twice is refused, or changes nothing but the list of late reports.
+fn expect_harmless_twice(paper: Paper, event: Event, today: Int) {
+  var doubled = copy paper
+  doubled.record(day(today), event) catch _ { return }
+  expect Summary.of(doubled) == Summary.of(paper)
+  expect Standing { ..Standing.of(doubled, day(today)), late_reports: paper.late_reports }
+    == Standing.of(paper, day(today))
+}
+
 fn compare(rules: Rules, kinds: Kinds, steps: [Step]) {
   submission = Submission { ..samples.submission(), sections: kinds.sections(:both) }
   var paper = Paper(rules, day(0), submission), today = 0
@@ -547,6 +576,7 @@ fn compare(rules: Rules, kinds: Kinds, steps: [Step]) {
       var is_taken = true
       paper.record(day(today), event) catch _ { is_taken = false }
       expect is_taken == is_allowed(rules, log, event, today)
+      if is_taken { expect_harmless_twice(paper, event, today) }
       if is_taken and is_over(log) and event is :report(report) {
         late_reports.push(LateReport { received: day(today), report })
       }
