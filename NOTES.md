@@ -33,6 +33,7 @@ None.
 - Each version's sections and kinds are taken as given. A proof that a revision calls exposition is then treated as exposition.
 - A name in `uses` or `changed` has to be a section of that version, and no section may use itself. A revision needs `changed` if it or an earlier version has a `changed`, even an empty one, or a section that uses another. `"changed": null` is the same as leaving it out.
 - A revision with `changed` changes each section that it lists, that the previous version didn't have, or whose kind or set of `uses` differs. It affects those, and all that rest on them. A revision without `changed` affects nothing. Dropping a section doesn't affect it, but bringing it back does.
+- When a `revise` is compared with the previous one, sections are the same if their names, kinds and `uses` are, and an empty `changed` differs from none. A submission isn't a previous `revise`.
 - Authors may revise without being asked. While a requested revision is awaited, the only open decision is rejection.
 - After a revision, each serving referee who had reported owes a new report or a renewal, with a new deadline. One who already owed something keeps their deadline and reminders, as they do when a revision is requested.
 - A referee may report without agreeing first, may decline after agreeing, and may report in parts, which add up. Any report on the current version settles what they owe.

@@ -72,6 +72,8 @@ It has a JSON object on each line, as in [demo/history.jsonl](demo/history.jsonl
 
 A `reply` from someone who owes nothing, or an `agree` with no invitation to answer, is ignored. Either is a mistake from someone who was never invited.
 
+**A `revise` that's recorded twice is a mistake.** That's one with the same date, the same sections in order and the same `changed` as its paper's previous `revise`, whatever lines lie between. Order and repeats within `uses` and `changed` don't matter. Different revisions on one day are taken, so a copy with another date, or with any other difference, still makes a new version. And two real revisions that are alike in all of this need different dates.
+
 **Spell each person one way,** as an author and as a referee. [Names](#names) says which other spellings are caught.
 
 [NOTES.md](NOTES.md) has the finer rules, and the open questions.

@@ -14,9 +14,22 @@ def run(command, *arguments):
     return subprocess.run(line, check=True, capture_output=True, text=True, timeout=50).stdout
 
 
+def mistake():
+    try:
+        run("editor")
+    except subprocess.CalledProcessError as error:
+        assert error.returncode == 1
+        return error.stderr
+    raise AssertionError("the history was taken")
+
+
+# Each revision ends a day, so that the next one isn't taken for a copy of it.
 def write_paper(events):
+    day = date(2025, 1, 1)
     with open("history", "w") as history:
-        history.writelines(json.dumps(dict(date="2025-01-01", paper="P", **event)) + "\n" for event in events)
+        for event in events:
+            history.write(json.dumps(dict(date=str(day), paper="P", **event)) + "\n")
+            day += timedelta(days=event["event"] == "revise")
 
 
 def test_many_papers(count):
@@ -43,9 +56,9 @@ def test_long_review(size):
         for name in names:
             events.append(dict(event="renew", referee=f"R{name}", from_version=version - 1, to_version=version))
     write_paper(events)
-    standing = run("editor", "--on", "2025-01-01")
+    standing = run("editor", "--on", "2025-02-01")
     assert standing.count("is unresolved") == size and "UNCHECKED" not in standing
-    assert run("author", "P", "--on", "2025-01-01").count("major, on section") == size
+    assert run("author", "P", "--on", "2025-02-01").count("major, on section") == size
 
 
 # Each section uses the next, and the last uses the first, so a change to one affects them all.
@@ -57,9 +70,18 @@ def test_long_circle(size):
     names = [f"s{n}" for n in range(size)]
     submit = dict(event="submit", title="Long", authors=["A"], sections=circle(names))
     write_paper([submit, dict(event="revise", sections=circle(names), changed=names[-1:])])
-    standing = run("editor", "--on", "2025-01-01")
+    standing = run("editor", "--on", "2025-02-01")
     assert standing.count(", rests on a change in version 2") == size - 1
     assert standing.count(", changed in version 2") == 1
+
+
+def test_long_repeat(size):
+    names = [f"s{n}" for n in range(size)]
+    submit = dict(event="submit", title="Long", authors=["A"], sections=circle(names))
+    revisions = [dict(event="revise", sections=circle(names), changed=changed) for changed in (names[1:], names, names[::-1])]
+    with open("history", "w") as history:
+        history.writelines(json.dumps(dict(date="2025-01-01", paper="P", **event)) + "\n" for event in [submit, *revisions])
+    assert "line 4: the paper's previous revision has the same" in mistake()
 
 
 def test_many_rewrites(size, last_version):
@@ -74,7 +96,7 @@ def test_many_rewrites(size, last_version):
         events.append(dict(event="revise", sections=circle(names), changed=names[:1]))
         events += [dict(event="renew", referee=f"R{name}", from_version=1, to_version=version) for name in names]
     write_paper(events)
-    standing = run("editor", "--on", "2025-01-01")
+    standing = run("editor", "--on", "2025-02-01")
     assert standing.count("UNCHECKED") == standing.count(f"reopened by version {last_version}:") == size
     assert all(f"R{name}, for a report, due 2025-05-01, to read again: {name}\n" in standing for name in names)
 
@@ -113,6 +135,7 @@ def test_long_note(repeats, referees):
 test_many_papers(20_000)
 test_long_review(1_000)
 test_long_circle(100_000)
+test_long_repeat(100_000)
 test_many_rewrites(1_000, 21)
 test_much_mail(100_000)
 test_long_note(6_000, 10)

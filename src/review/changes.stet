@@ -101,6 +101,31 @@ fn has_same_form(was: Section, now: Section) -> Bool {
   was.kind == now.kind and Set.of(was.uses) == Set.of(now.uses)
 }
 
+// Whether a revision has just these sections, in order, and this `changed`.
+pub fn repeats(revision: Revision, sections: [Section], changed: List<Name>?) -> Bool {
+  claim result == is_copy_of(revision, sections, changed)
+
+  if revision.sections.size != sections.size { return false }
+  for at, was in sections {
+    now = revision.sections[at]
+    if was.name != now.name or not has_same_form(was, now) { return false }
+  }
+
+  revision.changed.map(names => Set.of(names)) == changed.map(names => Set.of(names))
+}
+
+pub spec fn is_copy_of(revision: Revision, sections: [Section], changed: List<Name>?) -> Bool {
+  opaque
+
+  revision.sections.size == sections.size
+    and (every at, was in sections { is_same_section(was, revision.sections[at]) })
+    and if revision.changed is some(now) and changed is some(was) {
+      (every name in was { now.has(name) }) and every name in now { was.has(name) }
+    } else {
+      revision.changed is none and changed is none
+    }
+}
+
 // These sections, and all that rest on them.
 fn with_dependents(sections: [Section], names: Set<Name>) -> Set<Name> {
   spec found = result.keys()

@@ -130,6 +130,7 @@ pub type Refusal =
   | repeated_section(Name)
   | uses_itself(Name)
   | missing_changed
+  | repeated_revision
   | is_author(Name)
   | respelled(Name)
   | named_in_note(Name)
@@ -160,6 +161,8 @@ pub Refusal is Shown {
       :repeated_section(name) => "two sections are named {name}"
       :uses_itself(name) => "section {name} uses itself"
       :missing_changed => "the revision needs `changed`, since this paper has `uses` or `changed`"
+      :repeated_revision =>
+        "the paper's previous revision has the same date, sections and `changed`"
       :is_author(name) => "{name} is an author of the paper"
       :respelled(name) => "this referee's name was first spelled {name}"
       :named_in_note(name) => "the note to the authors names {name}, and may not name a referee"

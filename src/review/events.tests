@@ -10,6 +10,7 @@ test words {
   :repeated_section("lemma") => "two sections are named lemma"
   :uses_itself("lemma")      => "section lemma uses itself"
   :missing_changed           => "the revision needs `changed`, since this paper has `uses` or `changed`"
+  :repeated_revision         => "the paper's previous revision has the same date, sections and `changed`"
   :is_author("Zoë")          => "Zoë is an author of the paper"
   :respelled("Ann")          => "this referee's name was first spelled Ann"
   :named_in_note("Ann")      => "the note to the authors names Ann, and may not name a referee"

@@ -3,7 +3,7 @@
 pub module
 
 import time { Date }
-import ./changes { Change, ChangeLog, Impact, impacts_of }
+import ./changes { Change, ChangeLog, Impact, impacts_of, is_copy_of, repeats }
 import ./deadline { Deadline }
 import ./events {
   Blocker, Decision, Event, Extension, Name, NoteText, Objection, Party, Refusal, Renewal, Report,
@@ -109,6 +109,7 @@ spec fn is_sound(rules: Rules, version: Version, objections: Map<Name, Raised>) 
 pub data Version {
   received: Date,
   sections: List<Section>,
+  changed: List<Name>? = none,  // As its revision gave it.
   // The referees whose reports count toward this version, and the sections that each has checked.
   reports: Map<Name, Set<Name>> = Map(),
 }
@@ -170,7 +171,7 @@ pub fn Paper.new(take rules: Rules, date: Date, submission: Submission) -> Paper
     rules,
     title: submission.title,
     authors: submission.authors,
-    versions: [Version.new(1, date, submission.sections, [])],
+    versions: [Version.new(1, date, submission.sections, none)],
     tracks_changes: has_uses(submission.sections),
     latest_date: date,
   }
@@ -192,12 +193,17 @@ spec fn any_has_uses(sections: [Section]) -> Bool {
   any section in sections { section.uses.size > 0 }
 }
 
-fn Version.new(number: Int, received: Date, sections: [Section], changed: [Name]) -> Version {
+fn Version.new(number: Int, received: Date, sections: [Section], changed: List<Name>?) -> Version {
   claim if succeeds {
-    result.received == received and result.sections == sections and result.reports.is_empty()
+    result.received == received
+      and result.sections == sections
+      and result.changed == changed
+      and result.reports.is_empty()
   }
 
-  claim if succeeds { are_uses_known(sections) and are_known(changed, sections) }
+  claim if succeeds {
+    are_uses_known(sections) and if changed is some(listed) { are_known(listed, sections) }
+  }
 
   names = names_of(sections)
   for section in sections {
@@ -205,8 +211,8 @@ fn Version.new(number: Int, received: Date, sections: [Section], changed: [Name]
     check_names(section.uses, names, number)
   }
 
-  check_names(changed, names, number)
-  Version { received, sections: copy sections }
+  if changed is some(listed) { check_names(listed, names, number) }
+  Version { received, sections: copy sections, changed }
 }
 
 fn names_of(sections: [Section]) -> Set<Name> {
@@ -412,15 +418,26 @@ pub fn Paper.record(edit self, date: Date, event: Event) fails Refusal {
   // What has to be checked is what the journal and the authors said.
   claim @rules == old @rules
   claim every i, was in old @versions {
-    @versions.get(i) is some(now) and now.sections == was.sections and now.received == was.received
+    @versions.get(i) is some(now)
+      and now.sections == was.sections
+      and now.changed == was.changed
+      and now.received == was.received
   }
 
   claim if succeeds and event is :revise(revision) {
     @versions.size == old @versions.size + 1
       and @current().sections == revision.sections
+      and @current().changed == revision.changed
       and @current().received == date
   } else {
     @versions.size == old @versions.size
+  }
+
+  // A revision that repeats the previous one is refused, and no other is refused as a repeat.
+  claim if is_repeat(old @versions, date, event) {
+    fails
+  } else {
+    never fails Refusal.repeated_revision
   }
 
   // A revision names only its own sections. It has `changed` if it or any earlier version has that
@@ -636,6 +653,14 @@ pub spec fn holds(changes: ChangeLog, objection: Objection, named: Int, current:
 
 pub spec fn note_in(ruling: Ruling, date: Date) -> Note? { Note { date, text: try ruling.note } }
 
+spec fn is_repeat(versions: [Version], date: Date, event: Event) -> Bool {
+  event is :revise(revision)
+    and versions.size > 1
+    and versions.last() is some(previous)
+    and previous.received == date
+    and is_copy_of(revision, previous.sections, previous.changed)
+}
+
 spec fn is_decision(event: Event, decision: Decision) -> Bool {
   event is :decide(ruling) and ruling.decision == decision
 }
@@ -734,6 +759,7 @@ fn Paper.revise(edit self, date: Date, revision: Revision) {
   claim if succeeds {
     @versions.size == old @versions.size + 1
       and @current().sections == revision.sections
+      and @current().changed == revision.changed
       and @current().received == date
       and @current().reports.is_empty()
   }
@@ -752,7 +778,14 @@ fn Paper.revise(edit self, date: Date, revision: Revision) {
         == (was.is_resolved and holds(@changes, was.objection, old @versions.size, @versions.size))
   }
 
-  version = Version.new(@versions.size + 1, date, revision.sections, revision.changed else [])
+  // Version 1 wasn't a revision, so it can't be one that was recorded twice.
+  if @versions.size > 1
+      and @current().received == date
+      and repeats(revision, @current().sections, @current().changed) {
+    fail Refusal.repeated_revision
+  }
+
+  version = Version.new(@versions.size + 1, date, revision.sections, revision.changed)
   if revision.changed is none and (@tracks_changes or has_uses(revision.sections)) {
     fail Refusal.missing_changed
   }

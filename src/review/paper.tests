@@ -83,13 +83,38 @@ test "a section may use any other of its own version, even in a circle" {
 test "a revision has to say what changed once the paper has `uses` or `changed`" {
   linked: Sections = [proof_of("a", ["b"]), proof_of("b")]
   plain = revise(["lemma"])
-  expect paper_after([plain, plain, rewrite([])]).version_count() == 4
+  expect paper_after([plain, revise(["theorem"]), rewrite([])]).version_count() == 4
   expect paper_after([revise_to(linked, none)]) fails :missing_changed
   expect paper_after([rewrite([]), plain]) fails :missing_changed
 
   var paper = submit(linked)
   if each(false, true) { paper.record(day(1), rewrite([])) }
   expect paper.record(day(1), plain) fails :missing_changed
+}
+
+test "a revision is a repeat only if its date, its sections and its `changed` are the previous one's" {
+  sections: Sections = [proof_of("a", ["b", "c"]), proof_of("b"), proof_of("c")]
+  var paper = submit(sections)
+  first = revise_to(sections, ["a", "b"])
+  paper.record(day(0), first)
+  relisted = revise_to([proof_of("a", ["c", "b", "c"]), sections[1], sections[2]], ["b", "a", "b"])
+  expect paper.record(day(0), relisted) fails :repeated_revision
+  (number, other) = each(
+    (1, first),
+    (0, revise_to(sections, ["a"])),
+    (0, revise_to(Sections(sections.reversed()), ["a", "b"])),
+    (0, revise_to(Sections(sections + [proof_of("d")]), ["a", "b"])),
+    (0, revise_to([proof_of("a", ["b"]), sections[1], sections[2]], ["a", "b"])),
+    (0, revise_to([sections[0], sections[1], Section { name: "c", kind: :statement }], ["a", "b"])),
+  )
+  paper.record(day(number), other)
+  if other != first { paper.record(day(0), first) }
+}
+
+test "neither a submission nor a missing `changed` makes the next revision a repeat" {
+  var paper = paper_after([])
+  for event in [revise(["lemma", "theorem"]), rewrite([])] { paper.record(day(0), event) }
+  expect paper.version_count() == 3
 }
 
 test "events come in order, between the submission and the end of the review" {
@@ -181,7 +206,7 @@ test "a check reaches a later version only if the section has the kind that its 
   var paper =
     Paper(samples.rules(), day(0), Submission { ..samples.submission(), sections: drafts[0] })
   for event in [invite("Ann"), report("Ann", 1, ["claim"])] { paper.record(day(1), event) }
-  for sections in drafts[1..] { paper.record(day(1), :revise(Revision { sections })) }
+  for at, sections in drafts[1..] { paper.record(day(1 + at), :revise(Revision { sections })) }
 
   // Only the two versions that a renewal names matter, and each renewal is a report.
   from_version = each(1, 2)
@@ -196,11 +221,11 @@ test "a renewal carries no check past a revision that affected its section" {
   var paper = paper_after([invite("Ann")])
   rewritten_in = each(2..=5)
   for version in 2..=5 {
-    paper.record(day(1), rewrite(if version == rewritten_in { ["lemma"] } else { [] }))
+    paper.record(day(version), rewrite(if version == rewritten_in { ["lemma"] } else { [] }))
   }
 
   for event in [report("Ann", 2, ["lemma", "theorem"]), renew("Ann", 2, 4)] {
-    paper.record(day(2), event)
+    paper.record(day(5), event)
   }
 
   expect paper.has_report("Ann", 4) and paper.has_checked("Ann", 4, "theorem")
@@ -319,8 +344,8 @@ test "a resolved objection is reopened by each revision that affects its section
     (revise_to([proof_of("theorem")], ["theorem"]), (true, none)),
     (rewrite([]), (false, 7)),
   ]
-  for (event, state) in steps {
-    paper.record(day(2), event)
+  for at, (event, state) in steps {
+    paper.record(day(2 + at), event)
     expect paper.state_of("gap") == state
   }
 }
@@ -350,7 +375,8 @@ test "a minor objection, or one on the whole paper, stays resolved" {
     :report(Report { referee: "Ann", version: 1, objections: [general] }),
   )
   revision = rewrite(["intro", "lemma", "theorem"])
-  paper = paper_after([invite("Ann"), raised, revision, resolve("Ann", "scope", 1), revision])
+  var paper = paper_after([invite("Ann"), raised, revision, resolve("Ann", "scope", 1)])
+  paper.record(day(2), revision)
   expect paper.state_of("scope") == (true, none)
 }
 
