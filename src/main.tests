@@ -891,3 +891,29 @@ test "a day may have different revisions, but not one again after other lines" w
   ]
   expect_mistake(history, 5, repeated_revision)
 }
+
+fn extend(referee: Str, until: Str) -> Text {
+  line("01-03", "extend", `"party":{"referee":"` + "{referee}\"},\"until\":\"2025-{until}\"")
+}
+
+test "an extension outlasts an agreement, unless the time for a report is longer" with scenarios {
+  history = [submit(two_proofs)] + ["Ann", "Bo", "Cy"].map(name => invite("01-02", name)) + [
+    extend("Ann", "12-31"),
+    extend("Bo", "01-31"),
+    extend("Cy", "11-30"),
+    by_ann("01-04", "agree"),
+    line("01-20", "agree", `"referee":"Bo"`),
+    revise("02-01", two_proofs),
+    line("02-05", "report", `"referee":"Cy","version":1,"checked":["Lemma"]`),
+  ]
+  with_history([history.join("\n")], () => {
+    expect run_command("editor rules history P --on 2025-06-01").stdout.lines()[2..8] == [
+      "Waiting on:",
+      "  Ann, for a report, due 2025-12-31",
+      "  Bo, for a report, due 2025-03-21, late",
+      "  Cy, for a new report or a renewal, due 2025-11-30",
+      "  the editor, to remind Bo",
+      "Reports on this version: none",
+    ]
+  })
+}
