@@ -316,7 +316,8 @@ fn owed(rules: Rules, log: [Past], party: Party) -> Owed? {
   }
 
   if not is_serving(log, who) { return none }
-  report_due = Owed { due: past.day + rules.report_days }
+  usual = past.day + rules.report_days
+  report_due = Owed { due: if was is some(debt) { max(debt.due, usual) } else { usual } }
   current = versions(log).size
   if past.event == samples.invite(who) {
     return Owed { due: past.day + rules.invitation_days, is_answer: true }
@@ -608,6 +609,7 @@ type Opening =
   | crossed
   | complete
   | nearly_due
+  | extended
   | deserted
   | recast
   | chained
@@ -647,6 +649,8 @@ fn Opening.steps(self) -> List<Step> {
       contested + [:rewrite([:lemma]), :wait(100), :remind(:ann), :resolve(:ann, 1, :gap)]
     :explained => [:invite(:ann), :explain(:revise, :cy), :wait(9), :revise(:both)]
     :nearly_due => invited + [:wait(12), :reply(:ann), :remind(:bo), :wait(3)]
+    :extended => invited
+      + [:extend(:ann, 200), :extend(:bo, 30), :extend(:cy, 200), :agree(:ann), :revise(:both)]
     :neglected => reminded + [:wait(1), :remind(:cy)]
     :repeated => reminded + [:remind(none), :remind(:cy)]
   }

@@ -582,6 +582,21 @@ pub fn Paper.record(edit self, date: Date, event: Event) fails Refusal {
     }
   }
 
+  // No event brings a deadline forward.
+  claim every party: Party {
+    if (old self).deadline_of(party) is some(was) and @deadline_of(party) is some(now) { was.due <= now.due }
+  }
+
+  // An invited referee who agrees, or is taken to have agreed, has until the later of their deadline
+  // and the time for a report.
+  claim every name: Name {
+    if succeeds and not was_closed and (old @referees).get(name) is some(:invited(was)) and shows_agreement(event, name) {
+      (event is not :agree(_) and @referees.get(name) is some(:reported)) or (@referees.get(name) is some(:reviewing(now))
+        and date.plus_days(@rules.report_days) is some(usual)
+        and now.due == if usual < was.due { was.due } else { usual })
+    }
+  }
+
   // A report on the current version settles what its referee owes. A renewal for it does only if
   // they have nothing to read again.
   claim every referee: Name, version: Int {
@@ -687,6 +702,15 @@ spec fn answers_nothing(event: Event, before: Paper) -> Bool {
     :agree(who) => before.referees.get(who.referee) is some(role) and role is not :invited(_)
     :reply(contact) => before.deadline_of(contact.party) is none
       and if contact.party is :referee(name) { before.referees.has(name) }
+    else => false
+  }
+}
+
+spec fn shows_agreement(event: Event, referee: Name) -> Bool {
+  match event {
+    :agree(who) => who.referee == referee
+    :report(report) => report.referee == referee
+    :renew(renewal) => renewal.referee == referee
     else => false
   }
 }
