@@ -16,9 +16,9 @@ None.
 10. Once a paper is closed, nothing changes its outcome or its authors' summary.
 11. Without `--on`, no event in the history is left out.
 12. Once a revision affects a section, no check of it, and no resolution of a major objection to it, that was made on an earlier version counts toward acceptance.
-13. A history that was taken before there were `uses` and `changed` gives the same answers as it did then.
+13. A history that an earlier release took gives the same answers now, unless it has a name that "Names" now catches, a repeated `revise`, an agreement that brought a deadline forward, or a vertical tab, U+0085, U+2028 or U+2029 in a note or an objection.
 14. The authors are never shown the note of an earlier decision, or of another paper.
-15. A history that was taken before decisions had notes gives the same answers as it did then.
+15. Agreeing never brings a deadline forward.
 
 ## Other rules
 - One bad line refuses the whole history, even if it's about another paper or a later day. Unknown fields are mistakes. The editor is told the line and the reason, and the authors only that there's a mistake.
@@ -39,7 +39,7 @@ None.
 - A referee may report without agreeing first, may decline after agreeing, and may report in parts, which add up. Any report on the current version settles what they owe.
 - A renewal carries a check only to a section that has the same name and the same kind in the two versions that it names, and that no version after the first, up to and including the second, affected. It counts as a report whether or not it carries any. A referee who can vouch for only some sections sends a new report.
 - A referee has a section to read again if it's in the current version, is of a required kind, and they've checked it, but only before the latest version that affected it. That's so even if someone else has checked it since. While they have any, a renewal for the current version does to their deadline and reminders what a report on an earlier version does.
-- A report on an earlier version, a resolution or a reply clears its sender's reminders, and doesn't move their deadline. But an invited referee who reports has agreed, and gets the time for a report.
+- A report on an earlier version, a resolution or a reply clears its sender's reminders, and doesn't move their deadline. But an invited referee who reports is taken to have agreed.
 - An open paper takes, and ignores, a `reply` from the authors or a referee who owe nothing, and an `agree` from a referee who has no invitation to answer. Such an `agree` clears no reminders. These lines still have to be in order of date, and someone who was never invited is refused.
 - A referee who has declined or been released may still report or renew on an open paper, and it counts like any other. They owe nothing, even after a revision, until they're invited again. An `agree`, `decline`, `release` or `reply` that names them changes nothing, and a `remind` or an `extend` is refused. Their reports and objections stand, and they may still resolve their own.
 - The referee who raised an objection may resolve it. Once they've declined or been released, so may a serving referee who has a report on the version in question, even if that report is only a renewal, or is older than the objection and there's been no revision. An editor can't overrule one, except by being invited and reporting as a referee.

@@ -70,6 +70,8 @@ It has a JSON object on each line, as in [demo/history.jsonl](demo/history.jsonl
 | `decide` | `decision`: `accept`, `revise` or `reject`, and optionally `note` | The editor decided. See [A note to the authors](#a-note-to-the-authors) |
 | `withdraw` | | The authors withdrew the paper |
 
+When an invited referee agrees, their report is due on the later of their deadline so far and `report_days` from that day, so an extension stands. One who sends a report or a renewal that leaves a report owing is taken to have agreed.
+
 A `reply` from someone who owes nothing, or an `agree` with no invitation to answer, is ignored. Either is a mistake from someone who was never invited.
 
 **A `revise` that's recorded twice is a mistake.** That's one with the same date, the same sections in order and the same `changed` as its paper's previous `revise`, whatever lines lie between. Order and repeats within `uses` and `changed` don't matter. Different revisions on one day are taken, so a copy with another date, or with any other difference, still makes a new version. And two real revisions that are alike in all of this need different dates.

@@ -584,16 +584,22 @@ pub fn Paper.record(edit self, date: Date, event: Event) fails Refusal {
 
   // No event brings a deadline forward.
   claim every party: Party {
-    if (old self).deadline_of(party) is some(was) and @deadline_of(party) is some(now) { was.due <= now.due }
+    if (old self).deadline_of(party) is some(was) and @deadline_of(party) is some(now) {
+      was.due <= now.due
+    }
   }
 
-  // An invited referee who agrees, or is taken to have agreed, has until the later of their deadline
-  // and the time for a report.
+  // An invited referee who agrees, or is taken to have agreed, has until the later of their
+  // deadline and the time for a report.
   claim every name: Name {
-    if succeeds and not was_closed and (old @referees).get(name) is some(:invited(was)) and shows_agreement(event, name) {
-      (event is not :agree(_) and @referees.get(name) is some(:reported)) or (@referees.get(name) is some(:reviewing(now))
-        and date.plus_days(@rules.report_days) is some(usual)
-        and now.due == if usual < was.due { was.due } else { usual })
+    if succeeds
+        and not was_closed
+        and (old @referees).get(name) is some(:invited(was))
+        and shows_agreement(event, name) {
+      (event is not :agree(_) and @referees.get(name) is some(:reported))
+        or (@referees.get(name) is some(:reviewing(now))
+          and date.plus_days(@rules.report_days) is some(usual)
+          and now.due == if usual < was.due { was.due } else { usual })
     }
   }
 
@@ -762,6 +768,12 @@ fn deadline_after(date: Date, days: Days) -> Deadline {
   Deadline(date.plus_days(days) else fail Refusal.past_calendar)
 }
 
+// A referee who agrees keeps any longer time that they already had, such as an extension.
+fn once_agreed(so_far: Deadline, date: Date, report_days: Days) -> Deadline {
+  usual = deadline_after(date, report_days)
+  if usual.due < so_far.due { Deadline(so_far.due) } else { usual }
+}
+
 // The review has ended, so the versions, sections and objections that mail names aren't checked.
 fn Paper.take_late_mail(edit self, date: Date, event: Event) {
   party: Party = match event {
@@ -895,8 +907,8 @@ fn Paper.invite(edit self, date: Date, referee: Name) {
 
 fn Paper.agree(edit self, date: Date, referee: Name) {
   role = @referees.get(referee) else fail Refusal.no_invitation(referee)
-  if role is :invited(_) {
-    @referees[referee] = :reviewing(deadline_after(date, @rules.report_days))
+  if role is :invited(deadline) {
+    @referees[referee] = :reviewing(once_agreed(deadline, date, @rules.report_days))
   }
 }
 
@@ -1043,7 +1055,7 @@ fn Paper.hear_report(edit self, date: Date, referee: Name, settles: Bool) {
     :left => :left
     :reported => :reported
     _ if settles => :reported
-    :invited(_) => :reviewing(deadline_after(date, @rules.report_days))
+    :invited(deadline) => :reviewing(once_agreed(deadline, date, @rules.report_days))
     :reviewing(deadline) => {
       var answered = copy deadline
       answered.answer(date)

@@ -11,6 +11,17 @@ test "a referee has 14 days to answer, and then 90 to report" {
   expect paper.referees["Ann"] == :reviewing(Deadline(day(100)))
 }
 
+test "a referee who agrees, or is taken to have, keeps a later deadline" {
+  var paper = rewritten_paper()
+  (until, due) = each((99, 100), (100, 100), (101, 101))
+  for event in [release("Ann"), invite("Ann"), extend(:referee("Ann"), until)] {
+    paper.record(day(2), event)
+  }
+
+  paper.record(day(10), each(agree("Ann"), report("Ann", 1, []), renew("Ann", 1, 2)))
+  expect paper.referees["Ann"] == :reviewing(Deadline(day(due)))
+}
+
 test "a referee who has left has to be invited again" {
   var paper = paper_after([invite("Ann"), each(decline("Ann"), release("Ann"))])
   before = copy paper
