@@ -917,3 +917,29 @@ test "an extension outlasts an agreement, unless the time for a report is longer
     ]
   })
 }
+
+test "a note's manual line breaks are printed as spaces, and parts of names are allowed"
+    with scenarios {
+  note = `"Give an n-dimensional example.\u000bCite Green's theorem,\u2028 as in the Annals.\u0085Thank you.\u2029"`
+  invitations = ["Ann", "Ben Green", "Wei Li", "Li Wei"].map(name => invite("01-02", name))
+  history = [submit(two_proofs)] + invitations + [decide("02-10", "revise", note)]
+  expected = """
+    Version 1, received 2025-01-01
+    The editor has asked for a revision, due 2025-05-11.
+    Note from the editor, 2025-02-10: Give an n-dimensional example. Cite Green's theorem, as in the Annals. Thank you.
+
+    """
+  with_history([history.join("\n")], () => {
+    expect run_command("author rules history P") == CommandResult { stdout: expected }
+  })
+}
+
+test "an objection's manual line breaks are printed as spaces" with scenarios {
+  history =
+    noted_history("null").replace("Not uniform.", `\u2029Not\u000buniform\u0085\nin\u2028q.`)
+  with_history([history], () => {
+    expect run_command("editor rules history").stdout
+      .lines()
+      .has("  gap (major), by Ann, on Main of version 1: Not uniform in q.")
+  })
+}
