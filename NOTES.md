@@ -53,7 +53,7 @@ None.
 - Authors see no text from the history but the editor's note, not even the words of an objection, since a referee may have signed them. The editor passes those on.
 - Any `decide`, and no other event, may have a `note`. `"note": null` is the same as leaving it out. One that isn't text, or has only white space of any kind, even of zero width, is a mistake.
 - The authors' summary ends with the latest decision's note and date, if it has a note, whatever has happened since. The editor's view doesn't show it.
-- A note is printed just as an objection's words are. Runs of ASCII white space become one space, with none at either end. Any other control character, line separator or direction mark becomes U+FFFD, and a no-break space stays. The library gives the note as it was written.
+- A note is printed just as an objection's words are. Any control character that isn't a tab or a line break, and any direction mark, becomes U+FFFD, and a no-break space stays. The library gives the note as it was written.
 - A note may not name anyone who was ever invited to its paper, even if they declined, and even by chance: "may" names May. Both comparisons of names are used. An apostrophe or a hyphen ends a word, so O'Neil is two words. A name may end where letters meet digits, as in "Ann2.pdf". A one-word name that's a number isn't found in pieces, and one with any letter of a script without capitals is.
 - The authors' list of objections changes only with a decision, and is in the order of the paper. A reopened objection is listed like any other. They can see whether any referee still owes something, but not who or how many.
 - A closed paper takes a `report`, `renew`, `resolve`, `agree`, `decline`, `release` or `reply` that names someone who was ever invited to it, and a `reply` from the authors. The line has to be well formed and in order of date, but its versions, sections and objection ids aren't checked. Every other event is refused, because the review has ended. There are no appeals.

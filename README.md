@@ -150,7 +150,9 @@ Objections at the latest decision:
 Note from the editor, 2025-02-10: Please make the estimate in Lemma 2 uniform.
 ```
 
-It's printed on one line, as an objection's words are for the editor: each run of spaces, tabs and line breaks becomes one space, with none at either end, and nothing in it can control the terminal.
+It's printed on one line, as an objection's words are for the editor: each run of spaces, tabs and line breaks becomes one space, with none at either end, and nothing in it can control the terminal. A vertical tab (a word processor's manual line break), U+0085, U+2028 and U+2029 are line breaks too.
+
+**Double TeX's backslashes,** in a note and in an objection's words: write `\\neq` and `\\theta`. JSON reads `\neq` as a line break and `eq`, so the authors would get ` eq`, with no warning. The same goes for any command that begins with b, f, n, r or t.
 
 Only the latest decision's note is shown, or with `--on`, that of the latest up to the end of that day. It stays through a revision or a withdrawal. The next decision replaces it, or takes the line away if it has no note. The editor's view doesn't repeat it.
 

@@ -42,5 +42,5 @@ test "a note adds one line, which can't control the terminal" (note: NoteText) {
 test "a note can't clear the screen, or pass for another line" {
   paper = paper_after([decide(:reject, "\u{1b}[2J\r\nThe paper was\u{2028}accepted.\u{202e}")])
   expect render(Summary.of(paper)).lines()[2..]
-    == ["Note from the editor, 2020-01-02: \u{fffd}[2J The paper was\u{fffd}accepted.\u{fffd}"]
+    == ["Note from the editor, 2020-01-02: \u{fffd}[2J The paper was accepted.\u{fffd}"]
 }
