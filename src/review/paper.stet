@@ -434,10 +434,12 @@ pub fn Paper.record(edit self, date: Date, event: Event) fails Refusal {
   }
 
   // A revision that repeats the previous one is refused, and no other is refused as a repeat.
-  claim if is_repeat(old @versions, date, event) {
-    fails
-  } else {
-    never fails Refusal.repeated_revision
+  claim if event is :revise(revision) {
+    if is_repeat(old @versions, date, revision) {
+      fails
+    } else {
+      never fails Refusal.repeated_revision
+    }
   }
 
   // A revision names only its own sections. It has `changed` if it or any earlier version has that
@@ -467,6 +469,8 @@ pub fn Paper.record(edit self, date: Date, event: Event) fails Refusal {
     }
   } else {
     identical(@changes, old @changes)
+  } by {
+    cases event
   }
 
   // A report counts toward the version that its referee saw or renewed it for, and no other.
@@ -491,6 +495,8 @@ pub fn Paper.record(edit self, date: Date, event: Event) fails Refusal {
   claim every name: Name {
     @referees.has(name)
       == ((old @referees).has(name) or (succeeds and event is :invite(who) and who.referee == name))
+  } by {
+    cases event
   }
 
   // Nobody who was never invited can report or renew, and anyone who was is still heard.
@@ -505,6 +511,8 @@ pub fn Paper.record(edit self, date: Date, event: Event) fails Refusal {
     if (old self).has_left(name) and not (event is :invite(who) and who.referee == name) {
       @has_left(name)
     }
+  } by {
+    cases event
   }
 
   // Their other mail is taken, and changes nothing.
@@ -534,6 +542,8 @@ pub fn Paper.record(edit self, date: Date, event: Event) fails Refusal {
   claim every id, was in old @objections {
     @objections.get(id) is some(now)
       and now == Raised { ..was, is_resolved: now.is_resolved, reopened_by: now.reopened_by }
+  } by {
+    cases event
   }
 
   // It's resolved just from a resolution that holds until a revision makes that out of date. Once
@@ -550,6 +560,8 @@ pub fn Paper.record(edit self, date: Date, event: Event) fails Refusal {
           and now.has_resolution() == was.has_resolution()
       }
     }
+  } by {
+    cases event
   }
 
   // Each objection in a report is kept, whichever version it's about.
@@ -558,6 +570,8 @@ pub fn Paper.record(edit self, date: Date, event: Event) fails Refusal {
       @objections.get(objection.id)
         == Raised { objection, referee: report.referee, version: report.version }
     }
+  } by {
+    cases event
   }
 
   // Nobody resolves the objection of another referee who's still serving.
@@ -567,6 +581,8 @@ pub fn Paper.record(edit self, date: Date, event: Event) fails Refusal {
       and (raised.referee == resolution.referee
         or (not (old self).is_serving(raised.referee)
           and (old self).has_report(resolution.referee, resolution.version)))
+  } by {
+    cases event
   }
 
   // A deadline and its unanswered reminders stand until its party answers or is let off.
@@ -580,6 +596,8 @@ pub fn Paper.record(edit self, date: Date, event: Event) fails Refusal {
         and now.unanswered
           == was.unanswered + if is_reminded and was.counts_reminder(date) { [date] } else { [] }
     }
+  } by {
+    cases event
   }
 
   // No event brings a deadline forward.
@@ -587,6 +605,8 @@ pub fn Paper.record(edit self, date: Date, event: Event) fails Refusal {
     if (old self).deadline_of(party) is some(was) and @deadline_of(party) is some(now) {
       was.due <= now.due
     }
+  } by {
+    cases event
   }
 
   // An invited referee who agrees, or is taken to have agreed, has until the later of their
@@ -601,6 +621,8 @@ pub fn Paper.record(edit self, date: Date, event: Event) fails Refusal {
           and date.plus_days(@rules.report_days) is some(usual)
           and now.due == if usual < was.due { was.due } else { usual })
     }
+  } by {
+    cases event
   }
 
   // A report on the current version settles what its referee owes. A renewal for it does only if
@@ -613,6 +635,8 @@ pub fn Paper.record(edit self, date: Date, event: Event) fails Refusal {
         == (version == @versions.size
           and (event is :report(_) or (old self).to_read_again(referee).is_empty()))
     }
+  } by {
+    cases event
   }
 
   // The authors learn of objections only by a decision, and then of all that are unresolved.
@@ -674,9 +698,8 @@ pub spec fn holds(changes: ChangeLog, objection: Objection, named: Int, current:
 
 pub spec fn note_in(ruling: Ruling, date: Date) -> Note? { Note { date, text: try ruling.note } }
 
-spec fn is_repeat(versions: [Version], date: Date, event: Event) -> Bool {
-  event is :revise(revision)
-    and versions.size > 1
+spec fn is_repeat(versions: [Version], date: Date, revision: Revision) -> Bool {
+  versions.size > 1
     and versions.last() is some(previous)
     and previous.received == date
     and is_copy_of(revision, previous.sections, previous.changed)
@@ -770,6 +793,8 @@ fn deadline_after(date: Date, days: Days) -> Deadline {
 
 // A referee who agrees keeps any longer time that they already had, such as an extension.
 fn once_agreed(so_far: Deadline, date: Date, report_days: Days) -> Deadline {
+  claim if succeeds { so_far.due <= result.due }
+
   usual = deadline_after(date, report_days)
   if usual.due < so_far.due { Deadline(so_far.due) } else { usual }
 }
@@ -792,6 +817,12 @@ fn Paper.take_late_mail(edit self, date: Date, event: Event) {
 
 // Referees who still owe something keep their deadlines, so a revision can't hide a silent one.
 fn Paper.revise(edit self, date: Date, revision: Revision) {
+  claim if is_repeat(old @versions, date, revision) {
+    fails
+  } else {
+    never fails Refusal.repeated_revision
+  }
+
   claim if succeeds {
     @versions.size == old @versions.size + 1
       and @current().sections == revision.sections
@@ -810,8 +841,16 @@ fn Paper.revise(edit self, date: Date, revision: Revision) {
 
   claim every id, was in old @objections {
     @objections.get(id) is some(now)
+      and now == Raised { ..was, is_resolved: now.is_resolved, reopened_by: now.reopened_by }
+      and now.has_resolution() == was.has_resolution()
       and now.is_resolved
         == (was.is_resolved and holds(@changes, was.objection, old @versions.size, @versions.size))
+  }
+
+  claim every name: Name {
+    was = (old @referees).get(name)
+    @referees.get(name) == was
+      or (was is some(:reported) and @referees.get(name) is some(:reviewing(_)))
   }
 
   // Version 1 wasn't a revision, so it can't be one that was recorded twice.
@@ -881,6 +920,12 @@ fn Paper.invite(edit self, date: Date, referee: Name) {
   claim every name: Name {
     @referees.has(name) == ((old @referees).has(name) or (succeeds and name == referee))
   }
+
+  claim every name: Name {
+    name == referee or @referees.get(name) == (old @referees).get(name)
+  }
+
+  claim if (old @referees).get(referee) is some(:invited(_) | :reviewing(_)) { fails }
 
   key = person_key(referee)
   if @authors.any(author => is_same_person(person_key(author), key)) {
