@@ -132,6 +132,25 @@ def test_long_note(repeats, referees):
     assert run("author", "P").splitlines()[2:] == ["Note from the editor, 2025-01-01: " + " ".join(words)]
 
 
+# The note has each name's letters in each order, but inside longer words, until its very end.
+def test_near_names(repeats, referees):
+    names = [f"José García {n}" for n in range(referees)]
+    near = "".join(f"xJose Garcia {n}, xGarcia {n} Josex, {n} Jose Garciax. " for n in range(referees)) * repeats
+    submit = dict(event="submit", title="T", authors=["A"], sections=[dict(name="s", kind="proof")])
+    events = [submit, *(dict(event="invite", referee=name) for name in names), dict(event="report", referee=names[0], version=1)]
+    write_paper([*events, dict(event="decide", decision="revise", note=near)])
+    assert run("author", "P").endswith(near.strip() + "\n")
+    write_paper([*events, dict(event="decide", decision="revise", note=f"{near}({referees - 1}) jose.garcia")])
+    assert f"names {names[-1]}, and may not" in mistake()
+
+
+def test_many_referees(count):
+    submit = dict(event="submit", title="T", authors=["A"], sections=[dict(name="s", kind="proof")])
+    names = [f"José García {n}" for n in range(count)] + [f"JoseGarcia{count - 1}"]
+    write_paper([submit, *(dict(event="invite", referee=name) for name in names)])
+    assert f"line {count + 2}: this referee's name was first spelled {names[-2]}\n" in mistake()
+
+
 test_many_papers(20_000)
 test_long_review(1_000)
 test_long_circle(100_000)
@@ -139,3 +158,5 @@ test_long_repeat(100_000)
 test_many_rewrites(1_000, 21)
 test_much_mail(100_000)
 test_long_note(6_000, 10)
+test_near_names(1_000, 20)
+test_many_referees(20_000)
