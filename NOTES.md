@@ -55,6 +55,8 @@ None.
 - The authors' summary ends with the latest decision's note and date, if it has a note, whatever has happened since. The editor's view doesn't show it.
 - A note is printed just as an objection's words are. Any control character that isn't a tab or a line break, and any direction mark, becomes U+FFFD, and a no-break space stays. The library gives the note as it was written.
 - A note may not name anyone who was ever invited to its paper, even if they declined, and even by chance: "may" names May. Both comparisons of names are used. An apostrophe or a hyphen ends a word, so O'Neil is two words. A name may end where letters meet digits, as in "Ann2.pdf". A one-word name that's a number isn't found in pieces, and one with any letter of a script without capitals is.
+- An invisible character, such as a soft hyphen, ends a word too. So a one-word name with one inside it is found in a note only if it's otherwise spelled as invited, accents and all.
+- Only the note is searched for names. The summary's fixed words are the same whoever the referees are, so a referee may be called Major.
 - The authors' list of objections changes only with a decision, and is in the order of the paper. A reopened objection is listed like any other. They can see whether any referee still owes something, but not who or how many.
 - A closed paper takes a `report`, `renew`, `resolve`, `agree`, `decline`, `release` or `reply` that names someone who was ever invited to it, and a `reply` from the authors. The line has to be well formed and in order of date, but its versions, sections and objection ids aren't checked. Every other event is refused, because the review has ended. There are no appeals.
 - For a closed paper, the editor's command prints only its title, its version, the outcome, and a line for each report that was recorded after it closed, in the history's order. The line counts that report's major objections, even if a later line resolves them.

@@ -78,7 +78,7 @@ A `reply` from someone who owes nothing, or an `agree` with no invitation to ans
 
 **Spell each person one way,** as an author and as a referee. [Names](#names) says which other spellings are caught.
 
-[NOTES.md](NOTES.md) has the finer rules, and the open questions.
+[NOTES.md](NOTES.md) has the finer rules.
 
 ## Names
 An invitation is a mistake if it names an author of the paper, or one of its referees under another spelling. Names are compared by their letters and digits alone, in order, ignoring case, width, and accents on Latin, Greek and Cyrillic letters. Spaces, punctuation, symbols and invisible characters only end a word. So `J.R. Smith` is J. R. Smith, `Jose Garcia` is José García and `山田太郎` is 山田 太郎, but Wei Li and Li Wei are two people.
@@ -156,7 +156,7 @@ It's printed on one line, as an objection's words are for the editor: each run o
 
 Only the latest decision's note is shown, or with `--on`, that of the latest up to the end of that day. It stays through a revision or a withdrawal. The next decision replaces it, or takes the line away if it has no note. The editor's view doesn't repeat it.
 
-**A note may not name a referee.** A decision is a mistake if its note has the name of anyone who was ever invited to that paper. So is an invitation to someone whom the latest decision's note names. In either case, reword the note. Someone may also be invited once a later decision has replaced the note that named them. [Names](#names) says which forms of a name are found, and which aren't. Nor is a description of a referee.
+**A note may not name a referee.** A decision is a mistake if its note has the name of anyone who was ever invited to that paper. So is an invitation to someone whom the latest decision's note names. In either case, reword the note. Someone may also be invited once a later decision has replaced the note that named them. [Names](#names) says which forms of a name are found. Any other, or a description of a referee, reaches the authors.
 
 ## The library
 It's the folder src/review, which reads no files and no clock. `Journal.record` takes one event or fails with a `Refusal`, and `replay` reads a history up to a day, or all of it if that's `last_day`. `Standing.of` gives the editor's view as data, and `Summary.of` the authors'. In a `Standing`, a section has its `latest_change`, a wait its `to_read_again`, and an objection its `reopened_by`. A `Summary` may have a `note`, with its `date` and its `text` as it was written, which `printing.one_line` makes safe to print. Add it to your project with `stet add THIS-PROJECT/src/review review/journal`, and then:
@@ -197,13 +197,15 @@ fn main() {
 Of a paper:
 - An accepted paper has no unresolved major objection, and its last version has enough reports and a check of every required section. A paper is accepted, rejected or withdrawn only by the event that says so.
 - Only a referee who was invited can report or renew. One who has left stays out until they're invited again, and an `agree`, `decline`, `release` or `reply` that names them changes nothing.
-- No referee has the same name as an author or another referee.
+- No referee has a name that the program finds alike to an author's or another referee's.
 - A report, and each check in it, counts only toward the version that its referee saw or renewed it for. A renewal carries just the checks of sections that have the same name and kind in both versions, and that no revision between them affected.
 - A revision changes and affects just the sections that [What a revision changed](#what-a-revision-changed) says, provided that no version has two sections of one name. Refusing those is only tested. A version with a mistake in `uses` or `changed` is refused.
+- A `revise` with the same date, sections and `changed` as the previous one is refused, and no other `revise` is refused as a repeat.
 - A referee's sections to read again are just those described there. A report on the current version settles what they owe. A renewal for it settles that just when they have nothing to read again. The order of those sections, and the deadline and reminders after a renewal that doesn't settle, are only tested.
 - Every objection in a report on an open paper is kept until a referee resolves it. Nobody resolves the objection of another referee who's still serving. A resolved objection is reopened just when it's major, and a version later than the one that its resolution names affects its section.
 - A `reply` from the authors or a referee who owe nothing, and an `agree` with no invitation to answer, are taken if they're in order of date, and change nothing. From someone who was never invited, they're refused.
 - While a paper is open, a deadline and its unanswered reminders stand until that party is heard from, is released or gets an extension. Neither time nor another reminder ends an escalation. No two of a party's unanswered reminders are of one day.
+- No event brings a deadline forward. An invited referee who agrees, or who still owes a report after sending one or a renewal, is due on the later of their deadline so far and `report_days` from that day.
 - Each decision replaces the note with its own, or with none, and nothing else changes it. The note that a paper keeps has passed a search for the name of everyone invited so far.
 - A closed paper takes just the mail, in order of date, that names someone it invited or is the authors' reply. It keeps each such report, and nothing changes its outcome or its authors' summary.
 - A refused event changes nothing.
@@ -229,8 +231,8 @@ Of what the authors see:
 
 ## Where the proofs stop
 Several of the rules above depend on things that are only tested:
-- **Recognizing a name.** The proofs say that names are compared and notes are searched, but not what that finds, and it misses some spellings. So it isn't proved that a note reveals no referee, or that nobody referees their own paper or counts twice.
-- **Who owes what, and by when.** It isn't proved that an invitation, an agreement or a revision sets the right deadline, or that a referee leaves just when they decline or are released.
+- **Recognizing a name.** The proofs say that names are compared and notes are searched, but not what that finds. All of [Names](#names) is only tested. So it isn't proved that a note reveals no referee, or that nobody referees their own paper or counts twice.
+- **Who owes what, and by when.** It isn't proved that an invitation or a revision sets the right deadline, or that a referee leaves just when they decline or are released.
 - **Taking every good event.** The proofs mostly say what's refused. Unless a rule above says that an event is taken, that's only tested.
 
 The proofs start from the event that the JSON reader makes of a line, and take its dates, names and kinds of section as given. They're about calls that return, so they don't rule out running out of memory. The ranges of the rules, the form of a name or a note, and the lists that can't be empty are checked at run time, as they're read.
@@ -238,10 +240,10 @@ The proofs start from the event that the JSON reader makes of a line, and take i
 The claims about a paper read it by its own small methods, such as `has_report` and `deadline_of`. A slip in one of those is for the model below to catch.
 
 ## What's only tested
-- A slow model is compared with the library on generated histories, rules, kinds of section, `uses`, `changed` and notes. It checks which events are refused (such as that a released referee's report is refused only for the usual mistakes), who owes what and by when, and the editor's tasks, as well as much of what's proved.
-- Generated tests retype a name with other spaces, dashes, apostrophes, capitals and invisible characters, and check that it's still that author or referee, even in a note, and that similar names aren't.
+- A slow model is compared with the library on generated histories, rules, kinds of section, `uses`, `changed` and notes. It checks which events are refused (such as that a released referee's report is refused only for the usual mistakes), who owes what and by when, and the editor's tasks, as well as much of what's proved. It also records each event twice, which has to be refused or change nothing, except that a late report is listed twice.
+- Generated tests type names and notes in six scripts, with other spaces, punctuation, accents, widths and capitals, and check that an invitation or a note is refused just when [Names](#names) says. Others try each of Unicode's spaces, punctuation marks, symbols, invisible characters and accents in a name, and each character up to U+FFFF in a printed note.
 - Examples test reading the arguments and the files, the line number and the reason of a mistake, the count of later events, that today decides who's late, and the exit codes.
 - They also test the rest of the printed text: the editor's waits, reports, sections and objections, the wording of blockers, the authors' lines of objections, that there's no line without a note, and that the editor's command prints each paper that was asked for.
-- That a history without `uses`, `changed` or notes gives the same answers as it did before them is tested by the model and the examples, and was compared once by hand with the older program.
+- That older histories give the same answers, apart from the exceptions in NOTES.md, is tested by the model and the examples. That a name which was refused still is has examples, and was compared once by hand with the older program.
 - Scripts run the examples of a revision, a note and the library, for which one adds the library to a new project.
-- Another runs a journal of 20,000 papers, papers with 100,000 late reports or reminders, a circle of 100,000 sections and a note of a megabyte. By hand, 100,000 papers with 2.2 million events took 600 MB, and 4 seconds, or 7 for a day before the last event. Within one paper, time grows with the square of its referees or its decisions: 20,000 of either take 10 to 15 seconds. Once it has changes, a renewal takes time for each section in each version: 20,000 renewals of 1,000 sections over 20 rewrites take 2.5 seconds.
+- Another runs a journal of 20,000 papers, papers with 100,000 late reports or reminders, a circle of 100,000 sections, 20,000 referees and notes of a megabyte. By hand, 100,000 papers with 2.2 million events took 600 MB, and 4 seconds, or 7 for a day before the last event. Within one paper, time grows with the square of its referees or its decisions: 20,000 referees take half a second, and as many decisions 10 to 15 seconds. Once it has changes, a renewal takes time for each section in each version: 20,000 renewals of 1,000 sections over 20 rewrites take 2.5 seconds.
