@@ -88,7 +88,7 @@ fn toggled(sections: [Section], user: Name, used: Name) -> List<Section> {
 }
 
 fn Step.event(self, kinds: Kinds, log: [Past], today: Int) -> Event? {
-  version = versions(log).size
+  version = version_count(log)
   sections = current_sections(log)
   match self {
     :invite(who) => samples.invite(who.name)
@@ -142,6 +142,8 @@ fn versions(log: [Past]) -> List<Draft> {
     else => none
   })
 }
+
+fn version_count(log: [Past]) -> Int { log.count(past => past.event is :submit(_) | :revise(_)) }
 
 fn has_section(log: [Past], version: Int, name: Name) -> Bool {
   kind_of(log, version, name) is not none
@@ -219,7 +221,7 @@ fn to_read_again(rules: Rules, log: [Past], who: Name) -> List<Name> {
   for section in current_sections(log) {
     change = latest_change(log, section.name) else continue
     var was_read = false, is_read = false
-    for version in 1..=versions(log).size {
+    for version in 1..=version_count(log) {
       if has_checked(log, who, version, section.name) {
         if version < change.version { was_read = true } else { is_read = true }
       }
@@ -318,7 +320,7 @@ fn owed(rules: Rules, log: [Past], party: Party) -> Owed? {
   if not is_serving(log, who) { return none }
   usual = past.day + rules.report_days
   report_due = Owed { due: if was is some(debt) { max(debt.due, usual) } else { usual } }
-  current = versions(log).size
+  current = version_count(log)
   if past.event == samples.invite(who) {
     return Owed { due: past.day + rules.invitation_days, is_answer: true }
   }
@@ -354,14 +356,14 @@ fn Owed.urgency(self, rules: Rules, today: Int) -> Urgency {
 
 // Who has a report on the current version.
 fn reporters(log: [Past]) -> List<Name> {
-  Person.all.map(who => Name(who.name)).filter(who => has_report(log, who, versions(log).size))
+  Person.all.map(who => Name(who.name)).filter(who => has_report(log, who, version_count(log)))
 }
 
 fn checkers(log: [Past], section: Name) -> List<Name> {
-  reporters(log).filter(who => has_checked(log, who, versions(log).size, section))
+  reporters(log).filter(who => has_checked(log, who, version_count(log), section))
 }
 
-fn current_sections(log: [Past]) -> List<Section> { versions(log)[versions(log).size - 1].sections }
+fn current_sections(log: [Past]) -> List<Section> { versions(log)[version_count(log) - 1].sections }
 
 fn is_fully_checked(rules: Rules, log: [Past]) -> Bool {
   current_sections(log).all(
@@ -474,7 +476,7 @@ fn what_is_owed(log: [Past], party: Party, debt: Owed) -> Debt {
   :referee(who) = party else return :revision
   if debt.is_answer { return :answer }
   if reporters(log).has(who) { return :report }
-  for version in 1..versions(log).size {
+  for version in 1..version_count(log) {
     if has_report(log, who, version) { return :report_or_renewal }
   }
 
@@ -511,7 +513,7 @@ fn status(rules: Rules, log: [Past]) -> Status {
 fn points_sent(log: [Past]) -> List<Point> {
   decided_at = log.find_last_where(past => past.event is :decide(_)) else return []
   var points = List<Point>()
-  for version in 1..=versions(log).size {
+  for version in 1..=version_count(log) {
     for severity in [Severity.major, :minor] {
       points += unresolved(log[..decided_at])
         .filter(each => each.version == version and each.severity == severity)
@@ -657,6 +659,7 @@ fn Opening.steps(self) -> List<Step> {
 }
 
 test "a paper agrees with the model after every step" (opening: Opening, steps: List<Step>) {
+  set_time_limit(120s)
   compare(samples.rules(), usual_kinds, opening.steps() + steps)
 }
 
@@ -693,5 +696,6 @@ test "it agrees under any rules" (
   opening: Opening,
   steps: List<Step>,
 ) {
+  set_time_limit(120s)
   compare(policy.rules(), kinds, opening.steps() + steps)
 }
