@@ -244,6 +244,5 @@ The claims about a paper read it by its own small methods, such as `has_report` 
 - Generated tests type names and notes in six scripts, with other spaces, punctuation, accents, widths and capitals, and check that an invitation or a note is refused just when [Names](#names) says. Others try each of Unicode's spaces, punctuation marks, symbols, invisible characters and accents in a name, and each character up to U+FFFF in a printed note.
 - Examples test reading the arguments and the files, the line number and the reason of a mistake, the count of later events, that today decides who's late, and the exit codes.
 - They also test the rest of the printed text: the editor's waits, reports, sections and objections, the wording of blockers, the authors' lines of objections, that there's no line without a note, and that the editor's command prints each paper that was asked for.
-- That older histories give the same answers, apart from the exceptions in NOTES.md, is tested by the model and the examples. That a name which was refused still is has examples, and was compared once by hand with the older program.
 - Scripts run the examples of a revision, a note and the library, for which one adds the library to a new project.
 - Another runs a journal of 20,000 papers, papers with 100,000 late reports or reminders, a circle of 100,000 sections, 20,000 referees and notes of a megabyte. By hand, 100,000 papers with 2.2 million events took 600 MB, and 4 seconds, or 7 for a day before the last event. Within one paper, time grows with the square of its referees or its decisions: 20,000 referees take half a second, and as many decisions 10 to 15 seconds. Once it has changes, a renewal takes time for each section in each version: 20,000 renewals of 1,000 sections over 20 rewrites take 2.5 seconds.
