@@ -103,7 +103,7 @@ fn has_same_form(was: Section, now: Section) -> Bool {
 
 // Whether a revision has just these sections, in order, and this `changed`.
 pub fn repeats(revision: Revision, sections: [Section], changed: List<Name>?) -> Bool {
-  claim result == is_copy_of(revision, sections, changed)
+  claim result == repeats_spec(revision, sections, changed)
 
   if revision.sections.size != sections.size { return false }
   for at, was in sections {
@@ -114,7 +114,7 @@ pub fn repeats(revision: Revision, sections: [Section], changed: List<Name>?) ->
   revision.changed.map(names => Set.of(names)) == changed.map(names => Set.of(names))
 }
 
-pub spec fn is_copy_of(revision: Revision, sections: [Section], changed: List<Name>?) -> Bool {
+pub spec fn repeats_spec(revision: Revision, sections: [Section], changed: List<Name>?) -> Bool {
   opaque
 
   revision.sections.size == sections.size
@@ -190,11 +190,6 @@ pub spec fn ChangeLog.ends_by(self, version: Int) -> Bool {
   }
 }
 
-// Whether a version after `from`, up to and including `to`, affected the section.
-pub spec fn ChangeLog.affects(self, section: Name, from: Int, to: Int) -> Bool {
-  any change in @of(section) { from < change.version <= to }
-}
-
 pub fn ChangeLog.new() -> ChangeLog { ChangeLog {} }
 
 pub fn ChangeLog.add(edit self, version: Int, impacts: Map<Name, Impact>) {
@@ -224,8 +219,13 @@ pub fn ChangeLog.latest(self, section: Name) -> Change? {
   (try @by_section.get(section)).last()
 }
 
+// Whether a version after `from`, up to and including `to`, affected the section.
 pub fn ChangeLog.has_between(self, section: Name, from: Int, to: Int) -> Bool {
-  claim result == @affects(section, from, to)
+  claim result == @has_between_spec(section, from, to)
 
   @by_section.get(section) is some(changes) and changes.any(change => from < change.version <= to)
+}
+
+pub spec fn ChangeLog.has_between_spec(self, section: Name, from: Int, to: Int) -> Bool {
+  any change in @of(section) { from < change.version <= to }
 }

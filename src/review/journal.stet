@@ -24,7 +24,7 @@ pub fn Journal.new(take rules: Rules) -> Journal {
 
 // What one event makes of a paper, or none if it's refused. `before` is none until its submission.
 // Only claims call this.
-fn paper_after(rules: Rules, before: Paper?, date: Date, event: Event) -> Paper? {
+fn next_paper(rules: Rules, before: Paper?, date: Date, event: Event) -> Paper? {
   if before is some(paper) {
     var next = copy paper
     next.record(date, event) catch _ { return none }
@@ -41,7 +41,7 @@ pub fn Journal.record(edit self, id: Name, date: Date, event: Event) fails Refus
   claim @rules == old @rules
 
   // The event goes to its own paper, and is refused just when that paper refuses it.
-  spec next = paper_after(old @rules, (old @papers).get(id), date, event)
+  spec next = next_paper(old @rules, (old @papers).get(id), date, event)
 
   claim succeeds == (next is not none)
   claim if succeeds { identical(@papers.get(id), next) }
@@ -90,7 +90,7 @@ pub spec fn paper_from(rules: Rules, lines: [[u8]], day: Date, id: Name) -> Pape
   line = lines.last() else return none
   before = paper_from(rules, lines[..lines.size - 1], day, id)
   if entry_in(line) is some(entry) and entry.paper == id and entry.date <= day {
-    paper_after(rules, before, entry.date, entry.event.value)
+    next_paper(rules, before, entry.date, entry.event.value)
   } else {
     before
   }

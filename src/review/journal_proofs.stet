@@ -64,7 +64,7 @@ spec fn checks(events: [Event], paper: Paper, referee: Name, section: Name, vers
       and report.referee == referee
       and report.checked.has(section)
       and report.version <= version
-      and not paper.changes.affects(section, report.version, version)
+      and not paper.changes.has_between_spec(section, report.version, version)
   }
 }
 
@@ -244,14 +244,15 @@ proof fn checks_stay_fresh(
   after: Paper,
   events: [Event],
 ) {
-  require identical(paper_after(rules, before, date, event), after), not before.is_closed()
+  require identical(next_paper(rules, before, date, event), after), not before.is_closed()
   require has_fresh_checks(before, events)
 
   claim has_fresh_checks(after, events + [event])
 
   prove every section: Name, from: Int, to: Int {
     if to <= before.versions.size {
-      after.changes.affects(section, from, to) == before.changes.affects(section, from, to)
+      after.changes.has_between_spec(section, from, to)
+        == before.changes.has_between_spec(section, from, to)
     }
   }
 
@@ -267,7 +268,7 @@ proof fn checks_stay_fresh(
         and event is :renew(renewal) {
       before.has_checked(referee, renewal.from_version, section)
         and checks(events + [event], after, referee, section, renewal.from_version)
-        and not after.changes.affects(section, renewal.from_version, version)
+        and not after.changes.has_between_spec(section, renewal.from_version, version)
         and checks(events + [event], after, referee, section, version)
     }
   }

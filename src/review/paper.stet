@@ -3,7 +3,7 @@
 pub module
 
 import time { Date }
-import ./changes { Change, ChangeLog, Impact, impacts_of, is_copy_of, repeats }
+import ./changes { Change, ChangeLog, Impact, impacts_of, repeats, repeats_spec }
 import ./deadline { Deadline }
 import ./events {
   Blocker, Decision, Event, Extension, Name, NoteText, Objection, Party, Refusal, Renewal, Report,
@@ -151,7 +151,7 @@ pub fn Paper.new(take rules: Rules, date: Date, submission: Submission) -> Paper
 
   claim if succeeds {
     are_uses_known(submission.sections)
-      and result.tracks_changes == any_has_uses(submission.sections)
+      and result.tracks_changes == has_uses_spec(submission.sections)
   }
 
   // A review starts with nothing done.
@@ -187,10 +187,6 @@ spec fn are_known(names: [Name], sections: [Section]) -> Bool {
   every name in names {
     any section in sections { section.name == name }
   }
-}
-
-spec fn any_has_uses(sections: [Section]) -> Bool {
-  any section in sections { section.uses.size > 0 }
 }
 
 fn Version.new(number: Int, received: Date, sections: [Section], changed: List<Name>?) -> Version {
@@ -240,6 +236,10 @@ fn check_names(listed: [Name], known: Set<Name>, version: Int) {
 
 fn has_uses(sections: [Section]) -> Bool { sections.any(section => not section.uses.is_empty()) }
 
+spec fn has_uses_spec(sections: [Section]) -> Bool {
+  any section in sections { section.uses.size > 0 }
+}
+
 fn Version.has_section(self, name: Name) -> Bool { @sections.any(section => section.name == name) }
 
 fn Version.has_checked(self, referee: Name, section: Name) -> Bool {
@@ -288,7 +288,7 @@ pub fn Paper.to_read_again(self, referee: Name) -> List<Name> {
     result.has(name)
       == ((any section in @current().sections {
         section.name == name and @rules.required_kinds.has(section.kind)
-      }) and @is_stale(referee, name))
+      }) and @has_stale_check_spec(referee, name))
   }
 
   if @changes.by_section.is_empty() { return [] }  // This spares most renewals the search.
@@ -300,19 +300,21 @@ pub fn Paper.to_read_again(self, referee: Name) -> List<Name> {
 }
 
 // They've checked the section, and a later revision affected it each time.
-spec fn Paper.is_stale(self, referee: Name, section: Name) -> Bool {
-  (any version in @versions { version.has_checked(referee, section) })
-    and every at, version in @versions {
-      if version.has_checked(referee, section) { @changes.affects(section, at + 1, @versions.size) }
-    }
-}
-
 fn Paper.has_stale_check(self, referee: Name, section: Name) -> Bool {
-  claim result == @is_stale(referee, section)
+  claim result == @has_stale_check_spec(referee, section)
 
   change = @changes.latest(section) else return false
   at = @versions.find_last_where(version => version.has_checked(referee, section)) else return false
   at + 1 < change.version
+}
+
+spec fn Paper.has_stale_check_spec(self, referee: Name, section: Name) -> Bool {
+  (any version in @versions { version.has_checked(referee, section) })
+    and every at, version in @versions {
+      if version.has_checked(referee, section) {
+        @changes.has_between_spec(section, at + 1, @versions.size)
+      }
+    }
 }
 
 // Oldest first.
@@ -435,7 +437,7 @@ pub fn Paper.record(edit self, date: Date, event: Event) fails Refusal {
 
   // A revision that repeats the previous one is refused, and no other is refused as a repeat.
   claim if event is :revise(revision) {
-    if is_repeat(old @versions, date, revision) {
+    if is_recorded_twice(old @versions, date, revision) {
       fails
     } else {
       never fails Refusal.repeated_revision
@@ -449,7 +451,7 @@ pub fn Paper.record(edit self, date: Date, event: Event) fails Refusal {
       and if revision.changed is some(listed) {
         are_known(listed, revision.sections) and @tracks_changes
       } else {
-        not (old @tracks_changes or @tracks_changes or any_has_uses(revision.sections))
+        not (old @tracks_changes or @tracks_changes or has_uses_spec(revision.sections))
       }
   } else {
     @tracks_changes == old @tracks_changes
@@ -690,7 +692,7 @@ pub fn Paper.record(edit self, date: Date, event: Event) fails Refusal {
 // Whether a resolution that names version `named` holds in version `current`.
 pub spec fn holds(changes: ChangeLog, objection: Objection, named: Int, current: Int) -> Bool {
   if objection.severity is :major and objection.section is some(name) {
-    not changes.affects(name, named, current)
+    not changes.has_between_spec(name, named, current)
   } else {
     true
   }
@@ -698,11 +700,12 @@ pub spec fn holds(changes: ChangeLog, objection: Objection, named: Int, current:
 
 pub spec fn note_in(ruling: Ruling, date: Date) -> Note? { Note { date, text: try ruling.note } }
 
-spec fn is_repeat(versions: [Version], date: Date, revision: Revision) -> Bool {
+// The revision repeats the previous one, and has its date too.
+spec fn is_recorded_twice(versions: [Version], date: Date, revision: Revision) -> Bool {
   versions.size > 1
     and versions.last() is some(previous)
     and previous.received == date
-    and is_copy_of(revision, previous.sections, previous.changed)
+    and repeats_spec(revision, previous.sections, previous.changed)
 }
 
 spec fn is_decision(event: Event, decision: Decision) -> Bool {
@@ -776,7 +779,7 @@ spec fn is_check_of(event: Event, before: Paper, referee: Name, version: Int, na
 
 spec fn Paper.is_carried(self, renewal: Renewal, name: Name) -> Bool {
   1 <= renewal.from_version < renewal.to_version <= @versions.size
-    and not @changes.affects(name, renewal.from_version, renewal.to_version)
+    and not @changes.has_between_spec(name, renewal.from_version, renewal.to_version)
     and any kind: SectionKind {
       has_kind(@versions[renewal.from_version - 1].sections, name, kind)
         and has_kind(@versions[renewal.to_version - 1].sections, name, kind)
@@ -817,7 +820,7 @@ fn Paper.take_late_mail(edit self, date: Date, event: Event) {
 
 // Referees who still owe something keep their deadlines, so a revision can't hide a silent one.
 fn Paper.revise(edit self, date: Date, revision: Revision) {
-  claim if is_repeat(old @versions, date, revision) {
+  claim if is_recorded_twice(old @versions, date, revision) {
     fails
   } else {
     never fails Refusal.repeated_revision
