@@ -70,8 +70,14 @@ pub fn Deadline.urgency(self, rules: Rules, today: Date) -> Urgency {
   if days_between(last_contact, today) > rules.reminder_days { :needs_reminder } else { :late }
 }
 
-// Neither waiting nor sending another reminder ends an escalation.
-pub fn stays_escalated(deadline: Deadline, rules: Rules, today: Date, later: Date) -> Bool {
+// Nothing calls this. It's here for its claim, which can't call `remind` itself.
+internal fn proof_that_escalation_lasts(
+  deadline: Deadline,
+  rules: Rules,
+  today: Date,
+  later: Date,
+) -> Bool {
+  // Neither waiting nor sending another reminder ends an escalation.
   claim result
 
   if later < today or deadline.urgency(rules, today) is not :escalated { return true }

@@ -141,8 +141,9 @@ pub proof fn reveals_no_referee(a: Paper, b: Paper) {
   }
 }
 
-// Once a paper is closed, nothing changes its outcome or its authors' summary.
-pub fn stays_closed(paper: Paper, date: Date, event: Event) -> Bool {
+// Nothing calls this. It's here for its claim, which can't call `record` itself.
+internal fn proof_that_closing_is_final(paper: Paper, date: Date, event: Event) -> Bool {
+  // Once a paper is closed, nothing changes its outcome or its authors' summary.
   claim result
 
   if not paper.is_closed() { return true }
