@@ -2,6 +2,8 @@
 
 pub module
 
+part paper/objections
+
 import time { Date }
 import ./changes { Change, ChangeLog, Impact, impacts_of, repeats, repeats_spec }
 import ./deadline { Deadline }
@@ -78,22 +80,6 @@ spec fn mentions(note: NoteText, name: Name) -> Bool {
   has_name(note_key(note), name)
 }
 
-spec fn is_located(versions: [Version], raised: Raised) -> Bool {
-  1 <= raised.version <= versions.size
-    and if raised.objection.section is some(name) {
-      any section in versions[raised.version - 1].sections { section.name == name }
-    }
-}
-
-spec fn is_truly_reopened(changes: ChangeLog, raised: Raised) -> Bool {
-  version = raised.reopened_by else return true
-  not raised.is_resolved
-    and raised.objection.severity is :major
-    and raised.objection.section is some(name)
-    and changes.of(name).last() is some(latest)
-    and latest.version == version
-}
-
 spec fn is_sound(rules: Rules, version: Version, objections: Map<Name, Raised>) -> Bool {
   version.reports.size >= rules.reports_to_accept
     and (every _, raised in objections {
@@ -113,18 +99,6 @@ pub data Version {
   // The referees whose reports count toward this version, and the sections that each has checked.
   reports: Map<Name, Set<Name>> = Map(),
 }
-
-pub data Raised {
-  objection: Objection,
-  referee: Name,
-  version: Int,
-  is_resolved: Bool = false,
-  // While its resolutions are all out of date, the latest version that affected its section.
-  reopened_by: Int? = none,
-}
-
-// It may be out of date.
-fn Raised.has_resolution(self) -> Bool { @is_resolved or @reopened_by is not none }
 
 // The report is as it came, so it may name a version or a section that the paper doesn't have.
 pub data LateReport { received: Date, report: Report }
@@ -315,11 +289,6 @@ spec fn Paper.has_stale_check_spec(self, referee: Name, section: Name) -> Bool {
         @changes.has_between_spec(section, at + 1, @versions.size)
       }
     }
-}
-
-// Oldest first.
-pub fn Paper.unresolved_objections(self) -> List<Raised> {
-  @objections.values().filter(raised => not raised.is_resolved)
 }
 
 // Everything that stands in the way of a decision. If there's nothing, the decision is open.
@@ -540,50 +509,11 @@ pub fn Paper.record(edit self, date: Date, event: Event) fails Refusal {
       and renewal.from_version < renewal.to_version
   }
 
-  // An objection stays as it is, apart from whether it's resolved or reopened.
-  claim every id, was in old @objections {
-    @objections.get(id) is some(now)
-      and now == Raised { ..was, is_resolved: now.is_resolved, reopened_by: now.reopened_by }
-  } by {
-    cases event
-  }
-
-  // It's resolved just from a resolution that holds until a revision makes that out of date. Once
-  // it has had any resolution, it's either resolved or reopened.
-  claim every id, was in old @objections {
-    if @objections.get(id) is some(now) {
-      if succeeds and not was_closed and event is :resolve(done) and done.objection == id {
-        now.is_resolved == holds(@changes, was.objection, done.version, @versions.size)
-          and now.has_resolution()
-      } else {
-        now.is_resolved
-            == (was.is_resolved
-              and holds(@changes, was.objection, old @versions.size, @versions.size))
-          and now.has_resolution() == was.has_resolution()
-      }
-    }
-  } by {
-    cases event
-  }
-
-  // Each objection in a report is kept, whichever version it's about.
-  claim if succeeds and not was_closed and event is :report(report) {
-    every objection in report.objections {
-      @objections.get(objection.id)
-        == Raised { objection, referee: report.referee, version: report.version }
-    }
-  } by {
-    cases event
-  }
-
-  // Nobody resolves the objection of another referee who's still serving.
-  claim if succeeds and not was_closed and event is :resolve(resolution) {
-    (old @objections).get(resolution.objection) is some(raised)
-      and raised.version <= resolution.version
-      and (raised.referee == resolution.referee
-        or (not (old self).is_serving(raised.referee)
-          and (old self).has_report(resolution.referee, resolution.version)))
-  } by {
+  // paper/objections.stet
+  claim keeps_objections(old self, self) by { cases event }
+  claim tracks_resolutions(old self, self, event, succeeds) by { cases event }
+  claim if succeeds and not was_closed { has_reported_objections(self, event) } by { cases event }
+  claim if succeeds and not was_closed { is_entitled_to_resolve(old self, event) } by {
     cases event
   }
 
@@ -687,15 +617,6 @@ pub fn Paper.record(edit self, date: Date, event: Event) fails Refusal {
   }
 
   @latest_date = date
-}
-
-// Whether a resolution that names version `named` holds in version `current`.
-pub spec fn holds(changes: ChangeLog, objection: Objection, named: Int, current: Int) -> Bool {
-  if objection.severity is :major and objection.section is some(name) {
-    not changes.has_between_spec(name, named, current)
-  } else {
-    true
-  }
 }
 
 pub spec fn note_in(ruling: Ruling, date: Date) -> Note? { Note { date, text: try ruling.note } }
@@ -889,34 +810,6 @@ fn ask_again(edit referees: Map<Name, Role>, deadline: Deadline) {
   }
 }
 
-fn reopen(edit objections: Map<Name, Raised>, impacts: Map<Name, Impact>, version: Int) {
-  claim every id: Name {
-    if (old objections).get(id) is some(was) {
-      is_undone = was.has_resolution()
-        and reopening_section(was.objection) is some(name)
-        and impacts.has(name)
-      objections.get(id)
-        == if is_undone { Raised { ..was, is_resolved: false, reopened_by: version } } else { was }
-    } else {
-      not objections.has(id)
-    }
-  }
-
-  for _, edit raised in objections {
-    if raised.has_resolution()
-        and reopening_section(raised.objection) is some(name)
-        and impacts.has(name) {
-      raised.is_resolved = false
-      raised.reopened_by = version
-    }
-  }
-}
-
-// The section whose changes undo a resolution of this objection, if any can.
-fn reopening_section(objection: Objection) -> Name? {
-  if objection.severity is :major { objection.section } else { none }
-}
-
 // A referee who has reported or left can be invited again.
 fn Paper.invite(edit self, date: Date, referee: Name) {
   claim if fails { identical(self, old self) }
@@ -1002,44 +895,6 @@ fn Paper.add_report(edit self, date: Date, report: Report) {
   add_objections(edit @objections, report)
 }
 
-spec fn have_free_ids(raised: Map<Name, Raised>, objections: [Objection]) -> Bool {
-  every i in 0..objections.size {
-    not raised.has(objections[i].id) and every j in 0..i { objections[j].id != objections[i].id }
-  }
-}
-
-fn first_taken_id(raised: Map<Name, Raised>, objections: [Objection]) -> Name? {
-  claim if result is none { have_free_ids(raised, objections) }
-
-  var ids = Set<Name>()
-  for objection in objections {
-    if raised.has(objection.id) or not ids.add(objection.id) { return objection.id }
-  }
-
-  none
-}
-
-fn add_objections(edit raised: Map<Name, Raised>, report: Report) {
-  proved require have_free_ids(raised, report.objections)
-
-  claim every id, was in old raised { raised.get(id) == was }
-  claim every id, now in raised {
-    (old raised).get(id) == now
-      or (now.version == report.version
-        and report.objections.has(now.objection)
-        and now.reopened_by is none)
-  }
-
-  claim every objection in report.objections {
-    raised.get(objection.id)
-      == Raised { objection, referee: report.referee, version: report.version }
-  }
-
-  for objection in report.objections {
-    raised[objection.id] = Raised { objection, referee: report.referee, version: report.version }
-  }
-}
-
 fn Paper.renew(edit self, date: Date, renewal: Renewal) {
   proved require not @is_closed()
 
@@ -1110,34 +965,6 @@ fn Paper.hear_report(edit self, date: Date, referee: Name, settles: Bool) {
       :reviewing(answered)
     }
   }
-}
-
-fn Paper.resolve(edit self, date: Date, resolution: Resolution) {
-  Resolution { referee, objection: id, version } = resolution
-  @check_version(version)
-  raised = @objections.get(id) else fail Refusal.no_objection(id)
-  if raised.is_resolved { fail Refusal.already_resolved(id) }
-  if version < raised.version { fail Refusal.before_objection(id) }
-
-  // Another referee may stand in for one who has left, or a silent one could block a paper for
-  // good.
-  if referee != raised.referee {
-    if @is_serving(raised.referee) { fail Refusal.not_objector(raised.referee) }
-    if not @is_serving(referee) { fail Refusal.not_referee(referee) }
-    if not @has_report(referee, version) { fail Refusal.no_report(referee, version) }
-  }
-
-  reopened_by = @outdated_by(raised.objection, version)
-  @objections[id] = Raised { ..raised, is_resolved: reopened_by is none, reopened_by }
-  if edit @referees.get(referee) is some(:invited(deadline) | :reviewing(deadline)) {
-    deadline.answer(date)
-  }
-}
-
-// None if a resolution that names this version holds.
-fn Paper.outdated_by(self, objection: Objection, version: Int) -> Int? {
-  change = try @changes.latest(try reopening_section(objection))
-  if change.version > version { change.version } else { none }
 }
 
 fn Paper.change_deadline(edit self, party: Party, change: fn(edit Deadline)) {
