@@ -3,6 +3,7 @@
 pub module
 
 part paper/objections
+part paper/versions
 
 import time { Date }
 import ./changes { Change, ChangeLog, Impact, impacts_of, repeats, repeats_spec }
@@ -92,14 +93,6 @@ spec fn is_sound(rules: Rules, version: Version, objections: Map<Name, Raised>) 
     }
 }
 
-pub data Version {
-  received: Date,
-  sections: List<Section>,
-  changed: List<Name>? = none,  // As its revision gave it.
-  // The referees whose reports count toward this version, and the sections that each has checked.
-  reports: Map<Name, Set<Name>> = Map(),
-}
-
 // The report is as it came, so it may name a version or a section that the paper doesn't have.
 pub data LateReport { received: Date, report: Report }
 
@@ -151,77 +144,9 @@ pub fn Paper.new(take rules: Rules, date: Date, submission: Submission) -> Paper
   }
 }
 
-spec fn are_uses_known(sections: [Section]) -> Bool {
-  every section in sections {
-    not section.uses.has(section.name) and are_known(section.uses, sections)
-  }
-}
-
-spec fn are_known(names: [Name], sections: [Section]) -> Bool {
-  every name in names {
-    any section in sections { section.name == name }
-  }
-}
-
-fn Version.new(number: Int, received: Date, sections: [Section], changed: List<Name>?) -> Version {
-  claim if succeeds {
-    result.received == received
-      and result.sections == sections
-      and result.changed == changed
-      and result.reports.is_empty()
-  }
-
-  claim if succeeds {
-    are_uses_known(sections) and if changed is some(listed) { are_known(listed, sections) }
-  }
-
-  names = names_of(sections)
-  for section in sections {
-    if section.uses.has(section.name) { fail Refusal.uses_itself(section.name) }
-    check_names(section.uses, names, number)
-  }
-
-  if changed is some(listed) { check_names(listed, names, number) }
-  Version { received, sections: copy sections, changed }
-}
-
-fn names_of(sections: [Section]) -> Set<Name> {
-  claim if succeeds {
-    every name in result {
-      any section in sections { section.name == name }
-    }
-  }
-
-  var names = Set<Name>()
-  for section in sections {
-    if not names.add(section.name) { fail Refusal.repeated_section(section.name) }
-  }
-
-  names
-}
-
-fn check_names(listed: [Name], known: Set<Name>, version: Int) {
-  claim succeeds == every name in listed { known.has(name) }
-
-  if listed.first_where(name => not known.has(name)) is some(name) {
-    fail Refusal.no_section(name, version)
-  }
-}
-
-fn has_uses(sections: [Section]) -> Bool { sections.any(section => not section.uses.is_empty()) }
-
-spec fn has_uses_spec(sections: [Section]) -> Bool {
-  any section in sections { section.uses.size > 0 }
-}
-
-fn Version.has_section(self, name: Name) -> Bool { @sections.any(section => section.name == name) }
-
 fn Version.has_checked(self, referee: Name, section: Name) -> Bool {
   @reports.get(referee) is some(checked) and checked.has(section)
 }
-
-// Versions are numbered from 1, so this is also the number of the current one.
-pub fn Paper.version_count(self) -> Int { @versions.size }
 
 pub fn Paper.has_report(self, referee: Name, version: Int) -> Bool {
   1 <= version <= @versions.size and @versions[version - 1].reports.has(referee)
@@ -232,8 +157,6 @@ pub fn Paper.has_checked(self, referee: Name, version: Int, section: Name) -> Bo
 }
 
 pub fn Paper.is_closed(self) -> Bool { @stage is :accepted | :rejected | :withdrawn }
-
-pub fn Paper.current(self) -> read Version { @versions[@versions.size - 1] }
 
 // None if they owe nothing.
 pub fn Paper.deadline_of(self, party: Party) -> Deadline? {
@@ -355,6 +278,7 @@ pub spec fn Paper.is_open(self, decision: Decision) -> Bool {
 pub fn Paper.record(edit self, date: Date, event: Event) fails Refusal {
   claim if fails { identical(self, old self) }
   claim if succeeds { old @latest_date <= date and @latest_date == date }
+  claim @rules == old @rules
 
   // A closed paper takes mail from its authors and anyone it invited, and its review stays as it
   // was.
@@ -386,23 +310,11 @@ pub fn Paper.record(edit self, date: Date, event: Event) fails Refusal {
           or (old @stage is :revising(_) and not @is_closed() and event is not :revise(_)))
   }
 
-  // What has to be checked is what the journal and the authors said.
-  claim @rules == old @rules
-  claim every i, was in old @versions {
-    @versions.get(i) is some(now)
-      and now.sections == was.sections
-      and now.changed == was.changed
-      and now.received == was.received
-  }
-
-  claim if succeeds and event is :revise(revision) {
-    @versions.size == old @versions.size + 1
-      and @current().sections == revision.sections
-      and @current().changed == revision.changed
-      and @current().received == date
-  } else {
-    @versions.size == old @versions.size
-  }
+  // paper/versions.stet
+  claim keeps_versions(old self, self)
+  claim adds_version(old self, self, date, event, succeeds)
+  claim checks_revision(old self, self, event, succeeds)
+  claim logs_impacts(old self, self, event, succeeds) by { cases event }
 
   // A revision that repeats the previous one is refused, and no other is refused as a repeat.
   claim if event is :revise(revision) {
@@ -411,37 +323,6 @@ pub fn Paper.record(edit self, date: Date, event: Event) fails Refusal {
     } else {
       never fails Refusal.repeated_revision
     }
-  }
-
-  // A revision names only its own sections. It has `changed` if it or any earlier version has that
-  // or a use.
-  claim if succeeds and event is :revise(revision) {
-    are_uses_known(revision.sections)
-      and if revision.changed is some(listed) {
-        are_known(listed, revision.sections) and @tracks_changes
-      } else {
-        not (old @tracks_changes or @tracks_changes or has_uses_spec(revision.sections))
-      }
-  } else {
-    @tracks_changes == old @tracks_changes
-  }
-
-  // What a revision affects is logged under its version, and nothing else changes the log.
-  claim if succeeds and event is :revise(revision) {
-    impacts = impacts_of((old self).current().sections, revision)
-    every name: Name {
-      @changes.of(name)
-        == (old @changes).of(name)
-          + if impacts.get(name) is some(impact) {
-            [Change { version: @versions.size, impact }]
-          } else {
-            []
-          }
-    }
-  } else {
-    identical(@changes, old @changes)
-  } by {
-    cases event
   }
 
   // A report counts toward the version that its referee saw or renewed it for, and no other.
@@ -621,14 +502,6 @@ pub fn Paper.record(edit self, date: Date, event: Event) fails Refusal {
 
 pub spec fn note_in(ruling: Ruling, date: Date) -> Note? { Note { date, text: try ruling.note } }
 
-// The revision repeats the previous one, and has its date too.
-spec fn is_recorded_twice(versions: [Version], date: Date, revision: Revision) -> Bool {
-  versions.size > 1
-    and versions.last() is some(previous)
-    and previous.received == date
-    and repeats_spec(revision, previous.sections, previous.changed)
-}
-
 spec fn is_decision(event: Event, decision: Decision) -> Bool {
   event is :decide(ruling) and ruling.decision == decision
 }
@@ -739,66 +612,6 @@ fn Paper.take_late_mail(edit self, date: Date, event: Event) {
   if event is :report(report) { @late_reports.push(LateReport { received: date, report }) }
 }
 
-// Referees who still owe something keep their deadlines, so a revision can't hide a silent one.
-fn Paper.revise(edit self, date: Date, revision: Revision) {
-  claim if is_recorded_twice(old @versions, date, revision) {
-    fails
-  } else {
-    never fails Refusal.repeated_revision
-  }
-
-  claim if succeeds {
-    @versions.size == old @versions.size + 1
-      and @current().sections == revision.sections
-      and @current().changed == revision.changed
-      and @current().received == date
-      and @current().reports.is_empty()
-  }
-
-  claim every referee: Name, number: Int {
-    @has_report(referee, number) == (old self).has_report(referee, number)
-  }
-
-  claim every referee: Name, number: Int, section: Name {
-    @has_checked(referee, number, section) == (old self).has_checked(referee, number, section)
-  }
-
-  claim every id, was in old @objections {
-    @objections.get(id) is some(now)
-      and now == Raised { ..was, is_resolved: now.is_resolved, reopened_by: now.reopened_by }
-      and now.has_resolution() == was.has_resolution()
-      and now.is_resolved
-        == (was.is_resolved and holds(@changes, was.objection, old @versions.size, @versions.size))
-  }
-
-  claim every name: Name {
-    was = (old @referees).get(name)
-    @referees.get(name) == was
-      or (was is some(:reported) and @referees.get(name) is some(:reviewing(_)))
-  }
-
-  // Version 1 wasn't a revision, so it can't be one that was recorded twice.
-  if @versions.size > 1
-      and @current().received == date
-      and repeats(revision, @current().sections, @current().changed) {
-    fail Refusal.repeated_revision
-  }
-
-  version = Version.new(@versions.size + 1, date, revision.sections, revision.changed)
-  if revision.changed is none and (@tracks_changes or has_uses(revision.sections)) {
-    fail Refusal.missing_changed
-  }
-
-  deadline = deadline_after(date, @rules.report_days)
-  impacts = impacts_of(@current().sections, revision)
-  @tracks_changes = revision.changed is not none
-  @versions.push(version)
-  @changes.add(@versions.size, impacts)
-  if not impacts.is_empty() { reopen(edit @objections, impacts, @versions.size) }
-  @stage = :under_review
-  ask_again(edit @referees, deadline)
-}
-
 fn ask_again(edit referees: Map<Name, Role>, deadline: Deadline) {
   claim every name: Name {
     was = (old referees).get(name)
@@ -870,10 +683,6 @@ fn Paper.owes_nothing(self, party: Party) -> Bool {
     :authors => @stage is not :revising(_)
     :referee(name) => @referees.get(name) is some(:reported | :left)
   }
-}
-
-fn Paper.check_version(self, version: Int) {
-  if not 1 <= version <= @versions.size { fail Refusal.no_version(version) }
 }
 
 fn Paper.add_report(edit self, date: Date, report: Report) {
