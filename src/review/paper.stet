@@ -4,6 +4,7 @@ pub module
 
 part paper/objections
 part paper/versions
+part paper/referees
 
 import time { Date }
 import ./changes { Change, ChangeLog, Impact, impacts_of, repeats, repeats_spec }
@@ -53,24 +54,6 @@ pub type Paper {
   // A reopened objection is unresolved and major, and names the latest change to its section.
   claim every _, raised in @objections { is_truly_reopened(@changes, raised) }
 
-spec fn are_independent(authors: [Name], referees: Map<Name, Role>) -> Bool {
-  opaque
-
-  every name, _ in referees {
-    (every author in authors { not is_same_person(person_key(author), person_key(name)) })
-      and every other, _ in referees {
-        other == name or not is_same_person(person_key(other), person_key(name))
-      }
-  }
-}
-
-spec fn are_keys_of(referees: Map<Name, Role>, keys: Map<Name, PersonKey>) -> Bool {
-  opaque
-
-  (every name, _ in referees { keys.has(name) })
-    and every name, key in keys { referees.has(name) and key == person_key(name) }
-}
-
 spec fn names_any(note: NoteText, referees: Map<Name, Role>) -> Bool {
   any name, _ in referees { mentions(note, name) }
 }
@@ -100,12 +83,6 @@ pub data LateReport { received: Date, report: Report }
 pub data Note { date: Date, text: NoteText }
 
 pub type Stage = under_review | revising(Deadline) | accepted | rejected | withdrawn
-
-pub type Role =
-  | invited(Deadline)
-  | reviewing(Deadline)
-  | reported  // They have a report on the current version, and owe nothing.
-  | left      // They declined, or were released.
 
 pub fn Paper.new(take rules: Rules, date: Date, submission: Submission) -> Paper fails Refusal {
   claim if succeeds {
@@ -279,6 +256,7 @@ pub fn Paper.record(edit self, date: Date, event: Event) fails Refusal {
   claim if fails { identical(self, old self) }
   claim if succeeds { old @latest_date <= date and @latest_date == date }
   claim @rules == old @rules
+  claim @authors == old @authors
 
   // A closed paper takes mail from its authors and anyone it invited, and its review stays as it
   // was.
@@ -342,29 +320,15 @@ pub fn Paper.record(edit self, date: Date, event: Event) fails Refusal {
           and is_check_of(event, old self, referee, version, section)))
   }
 
-  // The authors stay the same, and only an invitation makes someone a referee.
-  claim @authors == old @authors
-  claim every name: Name {
-    @referees.has(name)
-      == ((old @referees).has(name) or (succeeds and event is :invite(who) and who.referee == name))
-  } by {
-    cases event
-  }
+  // paper/referees.stet
+  claim adds_only_invited(old self, self, event, succeeds) by { cases event }
+  claim keeps_leavers_out(old self, self, event) by { cases event }
 
   // Nobody who was never invited can report or renew, and anyone who was is still heard.
   claim every referee: Name, version: Int {
     if is_report_on(event, referee, version) {
       if (old @referees).has(referee) { never fails Refusal.not_referee(_) } else { fails }
     }
-  }
-
-  // A referee who has left stays out until they're invited again.
-  claim every name: Name {
-    if (old self).has_left(name) and not (event is :invite(who) and who.referee == name) {
-      @has_left(name)
-    }
-  } by {
-    cases event
   }
 
   // Their other mail is taken, and changes nothing.
@@ -622,60 +586,6 @@ fn ask_again(edit referees: Map<Name, Role>, deadline: Deadline) {
     if role is :reported { role = :reviewing(deadline) }
   }
 }
-
-// A referee who has reported or left can be invited again.
-fn Paper.invite(edit self, date: Date, referee: Name) {
-  claim if fails { identical(self, old self) }
-  claim every name: Name {
-    @referees.has(name) == ((old @referees).has(name) or (succeeds and name == referee))
-  }
-
-  claim every name: Name {
-    name == referee or @referees.get(name) == (old @referees).get(name)
-  }
-
-  claim if (old @referees).get(referee) is some(:invited(_) | :reviewing(_)) { fails }
-
-  key = person_key(referee)
-  if @authors.any(author => is_same_person(person_key(author), key)) {
-    fail Refusal.is_author(referee)
-  }
-
-  // One person under two spellings would count as two referees.
-  for known, known_key in @referee_keys {
-    if known != referee and is_same_person(known_key, key) { fail Refusal.respelled(known) }
-  }
-
-  if @referees.get(referee) is some(:invited(_) | :reviewing(_)) {
-    fail Refusal.already_asked(referee)
-  }
-
-  // The authors can still read the note, and would notice if the name went missing from it.
-  if @note is some(note) and has_name(note_key(note.text), referee) {
-    fail Refusal.named_in_note(referee)
-  }
-
-  @referees[referee] = :invited(deadline_after(date, @rules.invitation_days))
-  @referee_keys[referee] = key
-}
-
-fn Paper.agree(edit self, date: Date, referee: Name) {
-  role = @referees.get(referee) else fail Refusal.no_invitation(referee)
-  if role is :invited(deadline) {
-    @referees[referee] = :reviewing(once_agreed(deadline, date, @rules.report_days))
-  }
-}
-
-fn Paper.release(edit self, referee: Name) {
-  if not @is_serving(referee) { fail Refusal.not_referee(referee) }
-  @referees[referee] = :left
-}
-
-fn Paper.is_serving(self, referee: Name) -> Bool {
-  @referees.get(referee) is some(role) and role is not :left
-}
-
-fn Paper.has_left(self, referee: Name) -> Bool { @referees.get(referee) is some(:left) }
 
 // False of someone who was never invited.
 fn Paper.owes_nothing(self, party: Party) -> Bool {
