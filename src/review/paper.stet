@@ -5,6 +5,7 @@ pub module
 part paper/objections
 part paper/versions
 part paper/referees
+part paper/mail
 
 import time { Date }
 import ./changes { Change, ChangeLog, Impact, impacts_of, repeats, repeats_spec }
@@ -75,9 +76,6 @@ spec fn is_sound(rules: Rules, version: Version, objections: Map<Name, Raised>) 
       }
     }
 }
-
-// The report is as it came, so it may name a version or a section that the paper doesn't have.
-pub data LateReport { received: Date, report: Report }
 
 // The editor's words to the authors, as they were written, and the date of their decision.
 pub data Note { date: Date, text: NoteText }
@@ -258,25 +256,7 @@ pub fn Paper.record(edit self, date: Date, event: Event) fails Refusal {
   claim @rules == old @rules
   claim @authors == old @authors
 
-  // A closed paper takes mail from its authors and anyone it invited, and its review stays as it
-  // was.
   spec was_closed = (old self).is_closed()
-
-  claim if was_closed {
-    succeeds == (old @latest_date <= date and is_mail(event, old @referees))
-      and identical(self, Paper {
-        ..old self,
-        latest_date: @latest_date,
-        late_reports: @late_reports,
-      })
-  }
-
-  // It keeps each report that comes then, and no other report is called late.
-  claim if succeeds and was_closed and event is :report(report) {
-    @late_reports == old @late_reports + [LateReport { received: date, report }]
-  } else {
-    @late_reports == old @late_reports
-  }
 
   // A paper is accepted, rejected or withdrawn only by the event that says so.
   claim if succeeds and not was_closed {
@@ -331,22 +311,12 @@ pub fn Paper.record(edit self, date: Date, event: Event) fails Refusal {
     }
   }
 
-  // Their other mail is taken, and changes nothing.
-  claim every name: Name {
-    if (old self).has_left(name) and is_note_about(event, name) and old @latest_date <= date {
-      succeeds and identical(self, Paper { ..old self, latest_date: date })
-    }
-  }
-
-  // So is a reply from someone who owes nothing, and an agreement with no invitation to answer.
-  claim if answers_nothing(event, old self) and old @latest_date <= date {
-    succeeds and identical(self, Paper { ..old self, latest_date: date })
-  }
-
-  // But neither is taken from someone who was never invited.
-  claim every name: Name {
-    if is_note_about(event, name) and not (old @referees).has(name) { fails }
-  }
+  // paper/mail.stet
+  claim if was_closed { takes_only_mail(old self, self, date, event, succeeds) }
+  claim keeps_late_reports(old self, self, date, event, succeeds)
+  claim ignores_leavers_mail(old self, self, date, event, succeeds)
+  claim ignores_idle_answers(old self, self, date, event, succeeds)
+  claim refuses_strangers_mail(old self, event, succeeds)
 
   // Only a report that exists can be renewed, and only for a later version.
   claim if succeeds and not was_closed and event is :renew(renewal) {
@@ -470,32 +440,6 @@ spec fn is_decision(event: Event, decision: Decision) -> Bool {
   event is :decide(ruling) and ruling.decision == decision
 }
 
-spec fn is_mail(event: Event, invited: Map<Name, Role>) -> Bool {
-  (event is :reply(contact) and contact.party is :authors) or any name, _ in invited {
-    is_note_about(event, name)
-      or (event is :report(report) and report.referee == name)
-      or (event is :renew(renewal) and renewal.referee == name)
-      or (event is :resolve(resolution) and resolution.referee == name)
-  }
-}
-
-spec fn is_note_about(event: Event, referee: Name) -> Bool {
-  match event {
-    :agree(who) | :decline(who) | :release(who) => who.referee == referee
-    :reply(contact) => contact.party == :referee(referee)
-    else => false
-  }
-}
-
-spec fn answers_nothing(event: Event, before: Paper) -> Bool {
-  match event {
-    :agree(who) => before.referees.get(who.referee) is some(role) and role is not :invited(_)
-    :reply(contact) => before.deadline_of(contact.party) is none
-      and if contact.party is :referee(name) { before.referees.has(name) }
-    else => false
-  }
-}
-
 spec fn shows_agreement(event: Event, referee: Name) -> Bool {
   match event {
     :agree(who) => who.referee == referee
@@ -560,22 +504,6 @@ fn once_agreed(so_far: Deadline, date: Date, report_days: Days) -> Deadline {
   if usual.due < so_far.due { Deadline(so_far.due) } else { usual }
 }
 
-// The review has ended, so the versions, sections and objections that mail names aren't checked.
-fn Paper.take_late_mail(edit self, date: Date, event: Event) {
-  party: Party = match event {
-    :agree(who) | :decline(who) | :release(who) => :referee(who.referee)
-    :report(report) => :referee(report.referee)
-    :renew(renewal) => :referee(renewal.referee)
-    :resolve(resolution) => :referee(resolution.referee)
-    :reply(contact) => contact.party
-    :submit(_) | :revise(_) | :invite(_) | :remind(_) | :extend(_) | :decide(_) | :withdraw =>
-      fail Refusal.closed
-  }
-
-  if party is :referee(name) and not @referees.has(name) { fail Refusal.closed }
-  if event is :report(report) { @late_reports.push(LateReport { received: date, report }) }
-}
-
 fn ask_again(edit referees: Map<Name, Role>, deadline: Deadline) {
   claim every name: Name {
     was = (old referees).get(name)
@@ -584,14 +512,6 @@ fn ask_again(edit referees: Map<Name, Role>, deadline: Deadline) {
 
   for _, edit role in referees {
     if role is :reported { role = :reviewing(deadline) }
-  }
-}
-
-// False of someone who was never invited.
-fn Paper.owes_nothing(self, party: Party) -> Bool {
-  match party {
-    :authors => @stage is not :revising(_)
-    :referee(name) => @referees.get(name) is some(:reported | :left)
   }
 }
 
