@@ -7,6 +7,7 @@ part paper/versions
 part paper/referees
 part paper/mail
 part paper/reports
+part paper/deadlines
 
 import time { Date }
 import ./changes { Change, ChangeLog, Impact, impacts_of, repeats, repeats_spec }
@@ -121,18 +122,6 @@ pub fn Paper.new(take rules: Rules, date: Date, submission: Submission) -> Paper
 }
 
 pub fn Paper.is_closed(self) -> Bool { @stage is :accepted | :rejected | :withdrawn }
-
-// None if they owe nothing.
-pub fn Paper.deadline_of(self, party: Party) -> Deadline? {
-  if @is_closed() { return none }
-  match party {
-    :authors => if @stage is :revising(deadline) { deadline } else { none }
-    :referee(name) => match try @referees.get(name) {
-      :invited(deadline) | :reviewing(deadline) => deadline
-      :reported | :left => none
-    }
-  }
-}
 
 // The required sections of the current version that nobody has checked.
 pub fn Paper.unchecked_sections(self) -> List<Section> {
@@ -268,43 +257,10 @@ pub fn Paper.record(edit self, date: Date, event: Event) fails Refusal {
     cases event
   }
 
-  // A deadline and its unanswered reminders stand until its party answers or is let off.
-  claim every party: Party {
-    if (old self).deadline_of(party) is some(was)
-        and not @is_closed()
-        and not lets_off(event, party) {
-      is_reminded = succeeds and event is :remind(contact) and contact.party == party
-      @deadline_of(party) is some(now)
-        and now.due == was.due
-        and now.unanswered
-          == was.unanswered + if is_reminded and was.counts_reminder(date) { [date] } else { [] }
-    }
-  } by {
-    cases event
-  }
-
-  // No event brings a deadline forward.
-  claim every party: Party {
-    if (old self).deadline_of(party) is some(was) and @deadline_of(party) is some(now) {
-      was.due <= now.due
-    }
-  } by {
-    cases event
-  }
-
-  // An invited referee who agrees, or is taken to have agreed, has until the later of their
-  // deadline and the time for a report.
-  claim every name: Name {
-    if succeeds
-        and not was_closed
-        and (old @referees).get(name) is some(:invited(was))
-        and shows_agreement(event, name) {
-      (event is not :agree(_) and @referees.get(name) is some(:reported))
-        or (@referees.get(name) is some(:reviewing(now))
-          and date.plus_days(@rules.report_days) is some(usual)
-          and now.due == if usual < was.due { was.due } else { usual })
-    }
-  } by {
+  // paper/deadlines.stet
+  claim keeps_deadlines(old self, self, date, event, succeeds) by { cases event }
+  claim shortens_no_deadline(old self, self) by { cases event }
+  claim if succeeds and not was_closed { allows_time_to_report(old self, self, date, event) } by {
     cases event
   }
 
@@ -360,69 +316,6 @@ pub spec fn note_in(ruling: Ruling, date: Date) -> Note? { Note { date, text: tr
 
 spec fn is_decision(event: Event, decision: Decision) -> Bool {
   event is :decide(ruling) and ruling.decision == decision
-}
-
-spec fn shows_agreement(event: Event, referee: Name) -> Bool {
-  match event {
-    :agree(who) => who.referee == referee
-    :report(report) => report.referee == referee
-    :renew(renewal) => renewal.referee == referee
-    else => false
-  }
-}
-
-spec fn lets_off(event: Event, party: Party) -> Bool {
-  match event {
-    :revise(_) => party is :authors
-    :agree(who) | :decline(who) | :release(who) => party == :referee(who.referee)
-    :report(report) => party == :referee(report.referee)
-    :renew(renewal) => party == :referee(renewal.referee)
-    :resolve(resolution) => party == :referee(resolution.referee)
-    :reply(contact) => party == contact.party
-    :extend(extension) => party == extension.party
-    :submit(_) | :invite(_) | :remind(_) | :decide(_) | :withdraw => false
-  }
-}
-
-fn deadline_after(date: Date, days: Days) -> Deadline {
-  Deadline(date.plus_days(days) else fail Refusal.past_calendar)
-}
-
-// A referee who agrees keeps any longer time that they already had, such as an extension.
-fn once_agreed(so_far: Deadline, date: Date, report_days: Days) -> Deadline {
-  claim if succeeds { so_far.due <= result.due }
-
-  usual = deadline_after(date, report_days)
-  if usual.due < so_far.due { Deadline(so_far.due) } else { usual }
-}
-
-fn ask_again(edit referees: Map<Name, Role>, deadline: Deadline) {
-  claim every name: Name {
-    was = (old referees).get(name)
-    referees.get(name) == if was is some(:reported) { Role.reviewing(deadline) } else { was }
-  }
-
-  for _, edit role in referees {
-    if role is :reported { role = :reviewing(deadline) }
-  }
-}
-
-fn Paper.change_deadline(edit self, party: Party, change: fn(edit Deadline)) {
-  match party {
-    :authors => if edit @stage is :revising(deadline) { return change(edit deadline) }
-    :referee(name) => if edit @referees.get(name)
-        is some(:invited(deadline) | :reviewing(deadline)) {
-      return change(edit deadline)
-    }
-  }
-
-  fail Refusal.nothing_owed(party)
-}
-
-fn Paper.extend(edit self, date: Date, extension: Extension) {
-  current = @deadline_of(extension.party) else fail Refusal.nothing_owed(extension.party)
-  if extension.until <= current.due or extension.until < date { fail Refusal.not_extension }
-  @change_deadline(extension.party, deadline => deadline = Deadline(extension.until))
 }
 
 fn Paper.decide(edit self, date: Date, ruling: Ruling) {
