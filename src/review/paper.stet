@@ -8,6 +8,7 @@ part paper/referees
 part paper/mail
 part paper/reports
 part paper/deadlines
+part paper/decisions
 
 import time { Date }
 import ./changes { Change, ChangeLog, Impact, impacts_of, repeats, repeats_spec }
@@ -57,31 +58,6 @@ pub type Paper {
   // A reopened objection is unresolved and major, and names the latest change to its section.
   claim every _, raised in @objections { is_truly_reopened(@changes, raised) }
 
-spec fn names_any(note: NoteText, referees: Map<Name, Role>) -> Bool {
-  any name, _ in referees { mentions(note, name) }
-}
-
-spec fn mentions(note: NoteText, name: Name) -> Bool {
-  opaque
-
-  has_name(note_key(note), name)
-}
-
-spec fn is_sound(rules: Rules, version: Version, objections: Map<Name, Raised>) -> Bool {
-  version.reports.size >= rules.reports_to_accept
-    and (every _, raised in objections {
-      raised.is_resolved or raised.objection.severity is :minor
-    })
-    and every section in version.sections {
-      if rules.required_kinds.has(section.kind) {
-        any _, checked in version.reports { checked.has(section.name) }
-      }
-    }
-}
-
-// The editor's words to the authors, as they were written, and the date of their decision.
-pub data Note { date: Date, text: NoteText }
-
 pub type Stage = under_review | revising(Deadline) | accepted | rejected | withdrawn
 
 pub fn Paper.new(take rules: Rules, date: Date, submission: Submission) -> Paper fails Refusal {
@@ -123,75 +99,6 @@ pub fn Paper.new(take rules: Rules, date: Date, submission: Submission) -> Paper
 
 pub fn Paper.is_closed(self) -> Bool { @stage is :accepted | :rejected | :withdrawn }
 
-// The required sections of the current version that nobody has checked.
-pub fn Paper.unchecked_sections(self) -> List<Section> {
-  @current().sections.filter(
-    section => @rules.required_kinds.has(section.kind)
-      and not @current().reports.any((_, checked) => checked.has(section.name))
-  )
-}
-
-// Everything that stands in the way of a decision. If there's nothing, the decision is open.
-pub fn Paper.blockers(self, decision: Decision) -> List<Blocker> {
-  claim result.is_empty() == @is_open(decision)
-
-  // The sections and objections that it names are exactly those that stand in the way.
-  spec is_acceptance = decision is :accept and not @is_closed()
-
-  claim every name: Name {
-    result.has(:unchecked_section(name)) == (is_acceptance and @needs_check(name))
-  }
-
-  claim every id: Name {
-    result.has(:major_objection(id))
-      == (is_acceptance
-        and @objections.get(id) is some(raised)
-        and raised.objection.severity is :major
-        and not raised.is_resolved)
-  }
-
-  if @is_closed() { return [:closed] }
-  var blockers = List<Blocker>()
-  if @stage is :revising(_) and decision is not :reject { blockers.push(:awaiting_revision) }
-  count = ReportCount { received: @current().reports.size, needed: reports_for(@rules, decision) }
-  if count.received < count.needed { blockers.push(:too_few_reports(count)) }
-  if decision is :accept {
-    blockers += @unchecked_sections().map(section => Blocker.unchecked_section(section.name))
-    for id, raised in @objections {
-      if raised.objection.severity is :major and not raised.is_resolved {
-        blockers.push(:major_objection(id))
-      }
-    }
-  }
-
-  blockers
-}
-
-spec fn Paper.needs_check(self, name: Name) -> Bool {
-  version = @versions[@versions.size - 1]
-  (any section in version.sections {
-    section.name == name and @rules.required_kinds.has(section.kind)
-  }) and every _, checked in version.reports { not checked.has(name) }
-}
-
-fn reports_for(rules: Rules, decision: Decision) -> Int {
-  match decision {
-    :accept => rules.reports_to_accept
-    :revise => rules.reports_to_revise
-    :reject => rules.reports_to_reject
-  }
-}
-
-pub spec fn Paper.is_open(self, decision: Decision) -> Bool {
-  version = @versions[@versions.size - 1]
-  match decision {
-    :accept => @stage is :under_review and is_sound(@rules, version, @objections)
-    :revise => @stage is :under_review and version.reports.size >= @rules.reports_to_revise
-    :reject =>
-      @stage is :under_review | :revising(_) and version.reports.size >= @rules.reports_to_reject
-  }
-}
-
 pub fn Paper.record(edit self, date: Date, event: Event) fails Refusal {
   claim if fails { identical(self, old self) }
   claim if succeeds { old @latest_date <= date and @latest_date == date }
@@ -199,16 +106,6 @@ pub fn Paper.record(edit self, date: Date, event: Event) fails Refusal {
   claim @authors == old @authors
 
   spec was_closed = (old self).is_closed()
-
-  // A paper is accepted, rejected or withdrawn only by the event that says so.
-  claim if succeeds and not was_closed {
-    (@stage is :accepted) == is_decision(event, :accept)
-      and (@stage is :rejected) == is_decision(event, :reject)
-      and (@stage is :withdrawn) == (event is :withdraw)
-      and (@stage is :revising(_))
-        == (is_decision(event, :revise)
-          or (old @stage is :revising(_) and not @is_closed() and event is not :revise(_)))
-  }
 
   // paper/versions.stet
   claim keeps_versions(old self, self)
@@ -264,27 +161,12 @@ pub fn Paper.record(edit self, date: Date, event: Event) fails Refusal {
     cases event
   }
 
-  // The authors learn of objections only by a decision, and then of all that are unresolved.
-  claim event is :decide(_) or @sent_to_authors == old @sent_to_authors
-  claim if succeeds and event is :decide(_) {
-    @sent_to_authors == @objections.values().filter(raised => not raised.is_resolved)
-  }
-
-  // Each decision replaces the note with its own, or with none, and nothing else changes it.
-  claim @note
-    == if succeeds and event is :decide(ruling) { note_in(ruling, date) } else { old @note }
-
-  // A decision is taken only if it's open, and a paper that meets the rules can be accepted.
-  claim if event is :decide(ruling) {
-    if succeeds {
-      (old self).is_open(ruling.decision)
-    } else {
-      not (old self).is_open(ruling.decision)
-        or (ruling.note is some(text) and names_any(text, old @referees))
-        or date < old @latest_date
-        or (ruling.decision is :revise and date.plus_days(@rules.revision_days) is none)
-    }
-  }
+  // paper/decisions.stet
+  claim decides_when_open(old self, date, event, succeeds)
+  claim if succeeds and not was_closed { sets_stage(old self, self, event) }
+  claim sends_only_by_decision(old self, self, event)
+  claim if succeeds { sends_all_unresolved(self, event) }
+  claim replaces_note(old self, self, date, event, succeeds)
 
   if date < @latest_date { fail Refusal.out_of_order }
   match event {
@@ -310,35 +192,4 @@ pub fn Paper.record(edit self, date: Date, event: Event) fails Refusal {
   }
 
   @latest_date = date
-}
-
-pub spec fn note_in(ruling: Ruling, date: Date) -> Note? { Note { date, text: try ruling.note } }
-
-spec fn is_decision(event: Event, decision: Decision) -> Bool {
-  event is :decide(ruling) and ruling.decision == decision
-}
-
-fn Paper.decide(edit self, date: Date, ruling: Ruling) {
-  claim if fails { identical(self, old self) }
-
-  blockers = @blockers(ruling.decision)
-  if not blockers.is_empty() { fail Refusal.blocked(blockers) }
-  if ruling.note is some(text) { @check_note(text) }
-  @stage = match ruling.decision {
-    :accept => :accepted
-    :revise => :revising(deadline_after(date, @rules.revision_days))
-    :reject => :rejected
-  }
-
-  @sent_to_authors = @unresolved_objections()
-  @note = ruling.note.map(text => Note { date, text })
-}
-
-fn Paper.check_note(self, text: NoteText) {
-  claim fails == names_any(text, @referees)
-
-  key = note_key(text)
-  for referee, _ in @referees {
-    if has_name(key, referee) { fail Refusal.named_in_note(referee) }
-  }
 }
