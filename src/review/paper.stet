@@ -1,14 +1,17 @@
 // One paper's review. It changes only by `record`, which takes the next event or refuses it.
+//
+// Each subject has a part of its own, in the folder paper/. A part has that subject's types and
+// queries, then the code for its events, and last what `record` claims of it.
 
 pub module
 
-part paper/objections
 part paper/versions
 part paper/referees
-part paper/mail
 part paper/reports
+part paper/objections
 part paper/deadlines
 part paper/decisions
+part paper/mail
 
 import time { Date }
 import ./changes { Change, ChangeLog, Impact, impacts_of, repeats, repeats_spec }
@@ -99,6 +102,8 @@ pub fn Paper.new(take rules: Rules, date: Date, submission: Submission) -> Paper
 
 pub fn Paper.is_closed(self) -> Bool { @stage is :accepted | :rejected | :withdrawn }
 
+// Most of these claims are spelled out and explained in their subject's part. Two are written here,
+// since a spec function can't say which refusal a call fails with.
 pub fn Paper.record(edit self, date: Date, event: Event) fails Refusal {
   claim if fails { identical(self, old self) }
   claim if succeeds { old @latest_date <= date and @latest_date == date }
@@ -107,7 +112,7 @@ pub fn Paper.record(edit self, date: Date, event: Event) fails Refusal {
 
   spec was_closed = (old self).is_closed()
 
-  // paper/versions.stet
+  // See paper/versions.stet.
   claim keeps_versions(old self, self)
   claim adds_version(old self, self, date, event, succeeds)
   claim checks_revision(old self, self, event, succeeds)
@@ -122,11 +127,11 @@ pub fn Paper.record(edit self, date: Date, event: Event) fails Refusal {
     }
   }
 
-  // paper/referees.stet
+  // See paper/referees.stet.
   claim adds_only_invited(old self, self, event, succeeds) by { cases event }
   claim keeps_leavers_out(old self, self, event) by { cases event }
 
-  // paper/reports.stet
+  // See paper/reports.stet.
   claim counts_reports(old self, self, event, succeeds)
   claim counts_checks(old self, self, event, succeeds)
   claim if succeeds and not was_closed { is_entitled_to_renew(old self, event) }
@@ -139,14 +144,7 @@ pub fn Paper.record(edit self, date: Date, event: Event) fails Refusal {
     }
   }
 
-  // paper/mail.stet
-  claim if was_closed { takes_only_mail(old self, self, date, event, succeeds) }
-  claim keeps_late_reports(old self, self, date, event, succeeds)
-  claim ignores_leavers_mail(old self, self, date, event, succeeds)
-  claim ignores_idle_answers(old self, self, date, event, succeeds)
-  claim refuses_strangers_mail(old self, event, succeeds)
-
-  // paper/objections.stet
+  // See paper/objections.stet.
   claim keeps_objections(old self, self) by { cases event }
   claim tracks_resolutions(old self, self, event, succeeds) by { cases event }
   claim if succeeds and not was_closed { has_reported_objections(self, event) } by { cases event }
@@ -154,19 +152,26 @@ pub fn Paper.record(edit self, date: Date, event: Event) fails Refusal {
     cases event
   }
 
-  // paper/deadlines.stet
+  // See paper/deadlines.stet.
   claim keeps_deadlines(old self, self, date, event, succeeds) by { cases event }
   claim shortens_no_deadline(old self, self) by { cases event }
   claim if succeeds and not was_closed { allows_time_to_report(old self, self, date, event) } by {
     cases event
   }
 
-  // paper/decisions.stet
+  // See paper/decisions.stet.
   claim decides_when_open(old self, date, event, succeeds)
   claim if succeeds and not was_closed { sets_stage(old self, self, event) }
   claim sends_only_by_decision(old self, self, event)
   claim if succeeds { sends_all_unresolved(self, event) }
   claim replaces_note(old self, self, date, event, succeeds)
+
+  // See paper/mail.stet.
+  claim if was_closed { takes_only_mail(old self, self, date, event, succeeds) }
+  claim keeps_late_reports(old self, self, date, event, succeeds)
+  claim ignores_leavers_mail(old self, self, date, event, succeeds)
+  claim ignores_idle_answers(old self, self, date, event, succeeds)
+  claim refuses_strangers_mail(old self, event, succeeds)
 
   if date < @latest_date { fail Refusal.out_of_order }
   match event {
