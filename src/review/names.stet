@@ -1,18 +1,46 @@
 // Says when two names are one person's, and when a note names someone.
+//
+// There are two comparisons, and a match by either counts. The one by letters does most of the
+// work, and ignores all but letters and digits. The one by spelling keeps punctuation and symbols,
+// since a name may have nothing else, and some of them can be read as letters, such as Ⓐ.
 import unicode
 import ./printing { one_line }
 
-// A name is compared by its letters and digits. It's also compared with its symbols, since it may
-// have nothing else, and some of them can be read as letters, such as Ⓐ.
-pub type PersonKey { letters: Text, with_symbols: Text }
+// A name in the form that each comparison uses.
+pub type PersonKey { letters: Text, spelling: Text }
 
 pub fn person_key(name: Str) -> PersonKey {
-  PersonKey { letters: words_of(name).replace(" ", ""), with_symbols: with_symbols(name) }
+  PersonKey { letters: words_of(name).replace(" ", ""), spelling: spelling_of(name) }
 }
 
 pub fn is_same_person(a: PersonKey, b: PersonKey) -> Bool {
-  (a.letters == b.letters and not a.letters.is_empty()) or a.with_symbols == b.with_symbols
+  (a.letters == b.letters and not a.letters.is_empty()) or a.spelling == b.spelling
 }
+
+// A note in the forms that each comparison searches.
+pub type NoteKey {
+  words: Text,
+  // This is `words` without its spaces. It's only a shortcut, which rules out most names quickly.
+  unspaced_words: Text,
+  written_spelling: Text,
+  printed_spelling: Text,  // Printing replaces some characters, which could complete a name.
+}
+
+pub fn note_key(note: Str) -> NoteKey {
+  words = words_of(note)
+  NoteKey {
+    unspaced_words: words.replace(" ", ""),
+    words,
+    written_spelling: spelling_of(note),
+    printed_spelling: spelling_of(one_line(note)),
+  }
+}
+
+pub fn has_name(note: NoteKey, name: Str) -> Bool {
+  has_name_by_letters(note, name) or has_name_by_spelling(note, name)
+}
+
+// ---- The comparison by letters
 
 // A text's words, with a space between each two. They have only letters and digits, without case,
 // width, or the accents of Latin, Greek and Cyrillic.
@@ -34,7 +62,7 @@ fn words_of(text: Str) -> Text {
       if keeps_marks { words.push_char(c) }
     } else {
       if has_ended and not words.is_empty() { words += " " }
-      words.push_char(plain_form(c))
+      words.push_char(plain_i(c))
       has_ended = false
 
       // In other scripts, a mark may be a vowel, or make another letter.
@@ -61,70 +89,29 @@ fn is_mark(c: Char) -> Bool {
   unicode.category(c) is :nonspacing_mark | :spacing_mark | :enclosing_mark
 }
 
-// This is the same for texts that differ only in case, width or spacing, in invisible characters,
-// in the style of a dash or an apostrophe, or in how accents are encoded.
-fn with_symbols(name: Str) -> Text {
-  var plain = ""
-  for c in unicode.nfkd(name).chars {
-    // Turkish pairs İ with i, so a dot on either isn't an accent.
-    is_dot_on_i = c == '\u{307}' and (plain.ends_with("i") or plain.ends_with("I"))
-    if not is_dot_on_i and not unicode.is_default_ignorable(c) { plain.push_char(plain_form(c)) }
-  }
-
-  unicode.name_key(unicode.words(plain).join(" "))
-}
-
-fn plain_form(c: Char) -> Char {
-  match c {
-    'ı' => 'i'  // Both have the capital I.
-    '‘' | '’' | 'ʼ' => '\''
-    _ if unicode.category(c) is :dash_punctuation => '-'
-    else => c
-  }
-}
-
-// A note in each of the forms that are searched for names.
-pub type NoteKey { words: Text, letters: Text, with_symbols: Text }
-
-pub fn note_key(note: Str) -> NoteKey {
-  words = words_of(note)
-  NoteKey {
-    letters: words.replace(" ", ""),
-    words,
-    // As it's written and as it's printed. No name has a line break.
-    with_symbols: "{with_symbols(note)}\n{with_symbols(one_line(note))}",
-  }
-}
-
-pub fn has_name(note: NoteKey, name: Str) -> Bool {
-  has_words(note, words_of(name)) or has_whole(note.with_symbols, with_symbols(name))
-}
-
 // Whether the note has a name's letters, perhaps with its last words moved to the front.
-fn has_words(note: NoteKey, name: Str) -> Bool {
-  if name.is_empty() { return false }
+fn has_name_by_letters(note: NoteKey, name: Str) -> Bool {
+  words = words_of(name)
+  if words.is_empty() { return false }
 
   // One word isn't found in pieces, or "an n-dimensional" would name Ann.
-  if name.chars.all(c => is_cased(c) or c.is_digit()) { return has_whole(note.words, name) }
+  if words.chars.all(c => is_cased(c) or c.is_digit()) { return has_verbatim(note.words, words) }
 
-  var letters = name.replace(" ", "")
-  for word in name.split(' ') {
-    if note.letters.contains(letters) and has_pieces(note.words, letters) { return true }
+  var letters = words.replace(" ", "")
+  for word in words.split(' ') {
+    if note.unspaced_words.contains(letters) and has_across_spaces(note.words, letters) {
+      return true
+    }
+
     letters = "{letters.trim_prefix(word)}{word}"
   }
 
   false
 }
 
-// Whether a key has this text, other than inside a longer word.
-fn has_whole(key: Str, wanted: Str) -> Bool {
-  key.contains(wanted)
-    and unicode.char_indices(key)
-      .any(((at, _)) => key[at..].starts_with(wanted) and stands_apart(key, at, at + wanted.size))
-}
-
-// The same, but the key may have spaces between the letters.
-fn has_pieces(key: Str, letters: Str) -> Bool {
+// Whether a key has these letters, with or without spaces between them, other than inside a longer
+// word.
+fn has_across_spaces(key: Str, letters: Str) -> Bool {
   unicode.char_indices(key).any(((at, _)) => {
     var rest = key[at..]
     for letter in letters.chars {
@@ -134,6 +121,51 @@ fn has_pieces(key: Str, letters: Str) -> Bool {
 
     stands_apart(key, at, key.size - rest.size)
   })
+}
+
+// ---- The comparison by spelling
+
+// This is the same for texts that differ only in case, width or spacing, in invisible characters,
+// in the style of a dash or an apostrophe, or in how accents are encoded.
+fn spelling_of(text: Str) -> Text {
+  var plain = ""
+  for c in unicode.nfkd(text).chars {
+    // Turkish pairs İ with i, so a dot on either isn't an accent.
+    is_dot_on_i = c == '\u{307}' and (plain.ends_with("i") or plain.ends_with("I"))
+    if not is_dot_on_i and not unicode.is_default_ignorable(c) {
+      plain.push_char(plain_punctuation(plain_i(c)))
+    }
+  }
+
+  unicode.name_key(unicode.words(plain).join(" "))
+}
+
+fn plain_punctuation(c: Char) -> Char {
+  match c {
+    '‘' | '’' | 'ʼ' => '\''
+    _ if unicode.category(c) is :dash_punctuation => '-'
+    else => c
+  }
+}
+
+// Whether the note has a name just as it's spelled, in the same order and with the same spaces.
+fn has_name_by_spelling(note: NoteKey, name: Str) -> Bool {
+  spelling = spelling_of(name)
+  has_verbatim(note.written_spelling, spelling) or has_verbatim(note.printed_spelling, spelling)
+}
+
+// ---- What both comparisons use
+
+// Turkish ı counts as i, since both have the capital I.
+fn plain_i(c: Char) -> Char {
+  if c == 'ı' { 'i' } else { c }
+}
+
+// Whether a key has exactly this text, spaces and all, other than inside a longer word.
+fn has_verbatim(key: Str, wanted: Str) -> Bool {
+  key.contains(wanted)
+    and unicode.char_indices(key)
+      .any(((at, _)) => key[at..].starts_with(wanted) and stands_apart(key, at, at + wanted.size))
 }
 
 fn stands_apart(key: Str, start: Int, end: Int) -> Bool {
