@@ -1,4 +1,9 @@
 // A person is the same person however their name was typed, and nobody else is taken for them.
+//
+// The generated tests vary a name in two ways, and each finds what the other can't. A Retyping
+// edits the whole text of one real name as a keyboard or a paste would, which may hide an invisible
+// character anywhere, or turn ß into SS. A Style says how one letter of a made-up name is typed, so
+// those tests know exactly when two texts should match, and when they shouldn't.
 import unicode
 import ./events { Event, Name, NoteText, Submission }
 import ./paper { Paper }
@@ -21,6 +26,133 @@ const invisibles = chars_with("Default_Ignorable_Code_Point")
 const spaces = chars_with("White_Space")
 const dashes = chars_with("Dash_Punctuation")
 const apostrophes = "'‘’ʼ".char_list()
+
+// Everything that only ends a word.
+const marks = chars_with("Punctuation") + chars_with("Symbol")
+const gaps = spaces + invisibles + marks
+
+// These leave out the symbols that can also be read as letters or digits, such as Ⓐ.
+const plain_gaps = spaces + marks.filter(c => unicode.nfkd("{c}") == "{c}")
+
+// Whether the second name is refused beside the first, both as an author's and as a referee's.
+fn are_alike(first: Str, second: Str) -> Bool {
+  submission = Submission { ..samples.submission(), authors: [Name(first)] }
+  var authored = Paper(samples.rules(), day(0), submission)
+  var refereed = paper_after([invite(Name(first))])
+  as_author = is_refused(edit authored, invite(Name(second)))
+  expect is_refused(edit refereed, invite(Name(second))) == as_author
+  as_author
+}
+
+fn is_refused(edit paper: Paper, event: Event) -> Bool {
+  paper.record(day(2), event) catch _ { return true }
+  false
+}
+
+fn names(note: Str, name: Str) -> Bool { has_name(note_key(note), name) }
+
+// ---- Examples
+
+test "neither an author nor a referee gets in under another spelling" {
+  expect paper_after([invite("ZOË PARK")]) fails :is_author("ZOË PARK")
+  expect paper_after([invite("Ann"), invite("ann")]) fails :respelled("Ann")
+}
+
+test "an accent's encoding doesn't make an author someone else" {
+  decomposed: Name = "Zoe\u{308} Park"
+  expect paper_after([invite(decomposed)]) fails :is_author(_)
+}
+
+test "an author's name that was pasted from elsewhere is still theirs" {
+  pasted: Name = each("Zoë\u{a0}Park", "Zoë  Park", "Zoë Park\u{200b}")
+  expect paper_after([invite(pasted)]) fails :is_author(_)
+}
+
+test "a referee doesn't count twice for being typed on another keyboard" {
+  (first, second) = each(("O'Neil", "O’Neil"), ("山田 太郎", "山田\u{3000}太郎"), ("Işık", "IŞIK"))
+  expect paper_after([invite(Name(first)), invite(Name(second))]) fails :respelled(known)
+    and known == first
+}
+
+test are_alike {
+  "Γιώργος Παπάς", "ΓΙΩΡΓΟΣ ΠΑΠΑΣ" => true
+  "Sean OʼNeil", "Sean O´Neil"     => true
+  "Kaʻiulani", "Ka'iulani"         => true
+  "Ann Okafor", "Ann Okafor™"      => true
+  "Wei Li", "Li Wei"               => false
+  "Wei Li", "Wei Li (2)"           => false
+  "Ann Okafor", "A. Okafor"        => false
+  "Dr. Ann Okafor", "Ann Okafor"   => false
+  "Søren", "Soren"                 => false
+  "علي كريمي", "علی کریمی"         => false
+  "राम", "रमा"                     => false
+  "कुल", "कल"                       => false
+  "カン", "ガン"                   => false
+  "ユキ", "ユーキ"                 => false
+  "Ann", "Ⓐⓝⓝ"                     => true
+  "?-?", "？–？"                   => true
+  "?", "!"                         => false
+}
+
+test names {
+  "Ann", "Ann"                                 => true
+  "(ANN) agrees", "Ann"                        => true
+  "See the Annals, and ask Ann.", "Ann"        => true
+  "See the Annals, and Riemann.", "Ann"        => false
+  "See Ann_report.pdf", "Ann"                  => true
+  "See Ann2.pdf", "Ann"                        => true
+  "Ask Ann\r\n  Okafor.", "Ann Okafor"         => true
+  "Ask Okafor.", "Ann Okafor"                  => false
+  "Ask Lili Li Li.", "Li Li"                   => true
+  "Ask Zoë or Zoëlla.", "Zoe"                  => true
+  "Ask Zoëlla.", "Zoe"                         => false
+  "Ask Zoëlla.", "Zoë"                         => false
+  "Ask ΝΊΚΟΣ's view.", "Νίκος"                 => true
+  "R1 agrees.", "R1"                           => true
+  "R12 agrees.", "R1"                          => false
+  "我同意王伟的意见", "王伟"                   => true
+  "Ask A\u{200e}nn.", "Ann"                    => true
+  "Ann\u{200e}agrees.", "Ann"                  => true
+  "Ask Zo\u{1b}.", "Zo\u{fffd}"                => true
+  "Ask \u{1b}.", "\u{fffd}"                    => true
+  "Who? Nobody.", "?"                          => true
+  "Nobody.", "?"                               => false
+  "Ask Ⓐⓝⓝ.", "Ann"                            => true
+  "An n-dimensional case", "Ann"               => false
+  "Lemma 1.2", "12"                            => false
+  "Ask AnnOkafor.", "Ann Okafor"               => true
+  "Ask Joann Okafor.", "Ann Okafor"            => false
+  "Ann Okafors Bericht", "Ann Okafor"          => false
+  "Ann Okafor¹", "Ann Okafor"                  => true
+  "Ask Jean--\nPierre Roy.", "Jean-Pierre Roy" => true
+  "Smith, J.R.", "J. R. Smith"                 => true
+  "Smith, R. J.", "J. R. Smith"                => false
+  "van der Berg, Jan", "Jan van der Berg"      => true
+  "太郎・山田", "山田 太郎"                    => true
+  "太郎・山田", "山田太郎"                     => false
+  "रमा से पूछिए", "राम"                          => false
+  "र\u{200e}ाम", "रम"                          => true
+}
+
+// ---- Every character of a kind
+
+test "a name has something to see" {
+  for c in invisibles { expect Name.of("{c}") is none and Name.of("{c} {c}") is none }
+}
+
+test "no space, punctuation mark, symbol or invisible character makes another person" {
+  for c in gaps { expect are_alike("Sean O'Neil", "Se{c}an O{c}Neil") }
+}
+
+test "no accent on a Latin, Greek or Cyrillic letter makes another person" {
+  for c in chars_with("Nonspacing_Mark") { expect are_alike("Aαи", "A{c}α{c}и{c}") }
+}
+
+test "no space, punctuation mark, symbol or invisible character hides a name in a note" {
+  for c in gaps { expect names("d{c}Okafor{c}Ann{c}s", "Ann Okafor") }
+}
+
+// ---- One real name, retyped
 
 // What a keyboard, a word processor or a paste can do to a name. Each u16 picks from a list.
 type Retyping =
@@ -102,29 +234,23 @@ test "someone with a name that's nearly the same can be invited" (changes: List<
   expect paper.referees.size == others.size + 1
 }
 
-// Whether the second name is refused beside the first, both as an author's and as a referee's.
-fn are_alike(first: Str, second: Str) -> Bool {
-  submission = Submission { ..samples.submission(), authors: [Name(first)] }
-  var authored = Paper(samples.rules(), day(0), submission)
-  var refereed = paper_after([invite(Name(first))])
-  as_author = is_refused(edit authored, invite(Name(second)))
-  expect is_refused(edit refereed, invite(Name(second))) == as_author
-  as_author
+test "a note never names a referee, however either was typed, and whichever came first" (
+  as_referee: List<Retyping>,
+  in_note: List<Retyping>,
+  is_note_first: Bool,
+) {
+  invitation = invite(retyped(person, as_referee))
+  decision = decide(:revise, NoteText("I share {retyped(person, in_note)}'s doubts."))
+  var paper = paper_after([if is_note_first { decision } else { invitation }])
+  expect paper.record(
+    day(2),
+    if is_note_first { invitation } else { decision },
+  ) fails :named_in_note(_)
 }
 
-fn is_refused(edit paper: Paper, event: Event) -> Bool {
-  paper.record(day(2), event) catch _ { return true }
-  false
-}
+// ---- Made-up names, typed a letter at a time
 
-// Everything that only ends a word.
-const marks = chars_with("Punctuation") + chars_with("Symbol")
-const gaps = spaces + invisibles + marks
-
-// These leave out the symbols that can also be read as letters or digits, such as Ⓐ.
-const plain_gaps = spaces + marks.filter(c => unicode.nfkd("{c}") == "{c}")
-
-// The tests below choose a text's letters first, and then how each is typed. So they know the right
+// These tests choose a text's letters first, and then how each is typed. So they know the right
 // answer without reading the text.
 table Letter | forms: Str              | run: Run {
   a          | "a A á a\u{301} Ǟ Ａ"   | :word
@@ -141,7 +267,7 @@ table Letter | forms: Str              | run: Run {
 // What several of them make, side by side.
 type Run = word | number | caseless
 
-// Each number picks from a list.
+// Which form a letter has, and what comes before it. Each number picks from a list.
 data Style { form: u8, gap_before: u16? }
 
 fn typed(letters: [Letter], styles: [Style]) -> Text {
@@ -170,52 +296,6 @@ test "two names are one person's just when they have the same letters and digits
   for other in [letters, letters.reversed(), [first] + other_rest] {
     expect are_alike(typed(letters, styles), typed(other, other_styles)) == (other == letters)
   }
-}
-
-test "no space, punctuation mark, symbol or invisible character makes another person" {
-  for c in gaps { expect are_alike("Sean O'Neil", "Se{c}an O{c}Neil") }
-}
-
-test "no accent on a Latin, Greek or Cyrillic letter makes another person" {
-  for c in chars_with("Nonspacing_Mark") { expect are_alike("Aαи", "A{c}α{c}и{c}") }
-}
-
-test are_alike {
-  "Γιώργος Παπάς", "ΓΙΩΡΓΟΣ ΠΑΠΑΣ" => true
-  "Sean OʼNeil", "Sean O´Neil"     => true
-  "Kaʻiulani", "Ka'iulani"         => true
-  "Ann Okafor", "Ann Okafor™"      => true
-  "Wei Li", "Li Wei"               => false
-  "Wei Li", "Wei Li (2)"           => false
-  "Ann Okafor", "A. Okafor"        => false
-  "Dr. Ann Okafor", "Ann Okafor"   => false
-  "Søren", "Soren"                 => false
-  "علي كريمي", "علی کریمی"         => false
-  "राम", "रमा"                     => false
-  "कुल", "कल"                       => false
-  "カン", "ガン"                   => false
-  "ユキ", "ユーキ"                 => false
-  "Ann", "Ⓐⓝⓝ"                     => true
-  "?-?", "？–？"                   => true
-  "?", "!"                         => false
-}
-
-test "a name has something to see" {
-  for c in invisibles { expect Name.of("{c}") is none and Name.of("{c} {c}") is none }
-}
-
-test "a note never names a referee, however either was typed, and whichever came first" (
-  as_referee: List<Retyping>,
-  in_note: List<Retyping>,
-  is_note_first: Bool,
-) {
-  invitation = invite(retyped(person, as_referee))
-  decision = decide(:revise, NoteText("I share {retyped(person, in_note)}'s doubts."))
-  var paper = paper_after([if is_note_first { decision } else { invitation }])
-  expect paper.record(
-    day(2),
-    if is_note_first { invitation } else { decision },
-  ) fails :named_in_note(_)
 }
 
 fn has_gap_before(styles: [Style], at: Int) -> Bool {
@@ -278,50 +358,4 @@ test "a note is refused just when it has a referee's letters in an order that co
     expect is_refused(edit invited, decision) == is_named
     expect is_refused(edit decided, invitation) == is_named
   }
-}
-
-test "no space, punctuation mark, symbol or invisible character hides a name in a note" {
-  for c in gaps { expect names("d{c}Okafor{c}Ann{c}s", "Ann Okafor") }
-}
-
-fn names(note: Str, name: Str) -> Bool { has_name(note_key(note), name) }
-
-test names {
-  "Ann", "Ann"                                 => true
-  "(ANN) agrees", "Ann"                        => true
-  "See the Annals, and ask Ann.", "Ann"        => true
-  "See the Annals, and Riemann.", "Ann"        => false
-  "See Ann_report.pdf", "Ann"                  => true
-  "See Ann2.pdf", "Ann"                        => true
-  "Ask Ann\r\n  Okafor.", "Ann Okafor"         => true
-  "Ask Okafor.", "Ann Okafor"                  => false
-  "Ask Lili Li Li.", "Li Li"                   => true
-  "Ask Zoë or Zoëlla.", "Zoe"                  => true
-  "Ask Zoëlla.", "Zoe"                         => false
-  "Ask Zoëlla.", "Zoë"                         => false
-  "Ask ΝΊΚΟΣ's view.", "Νίκος"                 => true
-  "R1 agrees.", "R1"                           => true
-  "R12 agrees.", "R1"                          => false
-  "我同意王伟的意见", "王伟"                   => true
-  "Ask A\u{200e}nn.", "Ann"                    => true
-  "Ann\u{200e}agrees.", "Ann"                  => true
-  "Ask Zo\u{1b}.", "Zo\u{fffd}"                => true
-  "Ask \u{1b}.", "\u{fffd}"                    => true
-  "Who? Nobody.", "?"                          => true
-  "Nobody.", "?"                               => false
-  "Ask Ⓐⓝⓝ.", "Ann"                            => true
-  "An n-dimensional case", "Ann"               => false
-  "Lemma 1.2", "12"                            => false
-  "Ask AnnOkafor.", "Ann Okafor"               => true
-  "Ask Joann Okafor.", "Ann Okafor"            => false
-  "Ann Okafors Bericht", "Ann Okafor"          => false
-  "Ann Okafor¹", "Ann Okafor"                  => true
-  "Ask Jean--\nPierre Roy.", "Jean-Pierre Roy" => true
-  "Smith, J.R.", "J. R. Smith"                 => true
-  "Smith, R. J.", "J. R. Smith"                => false
-  "van der Berg, Jan", "Jan van der Berg"      => true
-  "太郎・山田", "山田 太郎"                    => true
-  "太郎・山田", "山田太郎"                     => false
-  "रमा से पूछिए", "राम"                          => false
-  "र\u{200e}ाम", "रम"                          => true
 }

@@ -39,27 +39,6 @@ test "someone who was never invited can't answer, or be released" {
   expect paper.record(day(2), each(decline("Bo"), release("Bo"))) fails :not_referee("Bo")
 }
 
-test "neither an author nor a referee gets in under another spelling" {
-  expect paper_after([invite("ZOË PARK")]) fails :is_author("ZOË PARK")
-  expect paper_after([invite("Ann"), invite("ann")]) fails :respelled("Ann")
-}
-
-test "an accent's encoding doesn't make an author someone else" {
-  decomposed: Name = "Zoe\u{308} Park"
-  expect paper_after([invite(decomposed)]) fails :is_author(_)
-}
-
-test "an author's name that was pasted from elsewhere is still theirs" {
-  pasted: Name = each("Zoë\u{a0}Park", "Zoë  Park", "Zoë Park\u{200b}")
-  expect paper_after([invite(pasted)]) fails :is_author(_)
-}
-
-test "a referee doesn't count twice for being typed on another keyboard" {
-  (first, second) = each(("O'Neil", "O’Neil"), ("山田 太郎", "山田\u{3000}太郎"), ("Işık", "IŞIK"))
-  expect paper_after([invite(Name(first)), invite(Name(second))]) fails :respelled(known)
-    and known == first
-}
-
 test "no author can referee, wherever they are in the list" {
   submission = Submission { ..samples.submission(), authors: ["Ann", "Bo", "Cy"] }
   var paper = Paper(samples.rules(), day(0), submission)
