@@ -1,5 +1,7 @@
 import ./review/events { Event, NoteText }
-import ./review/samples { clean_review, day, decide, invite, object, paper_after, revise }
+import ./review/samples {
+  clean_review, day, decide, invite, object, paper_after, record_all, revise,
+}
 
 test "each state of a paper has its own words" {
   cases: List<(List<Event>, Text)> = [
@@ -17,7 +19,7 @@ test "each state of a paper has its own words" {
 test "a later version is printed with its own date, and each objection with its own version" {
   var paper = paper_after([invite("Ann"), object("Ann", 1, "typo", :minor)])
   paper.record(day(31), revise(["theorem", "lemma"]))
-  for event in [object("Ann", 2, "gap", :major), decide(:reject)] { paper.record(day(40), event) }
+  record_all(edit paper, day(40), [object("Ann", 2, "gap", :major), decide(:reject)])
   expected = """
     Version 2, received 2020-02-01
     The paper was rejected.

@@ -1,7 +1,7 @@
 import ./events { Sections }
 import ./samples {
-  agree, clean_review, day, decide, decline, extend, invite, object, paper_after, proof_of, release,
-  remind, renew, reply, report, resolve, revise, rewrite,
+  agree, clean_review, day, decide, decline, extend, invite, object, paper_after, proof_of,
+  record_all, release, remind, renew, reply, report, resolve, revise, rewrite,
 }
 
 test "a referee has 14 days to answer, and then 90 to report" {
@@ -14,10 +14,7 @@ test "a referee has 14 days to answer, and then 90 to report" {
 test "a referee who agrees, or is taken to have, keeps a later deadline" {
   var paper = rewritten_paper()
   (until, due) = each((99, 100), (100, 100), (101, 101))
-  for event in [release("Ann"), invite("Ann"), extend(:referee("Ann"), until)] {
-    paper.record(day(2), event)
-  }
-
+  record_all(edit paper, day(2), [release("Ann"), invite("Ann"), extend(:referee("Ann"), until)])
   paper.record(day(10), each(agree("Ann"), report("Ann", 1, []), renew("Ann", 1, 2)))
   expect paper.referees["Ann"] == :reviewing(Deadline(day(due)))
 }
@@ -103,7 +100,7 @@ test "a revision is a repeat only if its date, its sections and its `changed` ar
 
 test "neither a submission nor a missing `changed` makes the next revision a repeat" {
   var paper = paper_after([])
-  for event in [revise(["lemma", "theorem"]), rewrite([])] { paper.record(day(0), event) }
+  record_all(edit paper, day(0), [revise(["lemma", "theorem"]), rewrite([])])
   expect paper.version_count() == 3
 }
 
@@ -195,12 +192,12 @@ test "a check reaches a later version only if the section has the kind that its 
   drafts = kinds.map(kind => Sections([Section { name: "claim", kind }]))
   var paper =
     Paper(samples.rules(), day(0), Submission { ..samples.submission(), sections: drafts[0] })
-  for event in [invite("Ann"), report("Ann", 1, ["claim"])] { paper.record(day(1), event) }
+  record_all(edit paper, day(1), [invite("Ann"), report("Ann", 1, ["claim"])])
   for at, sections in drafts[1..] { paper.record(day(1 + at), :revise(Revision { sections })) }
 
   // Only the two versions that a renewal names matter, and each renewal is a report.
   from_version = each(1, 2)
-  for event in [renew("Ann", 1, 2), renew("Ann", from_version, 3)] { paper.record(day(2), event) }
+  record_all(edit paper, day(2), [renew("Ann", 1, 2), renew("Ann", from_version, 3)])
   expect paper.has_report("Ann", 2) and paper.has_report("Ann", 3)
   expect paper.has_checked("Ann", 2, "claim") == (kinds[1] == kinds[0])
   expect paper.has_checked("Ann", 3, "claim")
@@ -214,10 +211,7 @@ test "a renewal carries no check past a revision that affected its section" {
     paper.record(day(version), rewrite(if version == rewritten_in { ["lemma"] } else { [] }))
   }
 
-  for event in [report("Ann", 2, ["lemma", "theorem"]), renew("Ann", 2, 4)] {
-    paper.record(day(5), event)
-  }
-
+  record_all(edit paper, day(5), [report("Ann", 2, ["lemma", "theorem"]), renew("Ann", 2, 4)])
   expect paper.has_report("Ann", 4) and paper.has_checked("Ann", 4, "theorem")
   expect paper.has_checked("Ann", 4, "lemma") == (rewritten_in is 2 | 5)
 }
@@ -225,10 +219,12 @@ test "a renewal carries no check past a revision that affected its section" {
 test "a renewal carries a check though the section's uses were reordered" {
   var paper = submit([proof_of("a", ["b", "c"]), proof_of("b"), proof_of("c")])
   revision = revise_to([proof_of("c"), proof_of("b"), proof_of("a", ["c", "b", "c"])], [])
-  for event in [invite("Ann"), report("Ann", 1, ["a"]), revision, renew("Ann", 1, 2)] {
-    paper.record(day(1), event)
-  }
-
+  record_all(edit paper, day(1), [
+    invite("Ann"),
+    report("Ann", 1, ["a"]),
+    revision,
+    renew("Ann", 1, 2),
+  ])
   expect paper.has_checked("Ann", 2, "a")
 }
 
@@ -243,10 +239,7 @@ fn rewritten_paper() -> Paper {
 
 test "a referee has a required section to read again until they check it as it now is" {
   var paper = rewritten_paper()
-  for event in [invite("Bo"), report("Bo", 2, ["lemma"]), rewrite(["theorem"])] {
-    paper.record(day(2), event)
-  }
-
+  record_all(edit paper, day(2), [invite("Bo"), report("Bo", 2, ["lemma"]), rewrite(["theorem"])])
   expect paper.to_read_again("Ann") == ["lemma", "theorem"] and paper.to_read_again("Bo") == []
   paper.record(day(2), report("Ann", 2, ["lemma", "theorem"]))
   expect paper.to_read_again("Ann") == ["theorem"]
@@ -256,7 +249,7 @@ test "a referee has a required section to read again until they check it as it n
 
 test "a renewal that leaves sections to read again answers reminders, and a report is still owed" {
   var paper = rewritten_paper()
-  for event in [remind(:referee("Ann")), renew("Ann", 1, 2)] { paper.record(day(100), event) }
+  record_all(edit paper, day(100), [remind(:referee("Ann")), renew("Ann", 1, 2)])
   expect paper.has_report("Ann", 2)
     and paper.referees["Ann"] is :reviewing(deadline)
     and deadline.due == day(91)
@@ -271,9 +264,9 @@ test "a renewal that leaves sections to read again answers reminders, and a repo
 
 test "such a renewal accepts an invitation, and doesn't bring back a referee who has left" {
   var paper = rewritten_paper()
-  for event in [release("Ann"), renew("Ann", 1, 2)] { paper.record(day(2), event) }
+  record_all(edit paper, day(2), [release("Ann"), renew("Ann", 1, 2)])
   expect paper.referees["Ann"] == :left
-  for event in [invite("Ann"), renew("Ann", 1, 2)] { paper.record(day(10), event) }
+  record_all(edit paper, day(10), [invite("Ann"), renew("Ann", 1, 2)])
   expect paper.referees["Ann"] == :reviewing(Deadline(day(100)))
 }
 
@@ -343,7 +336,7 @@ test "a resolved objection is reopened by each revision that affects its section
 test "an objection that was never resolved isn't reopened, until a resolution comes out of date" {
   var paper = paper_after([invite("Ann"), object("Ann", 1, "gap", :major), rewrite(["lemma"])])
   expect paper.state_of("gap") == (false, none)
-  for event in [remind(:referee("Ann")), resolve("Ann", "gap", 1)] { paper.record(day(100), event) }
+  record_all(edit paper, day(100), [remind(:referee("Ann")), resolve("Ann", "gap", 1)])
   expect paper.state_of("gap") == (false, 2)
     and paper.referees["Ann"] is :reviewing(deadline)
     and deadline.unanswered == []
@@ -411,7 +404,7 @@ test "acceptance is refused with every reason" {
 
 test "a late objection to an old version blocks acceptance of the new one" {
   var paper = paper_after(clean_review() + [invite("Cy"), revise(["lemma", "theorem"])])
-  for referee in ["Ann", "Bo"] { paper.record(day(2), renew(referee, 1, 2)) }
+  record_all(edit paper, day(2), [renew("Ann", 1, 2), renew("Bo", 1, 2)])
   expect paper.blockers(:accept) == []
   paper.record(day(3), object("Cy", 1, "gap", :major))
   expect paper.blockers(:accept) == [:major_objection("gap")]
@@ -430,7 +423,7 @@ test "a journal can ask for reports before any decision" {
   rules = Rules { ..samples.rules(), reports_to_revise: 2, reports_to_reject: 1 }
   var paper = Paper(rules, day(0), samples.submission())
   expect paper.blockers(:reject) == [:too_few_reports(ReportCount { received: 0, needed: 1 })]
-  for event in [invite("Ann"), report("Ann", 1, [])] { paper.record(day(1), event) }
+  record_all(edit paper, day(1), [invite("Ann"), report("Ann", 1, [])])
   expect paper.blockers(:reject) == [] and paper.blockers(:revise).size == 1
 }
 
@@ -528,5 +521,5 @@ test "a note can't name a referee, even one who has left" {
 test "someone whom the note names can be invited only once it's replaced" {
   var paper = paper_after([decide(:revise, "Cite Cy."), revise(["lemma"]), invite("Ann")])
   expect paper.record(day(2), invite("Cy")) fails :named_in_note("Cy")
-  for event in [decide(:revise), invite("Cy")] { paper.record(day(2), event) }
+  record_all(edit paper, day(2), [decide(:revise), invite("Cy")])
 }

@@ -38,8 +38,12 @@ pub fn submission() -> Submission {
 // A paper that was submitted on day 0, and then had these events on day 1.
 pub fn paper_after(history: [Event]) -> Paper {
   var sample = Paper(rules(), day(0), submission())
-  for event in history { sample.record(day(1), event) }
+  record_all(edit sample, day(1), history)
   sample
+}
+
+pub fn record_all(edit paper: Paper, date: Date, history: [Event]) {
+  for event in history { paper.record(date, event) }
 }
 
 pub fn revise(proofs: [Name]) -> Event { :revise(Revision { sections: sections(proofs) }) }
