@@ -1,52 +1,20 @@
+// These tests are grouped by subject, as the parts in paper/ are.
 import ./events { Sections }
 import ./samples {
   agree, clean_review, day, decide, decline, extend, invite, object, paper_after, proof_of,
   record_all, release, remind, renew, reply, report, resolve, revise, rewrite,
 }
 
-test "a referee has 14 days to answer, and then 90 to report" {
+test "events come in order, between the submission and the end of the review" {
   var paper = paper_after([invite("Ann")])
-  expect paper.referees["Ann"] == :invited(Deadline(day(15)))
-  paper.record(day(10), agree("Ann"))
-  expect paper.referees["Ann"] == :reviewing(Deadline(day(100)))
+  expect paper.record(day(0), agree("Ann")) fails :out_of_order
+  expect paper.record(day(1), :submit(samples.submission())) fails :already_submitted
+  paper.record(day(1), :withdraw)
+  expect paper.record(day(1), invite("Bo")) fails :closed
+  expect paper.record(day(0), agree("Ann")) fails :out_of_order
 }
 
-test "a referee who agrees, or is taken to have, keeps a later deadline" {
-  var paper = rewritten_paper()
-  (until, due) = each((99, 100), (100, 100), (101, 101))
-  record_all(edit paper, day(2), [release("Ann"), invite("Ann"), extend(:referee("Ann"), until)])
-  paper.record(day(10), each(agree("Ann"), report("Ann", 1, []), renew("Ann", 1, 2)))
-  expect paper.referees["Ann"] == :reviewing(Deadline(day(due)))
-}
-
-test "a referee who has left has to be invited again" {
-  var paper = paper_after([invite("Ann"), each(decline("Ann"), release("Ann"))])
-  before = copy paper
-  paper.record(day(1), each(agree("Ann"), decline("Ann"), release("Ann"), reply(:referee("Ann"))))
-  expect paper == before
-  chasing = each(remind(:referee("Ann")), extend(:referee("Ann"), 50))
-  expect paper.record(day(2), chasing) fails :nothing_owed(_)
-  paper.record(day(2), invite("Ann"))
-  expect paper.record(day(2), invite("Ann")) fails :already_asked("Ann")
-}
-
-test "someone who was never invited can't answer, or be released" {
-  var paper = paper_after([invite("Ann"), release("Ann")])
-  expect paper.record(day(2), agree("Bo")) fails :no_invitation("Bo")
-  expect paper.record(day(2), each(decline("Bo"), release("Bo"))) fails :not_referee("Bo")
-}
-
-test "no author can referee, wherever they are in the list" {
-  submission = Submission { ..samples.submission(), authors: ["Ann", "Bo", "Cy"] }
-  var paper = Paper(samples.rules(), day(0), submission)
-  expect paper.record(day(1), invite(each("Ann", "Bo", "Cy"))) fails :is_author(_)
-}
-
-test "a revision adds a version, whose sections have different names" {
-  var paper = paper_after([revise(["lemma"])])
-  expect paper.record(day(2), revise(["lemma", "lemma"])) fails :repeated_section("lemma")
-  expect paper.versions.map(version => version.sections.size) == [3, 2]
-}
+// ---- Versions
 
 fn submit(sections: Sections) -> Paper {
   Paper(samples.rules(), day(0), Submission { ..samples.submission(), sections })
@@ -54,6 +22,12 @@ fn submit(sections: Sections) -> Paper {
 
 fn revise_to(sections: Sections, changed: List<Name>?) -> Event {
   :revise(Revision { sections, changed })
+}
+
+test "a revision adds a version, whose sections have different names" {
+  var paper = paper_after([revise(["lemma"])])
+  expect paper.record(day(2), revise(["lemma", "lemma"])) fails :repeated_section("lemma")
+  expect paper.versions.map(version => version.sections.size) == [3, 2]
 }
 
 test "a section may use any other of its own version, even in a circle" {
@@ -104,61 +78,49 @@ test "neither a submission nor a missing `changed` makes the next revision a rep
   expect paper.version_count() == 3
 }
 
-test "events come in order, between the submission and the end of the review" {
-  var paper = paper_after([invite("Ann")])
-  expect paper.record(day(0), agree("Ann")) fails :out_of_order
-  expect paper.record(day(1), :submit(samples.submission())) fails :already_submitted
-  paper.record(day(1), :withdraw)
-  expect paper.record(day(1), invite("Bo")) fails :closed
-  expect paper.record(day(0), agree("Ann")) fails :out_of_order
-}
+// ---- Referees. The tests of how their names are compared are in names.tests.
 
-// Cy still owes an answer, Dee has declined, and Ann has a minor objection.
-fn closed_paper(ending: Event) -> Paper {
-  others = [invite("Cy"), invite("Dee"), decline("Dee"), object("Ann", 1, "typo", :minor)]
-  paper_after(clean_review() + others + [ending])
-}
-
-fn endings() -> List<Event> { [decide(:accept), decide(:reject), :withdraw] }
-
-fn mail_about(who: Name) -> List<Event> {
-  [
-    report(who, 9, ["no such section"]),
-    object(who, 1, "typo", :major),
-    renew(who, 5, 0),
-    resolve(who, "typo", 1),
-    resolve(who, "no such objection", 9),
-    agree(who),
-    decline(who),
-    release(who),
-    reply(:referee(who)),
-  ]
-}
-
-test "a closed paper takes mail from its authors and anyone it invited, whatever that names" {
-  var paper = closed_paper(each(endings()))
+test "a referee who has left has to be invited again" {
+  var paper = paper_after([invite("Ann"), each(decline("Ann"), release("Ann"))])
   before = copy paper
-  event = each(mail_about(each("Ann", "Cy", "Dee")) + [reply(:authors)])
-  paper.record(day(30), event)
-  late_reports: List<LateReport> = if event is :report(sent) {
-    [LateReport { received: day(30), report: sent }]
-  } else {
-    []
-  }
-
-  expect paper == Paper { ..before, latest_date: day(30), late_reports }
+  paper.record(day(1), each(agree("Ann"), decline("Ann"), release("Ann"), reply(:referee("Ann"))))
+  expect paper == before
+  chasing = each(remind(:referee("Ann")), extend(:referee("Ann"), 50))
+  expect paper.record(day(2), chasing) fails :nothing_owed(_)
+  paper.record(day(2), invite("Ann"))
+  expect paper.record(day(2), invite("Ann")) fails :already_asked("Ann")
 }
 
-test "a closed paper refuses every other event" {
-  var paper = closed_paper(each(endings()))
-  others = [revise(["lemma"]), invite("Dee"), remind(:referee("Cy")), extend(:referee("Cy"), 90)]
-  event = each(mail_about("Eve") + others + endings() + [decide(:revise), remind(:authors)])
-  expect paper.record(day(30), event) fails :closed
+test "someone who was never invited can't answer, or be released" {
+  var paper = paper_after([invite("Ann"), release("Ann")])
+  expect paper.record(day(2), agree("Bo")) fails :no_invitation("Bo")
+  expect paper.record(day(2), each(decline("Bo"), release("Bo"))) fails :not_referee("Bo")
 }
 
-test "a deadline beyond the calendar is refused" {
-  var paper = paper_after([])
-  expect paper.record(Date { year: 9999, month: 12, day: 30 }, invite("Ann")) fails :past_calendar
+test "no author can referee, wherever they are in the list" {
+  submission = Submission { ..samples.submission(), authors: ["Ann", "Bo", "Cy"] }
+  var paper = Paper(samples.rules(), day(0), submission)
+  expect paper.record(day(1), invite(each("Ann", "Bo", "Cy"))) fails :is_author(_)
+}
+
+// ---- Reports and renewals
+
+test "the parts of a report add up" {
+  paper = paper_after([invite("Ann"), report("Ann", 1, ["lemma"]), report("Ann", 1, ["theorem"])])
+  expect paper.versions[0].reports == Map.of_pairs([("Ann", Set.of(["lemma", "theorem"]))])
+}
+
+test "a report or a renewal has to name what exists" {
+  var paper = paper_after([invite("Ann"), revise(["lemma"])])
+  if each(false, true) { paper.record(day(1), release("Ann")) }
+  expect paper.record(day(2), report("Bo", 1, [])) fails :not_referee("Bo")
+  version = each(Int.min_value(), 0, 3)
+  expect paper.record(day(2), report("Ann", version, [])) fails :no_version(_)
+  expect paper.record(day(2), report("Ann", 2, ["theorem"])) fails :no_section("theorem", 2)
+  expect paper.record(day(2), renew("Ann", 1, 2)) fails :no_report("Ann", 1)
+  paper.record(day(2), report("Ann", 2, []))
+  expect paper.record(day(2), renew("Ann", 2, each(1, 2))) fails :not_later
+  expect paper.record(day(2), renew("Ann", 2, 3)) fails :no_version(3)
 }
 
 test "a report counts toward a revision only once it's renewed" {
@@ -270,22 +232,15 @@ test "such a renewal accepts an invitation, and doesn't bring back a referee who
   expect paper.referees["Ann"] == :reviewing(Deadline(day(100)))
 }
 
-test "the parts of a report add up" {
-  paper = paper_after([invite("Ann"), report("Ann", 1, ["lemma"]), report("Ann", 1, ["theorem"])])
-  expect paper.versions[0].reports == Map.of_pairs([("Ann", Set.of(["lemma", "theorem"]))])
-}
+// ---- Objections
 
-test "a report or a renewal has to name what exists" {
-  var paper = paper_after([invite("Ann"), revise(["lemma"])])
-  if each(false, true) { paper.record(day(1), release("Ann")) }
-  expect paper.record(day(2), report("Bo", 1, [])) fails :not_referee("Bo")
-  version = each(Int.min_value(), 0, 3)
-  expect paper.record(day(2), report("Ann", version, [])) fails :no_version(_)
-  expect paper.record(day(2), report("Ann", 2, ["theorem"])) fails :no_section("theorem", 2)
-  expect paper.record(day(2), renew("Ann", 1, 2)) fails :no_report("Ann", 1)
-  paper.record(day(2), report("Ann", 2, []))
-  expect paper.record(day(2), renew("Ann", 2, each(1, 2))) fails :not_later
-  expect paper.record(day(2), renew("Ann", 2, 3)) fails :no_version(3)
+test "an objection needs an id of its own, and a section that the referee saw" {
+  var paper = paper_after([invite("Ann"), object("Ann", 1, "gap", :major), revise(["theorem"])])
+  expect paper.record(day(2), object("Ann", 1, "gap", :minor)) fails :repeated_objection("gap")
+  expect paper.record(day(2), object("Ann", 2, "typo", :minor)) fails :no_section("lemma", 2)
+  typo = Objection { id: "typo", severity: :minor, text: "" }
+  twice = Report { referee: "Ann", version: 2, objections: [typo, typo] }
+  expect paper.record(day(2), :report(twice)) fails :repeated_objection("typo")
 }
 
 test "an objection outlives its version, its section and its referee" {
@@ -308,6 +263,17 @@ test "an objection is resolved once, by its referee, on that version or a later 
   paper.record(day(2), revise(["lemma"]))
   expect paper.objections["gap"].is_resolved
   expect paper.record(day(2), resolve("Ann", "gap", 3)) fails :already_resolved("gap")
+}
+
+test "a referee who has reported can stand in for one who has left" {
+  var paper = paper_after([invite("Ann"), invite("Bo"), object("Ann", 1, "gap", :major)])
+  expect paper.record(day(2), resolve("Bo", "gap", 1)) fails :not_objector("Ann")
+  paper.record(day(2), release("Ann"))
+  expect paper.record(day(2), resolve("Cy", "gap", 1)) fails :not_referee("Cy")
+  expect paper.record(day(2), resolve("Bo", "gap", 1)) fails :no_report("Bo", 1)
+  paper.record(day(2), report("Bo", 1, []))
+  paper.record(day(2), resolve("Bo", "gap", 1))
+  expect paper.objections["gap"].is_resolved
 }
 
 fn Paper.state_of(self, id: Name) -> (Bool, Int?) {
@@ -363,25 +329,73 @@ test "a minor objection, or one on the whole paper, stays resolved" {
   expect paper.state_of("scope") == (true, none)
 }
 
-test "a referee who has reported can stand in for one who has left" {
-  var paper = paper_after([invite("Ann"), invite("Bo"), object("Ann", 1, "gap", :major)])
-  expect paper.record(day(2), resolve("Bo", "gap", 1)) fails :not_objector("Ann")
-  paper.record(day(2), release("Ann"))
-  expect paper.record(day(2), resolve("Cy", "gap", 1)) fails :not_referee("Cy")
-  expect paper.record(day(2), resolve("Bo", "gap", 1)) fails :no_report("Bo", 1)
-  paper.record(day(2), report("Bo", 1, []))
-  paper.record(day(2), resolve("Bo", "gap", 1))
-  expect paper.objections["gap"].is_resolved
+// ---- Deadlines and reminders
+
+test "a referee has 14 days to answer, and then 90 to report" {
+  var paper = paper_after([invite("Ann")])
+  expect paper.referees["Ann"] == :invited(Deadline(day(15)))
+  paper.record(day(10), agree("Ann"))
+  expect paper.referees["Ann"] == :reviewing(Deadline(day(100)))
 }
 
-test "an objection needs an id of its own, and a section that the referee saw" {
-  var paper = paper_after([invite("Ann"), object("Ann", 1, "gap", :major), revise(["theorem"])])
-  expect paper.record(day(2), object("Ann", 1, "gap", :minor)) fails :repeated_objection("gap")
-  expect paper.record(day(2), object("Ann", 2, "typo", :minor)) fails :no_section("lemma", 2)
-  typo = Objection { id: "typo", severity: :minor, text: "" }
-  twice = Report { referee: "Ann", version: 2, objections: [typo, typo] }
-  expect paper.record(day(2), :report(twice)) fails :repeated_objection("typo")
+test "a referee who agrees, or is taken to have, keeps a later deadline" {
+  var paper = rewritten_paper()
+  (until, due) = each((99, 100), (100, 100), (101, 101))
+  record_all(edit paper, day(2), [release("Ann"), invite("Ann"), extend(:referee("Ann"), until)])
+  paper.record(day(10), each(agree("Ann"), report("Ann", 1, []), renew("Ann", 1, 2)))
+  expect paper.referees["Ann"] == :reviewing(Deadline(day(due)))
 }
+
+test "a deadline beyond the calendar is refused" {
+  var paper = paper_after([])
+  expect paper.record(Date { year: 9999, month: 12, day: 30 }, invite("Ann")) fails :past_calendar
+}
+
+test "an extension can't shorten a deadline, or end in the past" {
+  var paper = paper_after([invite("Ann")])
+  expect paper.record(day(2), extend(:referee("Ann"), 15)) fails :not_extension
+  expect paper.record(day(30), extend(:referee("Ann"), 29)) fails :not_extension
+}
+
+test "a reminder or an extension needs something to be owed" {
+  var paper = paper_after([invite("Ann"), report("Ann", 1, [])])
+  party = each(Party.authors, :referee("Ann"), :referee("Bo"))
+  event = each(remind(party), extend(party, 50))
+  expect paper.record(day(2), event) fails :nothing_owed(_)
+}
+
+fn Paper.is_escalated(self, party: Party, today: Int) -> Bool {
+  @deadline_of(party) is some(deadline) and deadline.urgency(@rules, day(today)) is :escalated
+}
+
+// Ann and the authors have each ignored two reminders.
+fn neglected_paper() -> Paper {
+  var paper = paper_after([invite("Ann"), agree("Ann"), decide(:revise)])
+  for number in [100, 120] {
+    paper.record(day(number), remind(:referee("Ann")))
+    paper.record(day(number), remind(:authors))
+  }
+
+  paper
+}
+
+test "a reply or an extension ends only its own party's escalation" {
+  var paper = neglected_paper()
+  expect paper.is_escalated(:authors, 200) and paper.is_escalated(:referee("Ann"), 200)
+  paper.record(day(200), each(reply(:authors), extend(:authors, 200)))
+  expect not paper.is_escalated(:authors, 900) and paper.is_escalated(:referee("Ann"), 200)
+}
+
+test "a revision doesn't hide a silent referee" {
+  var paper = neglected_paper()
+  paper.record(day(200), revise(["lemma"]))
+  expect paper.is_escalated(:referee("Ann"), 200)
+  paper.record(day(201), report("Ann", 1, []))
+  expect paper.deadline_of(:referee("Ann")) is some(deadline) and deadline.due == day(91)
+  expect not paper.is_escalated(:referee("Ann"), 900)
+}
+
+// ---- Decisions and their notes
 
 test "a paper with its proofs checked can be accepted, despite a minor objection" {
   paper = paper_after(clean_review() + [object("Ann", 1, "typo", :minor), decide(:accept)])
@@ -427,65 +441,6 @@ test "a journal can ask for reports before any decision" {
   expect paper.blockers(:reject) == [] and paper.blockers(:revise).size == 1
 }
 
-fn Paper.is_escalated(self, party: Party, today: Int) -> Bool {
-  @deadline_of(party) is some(deadline) and deadline.urgency(@rules, day(today)) is :escalated
-}
-
-// Ann and the authors have each ignored two reminders.
-fn neglected_paper() -> Paper {
-  var paper = paper_after([invite("Ann"), agree("Ann"), decide(:revise)])
-  for number in [100, 120] {
-    paper.record(day(number), remind(:referee("Ann")))
-    paper.record(day(number), remind(:authors))
-  }
-
-  paper
-}
-
-test "a reply or an extension ends only its own party's escalation" {
-  var paper = neglected_paper()
-  expect paper.is_escalated(:authors, 200) and paper.is_escalated(:referee("Ann"), 200)
-  paper.record(day(200), each(reply(:authors), extend(:authors, 200)))
-  expect not paper.is_escalated(:authors, 900) and paper.is_escalated(:referee("Ann"), 200)
-}
-
-test "a revision doesn't hide a silent referee" {
-  var paper = neglected_paper()
-  paper.record(day(200), revise(["lemma"]))
-  expect paper.is_escalated(:referee("Ann"), 200)
-  paper.record(day(201), report("Ann", 1, []))
-  expect paper.deadline_of(:referee("Ann")) is some(deadline) and deadline.due == day(91)
-  expect not paper.is_escalated(:referee("Ann"), 900)
-}
-
-test "a reminder or an extension needs something to be owed" {
-  var paper = paper_after([invite("Ann"), report("Ann", 1, [])])
-  party = each(Party.authors, :referee("Ann"), :referee("Bo"))
-  event = each(remind(party), extend(party, 50))
-  expect paper.record(day(2), event) fails :nothing_owed(_)
-}
-
-test "a reply from someone who owes nothing is ignored, unless they were never invited" {
-  var paper = paper_after([invite("Ann"), report("Ann", 1, [])])
-  before = copy paper
-  expect paper.record(day(2), reply(:referee("Bo"))) fails :nothing_owed(_)
-  paper.record(day(2), each(reply(:authors), reply(:referee("Ann")), agree("Ann")))
-  expect paper == Paper { ..before, latest_date: day(2) }
-}
-
-test "agreeing again neither moves a deadline nor answers a reminder" {
-  var paper = neglected_paper()
-  before = copy paper
-  paper.record(day(200), agree("Ann"))
-  expect paper == Paper { ..before, latest_date: day(200) }
-}
-
-test "an extension can't shorten a deadline, or end in the past" {
-  var paper = paper_after([invite("Ann")])
-  expect paper.record(day(2), extend(:referee("Ann"), 15)) fails :not_extension
-  expect paper.record(day(30), extend(:referee("Ann"), 29)) fails :not_extension
-}
-
 test "a paper keeps its latest decision's note, and no earlier one" {
   var paper = paper_after(clean_review() + [decide(:revise, "Shorten it.")])
   for event in [revise(["lemma", "theorem"]), renew("Ann", 1, 2), renew("Bo", 1, 2)] {
@@ -522,4 +477,64 @@ test "someone whom the note names can be invited only once it's replaced" {
   var paper = paper_after([decide(:revise, "Cite Cy."), revise(["lemma"]), invite("Ann")])
   expect paper.record(day(2), invite("Cy")) fails :named_in_note("Cy")
   record_all(edit paper, day(2), [decide(:revise), invite("Cy")])
+}
+
+// ---- Mail that comes late, or answers nothing
+
+// Cy still owes an answer, Dee has declined, and Ann has a minor objection.
+fn closed_paper(ending: Event) -> Paper {
+  others = [invite("Cy"), invite("Dee"), decline("Dee"), object("Ann", 1, "typo", :minor)]
+  paper_after(clean_review() + others + [ending])
+}
+
+fn endings() -> List<Event> { [decide(:accept), decide(:reject), :withdraw] }
+
+fn mail_about(who: Name) -> List<Event> {
+  [
+    report(who, 9, ["no such section"]),
+    object(who, 1, "typo", :major),
+    renew(who, 5, 0),
+    resolve(who, "typo", 1),
+    resolve(who, "no such objection", 9),
+    agree(who),
+    decline(who),
+    release(who),
+    reply(:referee(who)),
+  ]
+}
+
+test "a closed paper takes mail from its authors and anyone it invited, whatever that names" {
+  var paper = closed_paper(each(endings()))
+  before = copy paper
+  event = each(mail_about(each("Ann", "Cy", "Dee")) + [reply(:authors)])
+  paper.record(day(30), event)
+  late_reports: List<LateReport> = if event is :report(sent) {
+    [LateReport { received: day(30), report: sent }]
+  } else {
+    []
+  }
+
+  expect paper == Paper { ..before, latest_date: day(30), late_reports }
+}
+
+test "a closed paper refuses every other event" {
+  var paper = closed_paper(each(endings()))
+  others = [revise(["lemma"]), invite("Dee"), remind(:referee("Cy")), extend(:referee("Cy"), 90)]
+  event = each(mail_about("Eve") + others + endings() + [decide(:revise), remind(:authors)])
+  expect paper.record(day(30), event) fails :closed
+}
+
+test "a reply from someone who owes nothing is ignored, unless they were never invited" {
+  var paper = paper_after([invite("Ann"), report("Ann", 1, [])])
+  before = copy paper
+  expect paper.record(day(2), reply(:referee("Bo"))) fails :nothing_owed(_)
+  paper.record(day(2), each(reply(:authors), reply(:referee("Ann")), agree("Ann")))
+  expect paper == Paper { ..before, latest_date: day(2) }
+}
+
+test "agreeing again neither moves a deadline nor answers a reminder" {
+  var paper = neglected_paper()
+  before = copy paper
+  paper.record(day(200), agree("Ann"))
+  expect paper == Paper { ..before, latest_date: day(200) }
 }
