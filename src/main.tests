@@ -1,6 +1,10 @@
 // These tests run the real main on a simulated machine, with the demo's files.
 import json
 import server/scenarios { CommandResult, run_command, write_file }
+import ./history_lines {
+  about, agree, decide, decline, extend, invite, objection, proof_of, release, remind, renew, reply,
+  report, resolve, revise, rewrite, section, submit, the_authors, the_referee, with_null, withdraw,
+}
 
 const demo_rules: Str = embed "../demo/rules.json"
 const demo_history: Str = embed "../demo/history.jsonl"
@@ -126,9 +130,9 @@ test "on no day does the authors' summary depend on a referee's name" with scena
 }
 
 test "a mistake in the history doesn't name a referee to the authors" with scenarios {
-  stray = `{"date":"2024-03-02","paper":"M-17","event":"remind","party":{"referee":"Cy Novak"}}`
+  stray = about("M-17", [remind("2024-03-02", the_referee("Cy Novak"))])
   with_demo(() => {
-    write_file("history", demo_history.lines()[..7].join("\n") + "\n" + stray)
+    write_history(demo_history.lines()[..7].map(line => "{line}") + stray)
     expect run_command("editor rules history").stderr.contains("Cy Novak")
     expect run_command("author rules history M-17") == CommandResult {
       exit_code: 1,
@@ -205,9 +209,11 @@ test "without a day, both commands count an event of any date" with scenarios {
 
 const small_rules = `{"required_kinds":["proof"],"reports_to_accept":1,"invitation_days":14,"report_days":60,"revision_days":90,"reminder_days":10,"reminders_to_escalate":2}`
 
-const submitted = `{"date":"2025-01-06","paper":"P","event":"submit","title":"Gaps","authors":["Zoe"],"sections":[{"name":"Lemma","kind":"proof"}]}`
+const one_proof: List<Text> = [proof_of("Lemma")]
 
-fn with_history(lines: [Str], scene: fn()) {
+fn write_history(lines: [Text]) { write_file("history", lines.join("\n")) }
+
+fn with_history(lines: [Text], scene: fn()) {
   history = lines.join("\n") + "\n"
   scenarios.run(
     main,
@@ -219,17 +225,23 @@ fn with_history(lines: [Str], scene: fn()) {
 
 test "a released referee's report and renewal count, and they owe nothing" with scenarios {
   history = [
-    submitted,
-    `{"date":"2025-01-07","paper":"P","event":"invite","referee":"Ann"}`,
-    `{"date":"2025-01-07","paper":"P","event":"invite","referee":"Bo"}`,
-    `{"date":"2025-02-01","paper":"P","event":"release","referee":"Ann"}`,
-    `{"date":"2025-02-01","paper":"P","event":"release","referee":"Bo"}`,
-    `{"date":"2025-02-05","paper":"P","event":"decline","referee":"Bo"}`,
-    `{"date":"2025-02-06","paper":"P","event":"agree","referee":"Ann"}`,
-    `{"date":"2025-03-01","paper":"P","event":"report","referee":"Ann","version":1,"checked":["Lemma"],"objections":[{"id":"gap","severity":"major","section":"Lemma","text":"The bound fails."}]}`,
-    `{"date":"2025-03-03","paper":"P","event":"decide","decision":"revise"}`,
-    `{"date":"2025-04-01","paper":"P","event":"revise","sections":[{"name":"Lemma","kind":"proof"}]}`,
-    `{"date":"2025-05-01","paper":"P","event":"renew","referee":"Ann","from_version":1,"to_version":2}`,
+    submit("2025-01-06", one_proof),
+    invite("2025-01-07", "Ann"),
+    invite("2025-01-07", "Bo"),
+    release("2025-02-01", "Ann"),
+    release("2025-02-01", "Bo"),
+    decline("2025-02-05", "Bo"),
+    agree("2025-02-06", "Ann"),
+    report(
+      "2025-03-01",
+      "Ann",
+      1,
+      ["Lemma"],
+      [objection("gap", "major", "The bound fails.", on: "Lemma")],
+    ),
+    decide("2025-03-03", "revise"),
+    revise("2025-04-01", one_proof),
+    renew("2025-05-01", "Ann", 1, 2),
   ]
   expected = """
     P: Gaps
@@ -256,26 +268,35 @@ test "a released referee's report and renewal count, and they owe nothing" with 
 }
 
 // P is accepted while Bo and Cy still owe an answer.
-const accepted_early = [
-  submitted,
-  `{"date":"2025-01-07","paper":"P","event":"invite","referee":"Ann"}`,
-  `{"date":"2025-01-07","paper":"P","event":"invite","referee":"Bo"}`,
-  `{"date":"2025-01-07","paper":"P","event":"invite","referee":"Cy"}`,
-  `{"date":"2025-02-01","paper":"P","event":"report","referee":"Ann","version":1,"checked":["Lemma"]}`,
-  `{"date":"2025-02-03","paper":"P","event":"decide","decision":"accept"}`,
-  `{"date":"2025-02-04","paper":"P","event":"release","referee":"Cy"}`,
-].join("\n")
+const accepted_early: List<Text> = [
+  submit("2025-01-06", one_proof),
+  invite("2025-01-07", "Ann"),
+  invite("2025-01-07", "Bo"),
+  invite("2025-01-07", "Cy"),
+  report("2025-02-01", "Ann", 1, ["Lemma"]),
+  decide("2025-02-03", "accept"),
+  release("2025-02-04", "Cy"),
+]
 
-const late_mail = [
-  `{"date":"2025-02-10","paper":"P","event":"reply","party":{"referee":"Bo"}}`,
-  `{"date":"2025-03-01","paper":"P","event":"report","referee":"Bo","version":1,"objections":[{"id":"gap","severity":"major","section":"Lemma","text":"The bound fails."},{"id":"typo","severity":"minor","text":"A typo."}]}`,
-  `{"date":"2025-03-02","paper":"P","event":"resolve","referee":"Bo","objection":"gap","version":1}`,
-  `{"date":"2025-03-05","paper":"P","event":"report","referee":"Cy","version":1}`,
-  `{"date":"2025-01-06","paper":"Q","event":"submit","title":"Knots","authors":["Zoe"],"sections":[{"name":"Lemma","kind":"proof"}]}`,
-  `{"date":"2025-01-07","paper":"Q","event":"invite","referee":"Bo"}`,
-  `{"date":"2025-01-10","paper":"Q","event":"decide","decision":"reject"}`,
-  `{"date":"2025-01-12","paper":"Q","event":"decline","referee":"Bo"}`,
-].join("\n")
+const late_mail: List<Text> = [
+  reply("2025-02-10", the_referee("Bo")),
+  report("2025-03-01", "Bo", 1, objections: [
+    objection("gap", "major", "The bound fails.", on: "Lemma"),
+    objection("typo", "minor", "A typo."),
+  ]),
+  resolve("2025-03-02", "Bo", "gap", 1),
+  report("2025-03-05", "Cy", 1),
+]
+
+// Q is rejected, and then its referee declines.
+const declined_late: List<Text> = about("Q", [
+  submit("2025-01-06", one_proof, title: "Knots"),
+  invite("2025-01-07", "Bo"),
+  decide("2025-01-10", "reject"),
+  decline("2025-01-12", "Bo"),
+])
+
+const closed_history: List<Text> = accepted_early + late_mail + declined_late
 
 test "the editor sees each late report under its paper's outcome" with scenarios {
   expected = """
@@ -288,20 +309,20 @@ test "the editor sees each late report under its paper's outcome" with scenarios
     Version 1, rejected
 
     """
-  with_history([accepted_early, late_mail], () => {
+  with_history(closed_history, () => {
     expect run_command("editor rules history --on 2025-04-01") == CommandResult { stdout: expected }
   })
 }
 
 test "late mail doesn't change what the authors of a closed paper see" with scenarios {
-  with_history([accepted_early, late_mail], () => {
+  with_history(closed_history, () => {
     expect run_command("author rules history P --on 2025-04-01")
       == CommandResult { stdout: "Version 1, received 2025-01-06\nThe paper was accepted.\n" }
   })
 }
 
 test "late mail after the day asked for is left out" with scenarios {
-  with_history([accepted_early, late_mail], () => {
+  with_history(closed_history, () => {
     expect run_command("editor rules history P --on 2025-02-20") == CommandResult {
       stdout: "P: Gaps\nVersion 1, accepted\n",
       stderr: "standing: left out 3 events after 2025-02-20\n",
@@ -310,8 +331,8 @@ test "late mail after the day asked for is left out" with scenarios {
 }
 
 test "someone who was never invited can't report on a closed paper" with scenarios {
-  stray = `{"date":"2025-03-01","paper":"P","event":"report","referee":"Dee","version":1}`
-  with_history([accepted_early, stray], () => {
+  stray = report("2025-03-01", "Dee", 1)
+  with_history(accepted_early + [stray], () => {
     expect run_command("editor rules history --on 2025-04-01") == CommandResult {
       exit_code: 1,
       stderr: "standing: history: line 8: the paper's review has ended\n",
@@ -321,10 +342,12 @@ test "someone who was never invited can't report on a closed paper" with scenari
 
 test "a major objection with a mistyped year still blocks acceptance" with scenarios {
   history = [
-    submitted,
-    `{"date":"2025-01-07","paper":"P","event":"invite","referee":"Ann"}`,
-    `{"date":"2025-02-01","paper":"P","event":"report","referee":"Ann","version":1,"checked":["Lemma"]}`,
-    `{"date":"2205-02-08","paper":"P","event":"report","referee":"Ann","version":1,"objections":[{"id":"gap","severity":"major","section":"Lemma","text":"The bound fails."}]}`,
+    submit("2025-01-06", one_proof),
+    invite("2025-01-07", "Ann"),
+    report("2025-02-01", "Ann", 1, ["Lemma"]),
+    report("2205-02-08", "Ann", 1, objections: [
+      objection("gap", "major", "The bound fails.", on: "Lemma"),
+    ]),
   ]
   expected = """
     P: Gaps
@@ -352,14 +375,13 @@ test "a major objection with a mistyped year still blocks acceptance" with scena
 test "without a day, today decides who's late, whatever the dates of later events" with scenarios {
   with_history([], () => {
     today = time.date(Clock.now())
-    var history = submitted.replace("2025-01-06", "2000-01-01")
+    var history: List<Text> = [submit("2000-01-01", one_proof)]
     for (referee, days) in [("Ann", -15), ("Bo", -14), ("Cy", 400)] {
       date = today.plus_days(days) else panic("it's in the calendar")
-      invitation = `{"date":"DATE","paper":"P","event":"invite","referee":"NAME"}`
-      history += "\n" + invitation.replace("DATE", "{date}").replace("NAME", referee)
+      history.push(invite("{date}", referee))
     }
 
-    write_file("history", history)
+    write_history(history)
     lines = run_command("editor rules history").stdout.lines().map(line => "{line}")
     waits = lines.filter(line => line.contains("for an answer"))
     expect waits.map(line => line.ends_with(", late")) == [true, false, false]
@@ -368,12 +390,12 @@ test "without a day, today decides who's late, whatever the dates of later event
 
 test "a renewal doesn't check a statement that became a proof" with scenarios {
   history = [
-    `{"date":"2025-01-06","paper":"P","event":"submit","title":"Gaps","authors":["Zoe"],"sections":[{"name":"Lemma","kind":"proof"},{"name":"Claim","kind":"statement"}]}`,
-    `{"date":"2025-01-07","paper":"P","event":"invite","referee":"Ann"}`,
-    `{"date":"2025-02-01","paper":"P","event":"report","referee":"Ann","version":1,"checked":["Lemma","Claim"]}`,
-    `{"date":"2025-03-01","paper":"P","event":"revise","sections":[{"name":"Lemma","kind":"proof"},{"name":"Claim","kind":"proof"}]}`,
-    `{"date":"2025-03-10","paper":"P","event":"renew","referee":"Ann","from_version":1,"to_version":2}`,
-  ].join("\n")
+    submit("2025-01-06", [proof_of("Lemma"), section("Claim", "statement")]),
+    invite("2025-01-07", "Ann"),
+    report("2025-02-01", "Ann", 1, ["Lemma", "Claim"]),
+    revise("2025-03-01", [proof_of("Lemma"), proof_of("Claim")]),
+    renew("2025-03-10", "Ann", 1, 2),
+  ]
   expected = """
     P: Gaps
     Version 2, under review
@@ -393,20 +415,20 @@ test "a renewal doesn't check a statement that became a proof" with scenarios {
       reject: open
 
     """
-  accepted = `{"date":"2025-05-01","paper":"P","event":"decide","decision":"accept"}`
+  accepted = decide("2025-05-01", "accept")
   reason = "that decision isn't open: section Claim is unchecked"
-  with_history([history], () => {
+  with_history(history, () => {
     expect run_command("editor rules history P --on 2025-04-01")
       == CommandResult { stdout: expected }
-    write_file("history", "{history}\n{accepted}")
+    write_history(history + [accepted])
     expect run_command("editor rules history P")
       == CommandResult { exit_code: 1, stderr: "standing: history: line 6: {reason}\n" }
   })
 }
 
 test "a reminder that's recorded twice counts once" with scenarios {
-  reminder = `{"date":"2025-02-01","paper":"P","event":"remind","party":{"referee":"Ann"}}`
-  invitation = `{"date":"2025-01-07","paper":"P","event":"invite","referee":"Ann"}`
+  reminder = remind("2025-02-01", the_referee("Ann"))
+  invitation = invite("2025-01-07", "Ann")
   expected = """
     P: Gaps
     Version 1, under review
@@ -425,51 +447,41 @@ test "a reminder that's recorded twice counts once" with scenarios {
       reject: open
 
     """
-  with_history([submitted, invitation, reminder, reminder], () => {
+  with_history([submit("2025-01-06", one_proof), invitation, reminder, reminder], () => {
     expect run_command("editor rules history P --on 2025-02-12")
       == CommandResult { stdout: expected }
   })
 }
 
-// These write a line of paper P, in 2025. `day` is the month and the day.
-fn line(day: Str, event: Str, fields: Str) -> Text {
-  `{"date":"2025-` + "{day}" + `","paper":"P","event":"` + "{event}\",{fields}" + "}"
-}
-
-fn submit(sections: Str) -> Text {
-  line("01-01", "submit", `"title":"Gaps","authors":["Zoë"],"sections":` + sections)
-}
-
-fn revise(day: Str, sections: Str, changed: Str? = none) -> Text {
-  listed = if changed is some(names) { `,"changed":` + names } else { "" }
-  line(day, "revise", `"sections":` + sections + listed)
-}
-
-const linked_sections = `[{"name":"Lemma","kind":"proof"},{"name":"Main","kind":"proof","uses":["Lemma"]},{"name":"Aside","kind":"proof"}]`
+const linked_sections: List<Text> = [
+  proof_of("Lemma"),
+  proof_of("Main", ["Lemma"]),
+  proof_of("Aside"),
+]
 
 test "a revision without `changed` is a mistake after one that has it" with scenarios {
-  sections = `[{"name":"Lemma","kind":"proof"},{"name":"Main","kind":"proof"}]`
+  unlisted = revise("2025-04-01", two_proofs)
   history = [
-    submit(sections),
-    revise("02-01", sections),
-    revise("03-01", sections, "[]"),
-    revise("04-01", sections, each(none, "null")),
+    submit("2025-01-01", two_proofs),
+    revise("2025-02-01", two_proofs),
+    rewrite("2025-03-01", two_proofs, []),
+    each(unlisted, with_null("changed", unlisted)),
   ]
   reason = "the revision needs `changed`, since this paper has `uses` or `changed`"
-  with_history([history.join("\n")], () => {
+  with_history(history, () => {
     expect run_command("editor rules history")
       == CommandResult { exit_code: 1, stderr: "standing: history: line 4: {reason}\n" }
   })
 }
 
 test "a section can't use one that its version has dropped" with scenarios {
-  dropped = `[{"name":"Main","kind":"proof","uses":["Lemma"]},{"name":"Aside","kind":"proof"}]`
+  dropped = [proof_of("Main", ["Lemma"]), proof_of("Aside")]
   history = [
-    submit(linked_sections),
-    revise("02-01", linked_sections, `["Aside"]`),
-    revise("03-01", dropped, `["Main"]`),
+    submit("2025-01-01", linked_sections),
+    rewrite("2025-02-01", linked_sections, ["Aside"]),
+    rewrite("2025-03-01", dropped, ["Main"]),
   ]
-  with_history([history.join("\n")], () => {
+  with_history(history, () => {
     expect run_command("editor rules history") == CommandResult {
       exit_code: 1,
       stderr: "standing: history: line 3: version 3 has no section named Lemma\n",
@@ -477,21 +489,23 @@ test "a section can't use one that its version has dropped" with scenarios {
   })
 }
 
-fn by_ann(day: Str, event: Str, fields: Str = "") -> Text {
-  line(day, event, `"referee":"Ann"` + if fields.is_empty() { "" } else { ",{fields}" })
-}
-
 // The main proof rests on the lemma through a statement. The lemma is rewritten, and Ann renews.
-fn renewed_history() -> Text {
-  sections = `[{"name":"Intro","kind":"exposition"},{"name":"Main","kind":"proof","uses":["Bound"]},{"name":"Bound","kind":"statement","uses":["Lemma"]},{"name":"Lemma","kind":"proof"},{"name":"Aside","kind":"proof"}]`
+fn renewed_history() -> List<Text> {
+  sections = [
+    section("Intro", "exposition"),
+    proof_of("Main", ["Bound"]),
+    section("Bound", "statement", ["Lemma"]),
+    proof_of("Lemma"),
+    proof_of("Aside"),
+  ]
   [
-    submit(sections),
-    by_ann("01-02", "invite"),
-    by_ann("02-01", "report", `"version":1,"checked":["Intro","Lemma","Bound","Main","Aside"]`),
-    revise("03-01", sections, `["Lemma","Intro"]`),
-    line("05-02", "remind", `"party":{"referee":"Ann"}`),
-    by_ann("05-05", "renew", `"from_version":1,"to_version":2`),
-  ].join("\n")
+    submit("2025-01-01", sections),
+    invite("2025-01-02", "Ann"),
+    report("2025-02-01", "Ann", 1, ["Intro", "Lemma", "Bound", "Main", "Aside"]),
+    rewrite("2025-03-01", sections, ["Lemma", "Intro"]),
+    remind("2025-05-02", the_referee("Ann")),
+    renew("2025-05-05", "Ann", 1, 2),
+  ]
 }
 
 test "a renewal doesn't check a rewritten lemma, or the proof that rests on it" with scenarios {
@@ -517,18 +531,18 @@ test "a renewal doesn't check a rewritten lemma, or the proof that rests on it" 
       reject: open
 
     """
-  with_history([renewed_history()], () => {
+  with_history(renewed_history(), () => {
     expect run_command("editor rules history --on 2025-05-06") == CommandResult { stdout: expected }
   })
 }
 
 test "a new report opens acceptance, and mail that answers nothing is ignored" with scenarios {
   more = [
-    by_ann("05-07", "agree"),
-    by_ann("05-20", "report", `"version":2,"checked":["Lemma","Main"]`),
-    line("05-21", "reply", `"party":{"referee":"Ann"}`),
-    line("05-21", "reply", `"party":"authors"`),
-    by_ann("05-22", "agree"),
+    agree("2025-05-07", "Ann"),
+    report("2025-05-20", "Ann", 2, ["Lemma", "Main"]),
+    reply("2025-05-21", the_referee("Ann")),
+    reply("2025-05-21", the_authors),
+    agree("2025-05-22", "Ann"),
   ]
   expected = """
     P: Gaps
@@ -550,22 +564,39 @@ test "a new report opens acceptance, and mail that answers nothing is ignored" w
       reject: open
 
     """
-  with_history([renewed_history(), more.join("\n")], () => {
+  with_history(renewed_history() + more, () => {
     expect run_command("editor rules history --on 2025-06-01") == CommandResult { stdout: expected }
   })
 }
 
 test "a change that isn't listed still goes round a circle, and outlasts a later version"
     with scenarios {
-  first = `[{"name":"A","kind":"proof","uses":["B"]},{"name":"B","kind":"proof","uses":["A","C"]},{"name":"C","kind":"proof"},{"name":"D","kind":"proof","uses":["E","F"]},{"name":"E","kind":"proof"},{"name":"F","kind":"proof"},{"name":"G","kind":"statement"}]`
-  later = `[{"name":"A","kind":"proof","uses":["B"]},{"name":"B","kind":"proof","uses":["A","C"]},{"name":"C","kind":"proof","uses":["New"]},{"name":"D","kind":"proof","uses":["F","E","F"]},{"name":"E","kind":"proof"},{"name":"F","kind":"proof"},{"name":"G","kind":"proof"},{"name":"New","kind":"proof"}]`
+  first = [
+    proof_of("A", ["B"]),
+    proof_of("B", ["A", "C"]),
+    proof_of("C"),
+    proof_of("D", ["E", "F"]),
+    proof_of("E"),
+    proof_of("F"),
+    section("G", "statement"),
+  ]
+  later = [
+    proof_of("A", ["B"]),
+    proof_of("B", ["A", "C"]),
+    proof_of("C", ["New"]),
+    proof_of("D", ["F", "E", "F"]),
+    proof_of("E"),
+    proof_of("F"),
+    proof_of("G"),
+    proof_of("New"),
+  ]
   history = [
-    submit(first),
-    by_ann("01-02", "invite"),
-    by_ann("02-01", "report", `"version":1,"checked":["A","B","C","D","E","F","G"]`),
-    revise("03-01", later, "[]"),
-    revise("03-10", later, "[]"),
-    by_ann("03-20", "renew", `"from_version":1,"to_version":3`),
+    submit("2025-01-01", first),
+    invite("2025-01-02", "Ann"),
+    report("2025-02-01", "Ann", 1, ["A", "B", "C", "D", "E", "F", "G"]),
+    rewrite("2025-03-01", later, []),
+    rewrite("2025-03-10", later, []),
+    renew("2025-03-20", "Ann", 1, 3),
   ]
   expected = """
     P: Gaps
@@ -595,42 +626,38 @@ test "a change that isn't listed still goes round a circle, and outlasts a later
       reject: open
 
     """
-  with_history([history.join("\n")], () => {
+  with_history(history, () => {
     expect run_command("editor rules history --on 2025-04-01") == CommandResult { stdout: expected }
   })
 }
 
-fn resolve(day: Str, id: Str, version: Int) -> Text {
-  by_ann(day, "resolve", "\"objection\":\"{id}\",\"version\":{version}")
-}
-
 // Ann is satisfied by version 2, and then version 3 rewrites the lemma.
-fn reopened_history() -> Text {
+fn reopened_history() -> List<Text> {
   objections = [
-    `{"id":"gap","severity":"major","text":"Not uniform.","section":"Main"}`,
-    `{"id":"typo","severity":"minor","text":"A sign.","section":"Lemma"}`,
-    `{"id":"scope","severity":"major","text":"Too narrow."}`,
-    `{"id":"case","severity":"major","text":"A case is missing.","section":"Aside"}`,
-    `{"id":"limit","severity":"major","text":"Why converge?","section":"Lemma"}`,
-    `{"id":"cite","severity":"minor","text":"Cite more."}`,
-  ].join(",")
-  checked = `"checked":["Lemma","Main","Aside"]`
+    objection("gap", "major", "Not uniform.", on: "Main"),
+    objection("typo", "minor", "A sign.", on: "Lemma"),
+    objection("scope", "major", "Too narrow."),
+    objection("case", "major", "A case is missing.", on: "Aside"),
+    objection("limit", "major", "Why converge?", on: "Lemma"),
+    objection("cite", "minor", "Cite more."),
+  ]
+  checked = ["Lemma", "Main", "Aside"]
   [
-    submit(linked_sections),
-    by_ann("01-02", "invite"),
-    by_ann("02-01", "report", "\"version\":1,{checked},\"objections\":[{objections}]"),
-    line("02-02", "decide", `"decision":"revise"`),
-    revise("03-01", linked_sections, `["Lemma","Main","Aside"]`),
-    by_ann("03-10", "report", `"version":2,` + checked),
-    resolve("03-10", "gap", 2),
-    resolve("03-10", "typo", 2),
-    resolve("03-10", "scope", 2),
-    resolve("03-10", "case", 2),
-    revise("04-01", linked_sections, `["Lemma"]`),
-    resolve("04-02", "limit", 2),
-    by_ann("04-10", "report", `"version":3,"checked":["Lemma","Main"]`),
-    by_ann("04-10", "renew", `"from_version":2,"to_version":3`),
-  ].join("\n")
+    submit("2025-01-01", linked_sections),
+    invite("2025-01-02", "Ann"),
+    report("2025-02-01", "Ann", 1, checked, objections),
+    decide("2025-02-02", "revise"),
+    rewrite("2025-03-01", linked_sections, ["Lemma", "Main", "Aside"]),
+    report("2025-03-10", "Ann", 2, checked),
+    resolve("2025-03-10", "Ann", "gap", 2),
+    resolve("2025-03-10", "Ann", "typo", 2),
+    resolve("2025-03-10", "Ann", "scope", 2),
+    resolve("2025-03-10", "Ann", "case", 2),
+    rewrite("2025-04-01", linked_sections, ["Lemma"]),
+    resolve("2025-04-02", "Ann", "limit", 2),
+    report("2025-04-10", "Ann", 3, ["Lemma", "Main"]),
+    renew("2025-04-10", "Ann", 2, 3),
+  ]
 }
 
 test "a revision reopens the major objections to the sections that it affects" with scenarios {
@@ -657,13 +684,13 @@ test "a revision reopens the major objections to the sections that it affects" w
       reject: open
 
     """
-  with_history([reopened_history()], () => {
+  with_history(reopened_history(), () => {
     expect run_command("editor rules history --on 2025-04-11") == CommandResult { stdout: expected }
   })
 }
 
 test "the authors see a reopened objection like any other" with scenarios {
-  more = [resolve("04-12", "limit", 3), line("04-15", "decide", `"decision":"revise"`)]
+  more = [resolve("2025-04-12", "Ann", "limit", 3), decide("2025-04-15", "revise")]
   expected = """
     Version 3, received 2025-04-01
     The editor has asked for a revision, due 2025-07-14.
@@ -672,7 +699,7 @@ test "the authors see a reopened objection like any other" with scenarios {
       major, on section 2 of version 1
 
     """
-  with_history([reopened_history(), more.join("\n")], () => {
+  with_history(reopened_history() + more, () => {
     expect run_command("author rules history P --on 2025-04-20")
       == CommandResult { stdout: expected }
   })
@@ -680,66 +707,62 @@ test "the authors see a reopened objection like any other" with scenarios {
 
 test "a paper is accepted once its reopened objections are resolved again" with scenarios {
   more = [
-    resolve("04-12", "limit", 3),
-    resolve("04-12", "gap", 2),
-    resolve("04-13", "gap", 3),
-    line("04-15", "decide", `"decision":"accept"`),
+    resolve("2025-04-12", "Ann", "limit", 3),
+    resolve("2025-04-12", "Ann", "gap", 2),
+    resolve("2025-04-13", "Ann", "gap", 3),
+    decide("2025-04-15", "accept"),
   ]
   reason = "that decision isn't open: major objection gap is unresolved"
-  with_history([reopened_history(), more.join("\n")], () => {
+  with_history(reopened_history() + more, () => {
     expect run_command("editor rules history")
       == CommandResult { stdout: "P: Gaps\nVersion 3, accepted\n" }
-    write_file("history", [reopened_history(), more[0], more[1], more[3]].join("\n"))
+    write_history(reopened_history() + [more[0], more[1], more[3]])
     expect run_command("editor rules history")
       == CommandResult { exit_code: 1, stderr: "standing: history: line 17: {reason}\n" }
   })
 }
 
-const two_proofs = `[{"name":"Lemma","kind":"proof"},{"name":"Main","kind":"proof"}]`
-const request = `"Please make the estimate in Lemma 2 uniform."`
+const two_proofs: List<Text> = [proof_of("Lemma"), proof_of("Main")]
+const request = "Please make the estimate in Lemma 2 uniform."
 
 const request_line =
   "Note from the editor, 2025-02-10: Please make the estimate in Lemma 2 uniform.\n"
 
 const gap_lines = "Objections at the latest decision:\n  major, on section 2 of version 1\n"
 
-fn decide(day: Str, decision: Str, note: Str) -> Text {
-  line(day, "decide", "\"decision\":\"{decision}\",\"note\":{note}")
-}
-
-// Ann objects, and the editor asks for a revision with this note.
-fn noted_history(note: Str) -> Text {
-  gap = `{"id":"gap","severity":"major","section":"Main","text":"Not uniform."}`
+// Ann objects, and the editor asks for a revision with this note. Without one, its `note` is null.
+fn noted_history(note: Str?) -> List<Text> {
+  gap = objection("gap", "major", "Not uniform.", on: "Main")
+  decision = decide("2025-02-10", "revise", note)
   [
-    submit(two_proofs),
-    by_ann("01-02", "invite"),
-    by_ann("02-01", "report", "\"version\":1,\"checked\":[\"Lemma\"],\"objections\":[{gap}]"),
-    decide("02-10", "revise", note),
-  ].join("\n")
+    submit("2025-01-01", two_proofs),
+    invite("2025-01-02", "Ann"),
+    report("2025-02-01", "Ann", 1, ["Lemma"], [gap]),
+    if note is none { with_null("note", decision) } else { decision },
+  ]
 }
 
 test "the authors' summary ends with the editor's note" with scenarios {
   start = "Version 1, received 2025-01-01\nThe editor has asked for a revision, due 2025-05-11.\n"
-  with_history([noted_history(request)], () => {
+  with_history(noted_history(request), () => {
     expect run_command("author rules history P")
       == CommandResult { stdout: "{start}{gap_lines}{request_line}" }
   })
 }
 
-fn thanked_history() -> Text {
-  [
-    noted_history(request),
-    revise("03-01", two_proofs),
-    by_ann("03-10", "report", `"version":2,"checked":["Lemma","Main"]`),
-    resolve("03-10", "gap", 2),
-    decide("03-15", "accept", `"  Thank you.\n\nPlease send\tthe source files.\r\n"`),
-  ].join("\n")
+fn thanked_history() -> List<Text> {
+  noted_history(request) + [
+    revise("2025-03-01", two_proofs),
+    report("2025-03-10", "Ann", 2, ["Lemma", "Main"]),
+    resolve("2025-03-10", "Ann", "gap", 2),
+    decide("2025-03-15", "accept", `  Thank you.\n\nPlease send\tthe source files.\r\n`),
+  ]
 }
 
 test "a note stays through a revision, until the day of the next decision" with scenarios {
   start = "Version 2, received 2025-03-01\n"
   thanks = "Note from the editor, 2025-03-15: Thank you. Please send the source files.\n"
-  with_history([thanked_history()], () => {
+  with_history(thanked_history(), () => {
     expect run_command("author rules history P --on 2025-03-05")
       == CommandResult { stdout: "{start}The paper is out for review.\n{gap_lines}{request_line}" }
     expect run_command("author rules history P --on 2025-03-14").stdout.ends_with(request_line)
@@ -751,8 +774,9 @@ test "a note stays through a revision, until the day of the next decision" with 
 }
 
 test "a decision without a note takes the line away" with scenarios {
-  history = [noted_history(request), revise("03-01", two_proofs), decide("03-02", "reject", "null")]
-  with_history([history.join("\n")], () => {
+  history = noted_history(request)
+    + [revise("2025-03-01", two_proofs), with_null("note", decide("2025-03-02", "reject"))]
+  with_history(history, () => {
     expect run_command("author rules history P") == CommandResult {
       stdout: "Version 2, received 2025-03-01\nThe paper was rejected.\n{gap_lines}",
     }
@@ -760,20 +784,17 @@ test "a decision without a note takes the line away" with scenarios {
 }
 
 test "each paper has its own note, which stays through a withdrawal" with scenarios {
-  history = [
-    noted_history(request),
-    `{"date":"2025-02-11","paper":"Q","event":"submit","title":"Cubes","authors":["Yun"],"sections":`
-      + two_proofs
-      + "}",
-    `{"date":"2025-02-12","paper":"Q","event":"decide","decision":"reject","note":"Out of scope."}`,
-  ].join("\n")
-  withdrawal = `{"date":"2025-02-20","paper":"P","event":"withdraw"}`
-  with_history([history], () => {
+  history = noted_history(request) + about("Q", [
+    submit("2025-02-11", two_proofs, title: "Cubes", author: "Yun"),
+    decide("2025-02-12", "reject", "Out of scope."),
+  ])
+  withdrawal = withdraw("2025-02-20")
+  with_history(history, () => {
     expect run_command("author rules history Q") == CommandResult {
       stdout: "Version 1, received 2025-02-11\nThe paper was rejected.\nNote from the editor, 2025-02-12: Out of scope.\n",
     }
 
-    write_file("history", "{history}\n{withdrawal}")
+    write_history(history + [withdrawal])
     expect run_command("author rules history P") == CommandResult {
       stdout: "Version 1, received 2025-01-01\nThe paper was withdrawn.\n{gap_lines}{request_line}",
     }
@@ -781,18 +802,18 @@ test "each paper has its own note, which stays through a withdrawal" with scenar
 }
 
 test "the editor's view doesn't repeat a note" with scenarios {
-  with_history([thanked_history()], () => {
+  with_history(thanked_history(), () => {
     expect run_command("editor rules history P --on 2025-03-15")
       == CommandResult { stdout: "P: Gaps\nVersion 2, accepted\n" }
-    write_file("noted", noted_history(request))
-    write_file("plain", noted_history("null"))
+    write_file("noted", noted_history(request).join("\n"))
+    write_file("plain", noted_history(none).join("\n"))
     expect run_command("editor rules noted --on 2025-02-10")
       == CommandResult { stdout: run_command("editor rules plain --on 2025-02-10").stdout }
   })
 }
 
 test "a blank note is a mistake" with scenarios {
-  with_history([noted_history(`" \n "`)], () => {
+  with_history(noted_history(` \n `), () => {
     expect run_command("editor rules history") == CommandResult {
       exit_code: 1,
       stderr: "standing: history: line 4: \"note\": can't be blank\n",
@@ -802,7 +823,7 @@ test "a blank note is a mistake" with scenarios {
 
 test "only the editor is told that a note names a referee" with scenarios {
   reason = "the note to the authors names Ann, and may not name a referee"
-  with_history([noted_history(`"Please answer Ann's objection."`)], () => {
+  with_history(noted_history("Please answer Ann's objection."), () => {
     expect run_command("editor rules history")
       == CommandResult { exit_code: 1, stderr: "standing: history: line 4: {reason}\n" }
     expect run_command("author rules history P") == CommandResult {
@@ -812,10 +833,8 @@ test "only the editor is told that a note names a referee" with scenarios {
   })
 }
 
-fn invite(day: Str, referee: Str) -> Text { line(day, "invite", "\"referee\":\"{referee}\"") }
-
 fn expect_mistake(history: [Text], line_number: Int, reason: Str) {
-  with_history([history.join("\n")], () => {
+  with_history(history, () => {
     expect run_command("editor rules history")
       == CommandResult { exit_code: 1, stderr: "standing: history: line {line_number}: {reason}\n" }
 
@@ -833,15 +852,15 @@ test "an author can't referee their paper under a retyped name" with scenarios {
     ("Jean-Pierre Roy", "Jean\u{2212}Pierre Roy"),
     ("\u{218}tefan Popa", "\u{15e}tefan Popa"),
   )
-  history = [submit(two_proofs).replace("Zoë", author), invite("01-02", referee)]
+  history = [submit("2025-01-01", two_proofs, author: author), invite("2025-01-02", referee)]
   expect_mistake(history, 2, "{referee} is an author of the paper")
 }
 
 test "a referee can't count twice under a retyped name" with scenarios {
   (first, second) = each(("J. R. Smith", "J.R. Smith"), ("山田 太郎", "山田太郎"))
-  invitations = [first, "山田 次郎", second].map(name => invite("01-02", name))
+  invitations = [first, "山田 次郎", second].map(name => invite("2025-01-02", name))
   expect_mistake(
-    [submit(two_proofs)] + invitations,
+    [submit("2025-01-01", two_proofs)] + invitations,
     4,
     "this referee's name was first spelled {first}",
   )
@@ -864,49 +883,52 @@ test "a note can't have a referee's whole name in another form" with scenarios {
     ("José García", "Jose Garcia"),
     ("ნინო ბერიძე", "ნინო ბერიძეს"),
   )
-  history = [submit(two_proofs), invite("01-02", referee), decide("02-10", "revise", "\"{note}\"")]
+  history = [
+    submit("2025-01-01", two_proofs),
+    invite("2025-01-02", referee),
+    decide("2025-02-10", "revise", note),
+  ]
   expect_mistake(history, 3, naming(referee))
 }
 
 test "someone whom the note names in another form can't be invited" with scenarios {
-  decision = decide("02-10", "revise", `"Compare with the thesis of Garcia, Jose."`)
-  history = [submit(two_proofs), decision, invite("02-11", "José García")]
+  decision = decide("2025-02-10", "revise", "Compare with the thesis of Garcia, Jose.")
+  history = [submit("2025-01-01", two_proofs), decision, invite("2025-02-11", "José García")]
   expect_mistake(history, 3, naming("José García"))
 }
 
 const repeated_revision = "the paper's previous revision has the same date, sections and `changed`"
 
 test "a revision that's recorded twice is a mistake" with scenarios {
-  history = [noted_history(request), revise("03-01", two_proofs), revise("03-01", two_proofs)]
+  history =
+    noted_history(request) + [revise("2025-03-01", two_proofs), revise("2025-03-01", two_proofs)]
   expect_mistake(history, 6, repeated_revision)
 }
 
 test "a day may have different revisions, but not one again after other lines" with scenarios {
   history = [
-    submit(`[{"name":"Lemma","kind":"proof"}]`),
-    revise("03-01", two_proofs, `["Lemma"]`),
-    revise("03-01", two_proofs, `["Lemma","Main"]`),
-    invite("03-01", "Ann"),
-    revise("03-01", two_proofs, `["Main","Lemma"]`),
+    submit("2025-01-01", one_proof),
+    rewrite("2025-03-01", two_proofs, ["Lemma"]),
+    rewrite("2025-03-01", two_proofs, ["Lemma", "Main"]),
+    invite("2025-03-01", "Ann"),
+    rewrite("2025-03-01", two_proofs, ["Main", "Lemma"]),
   ]
   expect_mistake(history, 5, repeated_revision)
 }
 
-fn extend(referee: Str, until: Str) -> Text {
-  line("01-03", "extend", `"party":{"referee":"` + "{referee}\"},\"until\":\"2025-{until}\"")
-}
-
 test "an extension outlasts an agreement, unless the time for a report is longer" with scenarios {
-  history = [submit(two_proofs)] + ["Ann", "Bo", "Cy"].map(name => invite("01-02", name)) + [
-    extend("Ann", "12-31"),
-    extend("Bo", "01-31"),
-    extend("Cy", "11-30"),
-    by_ann("01-04", "agree"),
-    line("01-20", "agree", `"referee":"Bo"`),
-    revise("02-01", two_proofs),
-    line("02-05", "report", `"referee":"Cy","version":1,"checked":["Lemma"]`),
-  ]
-  with_history([history.join("\n")], () => {
+  history = [submit("2025-01-01", two_proofs)]
+    + ["Ann", "Bo", "Cy"].map(name => invite("2025-01-02", name))
+    + [
+      extend("2025-01-03", the_referee("Ann"), "2025-12-31"),
+      extend("2025-01-03", the_referee("Bo"), "2025-01-31"),
+      extend("2025-01-03", the_referee("Cy"), "2025-11-30"),
+      agree("2025-01-04", "Ann"),
+      agree("2025-01-20", "Bo"),
+      revise("2025-02-01", two_proofs),
+      report("2025-02-05", "Cy", 1, ["Lemma"]),
+    ]
+  with_history(history, () => {
     expect run_command("editor rules history P --on 2025-06-01").stdout.lines()[2..8] == [
       "Waiting on:",
       "  Ann, for a report, due 2025-12-31",
@@ -920,24 +942,25 @@ test "an extension outlasts an agreement, unless the time for a report is longer
 
 test "a note's manual line breaks are printed as spaces, and parts of names are allowed"
     with scenarios {
-  note = `"Give an n-dimensional example.\u000bCite Green's theorem,\u2028 as in the Annals.\u0085Thank you.\u2029"`
-  invitations = ["Ann", "Ben Green", "Wei Li", "Li Wei"].map(name => invite("01-02", name))
-  history = [submit(two_proofs)] + invitations + [decide("02-10", "revise", note)]
+  note = `Give an n-dimensional example.\u000bCite Green's theorem,\u2028 as in the Annals.\u0085Thank you.\u2029`
+  invitations = ["Ann", "Ben Green", "Wei Li", "Li Wei"].map(name => invite("2025-01-02", name))
+  history =
+    [submit("2025-01-01", two_proofs)] + invitations + [decide("2025-02-10", "revise", note)]
   expected = """
     Version 1, received 2025-01-01
     The editor has asked for a revision, due 2025-05-11.
     Note from the editor, 2025-02-10: Give an n-dimensional example. Cite Green's theorem, as in the Annals. Thank you.
 
     """
-  with_history([history.join("\n")], () => {
+  with_history(history, () => {
     expect run_command("author rules history P") == CommandResult { stdout: expected }
   })
 }
 
 test "an objection's manual line breaks are printed as spaces" with scenarios {
-  history =
-    noted_history("null").replace("Not uniform.", `\u2029Not\u000buniform\u0085\nin\u2028q.`)
-  with_history([history], () => {
+  words = `\u2029Not\u000buniform\u0085\nin\u2028q.`
+  history = noted_history(none).map(line => line.replace("Not uniform.", words))
+  with_history(history, () => {
     expect run_command("editor rules history").stdout
       .lines()
       .has("  gap (major), by Ann, on Main of version 1: Not uniform in q.")
