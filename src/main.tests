@@ -9,15 +9,6 @@ import ./history_lines {
 const demo_rules: Str = embed "../demo/rules.json"
 const demo_history: Str = embed "../demo/history.jsonl"
 
-fn with_demo(scene: fn()) {
-  scenarios.run(
-    main,
-    autostart: false,
-    files: [("rules", demo_rules), ("history", demo_history)],
-    scene,
-  )
-}
-
 // The demo's history, as it would be if the editor had accepted before the objection was resolved.
 fn hasty_history() -> Text {
   demo_history.lines().filter(line => not line.contains(`"resolve"`)).join("\n")
@@ -78,8 +69,7 @@ test "a history that breaks the rules is refused, whichever day is asked for" wi
   reason = "that decision isn't open: major objection uniformity is unresolved"
   with_demo(() => {
     write_file("history", hasty_history())
-    expect run_command("editor rules history --on 2024-03-01")
-      == CommandResult { exit_code: 1, stderr: "standing: history: line 21: {reason}\n" }
+    expect run_command("editor rules history --on 2024-03-01") == mistake_on(21, reason)
   })
 }
 
@@ -134,10 +124,7 @@ test "a mistake in the history doesn't name a referee to the authors" with scena
   with_demo(() => {
     write_history(demo_history.lines()[..7].map(line => "{line}") + stray)
     expect run_command("editor rules history").stderr.contains("Cy Novak")
-    expect run_command("author rules history M-17") == CommandResult {
-      exit_code: 1,
-      stderr: "standing: the history has a mistake, which the editor can see\n",
-    }
+    expect run_command("author rules history M-17") == unexplained_mistake()
   })
 }
 
@@ -211,16 +198,43 @@ const small_rules = `{"required_kinds":["proof"],"reports_to_accept":1,"invitati
 
 const one_proof: List<Text> = [proof_of("Lemma")]
 
-fn write_history(lines: [Text]) { write_file("history", lines.join("\n")) }
+fn with_files(rules: Str, history: Str, scene: fn()) {
+  scenarios.run(main, autostart: false, files: [("rules", rules), ("history", history)], scene)
+}
 
-fn with_history(lines: [Text], scene: fn()) {
-  history = lines.join("\n") + "\n"
-  scenarios.run(
-    main,
-    autostart: false,
-    files: [("rules", small_rules), ("history", history)],
-    scene,
-  )
+fn with_demo(scene: fn()) { with_files(demo_rules, demo_history, scene) }
+
+fn with_history(history: [Text], scene: fn()) {
+  with_files(small_rules, history.join("\n") + "\n", scene)
+}
+
+// Replaces the history in the middle of a scene.
+fn write_history(history: [Text]) { write_file("history", history.join("\n")) }
+
+// The command succeeds, and prints just this.
+fn expect_output(history: [Text], command: Str, expected: Str) {
+  with_history(history, () => {
+    expect run_command(command) == CommandResult { stdout: expected }
+  })
+}
+
+// The editor is told the line and the reason, and the authors neither.
+fn expect_mistake(history: [Text], line_number: Int, reason: Str, options: Str = "") {
+  with_history(history, () => {
+    expect run_command("editor rules history {options}") == mistake_on(line_number, reason)
+    expect run_command("author rules history P") == unexplained_mistake()
+  })
+}
+
+fn mistake_on(line_number: Int, reason: Str) -> CommandResult {
+  CommandResult { exit_code: 1, stderr: "standing: history: line {line_number}: {reason}\n" }
+}
+
+fn unexplained_mistake() -> CommandResult {
+  CommandResult {
+    exit_code: 1,
+    stderr: "standing: the history has a mistake, which the editor can see\n",
+  }
 }
 
 test "a released referee's report and renewal count, and they owe nothing" with scenarios {
@@ -261,10 +275,7 @@ test "a released referee's report and renewal count, and they owe nothing" with 
       reject: open
 
     """
-  with_history(history, () => {
-    expect run_command("editor rules history P --on 2025-06-01")
-      == CommandResult { stdout: expected }
-  })
+  expect_output(history, "editor rules history P --on 2025-06-01", expected)
 }
 
 // P is accepted while Bo and Cy still owe an answer.
@@ -309,16 +320,15 @@ test "the editor sees each late report under its paper's outcome" with scenarios
     Version 1, rejected
 
     """
-  with_history(closed_history, () => {
-    expect run_command("editor rules history --on 2025-04-01") == CommandResult { stdout: expected }
-  })
+  expect_output(closed_history, "editor rules history --on 2025-04-01", expected)
 }
 
 test "late mail doesn't change what the authors of a closed paper see" with scenarios {
-  with_history(closed_history, () => {
-    expect run_command("author rules history P --on 2025-04-01")
-      == CommandResult { stdout: "Version 1, received 2025-01-06\nThe paper was accepted.\n" }
-  })
+  expect_output(
+    closed_history,
+    "author rules history P --on 2025-04-01",
+    "Version 1, received 2025-01-06\nThe paper was accepted.\n",
+  )
 }
 
 test "late mail after the day asked for is left out" with scenarios {
@@ -332,12 +342,12 @@ test "late mail after the day asked for is left out" with scenarios {
 
 test "someone who was never invited can't report on a closed paper" with scenarios {
   stray = report("2025-03-01", "Dee", 1)
-  with_history(accepted_early + [stray], () => {
-    expect run_command("editor rules history --on 2025-04-01") == CommandResult {
-      exit_code: 1,
-      stderr: "standing: history: line 8: the paper's review has ended\n",
-    }
-  })
+  expect_mistake(
+    accepted_early + [stray],
+    8,
+    "the paper's review has ended",
+    options: "--on 2025-04-01",
+  )
 }
 
 test "a major objection with a mistyped year still blocks acceptance" with scenarios {
@@ -367,9 +377,7 @@ test "a major objection with a mistyped year still blocks acceptance" with scena
       reject: open
 
     """
-  with_history(history, () => {
-    expect run_command("editor rules history P") == CommandResult { stdout: expected }
-  })
+  expect_output(history, "editor rules history P", expected)
 }
 
 test "without a day, today decides who's late, whatever the dates of later events" with scenarios {
@@ -417,13 +425,8 @@ test "a renewal doesn't check a statement that became a proof" with scenarios {
     """
   accepted = decide("2025-05-01", "accept")
   reason = "that decision isn't open: section Claim is unchecked"
-  with_history(history, () => {
-    expect run_command("editor rules history P --on 2025-04-01")
-      == CommandResult { stdout: expected }
-    write_history(history + [accepted])
-    expect run_command("editor rules history P")
-      == CommandResult { exit_code: 1, stderr: "standing: history: line 6: {reason}\n" }
-  })
+  expect_output(history, "editor rules history P --on 2025-04-01", expected)
+  expect_mistake(history + [accepted], 6, reason, options: "P")
 }
 
 test "a reminder that's recorded twice counts once" with scenarios {
@@ -447,10 +450,11 @@ test "a reminder that's recorded twice counts once" with scenarios {
       reject: open
 
     """
-  with_history([submit("2025-01-06", one_proof), invitation, reminder, reminder], () => {
-    expect run_command("editor rules history P --on 2025-02-12")
-      == CommandResult { stdout: expected }
-  })
+  expect_output(
+    [submit("2025-01-06", one_proof), invitation, reminder, reminder],
+    "editor rules history P --on 2025-02-12",
+    expected,
+  )
 }
 
 const linked_sections: List<Text> = [
@@ -468,10 +472,7 @@ test "a revision without `changed` is a mistake after one that has it" with scen
     each(unlisted, with_null("changed", unlisted)),
   ]
   reason = "the revision needs `changed`, since this paper has `uses` or `changed`"
-  with_history(history, () => {
-    expect run_command("editor rules history")
-      == CommandResult { exit_code: 1, stderr: "standing: history: line 4: {reason}\n" }
-  })
+  expect_mistake(history, 4, reason)
 }
 
 test "a section can't use one that its version has dropped" with scenarios {
@@ -481,12 +482,7 @@ test "a section can't use one that its version has dropped" with scenarios {
     rewrite("2025-02-01", linked_sections, ["Aside"]),
     rewrite("2025-03-01", dropped, ["Main"]),
   ]
-  with_history(history, () => {
-    expect run_command("editor rules history") == CommandResult {
-      exit_code: 1,
-      stderr: "standing: history: line 3: version 3 has no section named Lemma\n",
-    }
-  })
+  expect_mistake(history, 3, "version 3 has no section named Lemma")
 }
 
 // The main proof rests on the lemma through a statement. The lemma is rewritten, and Ann renews.
@@ -531,9 +527,7 @@ test "a renewal doesn't check a rewritten lemma, or the proof that rests on it" 
       reject: open
 
     """
-  with_history(renewed_history(), () => {
-    expect run_command("editor rules history --on 2025-05-06") == CommandResult { stdout: expected }
-  })
+  expect_output(renewed_history(), "editor rules history --on 2025-05-06", expected)
 }
 
 test "a new report opens acceptance, and mail that answers nothing is ignored" with scenarios {
@@ -564,9 +558,7 @@ test "a new report opens acceptance, and mail that answers nothing is ignored" w
       reject: open
 
     """
-  with_history(renewed_history() + more, () => {
-    expect run_command("editor rules history --on 2025-06-01") == CommandResult { stdout: expected }
-  })
+  expect_output(renewed_history() + more, "editor rules history --on 2025-06-01", expected)
 }
 
 test "a change that isn't listed still goes round a circle, and outlasts a later version"
@@ -626,9 +618,7 @@ test "a change that isn't listed still goes round a circle, and outlasts a later
       reject: open
 
     """
-  with_history(history, () => {
-    expect run_command("editor rules history --on 2025-04-01") == CommandResult { stdout: expected }
-  })
+  expect_output(history, "editor rules history --on 2025-04-01", expected)
 }
 
 // Ann is satisfied by version 2, and then version 3 rewrites the lemma.
@@ -684,9 +674,7 @@ test "a revision reopens the major objections to the sections that it affects" w
       reject: open
 
     """
-  with_history(reopened_history(), () => {
-    expect run_command("editor rules history --on 2025-04-11") == CommandResult { stdout: expected }
-  })
+  expect_output(reopened_history(), "editor rules history --on 2025-04-11", expected)
 }
 
 test "the authors see a reopened objection like any other" with scenarios {
@@ -699,10 +687,7 @@ test "the authors see a reopened objection like any other" with scenarios {
       major, on section 2 of version 1
 
     """
-  with_history(reopened_history() + more, () => {
-    expect run_command("author rules history P --on 2025-04-20")
-      == CommandResult { stdout: expected }
-  })
+  expect_output(reopened_history() + more, "author rules history P --on 2025-04-20", expected)
 }
 
 test "a paper is accepted once its reopened objections are resolved again" with scenarios {
@@ -713,13 +698,8 @@ test "a paper is accepted once its reopened objections are resolved again" with 
     decide("2025-04-15", "accept"),
   ]
   reason = "that decision isn't open: major objection gap is unresolved"
-  with_history(reopened_history() + more, () => {
-    expect run_command("editor rules history")
-      == CommandResult { stdout: "P: Gaps\nVersion 3, accepted\n" }
-    write_history(reopened_history() + [more[0], more[1], more[3]])
-    expect run_command("editor rules history")
-      == CommandResult { exit_code: 1, stderr: "standing: history: line 17: {reason}\n" }
-  })
+  expect_output(reopened_history() + more, "editor rules history", "P: Gaps\nVersion 3, accepted\n")
+  expect_mistake(reopened_history() + [more[0], more[1], more[3]], 17, reason)
 }
 
 const two_proofs: List<Text> = [proof_of("Lemma"), proof_of("Main")]
@@ -744,10 +724,11 @@ fn noted_history(note: Str?) -> List<Text> {
 
 test "the authors' summary ends with the editor's note" with scenarios {
   start = "Version 1, received 2025-01-01\nThe editor has asked for a revision, due 2025-05-11.\n"
-  with_history(noted_history(request), () => {
-    expect run_command("author rules history P")
-      == CommandResult { stdout: "{start}{gap_lines}{request_line}" }
-  })
+  expect_output(
+    noted_history(request),
+    "author rules history P",
+    "{start}{gap_lines}{request_line}",
+  )
 }
 
 fn thanked_history() -> List<Text> {
@@ -776,11 +757,11 @@ test "a note stays through a revision, until the day of the next decision" with 
 test "a decision without a note takes the line away" with scenarios {
   history = noted_history(request)
     + [revise("2025-03-01", two_proofs), with_null("note", decide("2025-03-02", "reject"))]
-  with_history(history, () => {
-    expect run_command("author rules history P") == CommandResult {
-      stdout: "Version 2, received 2025-03-01\nThe paper was rejected.\n{gap_lines}",
-    }
-  })
+  expect_output(
+    history,
+    "author rules history P",
+    "Version 2, received 2025-03-01\nThe paper was rejected.\n{gap_lines}",
+  )
 }
 
 test "each paper has its own note, which stays through a withdrawal" with scenarios {
@@ -813,36 +794,11 @@ test "the editor's view doesn't repeat a note" with scenarios {
 }
 
 test "a blank note is a mistake" with scenarios {
-  with_history(noted_history(` \n `), () => {
-    expect run_command("editor rules history") == CommandResult {
-      exit_code: 1,
-      stderr: "standing: history: line 4: \"note\": can't be blank\n",
-    }
-  })
+  expect_mistake(noted_history(` \n `), 4, "\"note\": can't be blank")
 }
 
 test "only the editor is told that a note names a referee" with scenarios {
-  reason = "the note to the authors names Ann, and may not name a referee"
-  with_history(noted_history("Please answer Ann's objection."), () => {
-    expect run_command("editor rules history")
-      == CommandResult { exit_code: 1, stderr: "standing: history: line 4: {reason}\n" }
-    expect run_command("author rules history P") == CommandResult {
-      exit_code: 1,
-      stderr: "standing: the history has a mistake, which the editor can see\n",
-    }
-  })
-}
-
-fn expect_mistake(history: [Text], line_number: Int, reason: Str) {
-  with_history(history, () => {
-    expect run_command("editor rules history")
-      == CommandResult { exit_code: 1, stderr: "standing: history: line {line_number}: {reason}\n" }
-
-    expect run_command("author rules history P") == CommandResult {
-      exit_code: 1,
-      stderr: "standing: the history has a mistake, which the editor can see\n",
-    }
-  })
+  expect_mistake(noted_history("Please answer Ann's objection."), 4, naming("Ann"))
 }
 
 test "an author can't referee their paper under a retyped name" with scenarios {
@@ -952,9 +908,7 @@ test "a note's manual line breaks are printed as spaces, and parts of names are 
     Note from the editor, 2025-02-10: Give an n-dimensional example. Cite Green's theorem, as in the Annals. Thank you.
 
     """
-  with_history(history, () => {
-    expect run_command("author rules history P") == CommandResult { stdout: expected }
-  })
+  expect_output(history, "author rules history P", expected)
 }
 
 test "an objection's manual line breaks are printed as spaces" with scenarios {
