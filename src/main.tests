@@ -1,4 +1,5 @@
-// These tests run the real main on a simulated machine, with the demo's files.
+// These tests run the real main on a simulated machine. Those that call `with_demo` use the demo's
+// files. The others use `small_rules`, and write their own histories.
 import json
 import server/scenarios { CommandResult, run_command, write_file }
 import ./history_lines {
@@ -9,10 +10,60 @@ import ./history_lines {
 const demo_rules: Str = embed "../demo/rules.json"
 const demo_history: Str = embed "../demo/history.jsonl"
 
-// The demo's history, as it would be if the editor had accepted before the objection was resolved.
-fn hasty_history() -> Text {
-  demo_history.lines().filter(line => not line.contains(`"resolve"`)).join("\n")
+const small_rules = `{"required_kinds":["proof"],"reports_to_accept":1,"invitation_days":14,"report_days":60,"revision_days":90,"reminder_days":10,"reminders_to_escalate":2}`
+
+const one_proof: List<Text> = [proof_of("Lemma")]
+
+const two_proofs: List<Text> = [proof_of("Lemma"), proof_of("Main")]
+
+const linked_sections: List<Text> = [
+  proof_of("Lemma"),
+  proof_of("Main", ["Lemma"]),
+  proof_of("Aside"),
+]
+
+// ---- Running the command
+
+fn with_files(rules: Str, history: Str, scene: fn()) {
+  scenarios.run(main, autostart: false, files: [("rules", rules), ("history", history)], scene)
 }
+
+fn with_demo(scene: fn()) { with_files(demo_rules, demo_history, scene) }
+
+fn with_history(history: [Text], scene: fn()) {
+  with_files(small_rules, history.join("\n") + "\n", scene)
+}
+
+// Replaces the history in the middle of a scene.
+fn write_history(history: [Text]) { write_file("history", history.join("\n")) }
+
+// The command succeeds, and prints just this.
+fn expect_output(history: [Text], command: Str, expected: Str) {
+  with_history(history, () => {
+    expect run_command(command) == CommandResult { stdout: expected }
+  })
+}
+
+// The editor is told the line and the reason, and the authors neither.
+fn expect_mistake(history: [Text], line_number: Int, reason: Str, options: Str = "") {
+  with_history(history, () => {
+    expect run_command("editor rules history {options}") == mistake_on(line_number, reason)
+    expect run_command("author rules history P") == unexplained_mistake()
+  })
+}
+
+fn mistake_on(line_number: Int, reason: Str) -> CommandResult {
+  CommandResult { exit_code: 1, stderr: "standing: history: line {line_number}: {reason}\n" }
+}
+
+fn unexplained_mistake() -> CommandResult {
+  CommandResult {
+    exit_code: 1,
+    stderr: "standing: the history has a mistake, which the editor can see\n",
+  }
+}
+
+// ---- The editor's view
 
 test "the editor sees whom a paper is waiting on, and what blocks acceptance" with scenarios {
   expected = """
@@ -57,6 +108,34 @@ test "without an id, the editor sees every paper" with scenarios {
   })
 }
 
+test "a major objection alone blocks acceptance" with scenarios {
+  expected = """
+    Decisions:
+      accept: blocked
+        major objection uniformity is unresolved
+      revise: open
+      reject: open
+
+    """
+  with_demo(() => {
+    write_file("history", demo_history.lines()[..20].join("\n"))
+    expect run_command("editor rules history M-17").stdout.ends_with(expected)
+  })
+}
+
+test "the rules file says which sections need a check" with scenarios {
+  with_demo(() => {
+    expect run_command("editor rules history M-42").stdout
+      .contains("  Enumeration (computation): UNCHECKED\n")
+    write_file("rules", demo_rules.replace(`, "computation"`, ""))
+    expect run_command("editor rules history M-42").stdout
+      .contains("  Enumeration (computation): no check needed\n")
+    write_file("rules", demo_rules.replace(`"computation"`, `"exposition"`))
+    expect run_command("author rules history M-17").exit_code == 1
+    expect run_command("editor rules history").stderr.contains("section Introduction is unchecked")
+  })
+}
+
 test "an objection's words stay on their line" with scenarios {
   with_demo(() => {
     write_file("history", demo_history.replace("Cite my", `\u001b[2J\n  accept: open\n`))
@@ -65,27 +144,17 @@ test "an objection's words stay on their line" with scenarios {
   })
 }
 
-test "a history that breaks the rules is refused, whichever day is asked for" with scenarios {
-  reason = "that decision isn't open: major objection uniformity is unresolved"
-  with_demo(() => {
-    write_file("history", hasty_history())
-    expect run_command("editor rules history --on 2024-03-01") == mistake_on(21, reason)
+test "an objection's manual line breaks are printed as spaces" with scenarios {
+  words = `\u2029Not\u000buniform\u0085\nin\u2028q.`
+  history = noted_history(none).map(line => line.replace("Not uniform.", words))
+  with_history(history, () => {
+    expect run_command("editor rules history").stdout
+      .lines()
+      .has("  gap (major), by Ann, on Main of version 1: Not uniform in q.")
   })
 }
 
-test "each other mistake has its exit code" with scenarios {
-  with_demo(() => {
-    expect run_command("editor rules history M-9 --on 2026-01-01") == CommandResult {
-      exit_code: 1,
-      stderr: "standing: no paper M-9 was submitted by 2026-01-01\n",
-    }
-
-    expect run_command("editor history history").exit_code == 1
-    expect run_command("editor rules x")
-      == CommandResult { exit_code: 2, stderr: "standing: \"x\": no such file or folder\n" }
-    expect run_command("editor rules history --on 2026-02-30").exit_code == 2
-  })
-}
+// ---- The authors' summary
 
 test "the authors see their deadline, and where the objections are" with scenarios {
   expected = """
@@ -119,6 +188,46 @@ test "on no day does the authors' summary depend on a referee's name" with scena
   })
 }
 
+test "both commands tell a rejection or a withdrawal from an acceptance" with scenarios {
+  (event, outcome) = each((`"decide","decision":"reject"`, "rejected"), (`"withdraw"`, "withdrawn"))
+  with_demo(() => {
+    write_file("history", demo_history.replace(`"decide","decision":"accept"`, event))
+    expect run_command("editor rules history M-17").stdout
+      == "M-17: Short gaps between squarefree numbers\nVersion 2, {outcome}\n"
+    expect run_command("author rules history M-17").stdout
+      .starts_with("Version 2, received 2025-02-17\nThe paper was {outcome}.\n")
+  })
+}
+
+// ---- Mistakes and exit codes
+
+// The demo's history, as it would be if the editor had accepted before the objection was resolved.
+fn hasty_history() -> Text {
+  demo_history.lines().filter(line => not line.contains(`"resolve"`)).join("\n")
+}
+
+test "a history that breaks the rules is refused, whichever day is asked for" with scenarios {
+  reason = "that decision isn't open: major objection uniformity is unresolved"
+  with_demo(() => {
+    write_file("history", hasty_history())
+    expect run_command("editor rules history --on 2024-03-01") == mistake_on(21, reason)
+  })
+}
+
+test "each other mistake has its exit code" with scenarios {
+  with_demo(() => {
+    expect run_command("editor rules history M-9 --on 2026-01-01") == CommandResult {
+      exit_code: 1,
+      stderr: "standing: no paper M-9 was submitted by 2026-01-01\n",
+    }
+
+    expect run_command("editor history history").exit_code == 1
+    expect run_command("editor rules x")
+      == CommandResult { exit_code: 2, stderr: "standing: \"x\": no such file or folder\n" }
+    expect run_command("editor rules history --on 2026-02-30").exit_code == 2
+  })
+}
+
 test "a mistake in the history doesn't name a referee to the authors" with scenarios {
   stray = about("M-17", [remind("2024-03-02", the_referee("Cy Novak"))])
   with_demo(() => {
@@ -142,44 +251,7 @@ test "an unknown paper or swapped files tell the authors nothing of the history"
   })
 }
 
-test "both commands tell a rejection or a withdrawal from an acceptance" with scenarios {
-  (event, outcome) = each((`"decide","decision":"reject"`, "rejected"), (`"withdraw"`, "withdrawn"))
-  with_demo(() => {
-    write_file("history", demo_history.replace(`"decide","decision":"accept"`, event))
-    expect run_command("editor rules history M-17").stdout
-      == "M-17: Short gaps between squarefree numbers\nVersion 2, {outcome}\n"
-    expect run_command("author rules history M-17").stdout
-      .starts_with("Version 2, received 2025-02-17\nThe paper was {outcome}.\n")
-  })
-}
-
-test "a major objection alone blocks acceptance" with scenarios {
-  expected = """
-    Decisions:
-      accept: blocked
-        major objection uniformity is unresolved
-      revise: open
-      reject: open
-
-    """
-  with_demo(() => {
-    write_file("history", demo_history.lines()[..20].join("\n"))
-    expect run_command("editor rules history M-17").stdout.ends_with(expected)
-  })
-}
-
-test "the rules file says which sections need a check" with scenarios {
-  with_demo(() => {
-    expect run_command("editor rules history M-42").stdout
-      .contains("  Enumeration (computation): UNCHECKED\n")
-    write_file("rules", demo_rules.replace(`, "computation"`, ""))
-    expect run_command("editor rules history M-42").stdout
-      .contains("  Enumeration (computation): no check needed\n")
-    write_file("rules", demo_rules.replace(`"computation"`, `"exposition"`))
-    expect run_command("author rules history M-17").exit_code == 1
-    expect run_command("editor rules history").stderr.contains("section Introduction is unchecked")
-  })
-}
+// ---- Which day is shown
 
 test "without a day, both commands count an event of any date" with scenarios {
   with_demo(() => {
@@ -194,48 +266,53 @@ test "without a day, both commands count an event of any date" with scenarios {
   })
 }
 
-const small_rules = `{"required_kinds":["proof"],"reports_to_accept":1,"invitation_days":14,"report_days":60,"revision_days":90,"reminder_days":10,"reminders_to_escalate":2}`
+test "without a day, today decides who's late, whatever the dates of later events" with scenarios {
+  with_history([], () => {
+    today = time.date(Clock.now())
+    var history: List<Text> = [submit("2000-01-01", one_proof)]
+    for (referee, days) in [("Ann", -15), ("Bo", -14), ("Cy", 400)] {
+      date = today.plus_days(days) else panic("it's in the calendar")
+      history.push(invite("{date}", referee))
+    }
 
-const one_proof: List<Text> = [proof_of("Lemma")]
-
-fn with_files(rules: Str, history: Str, scene: fn()) {
-  scenarios.run(main, autostart: false, files: [("rules", rules), ("history", history)], scene)
-}
-
-fn with_demo(scene: fn()) { with_files(demo_rules, demo_history, scene) }
-
-fn with_history(history: [Text], scene: fn()) {
-  with_files(small_rules, history.join("\n") + "\n", scene)
-}
-
-// Replaces the history in the middle of a scene.
-fn write_history(history: [Text]) { write_file("history", history.join("\n")) }
-
-// The command succeeds, and prints just this.
-fn expect_output(history: [Text], command: Str, expected: Str) {
-  with_history(history, () => {
-    expect run_command(command) == CommandResult { stdout: expected }
+    write_history(history)
+    lines = run_command("editor rules history").stdout.lines().map(line => "{line}")
+    waits = lines.filter(line => line.contains("for an answer"))
+    expect waits.map(line => line.ends_with(", late")) == [true, false, false]
   })
 }
 
-// The editor is told the line and the reason, and the authors neither.
-fn expect_mistake(history: [Text], line_number: Int, reason: Str, options: Str = "") {
-  with_history(history, () => {
-    expect run_command("editor rules history {options}") == mistake_on(line_number, reason)
-    expect run_command("author rules history P") == unexplained_mistake()
-  })
+test "a major objection with a mistyped year still blocks acceptance" with scenarios {
+  history = [
+    submit("2025-01-06", one_proof),
+    invite("2025-01-07", "Ann"),
+    report("2025-02-01", "Ann", 1, ["Lemma"]),
+    report("2205-02-08", "Ann", 1, objections: [
+      objection("gap", "major", "The bound fails.", on: "Lemma"),
+    ]),
+  ]
+  expected = """
+    P: Gaps
+    Version 1, under review
+    Waiting on:
+      the editor, to decide
+    Reports on this version:
+      Ann
+    Sections:
+      Lemma (proof): checked by Ann
+    Unresolved objections:
+      gap (major), by Ann, on Lemma of version 1: The bound fails.
+    Decisions:
+      accept: blocked
+        major objection gap is unresolved
+      revise: open
+      reject: open
+
+    """
+  expect_output(history, "editor rules history P", expected)
 }
 
-fn mistake_on(line_number: Int, reason: Str) -> CommandResult {
-  CommandResult { exit_code: 1, stderr: "standing: history: line {line_number}: {reason}\n" }
-}
-
-fn unexplained_mistake() -> CommandResult {
-  CommandResult {
-    exit_code: 1,
-    stderr: "standing: the history has a mistake, which the editor can see\n",
-  }
-}
+// ---- Referees, deadlines and reminders
 
 test "a released referee's report and renewal count, and they owe nothing" with scenarios {
   history = [
@@ -278,123 +355,125 @@ test "a released referee's report and renewal count, and they owe nothing" with 
   expect_output(history, "editor rules history P --on 2025-06-01", expected)
 }
 
-// P is accepted while Bo and Cy still owe an answer.
-const accepted_early: List<Text> = [
-  submit("2025-01-06", one_proof),
-  invite("2025-01-07", "Ann"),
-  invite("2025-01-07", "Bo"),
-  invite("2025-01-07", "Cy"),
-  report("2025-02-01", "Ann", 1, ["Lemma"]),
-  decide("2025-02-03", "accept"),
-  release("2025-02-04", "Cy"),
-]
-
-const late_mail: List<Text> = [
-  reply("2025-02-10", the_referee("Bo")),
-  report("2025-03-01", "Bo", 1, objections: [
-    objection("gap", "major", "The bound fails.", on: "Lemma"),
-    objection("typo", "minor", "A typo."),
-  ]),
-  resolve("2025-03-02", "Bo", "gap", 1),
-  report("2025-03-05", "Cy", 1),
-]
-
-// Q is rejected, and then its referee declines.
-const declined_late: List<Text> = about("Q", [
-  submit("2025-01-06", one_proof, title: "Knots"),
-  invite("2025-01-07", "Bo"),
-  decide("2025-01-10", "reject"),
-  decline("2025-01-12", "Bo"),
-])
-
-const closed_history: List<Text> = accepted_early + late_mail + declined_late
-
-test "the editor sees each late report under its paper's outcome" with scenarios {
-  expected = """
-    P: Gaps
-    Version 1, accepted
-    Late report from Bo on 2025-03-01, with 1 major objection
-    Late report from Cy on 2025-03-05, with 0 major objections
-
-    Q: Knots
-    Version 1, rejected
-
-    """
-  expect_output(closed_history, "editor rules history --on 2025-04-01", expected)
-}
-
-test "late mail doesn't change what the authors of a closed paper see" with scenarios {
-  expect_output(
-    closed_history,
-    "author rules history P --on 2025-04-01",
-    "Version 1, received 2025-01-06\nThe paper was accepted.\n",
-  )
-}
-
-test "late mail after the day asked for is left out" with scenarios {
-  with_history(closed_history, () => {
-    expect run_command("editor rules history P --on 2025-02-20") == CommandResult {
-      stdout: "P: Gaps\nVersion 1, accepted\n",
-      stderr: "standing: left out 3 events after 2025-02-20\n",
-    }
+test "an extension outlasts an agreement, unless the time for a report is longer" with scenarios {
+  history = [submit("2025-01-01", two_proofs)]
+    + ["Ann", "Bo", "Cy"].map(name => invite("2025-01-02", name))
+    + [
+      extend("2025-01-03", the_referee("Ann"), "2025-12-31"),
+      extend("2025-01-03", the_referee("Bo"), "2025-01-31"),
+      extend("2025-01-03", the_referee("Cy"), "2025-11-30"),
+      agree("2025-01-04", "Ann"),
+      agree("2025-01-20", "Bo"),
+      revise("2025-02-01", two_proofs),
+      report("2025-02-05", "Cy", 1, ["Lemma"]),
+    ]
+  with_history(history, () => {
+    expect run_command("editor rules history P --on 2025-06-01").stdout.lines()[2..8] == [
+      "Waiting on:",
+      "  Ann, for a report, due 2025-12-31",
+      "  Bo, for a report, due 2025-03-21, late",
+      "  Cy, for a new report or a renewal, due 2025-11-30",
+      "  the editor, to remind Bo",
+      "Reports on this version: none",
+    ]
   })
 }
 
-test "someone who was never invited can't report on a closed paper" with scenarios {
-  stray = report("2025-03-01", "Dee", 1)
-  expect_mistake(
-    accepted_early + [stray],
-    8,
-    "the paper's review has ended",
-    options: "--on 2025-04-01",
-  )
-}
-
-test "a major objection with a mistyped year still blocks acceptance" with scenarios {
-  history = [
-    submit("2025-01-06", one_proof),
-    invite("2025-01-07", "Ann"),
-    report("2025-02-01", "Ann", 1, ["Lemma"]),
-    report("2205-02-08", "Ann", 1, objections: [
-      objection("gap", "major", "The bound fails.", on: "Lemma"),
-    ]),
-  ]
+test "a reminder that's recorded twice counts once" with scenarios {
+  reminder = remind("2025-02-01", the_referee("Ann"))
+  invitation = invite("2025-01-07", "Ann")
   expected = """
     P: Gaps
     Version 1, under review
     Waiting on:
-      the editor, to decide
-    Reports on this version:
-      Ann
+      Ann, for an answer to the invitation, due 2025-01-21, late, 1 reminder unanswered
+      the editor, to remind Ann
+    Reports on this version: none
     Sections:
-      Lemma (proof): checked by Ann
-    Unresolved objections:
-      gap (major), by Ann, on Lemma of version 1: The bound fails.
+      Lemma (proof): UNCHECKED
+    Unresolved objections: none
     Decisions:
       accept: blocked
-        major objection gap is unresolved
+        this version has 0 of 1 reports
+        section Lemma is unchecked
       revise: open
       reject: open
 
     """
-  expect_output(history, "editor rules history P", expected)
+  expect_output(
+    [submit("2025-01-06", one_proof), invitation, reminder, reminder],
+    "editor rules history P --on 2025-02-12",
+    expected,
+  )
 }
 
-test "without a day, today decides who's late, whatever the dates of later events" with scenarios {
-  with_history([], () => {
-    today = time.date(Clock.now())
-    var history: List<Text> = [submit("2000-01-01", one_proof)]
-    for (referee, days) in [("Ann", -15), ("Bo", -14), ("Cy", 400)] {
-      date = today.plus_days(days) else panic("it's in the calendar")
-      history.push(invite("{date}", referee))
-    }
+// ---- Names
 
-    write_history(history)
-    lines = run_command("editor rules history").stdout.lines().map(line => "{line}")
-    waits = lines.filter(line => line.contains("for an answer"))
-    expect waits.map(line => line.ends_with(", late")) == [true, false, false]
-  })
+test "an author can't referee their paper under a retyped name" with scenarios {
+  (author, referee) = each(
+    ("Sean O'Neil", "Sean O´Neil"),
+    ("山田 太郎", "山田太郎"),
+    ("Jean-Pierre Roy", "Jean\u{2212}Pierre Roy"),
+    ("\u{218}tefan Popa", "\u{15e}tefan Popa"),
+  )
+  history = [submit("2025-01-01", two_proofs, author: author), invite("2025-01-02", referee)]
+  expect_mistake(history, 2, "{referee} is an author of the paper")
 }
+
+test "a referee can't count twice under a retyped name" with scenarios {
+  (first, second) = each(("J. R. Smith", "J.R. Smith"), ("山田 太郎", "山田太郎"))
+  invitations = [first, "山田 次郎", second].map(name => invite("2025-01-02", name))
+  expect_mistake(
+    [submit("2025-01-01", two_proofs)] + invitations,
+    4,
+    "this referee's name was first spelled {first}",
+  )
+}
+
+// ---- Revisions
+
+test "a revision without `changed` is a mistake after one that has it" with scenarios {
+  unlisted = revise("2025-04-01", two_proofs)
+  history = [
+    submit("2025-01-01", two_proofs),
+    revise("2025-02-01", two_proofs),
+    rewrite("2025-03-01", two_proofs, []),
+    each(unlisted, with_null("changed", unlisted)),
+  ]
+  reason = "the revision needs `changed`, since this paper has `uses` or `changed`"
+  expect_mistake(history, 4, reason)
+}
+
+test "a section can't use one that its version has dropped" with scenarios {
+  dropped = [proof_of("Main", ["Lemma"]), proof_of("Aside")]
+  history = [
+    submit("2025-01-01", linked_sections),
+    rewrite("2025-02-01", linked_sections, ["Aside"]),
+    rewrite("2025-03-01", dropped, ["Main"]),
+  ]
+  expect_mistake(history, 3, "version 3 has no section named Lemma")
+}
+
+const repeated_revision = "the paper's previous revision has the same date, sections and `changed`"
+
+test "a revision that's recorded twice is a mistake" with scenarios {
+  history =
+    noted_history(request) + [revise("2025-03-01", two_proofs), revise("2025-03-01", two_proofs)]
+  expect_mistake(history, 6, repeated_revision)
+}
+
+test "a day may have different revisions, but not one again after other lines" with scenarios {
+  history = [
+    submit("2025-01-01", one_proof),
+    rewrite("2025-03-01", two_proofs, ["Lemma"]),
+    rewrite("2025-03-01", two_proofs, ["Lemma", "Main"]),
+    invite("2025-03-01", "Ann"),
+    rewrite("2025-03-01", two_proofs, ["Main", "Lemma"]),
+  ]
+  expect_mistake(history, 5, repeated_revision)
+}
+
+// ---- Renewals
 
 test "a renewal doesn't check a statement that became a proof" with scenarios {
   history = [
@@ -427,62 +506,6 @@ test "a renewal doesn't check a statement that became a proof" with scenarios {
   reason = "that decision isn't open: section Claim is unchecked"
   expect_output(history, "editor rules history P --on 2025-04-01", expected)
   expect_mistake(history + [accepted], 6, reason, options: "P")
-}
-
-test "a reminder that's recorded twice counts once" with scenarios {
-  reminder = remind("2025-02-01", the_referee("Ann"))
-  invitation = invite("2025-01-07", "Ann")
-  expected = """
-    P: Gaps
-    Version 1, under review
-    Waiting on:
-      Ann, for an answer to the invitation, due 2025-01-21, late, 1 reminder unanswered
-      the editor, to remind Ann
-    Reports on this version: none
-    Sections:
-      Lemma (proof): UNCHECKED
-    Unresolved objections: none
-    Decisions:
-      accept: blocked
-        this version has 0 of 1 reports
-        section Lemma is unchecked
-      revise: open
-      reject: open
-
-    """
-  expect_output(
-    [submit("2025-01-06", one_proof), invitation, reminder, reminder],
-    "editor rules history P --on 2025-02-12",
-    expected,
-  )
-}
-
-const linked_sections: List<Text> = [
-  proof_of("Lemma"),
-  proof_of("Main", ["Lemma"]),
-  proof_of("Aside"),
-]
-
-test "a revision without `changed` is a mistake after one that has it" with scenarios {
-  unlisted = revise("2025-04-01", two_proofs)
-  history = [
-    submit("2025-01-01", two_proofs),
-    revise("2025-02-01", two_proofs),
-    rewrite("2025-03-01", two_proofs, []),
-    each(unlisted, with_null("changed", unlisted)),
-  ]
-  reason = "the revision needs `changed`, since this paper has `uses` or `changed`"
-  expect_mistake(history, 4, reason)
-}
-
-test "a section can't use one that its version has dropped" with scenarios {
-  dropped = [proof_of("Main", ["Lemma"]), proof_of("Aside")]
-  history = [
-    submit("2025-01-01", linked_sections),
-    rewrite("2025-02-01", linked_sections, ["Aside"]),
-    rewrite("2025-03-01", dropped, ["Main"]),
-  ]
-  expect_mistake(history, 3, "version 3 has no section named Lemma")
 }
 
 // The main proof rests on the lemma through a statement. The lemma is rewritten, and Ann renews.
@@ -621,6 +644,8 @@ test "a change that isn't listed still goes round a circle, and outlasts a later
   expect_output(history, "editor rules history --on 2025-04-01", expected)
 }
 
+// ---- Objections
+
 // Ann is satisfied by version 2, and then version 3 rewrites the lemma.
 fn reopened_history() -> List<Text> {
   objections = [
@@ -702,7 +727,8 @@ test "a paper is accepted once its reopened objections are resolved again" with 
   expect_mistake(reopened_history() + [more[0], more[1], more[3]], 17, reason)
 }
 
-const two_proofs: List<Text> = [proof_of("Lemma"), proof_of("Main")]
+// ---- Notes to the authors
+
 const request = "Please make the estimate in Lemma 2 uniform."
 
 const request_line =
@@ -722,15 +748,6 @@ fn noted_history(note: Str?) -> List<Text> {
   ]
 }
 
-test "the authors' summary ends with the editor's note" with scenarios {
-  start = "Version 1, received 2025-01-01\nThe editor has asked for a revision, due 2025-05-11.\n"
-  expect_output(
-    noted_history(request),
-    "author rules history P",
-    "{start}{gap_lines}{request_line}",
-  )
-}
-
 fn thanked_history() -> List<Text> {
   noted_history(request) + [
     revise("2025-03-01", two_proofs),
@@ -738,6 +755,15 @@ fn thanked_history() -> List<Text> {
     resolve("2025-03-10", "Ann", "gap", 2),
     decide("2025-03-15", "accept", `  Thank you.\n\nPlease send\tthe source files.\r\n`),
   ]
+}
+
+test "the authors' summary ends with the editor's note" with scenarios {
+  start = "Version 1, received 2025-01-01\nThe editor has asked for a revision, due 2025-05-11.\n"
+  expect_output(
+    noted_history(request),
+    "author rules history P",
+    "{start}{gap_lines}{request_line}",
+  )
 }
 
 test "a note stays through a revision, until the day of the next decision" with scenarios {
@@ -797,33 +823,29 @@ test "a blank note is a mistake" with scenarios {
   expect_mistake(noted_history(` \n `), 4, "\"note\": can't be blank")
 }
 
-test "only the editor is told that a note names a referee" with scenarios {
-  expect_mistake(noted_history("Please answer Ann's objection."), 4, naming("Ann"))
+test "a note's manual line breaks are printed as spaces, and parts of names are allowed"
+    with scenarios {
+  note = `Give an n-dimensional example.\u000bCite Green's theorem,\u2028 as in the Annals.\u0085Thank you.\u2029`
+  invitations = ["Ann", "Ben Green", "Wei Li", "Li Wei"].map(name => invite("2025-01-02", name))
+  history =
+    [submit("2025-01-01", two_proofs)] + invitations + [decide("2025-02-10", "revise", note)]
+  expected = """
+    Version 1, received 2025-01-01
+    The editor has asked for a revision, due 2025-05-11.
+    Note from the editor, 2025-02-10: Give an n-dimensional example. Cite Green's theorem, as in the Annals. Thank you.
+
+    """
+  expect_output(history, "author rules history P", expected)
 }
 
-test "an author can't referee their paper under a retyped name" with scenarios {
-  (author, referee) = each(
-    ("Sean O'Neil", "Sean O´Neil"),
-    ("山田 太郎", "山田太郎"),
-    ("Jean-Pierre Roy", "Jean\u{2212}Pierre Roy"),
-    ("\u{218}tefan Popa", "\u{15e}tefan Popa"),
-  )
-  history = [submit("2025-01-01", two_proofs, author: author), invite("2025-01-02", referee)]
-  expect_mistake(history, 2, "{referee} is an author of the paper")
-}
-
-test "a referee can't count twice under a retyped name" with scenarios {
-  (first, second) = each(("J. R. Smith", "J.R. Smith"), ("山田 太郎", "山田太郎"))
-  invitations = [first, "山田 次郎", second].map(name => invite("2025-01-02", name))
-  expect_mistake(
-    [submit("2025-01-01", two_proofs)] + invitations,
-    4,
-    "this referee's name was first spelled {first}",
-  )
-}
+// ---- Notes that name a referee
 
 fn naming(referee: Str) -> Text {
   "the note to the authors names {referee}, and may not name a referee"
+}
+
+test "only the editor is told that a note names a referee" with scenarios {
+  expect_mistake(noted_history("Please answer Ann's objection."), 4, naming("Ann"))
 }
 
 test "a note can't have a referee's whole name in another form" with scenarios {
@@ -853,70 +875,76 @@ test "someone whom the note names in another form can't be invited" with scenari
   expect_mistake(history, 3, naming("José García"))
 }
 
-const repeated_revision = "the paper's previous revision has the same date, sections and `changed`"
+// ---- Closed papers
 
-test "a revision that's recorded twice is a mistake" with scenarios {
-  history =
-    noted_history(request) + [revise("2025-03-01", two_proofs), revise("2025-03-01", two_proofs)]
-  expect_mistake(history, 6, repeated_revision)
-}
+// P is accepted while Bo and Cy still owe an answer.
+const accepted_early: List<Text> = [
+  submit("2025-01-06", one_proof),
+  invite("2025-01-07", "Ann"),
+  invite("2025-01-07", "Bo"),
+  invite("2025-01-07", "Cy"),
+  report("2025-02-01", "Ann", 1, ["Lemma"]),
+  decide("2025-02-03", "accept"),
+  release("2025-02-04", "Cy"),
+]
 
-test "a day may have different revisions, but not one again after other lines" with scenarios {
-  history = [
-    submit("2025-01-01", one_proof),
-    rewrite("2025-03-01", two_proofs, ["Lemma"]),
-    rewrite("2025-03-01", two_proofs, ["Lemma", "Main"]),
-    invite("2025-03-01", "Ann"),
-    rewrite("2025-03-01", two_proofs, ["Main", "Lemma"]),
-  ]
-  expect_mistake(history, 5, repeated_revision)
-}
+const late_mail: List<Text> = [
+  reply("2025-02-10", the_referee("Bo")),
+  report("2025-03-01", "Bo", 1, objections: [
+    objection("gap", "major", "The bound fails.", on: "Lemma"),
+    objection("typo", "minor", "A typo."),
+  ]),
+  resolve("2025-03-02", "Bo", "gap", 1),
+  report("2025-03-05", "Cy", 1),
+]
 
-test "an extension outlasts an agreement, unless the time for a report is longer" with scenarios {
-  history = [submit("2025-01-01", two_proofs)]
-    + ["Ann", "Bo", "Cy"].map(name => invite("2025-01-02", name))
-    + [
-      extend("2025-01-03", the_referee("Ann"), "2025-12-31"),
-      extend("2025-01-03", the_referee("Bo"), "2025-01-31"),
-      extend("2025-01-03", the_referee("Cy"), "2025-11-30"),
-      agree("2025-01-04", "Ann"),
-      agree("2025-01-20", "Bo"),
-      revise("2025-02-01", two_proofs),
-      report("2025-02-05", "Cy", 1, ["Lemma"]),
-    ]
-  with_history(history, () => {
-    expect run_command("editor rules history P --on 2025-06-01").stdout.lines()[2..8] == [
-      "Waiting on:",
-      "  Ann, for a report, due 2025-12-31",
-      "  Bo, for a report, due 2025-03-21, late",
-      "  Cy, for a new report or a renewal, due 2025-11-30",
-      "  the editor, to remind Bo",
-      "Reports on this version: none",
-    ]
-  })
-}
+// Q is rejected, and then its referee declines.
+const declined_late: List<Text> = about("Q", [
+  submit("2025-01-06", one_proof, title: "Knots"),
+  invite("2025-01-07", "Bo"),
+  decide("2025-01-10", "reject"),
+  decline("2025-01-12", "Bo"),
+])
 
-test "a note's manual line breaks are printed as spaces, and parts of names are allowed"
-    with scenarios {
-  note = `Give an n-dimensional example.\u000bCite Green's theorem,\u2028 as in the Annals.\u0085Thank you.\u2029`
-  invitations = ["Ann", "Ben Green", "Wei Li", "Li Wei"].map(name => invite("2025-01-02", name))
-  history =
-    [submit("2025-01-01", two_proofs)] + invitations + [decide("2025-02-10", "revise", note)]
+const closed_history: List<Text> = accepted_early + late_mail + declined_late
+
+test "the editor sees each late report under its paper's outcome" with scenarios {
   expected = """
-    Version 1, received 2025-01-01
-    The editor has asked for a revision, due 2025-05-11.
-    Note from the editor, 2025-02-10: Give an n-dimensional example. Cite Green's theorem, as in the Annals. Thank you.
+    P: Gaps
+    Version 1, accepted
+    Late report from Bo on 2025-03-01, with 1 major objection
+    Late report from Cy on 2025-03-05, with 0 major objections
+
+    Q: Knots
+    Version 1, rejected
 
     """
-  expect_output(history, "author rules history P", expected)
+  expect_output(closed_history, "editor rules history --on 2025-04-01", expected)
 }
 
-test "an objection's manual line breaks are printed as spaces" with scenarios {
-  words = `\u2029Not\u000buniform\u0085\nin\u2028q.`
-  history = noted_history(none).map(line => line.replace("Not uniform.", words))
-  with_history(history, () => {
-    expect run_command("editor rules history").stdout
-      .lines()
-      .has("  gap (major), by Ann, on Main of version 1: Not uniform in q.")
+test "late mail doesn't change what the authors of a closed paper see" with scenarios {
+  expect_output(
+    closed_history,
+    "author rules history P --on 2025-04-01",
+    "Version 1, received 2025-01-06\nThe paper was accepted.\n",
+  )
+}
+
+test "late mail after the day asked for is left out" with scenarios {
+  with_history(closed_history, () => {
+    expect run_command("editor rules history P --on 2025-02-20") == CommandResult {
+      stdout: "P: Gaps\nVersion 1, accepted\n",
+      stderr: "standing: left out 3 events after 2025-02-20\n",
+    }
   })
+}
+
+test "someone who was never invited can't report on a closed paper" with scenarios {
+  stray = report("2025-03-01", "Dee", 1)
+  expect_mistake(
+    accepted_early + [stray],
+    8,
+    "the paper's review has ended",
+    options: "--on 2025-04-01",
+  )
 }
