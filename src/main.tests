@@ -22,6 +22,8 @@ const linked_sections: List<Text> = [
   proof_of("Aside"),
 ]
 
+const lemma_gap = objection("gap", "major", "Not uniform.", on: "Lemma")
+
 // ---- Running the command
 
 fn with_files(rules: Str, history: Str, scene: fn()) {
@@ -154,6 +156,48 @@ test "an objection's manual line breaks are printed as spaces" with scenarios {
   })
 }
 
+test "each decision needs its own number of reports" with scenarios {
+  rules = small_rules
+    .replace(`"proof"`, `"proof","computation"`)
+    .replace(
+      `"reports_to_accept":1`,
+      `"reports_to_accept":3,"reports_to_revise":2,"reports_to_reject":1`,
+    )
+  history = [
+    submit("2025-01-01", [proof_of("Lemma"), section("Tables", "computation")]),
+    invite("2025-01-02", "Ann"),
+    invite("2025-01-02", "Bo"),
+    decline("2025-01-05", "Bo"),
+    agree("2025-01-06", "Bo"),  // This is ignored, so Bo isn't waited on.
+    report("2025-02-01", "Ann", 1, ["Lemma"]),
+  ]
+  expected = """
+    P: Gaps
+    Version 1, under review
+    Waiting on:
+      the editor, to invite 2 more referees
+    Reports on this version:
+      Ann
+    Sections:
+      Lemma (proof): checked by Ann
+      Tables (computation): UNCHECKED
+    Unresolved objections: none
+    Decisions:
+      accept: blocked
+        this version has 1 of 3 reports
+        section Tables is unchecked
+      revise: blocked
+        this version has 1 of 2 reports
+      reject: open
+
+    """
+  with_history(history, () => {
+    write_file("rules", rules)
+    expect run_command("editor rules history P --on 2025-02-02")
+      == CommandResult { stdout: expected }
+  })
+}
+
 // ---- The authors' summary
 
 test "the authors see their deadline, and where the objections are" with scenarios {
@@ -197,6 +241,27 @@ test "both commands tell a rejection or a withdrawal from an acceptance" with sc
     expect run_command("author rules history M-17").stdout
       .starts_with("Version 2, received 2025-02-17\nThe paper was {outcome}.\n")
   })
+}
+
+test "the authors don't yet see an objection that arrives during a requested revision"
+    with scenarios {
+  history = [
+    submit("2025-01-01", one_proof),
+    invite("2025-01-02", "Ann"),
+    invite("2025-01-02", "Bo"),
+    report("2025-02-01", "Ann", 1, objections: [objection("cite", "minor", "Cite more.")]),
+    decide("2025-02-10", "revise"),
+    report("2025-02-20", "Bo", 1, objections: [lemma_gap]),
+    extend("2025-03-01", the_authors, "2025-06-30"),
+  ]
+  expected = """
+    Version 1, received 2025-01-01
+    The editor has asked for a revision, due 2025-06-30.
+    Objections at the latest decision:
+      minor, on the whole of version 1
+
+    """
+  expect_output(history, "author rules history P", expected)
 }
 
 // ---- Mistakes and exit codes
@@ -407,6 +472,72 @@ test "a reminder that's recorded twice counts once" with scenarios {
   )
 }
 
+test "a referee is escalated once the time to answer their last reminder is up" with scenarios {
+  referees = ["Ann", "Bo", "Cy"]
+  var history: List<Text> = [submit("2025-01-01", one_proof)]
+  history += referees.map(name => invite("2025-01-02", name))
+  history += referees.map(name => remind("2025-01-20", the_referee(name)))
+  history += [
+    remind("2025-02-01", the_referee("Ann")),
+    remind("2025-02-01", the_referee("Cy")),
+    remind("2025-02-02", the_referee("Bo")),
+    reply("2025-02-10", the_referee("Cy")),
+  ]
+  expected = """
+    P: Gaps
+    Version 1, under review
+    Waiting on:
+      Ann, for an answer to the invitation, due 2025-01-16, late, 2 reminders unanswered
+      Bo, for an answer to the invitation, due 2025-01-16, late, 2 reminders unanswered
+      Cy, for an answer to the invitation, due 2025-01-16, late
+      the editor, to act on the silence of Ann (ESCALATED)
+    Reports on this version: none
+    Sections:
+      Lemma (proof): UNCHECKED
+    Unresolved objections: none
+    Decisions:
+      accept: blocked
+        this version has 0 of 1 reports
+        section Lemma is unchecked
+      revise: open
+      reject: open
+
+    """
+  expect_output(history, "editor rules history P --on 2025-02-12", expected)
+}
+
+test "the authors' extension starts their reminders again" with scenarios {
+  history = [
+    submit("2025-01-01", one_proof),
+    invite("2025-01-02", "Ann"),
+    report("2025-02-01", "Ann", 1, ["Lemma"]),
+    decide("2025-02-10", "revise"),
+    remind("2025-05-15", the_authors),
+    extend("2025-05-20", the_authors, "2025-06-30"),
+    remind("2025-07-01", the_authors),
+  ]
+  expected = """
+    P: Gaps
+    Version 1, being revised
+    Waiting on:
+      the authors, for a revision, due 2025-06-30, late, 1 reminder unanswered
+      the editor, to remind the authors
+    Reports on this version:
+      Ann
+    Sections:
+      Lemma (proof): checked by Ann
+    Unresolved objections: none
+    Decisions:
+      accept: blocked
+        a revision has been requested
+      revise: blocked
+        a revision has been requested
+      reject: open
+
+    """
+  expect_output(history, "editor rules history P --on 2025-07-12", expected)
+}
+
 // ---- Names
 
 test "an author can't referee their paper under a retyped name" with scenarios {
@@ -428,6 +559,15 @@ test "a referee can't count twice under a retyped name" with scenarios {
     4,
     "this referee's name was first spelled {first}",
   )
+}
+
+test "a referee can't count twice under symbols that are read as their letters" with scenarios {
+  history = [
+    submit("2025-01-01", one_proof),
+    invite("2025-01-02", "Ann"),
+    invite("2025-01-03", "Ⓐⓝⓝ"),
+  ]
+  expect_mistake(history, 3, "this referee's name was first spelled Ann")
 }
 
 // ---- Revisions
@@ -725,6 +865,53 @@ test "a paper is accepted once its reopened objections are resolved again" with 
   reason = "that decision isn't open: major objection gap is unresolved"
   expect_output(reopened_history() + more, "editor rules history", "P: Gaps\nVersion 3, accepted\n")
   expect_mistake(reopened_history() + [more[0], more[1], more[3]], 17, reason)
+}
+
+test "a renamed section needs a new check, and reopens no objection" with scenarios {
+  history = [
+    submit("2025-01-01", one_proof),
+    invite("2025-01-02", "Ann"),
+    report("2025-02-01", "Ann", 1, ["Lemma"], [lemma_gap]),
+    resolve("2025-02-05", "Ann", "gap", 1),
+    rewrite("2025-03-01", [proof_of("Key lemma")], []),
+    renew("2025-03-10", "Ann", 1, 2),
+  ]
+  expected = """
+    P: Gaps
+    Version 2, under review
+    Waiting on:
+      the editor, to find someone for the unchecked sections
+      the editor, to decide
+    Reports on this version:
+      Ann
+    Sections:
+      Key lemma (proof): UNCHECKED, changed in version 2
+    Unresolved objections: none
+    Decisions:
+      accept: blocked
+        section Key lemma is unchecked
+      revise: open
+      reject: open
+
+    """
+  expect_output(history, "editor rules history P --on 2025-04-01", expected)
+}
+
+test "another referee can resolve an objection only once its own has left" with scenarios {
+  reported: List<Text> = [
+    submit("2025-01-01", one_proof),
+    invite("2025-01-02", "Ann"),
+    invite("2025-01-02", "Bo"),
+    report("2025-02-01", "Ann", 1, objections: [lemma_gap]),
+    report("2025-02-05", "Bo", 1, ["Lemma"]),
+  ]
+  resolution = resolve("2025-03-02", "Bo", "gap", 1)
+  reason = "Ann raised this objection and is still a referee, so it's theirs to resolve"
+  expect_mistake(reported + [resolution], 6, reason)
+
+  accepted = reported + [release("2025-03-01", "Ann"), resolution, decide("2025-03-03", "accept")]
+  expected = "Version 1, received 2025-01-01\nThe paper was accepted.\n"
+  expect_output(accepted, "author rules history P", expected)
 }
 
 // ---- Notes to the authors
