@@ -1,6 +1,6 @@
-// Writes the lines of a history for main.tests. Each is about paper P, unless `about` changes that.
-// A text goes between its quotes as it is, so a test can use JSON's escapes. An optional field is
-// left out unless it's given.
+// Writes the lines of a history for the command's tests. Each is about paper P, unless `about`
+// changes that. A text goes between its quotes as it is, so a test can use JSON's escapes. An
+// optional field is left out unless it's given.
 
 fn quoted(text: Str) -> Text { "\"{text}\"" }
 fn field(name: Str, value: Str) -> Text { ",{quoted(name)}:{value}" }
@@ -112,3 +112,30 @@ pub fn decide(date: Str, decision: Str, note: Str? = none) -> Text {
 }
 
 pub fn withdraw(date: Str) -> Text { line(date, "withdraw") }
+
+// ---- What many histories have
+
+pub const one_proof: List<Text> = [proof_of("Lemma")]
+pub const two_proofs: List<Text> = [proof_of("Lemma"), proof_of("Main")]
+
+pub const linked_sections: List<Text> = [
+  proof_of("Lemma"),
+  proof_of("Main", ["Lemma"]),
+  proof_of("Aside"),
+]
+
+pub const lemma_gap = objection("gap", "major", "Not uniform.", on: "Lemma")
+
+pub const request = "Please make the estimate in Lemma 2 uniform."
+
+// Ann objects, and the editor asks for a revision with this note. Without one, its `note` is null.
+pub fn noted_history(note: Str?) -> List<Text> {
+  gap = objection("gap", "major", "Not uniform.", on: "Main")
+  decision = decide("2025-02-10", "revise", note)
+  [
+    submit("2025-01-01", two_proofs),
+    invite("2025-01-02", "Ann"),
+    report("2025-02-01", "Ann", 1, ["Lemma"], [gap]),
+    if note is none { with_null("note", decision) } else { decision },
+  ]
+}
