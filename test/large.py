@@ -23,20 +23,24 @@ def mistake():
     raise AssertionError("the history was taken")
 
 
+def write_history(entries):
+    with open("history", "w") as history:
+        history.writelines(json.dumps(entry) + "\n" for entry in entries)
+
+
 # Each revision ends a day, so that the next one isn't taken for a copy of it.
 def write_paper(events):
     day = date(2025, 1, 1)
-    with open("history", "w") as history:
-        for event in events:
-            history.write(json.dumps(dict(date=str(day), paper="P", **event)) + "\n")
-            day += timedelta(days=event["event"] == "revise")
+    entries = []
+    for event in events:
+        entries.append(dict(date=str(day), paper="P", **event))
+        day += timedelta(days=event["event"] == "revise")
+    write_history(entries)
 
 
 def test_many_papers(count):
-    events = [line for line in (DEMO / "history.jsonl").open(encoding="utf-8") if "M-17" in line]
-    with open("history", "w", encoding="utf-8") as history:
-        for event in events:
-            history.writelines(event.replace("M-17", f"P{n}") for n in range(count))
+    entries = map(json.loads, (DEMO / "history.jsonl").read_text(encoding="utf-8").splitlines())
+    write_history(dict(entry, paper=f"P{n}") for entry in entries if entry["paper"] == "M-17" for n in range(count))
     assert run("editor", "--on", "2025-09-01").count("ESCALATED") == count
     assert run("editor", "--on", "2026-01-01").count("Version 2, accepted") == count
     assert "was accepted" in run("author", f"P{count - 1}", "--on", "2026-01-01")
@@ -79,8 +83,7 @@ def test_long_repeat(size):
     names = [f"s{n}" for n in range(size)]
     submit = dict(event="submit", title="Long", authors=["A"], sections=circle(names))
     revisions = [dict(event="revise", sections=circle(names), changed=changed) for changed in (names[1:], names, names[::-1])]
-    with open("history", "w") as history:
-        history.writelines(json.dumps(dict(date="2025-01-01", paper="P", **event)) + "\n" for event in [submit, *revisions])
+    write_history(dict(date="2025-01-01", paper="P", **event) for event in [submit, *revisions])
     assert "line 4: the paper's previous revision has the same" in mistake()
 
 
@@ -113,8 +116,7 @@ def test_much_mail(count):
     for day in days:
         events.append(dict(date=day, paper="P", event="report", referee="R", version=1, objections=[objection]))
         events += [dict(date=day, paper="Q", event="remind", party={"referee": "R"})] * 2
-    with open("history", "w") as history:
-        history.writelines(json.dumps(event) + "\n" for event in events)
+    write_history(events)
     late = [f"Late report from R on {day}, with 1 major objection" for day in days]
     assert run("editor", "P").splitlines()[2:] == late
     assert f"{count:,} reminders unanswered" in run("editor", "Q")
