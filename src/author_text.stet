@@ -1,4 +1,5 @@
-// Words a paper's summary for its authors. It's given nothing else, so it has no name to reveal.
+// Words a paper's summary for its authors. The only text that it prints from the history is the
+// editor's note, which the paper has already searched for its referees' names.
 import ./review/printing { one_line }
 import ./review/summary { Point, Status, Summary }
 

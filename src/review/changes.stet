@@ -1,4 +1,5 @@
-// Which sections a revision affects, and a paper's log of that.
+// Compares a revision with the version before it, to say which sections it affects and whether it
+// only repeats that version. A paper's log of what each revision affected is here too.
 
 pub module
 

@@ -413,13 +413,17 @@ fn is_well_formed(log: [Past], revision: Revision) -> Bool {
 fn is_repeat(log: [Past], revision: Revision, today: Int) -> Bool {
   was = versions(log)[1..].last() else return false
   was.day == today
-    and was.sections.map(tidied) == revision.sections.map(tidied)
-    and was.changed.map(names => tidy(names)) == revision.changed.map(names => tidy(names))
+    and was.sections.map(with_canonical_uses) == revision.sections.map(with_canonical_uses)
+    and was.changed.map(names => distinct_sorted(names))
+      == revision.changed.map(names => distinct_sorted(names))
 }
 
-fn tidied(section: Section) -> Section { Section { ..section, uses: tidy(section.uses) } }
+// The order and the repeats in `uses` make no difference to a section.
+fn with_canonical_uses(section: Section) -> Section {
+  Section { ..section, uses: distinct_sorted(section.uses) }
+}
 
-fn tidy(names: [Name]) -> List<Name> {
+fn distinct_sorted(names: [Name]) -> List<Name> {
   var sorted = names.sorted()
   sorted.dedup()
   sorted
@@ -658,8 +662,11 @@ fn Opening.steps(self) -> List<Step> {
   }
 }
 
+// The model searches its whole log again for each answer, so one generated history with hundreds of
+// revisions can take over a minute. Both tests' time limits leave room for that on a slower
+// machine.
 test "a paper agrees with the model after every step" (opening: Opening, steps: List<Step>) {
-  set_time_limit(120s)
+  set_time_limit(480s)
   compare(samples.rules(), usual_kinds, opening.steps() + steps)
 }
 
@@ -696,6 +703,6 @@ test "it agrees under any rules" (
   opening: Opening,
   steps: List<Step>,
 ) {
-  set_time_limit(120s)
+  set_time_limit(480s)
   compare(policy.rules(), kinds, opening.steps() + steps)
 }

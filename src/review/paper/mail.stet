@@ -71,7 +71,7 @@ spec fn is_mail(event: Event, invited: Map<Name, Role>) -> Bool {
   }
 }
 
-// Routine mail says nothing of the paper itself, as a report, a renewal or a resolution does.
+// Routine mail is about a referee's part in the review, and says nothing of the paper itself.
 spec fn is_routine_mail_about(event: Event, referee: Name) -> Bool {
   match event {
     :agree(who) | :decline(who) | :release(who) => who.referee == referee
