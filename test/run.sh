@@ -6,10 +6,14 @@ demo=$(dirname "$0")/../demo
 "$PROGRAM" editor "$demo/rules.json" "$demo/history.jsonl" M-17 > out
 printf 'M-17: Short gaps between squarefree numbers\nVersion 2, accepted\n' | diff - out
 
-# README.md's examples of a revision and of a note print what it says.
-"$PROGRAM" editor "$demo/rules.json" "$demo/rewritten.jsonl" --on 2025-04-01 > out
-"$PROGRAM" author "$demo/rules.json" "$demo/noted.jsonl" M-63 >> out
-sed -n '/^```console$/,/^```$/p' "$demo/../README.md" | grep -v '^[`$]' | diff - out
+# Each of README.md's examples prints what it shows.
+sed -n '/^```console$/,/^```$/p' "$demo/../README.md" | grep -v '^```' > shown
+test -s shown
+sed -n 's|^\$ tmp/standing ||p' shown | while read -r arguments; do
+  echo "\$ tmp/standing $arguments"
+  (cd "$demo/.." && "$PROGRAM" $arguments 2>&1)
+done > out
+diff shown out
 
 code=0
 "$PROGRAM" editor "$demo/rules.json" missing 2> err || code=$?
