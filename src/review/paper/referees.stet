@@ -36,8 +36,8 @@ spec fn are_keys_of(referees: Map<Name, Role>, keys: Map<Name, PersonKey>) -> Bo
 
 // A referee who has reported or left can be invited again.
 fn Paper.invite(edit self, date: Date, referee: Name) {
-  // These claims are steps in `record`'s proof, and repeat some of its own. With them, it needn't
-  // follow the comparing of names to see what an invitation leaves alone.
+  // These claims are steps in `record`'s proof, and repeat some of its own. They say what an
+  // invitation leaves alone, which that proof is slow to work out from the body.
   claim if fails { identical(self, old self) }
   claim every name: Name {
     @referees.has(name) == ((old @referees).has(name) or (succeeds and name == referee))

@@ -88,7 +88,7 @@ fn Paper.check_version(self, version: Int) {
 // Referees who still owe something keep their deadlines, so a revision can't hide a silent one.
 fn Paper.revise(edit self, date: Date, revision: Revision) {
   // These claims repeat, for a revision, some of what `record` claims of any event. They're steps
-  // in its proof, which would otherwise have to find each of them in this long body.
+  // in its proof, which is much slower if it has to find each of them in this long body.
   claim if is_recorded_twice(old @versions, date, revision) {
     fails
   } else {
